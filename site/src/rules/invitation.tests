@@ -1,0 +1,30 @@
+import ./samples
+
+test "the invitation has both names, and spells out the date" {
+  expect samples.invitation(7).lines() == [
+    "TOGETHER WITH THEIR FAMILIES",
+    "Nora & Elias",
+    "ask the pleasure of your company",
+    "at their wedding, on Saturday",
+    "the 12th of June, 2027",
+  ]
+}
+
+fn wording(date: Text) -> Text {
+  day = Date.parse(date) else panic("the test's date is valid")
+  Invitation { ..samples.invitation(7), date: day }.lines()[3..].join(" ")
+}
+
+test wording {
+  "2027-01-31" => "at their wedding, on Sunday the 31st of January, 2027"
+  "2027-03-22" => "at their wedding, on Monday the 22nd of March, 2027"
+  "2027-12-03" => "at their wedding, on Friday the 3rd of December, 2027"
+  "2027-05-11" => "at their wedding, on Tuesday the 11th of May, 2027"
+}
+
+test "a name is tidied, and is measured in characters" {
+  expect name_from("  Mary \u{a0} Ann ") == "Mary Ann"
+  expect name_from(" \u{3000}") is none
+  expect name_from("é".repeat(24)) is not none
+  expect name_from("e".repeat(25)) is none
+}

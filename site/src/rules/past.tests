@@ -1,0 +1,47 @@
+import time { Date }
+import ./samples
+
+fn story(couple: Invitation) -> List<Text> {
+  jobs_before(couple).sorted_by(job => job.chapter).map(job => job.lines.join(" / "))
+}
+
+// A link that someone has shared depends on this never changing.
+test "seed 7 hides this past" {
+  jobs = jobs_before(samples.invitation(7))
+  expect jobs.map(job => (job.chapter, job.lines[0], job.lines[1])) == [
+    (2, "NOTICE, NOVEMBER 1877", "Loss of the Merrow"),
+    (3, "STRAYED, JANUARY 1878", "A Grey Lurcher"),
+    (1, "WITH GREAT JOY, OCTOBER 1877", "Elias & Edwin"),
+    (4, "AT SKERRY, MARCH 1878", "Who Knows Him?"),
+    (5, "AT THE OLD MILL, JUNE 1928", "Fifty Years Wed"),
+  ]
+
+  // The jobs agree about the ship, the sailor and the dog.
+  expect jobs[2].lines[3] == "after the Merrow comes home."
+  expect jobs[0].lines[4] == "Edwin was not among them."
+  expect jobs[1].lines[2] == "called Skipper, seen going north."
+  expect jobs[3].lines[3] == "Now a grey lurcher has come,"
+  expect jobs[4].lines[3..] == ["so he asked Elias again.", "Every dog since has been Skipper."]
+}
+
+test "the same seed hides the same past from another couple, but for the name" (
+  seed: Seed,
+  date: Date,
+) {
+  theirs = story(Invitation { first: "Xia", second: "Yusuf", date, seed })
+  renamed = theirs.map(job => job.replace("Xia", "Nora").replace("Yusuf", "Elias"))
+  expect renamed == story(samples.invitation(seed))
+}
+
+test "other seeds hide other pasts" {
+  stories = List.filled_by(50, i => story(samples.invitation(i + 1)))
+  expect Set.of(stories).size == 50
+}
+
+test "the old invitation shares just one name, even if the couple have sailors' names" (
+  seed: Seed,
+) {
+  couple = Invitation { ..samples.invitation(seed), first: "amos", second: "Edwin" }
+  names = jobs_before(couple)[2].lines[1].lower_ascii()
+  expect names.words().list().count(name => name == "amos" or name == "edwin") == 1
+}
