@@ -1,7 +1,36 @@
 // Things that the tests of several rules start from.
 import time { Date }
+import ./forme { Line, Stencil, Word }
+import ./grid { Column, cell_at, width }
 import ./invitation { Invitation, Seed }
 
 pub fn invitation(seed: Seed) -> Invitation {
   Invitation { first: "Nora", second: "Elias", date: Date { year: 2027, month: 6, day: 12 }, seed }
+}
+
+const letter_width = 16
+
+// Sets a centered line in a typeface that needs no browser. A letter is a stem with a bar for each
+// of five of its bits, so different words have different shapes, and none is its own mirror image.
+pub fn stencil(line: Line, text: Str) -> Stencil {
+  left = (width - text.size * letter_width) / 2
+  edges: List<Column> = List.filled_by(text.size + 1, i => left + i * letter_width)
+  var coverage = List.filled((line.bottom - line.top) * width, u8(0))
+  for i, letter in text.bytes {
+    if letter == ' ' { continue }
+    for y in 0..20 {
+      has_bar = (letter >> (y / 4)) & 1 == 1
+      for x in 2..if has_bar { 12 } else { 5 } {
+        coverage[line.offset_of(cell_at(edges[i] + x, line.baseline - 20 + y))] = 255
+      }
+    }
+  }
+
+  var words = List<Word>(), start = 0
+  for word in text.split(' ') {
+    words.push(Word { text: word, left: edges[start], right: edges[start + word.size] })
+    start += word.size + 1
+  }
+
+  Stencil { line, words, edges, coverage }
 }

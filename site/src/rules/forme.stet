@@ -1,0 +1,103 @@
+// Turns the outline of a line of text into the shape of the metal that would print it.
+import ./blur { blurred }
+import ./grid { Cell, Column, Patch, Row, area, cell_at, rim, width }
+import ./lead { Depths, shoulder_high, type_high }
+
+// Each line owns a band of the tray, from `top` to `bottom`, and its blocks of type stand between
+// `head` and `foot`. Below the last band is a gutter.
+pub table Line | top: Row | head: Row | baseline: Row | foot: Row | bottom: Row {
+  opening      | 16       | 48        | 80            | 94        | 108
+  headline     | 108      | 122       | 190           | 216       | 230
+  third        | 230      | 244       | 279           | 294       | 306
+  fourth       | 306      | 318       | 353           | 368       | 380
+  fifth        | 380      | 392       | 427           | 442       | 456
+}
+
+pub data Word { text: Text, left: Column, right: Column }
+
+// A line of text as it should look on paper. `coverage` has a value for each cell of the line's
+// band, from 0 outside the letters to 255 inside them. `edges` has the column where each letter
+// starts, and then the one where the last ends.
+pub data Stencil { line: Line, words: List<Word>, edges: List<Column>, coverage: List<u8> }
+
+// A whole job, with a stencil for each line from the top down.
+pub type Forme = List<Stencil>
+
+pub fn mirrored(x: Column) -> Column { width - 1 - x }
+
+// Where a cell of the tray comes in a list that has just this line's band.
+pub fn Line.offset_of(self, cell: Cell) -> Int { cell - @top * width }
+
+// A short line is filled out to this width with blank blocks, as a printer would. That also gives
+// it enough metal for the longest of the old lines.
+const shortest_line = 600
+const blank_width = 30
+
+// The blocks that the line is made of, as they lie in the tray, in the order that they're read.
+pub fn Stencil.blocks(self) -> List<Patch> {
+  var edges = @edges
+  while edges[edges.size - 1] - edges[0] < shortest_line {
+    edges.insert(0, edges[0] - blank_width)
+    edges.push(edges[edges.size - 1] + blank_width)
+  }
+
+  List.filled_by(edges.size - 1, i => Patch {
+    left: width - edges[i + 1],
+    top: @line.head,
+    right: u16(width - edges[i]),
+    bottom: u16(@line.foot),
+  })
+}
+
+// The depths of newly cast type, in which each letter stands backwards on a block of its own.
+pub fn cast(forme: [Stencil]) -> Depths {
+  var depths = List.filled(area, u16(0))
+  for stencil in forme {
+    for block in stencil.blocks() {
+      for cell in block.cells() {
+        is_joint = grid.column_of(cell) == block.left
+        depths[cell] = if is_joint { shoulder_high / 2 } else { shoulder_high }
+      }
+    }
+
+    for offset, rise in beveled(stencil.backwards()) {
+      cell = cell_at(0, stencil.line.top) + offset
+      depths[cell] = raised(F64(depths[cell]), rise)
+    }
+  }
+
+  depths
+}
+
+const pool_high = 300.0
+
+// The least depth that each cell of the band needs for the line to stand again. Remembered letters
+// have no blocks, and rise from a pool that hugs them.
+pub fn Stencil.mould(self) -> List<u16> {
+  letters = @backwards()
+  (rises, halo) = (beveled(letters), blurred(letters, width, 4))
+  List.filled_by(letters.size, i => raised(pool_high * min(F64(halo[i]) * 7.0, 1.0), rises[i]))
+}
+
+fn Stencil.backwards(self) -> List<F32> {
+  List.filled_by(@coverage.size, i => F32(@coverage[i - i % width + mirrored(i % width)]) / 255.0)
+}
+
+// Gives the letters sloping sides, which stay too low to print.
+fn beveled(letters: [F32]) -> List<F32> {
+  slopes = blurred(letters, width, 1)
+  List.filled_by(letters.size, i => max(letters[i], min(slopes[i], 0.35)))
+}
+
+fn raised(base: F64, rise: F32) -> u16 {
+  u16((base + (F64(type_high) - base) * F64(rise)).to_int_clamped(0, type_high))
+}
+
+// The part of the tray that a word needs to itself. A line's plots meet in the spaces between its
+// words, and together they cover its band from wall to wall.
+pub fn Stencil.plot(self, index: Int) -> Patch {
+  word = @words[index]
+  from = if index > 0 { (@words[index - 1].right + word.left) / 2 } else { rim }
+  to = if @words.get(index + 1) is some(next) { (word.right + next.left) / 2 } else { width - rim }
+  Patch { left: width - to, top: @line.top, right: u16(width - from), bottom: u16(@line.bottom) }
+}
