@@ -1,8 +1,10 @@
 // Things that the tests of several rules start from.
 import time { Date }
 import ./forme { Line, Stencil, Word }
-import ./grid { Column, cell_at, width }
+import ./grid { Column, Point, cell_at, width }
 import ./invitation { Invitation, Seed }
+import ./physics
+import ./tray { Tray }
 
 pub fn invitation(seed: Seed) -> Invitation {
   Invitation { first: "Nora", second: "Elias", date: Date { year: 2027, month: 6, day: 12 }, seed }
@@ -33,4 +35,12 @@ pub fn stencil(line: Line, text: Str) -> Stencil {
   }
 
   Stencil { line, words, edges, coverage }
+}
+
+// A tray that has just one line of type, and the middle of that line.
+pub fn one_line() -> Tray { Tray(forme.cast([stencil(:third, "ask the pleasure")])) }
+pub const middle = Point { x: 384.0, y: 269.0 }
+
+pub fn pass(edit tray: Tray, ticks: Int) {
+  for _ in 0..ticks { physics.advance(edit tray) }
 }

@@ -1,0 +1,27 @@
+// Runs every material's rule, wherever the tray is awake.
+import ./grid { Cell, cell_at }
+import ./heat
+import ./tray { Tray }
+import ./water
+
+pub const ticks_a_second = 60
+
+pub fn advance(edit tray: Tray) {
+  claim tray.lead.weight == old tray.lead.weight
+
+  patches = tray.tiles.awake()
+  tray.tiles.count_down()
+  tray.ticks += 1
+
+  // Going from the bottom up stops a drip from crossing the whole tray in one tick.
+  for patch in reverse patches {
+    for y in reverse patch.top..Int(patch.bottom) {
+      for x in patch.left..Int(patch.right) { advance_cell(edit tray, cell_at(x, y)) }
+    }
+  }
+}
+
+fn advance_cell(edit tray: Tray, cell: Cell) {
+  if tray.water[cell] > 0 { water.advance(edit tray, cell) }
+  if tray.heat[cell] > 0.0 { heat.advance(edit tray, cell) }
+}

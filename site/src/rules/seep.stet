@@ -1,0 +1,26 @@
+// How a thin liquid, such as ink or water, creeps out from where it was poured.
+import ./grid { Cell, column_of, is_inside, row_of, width }
+import ./noise { mottle, speckle }
+import ./tiles { Tiles }
+import ./tray { sides }
+
+// Wets the cell's neighbors, but always to less than the cell itself, so a stain fades toward its
+// edge and comes to a stop. It goes furthest downhill.
+pub fn seep(edit layer: [u8], edit tiles: Tiles, cell: Cell, pace: u8) {
+  for side in sides {
+    neighbor: Cell = cell + side
+    gap = Int(layer[cell]) - layer[neighbor]
+    if gap <= 2 or not is_inside(neighbor) { continue }
+
+    gain = gap - if side == width { resistance(neighbor) / 2 } else { resistance(neighbor) }
+    if gain > 0 {
+      layer[neighbor] += u8(min(gain, Int(pace)))
+      tiles.wake(neighbor)
+    }
+  }
+}
+
+fn resistance(cell: Cell) -> Int {
+  roughness = mottle(u16(column_of(cell)), u16(row_of(cell) / 2), 9)
+  (4.0 + 26.0 * roughness * roughness + 8.0 * speckle(cell, 0)).to_int_clamped(4, 40)
+}

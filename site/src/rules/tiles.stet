@@ -1,0 +1,62 @@
+// Most of the tray is still at any moment. So it's divided into tiles, and only those where
+// something has just changed are simulated and painted again.
+import ./grid { Cell, Patch, column_of, height, row_of, width }
+
+const side = 16
+const across = width / side
+const count = across * (height / side)
+
+// Some changes only happen now and then, so a tile stays awake for this many ticks after one.
+const ticks_awake = 8
+
+pub type Tiles { ticks_left: List<u8> }
+
+pub fn Tiles.new() -> Tiles { Tiles { ticks_left: List.filled(count, u8(0)) } }
+
+pub fn Tiles.wake(edit self, cell: Cell) {
+  @ticks_left[row_of(cell) / side * across + column_of(cell) / side] = ticks_awake
+}
+
+pub fn Tiles.count_down(edit self) {
+  for edit ticks in @ticks_left {
+    if ticks > 0 { ticks -= 1 }
+  }
+}
+
+pub fn Tiles.are_all_asleep(self) -> Bool { @ticks_left.all(ticks => ticks == 0) }
+
+pub fn Tiles.awake(self) -> List<Patch> {
+  var patches = List<Patch>()
+  for tile in 0..count {
+    if @ticks_left[tile] > 0 { patches.push(patch_of(tile)) }
+  }
+
+  patches
+}
+
+// The tiles that are awake and those next to them, where a shadow may have moved.
+pub fn Tiles.disturbed(self) -> List<Patch> {
+  var patches = List<Patch>()
+  for tile in across + 1..count - across - 1 {
+    rows = [tile - across, tile, tile + across]
+    if rows.any(middle => @ticks_left[middle - 1..middle + 2].any(ticks => ticks > 0)) {
+      patches.push(patch_of(tile))
+    }
+  }
+
+  patches
+}
+
+fn patch_of(tile: Int) -> Patch {
+  (left, top) = (tile % across * side, tile / across * side)
+  Patch { left, top, right: u16(left + side), bottom: u16(top + side) }
+}
+
+test "a change wakes its own tile for a while, and disturbs the eight round it" {
+  var tiles = Tiles()
+  tiles.wake(grid.cell_at(100, 50))
+  expect tiles.awake() == [Patch { left: 96, top: 48, right: 112, bottom: 64 }]
+  expect tiles.disturbed().size == 9
+  for _ in 0..ticks_awake { tiles.count_down() }
+  expect tiles.are_all_asleep()
+}

@@ -1,0 +1,49 @@
+// Everything that lies in the tray, as layers that have a value for each cell. The tray is tilted a
+// little, so whatever is loose runs toward the bottom row.
+import ./grid { Cell, area, width }
+import ./lead { Depths, Lead }
+import ./noise
+import ./tiles { Tiles }
+
+// What last happened to a cell's lead.
+pub type Temper =
+  | cast      // It hasn't been disturbed since the invitation was set.
+  | loose     // It has melted, or moved.
+  | quenched  // Water froze it, and it stays as it is until it melts again.
+  | recalled  // It's part of an old word.
+
+pub data Tray {
+  lead: Lead,
+  tempers: List<Temper> = List.filled(area, Temper.cast),
+  // In degrees above the room's temperature.
+  heat: List<F32> = List.filled(area, F32(0.0)),
+  water: List<u8> = List.filled(area, u8(0)),
+  tiles: Tiles = Tiles(),
+  ticks: Int = 0,
+}
+
+pub fn Tray.new(take depths: Depths) -> Tray { Tray { lead: Lead(depths) } }
+
+// Whether lead can neither leave this cell nor enter it.
+pub fn Tray.is_held(self, cell: Cell) -> Bool { @tempers[cell] == :quenched or @water[cell] > 0 }
+
+// This is how all lead moves, whether it's running or creeping.
+pub fn Tray.move_lead(edit self, from: Cell, to: Cell, amount: u16) {
+  claim @lead.weight == old @lead.weight
+  claim every cell in 0..area {
+    if (old self).is_held(cell) { @lead.depths[cell] == old @lead.depths[cell] }
+  }
+
+  if amount == 0 or @is_held(from) or @is_held(to) { return }
+  @lead.shift(from, to, amount)
+  @tempers[from] = :loose
+  @tempers[to] = :loose
+  @tiles.wake(from)
+  @tiles.wake(to)
+}
+
+// A number from 0 up to 1 that's different for each cell at each tick.
+pub fn Tray.chance(self, cell: Cell) -> F64 { noise.speckle(cell, @ticks) }
+
+// What to add to a cell that's inside the wall, to get each of its four neighbors.
+pub const sides: [i16; 4] = [-1, 1, -width, width]

@@ -1,0 +1,27 @@
+// Water quenches whatever is hot, and soon dries.
+import ./grid { Cell, Point, disc }
+import ./seep { seep }
+import ./tray { Tray }
+
+pub const radius = 44.0
+
+pub fn pour(edit tray: Tray, at: Point) {
+  for touch in disc(at, radius) {
+    depth = u8((touch.strength * 500.0).to_int_clamped(1, 255))
+    tray.water[touch.cell] = max(tray.water[touch.cell], depth)
+    tray.tiles.wake(touch.cell)
+  }
+}
+
+// Advances a wet cell by one tick.
+pub fn advance(edit tray: Tray, cell: Cell) {
+  if tray.heat[cell] > 0.0 { quench(edit tray, cell) }
+  seep(edit tray.water, edit tray.tiles, cell, 30)
+  tray.water[cell] -= min(tray.water[cell], 3)
+  tray.tiles.wake(cell)
+}
+
+fn quench(edit tray: Tray, cell: Cell) {
+  tray.heat[cell] = 0.0
+  if tray.tempers[cell] == :loose and tray.lead.depths[cell] > 0 { tray.tempers[cell] = :quenched }
+}
