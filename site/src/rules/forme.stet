@@ -1,6 +1,6 @@
 // Turns the outline of a line of text into the shape of the metal that would print it.
 import ./blur { blurred }
-import ./grid { Cell, Column, Patch, Row, area, cell_at, rim, width }
+import ./grid { Cell, Column, Patch, Row, area, cell_at, mirrored, rim, width }
 import ./lead { Depths, shoulder_high, type_high }
 
 // Each line owns a band of the tray, from `top` to `bottom`, and its blocks of type stand between
@@ -22,8 +22,6 @@ pub data Stencil { line: Line, words: List<Word>, edges: List<Column>, coverage:
 
 // A whole job, with a stencil for each line from the top down.
 pub type Forme = List<Stencil>
-
-pub fn mirrored(x: Column) -> Column { width - 1 - x }
 
 // Where a cell of the tray comes in a list that has just this line's band.
 pub fn Line.offset_of(self, cell: Cell) -> Int { cell - @top * width }

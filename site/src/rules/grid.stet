@@ -14,6 +14,7 @@ pub type Row = Int where 0 <= it < height
 pub fn cell_at(x: Column, y: Row) -> Cell { y * width + x }
 pub fn column_of(cell: Cell) -> Column { cell % width }
 pub fn row_of(cell: Cell) -> Row { cell / width }
+pub fn mirrored(x: Column) -> Column { width - 1 - x }
 
 pub fn is_inside(cell: Cell) -> Bool {
   rim <= column_of(cell) < width - rim and rim * width <= cell < area - rim * width
@@ -35,6 +36,8 @@ pub fn Point.toward(self, other: Point, share: F64) -> Point {
 
 // A rectangle of cells, which stops just short of `right` and `bottom`.
 pub data Patch { left: Column, top: Row, right: u16, bottom: u16 }
+
+pub const inside = Patch { left: rim, top: rim, right: width - rim, bottom: height - rim }
 
 pub fn Patch.cells(self) -> List<Cell> {
   var cells = List<Cell>()

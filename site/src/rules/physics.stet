@@ -1,6 +1,7 @@
 // Runs every material's rule, wherever the tray is awake.
 import ./grid { Cell, cell_at }
 import ./heat
+import ./ink
 import ./tray { Tray }
 import ./water
 
@@ -24,4 +25,5 @@ pub fn advance(edit tray: Tray) {
 fn advance_cell(edit tray: Tray, cell: Cell) {
   if tray.water[cell] > 0 { water.advance(edit tray, cell) }
   if tray.heat[cell] > 0.0 { heat.advance(edit tray, cell) }
+  if ink.total_at(tray, cell) > 0 { ink.advance(edit tray, cell) }
 }

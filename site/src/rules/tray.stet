@@ -1,7 +1,7 @@
 // Everything that lies in the tray, as layers that have a value for each cell. The tray is tilted a
 // little, so whatever is loose runs toward the bottom row.
 import ./grid { Cell, area, width }
-import ./lead { Depths, Lead }
+import ./lead { Depths, Lead, paper_high }
 import ./noise
 import ./tiles { Tiles }
 
@@ -12,17 +12,30 @@ pub type Temper =
   | quenched  // Water froze it, and it stays as it is until it melts again.
   | recalled  // It's part of an old word.
 
+pub type Pigment = indigo | rose | gold
+
+pub type Layer = List<u8> where it.size == area
+
+fn empty_layer() -> Layer { List.filled(area, u8(0)) }
+
 pub data Tray {
   lead: Lead,
   tempers: List<Temper> = List.filled(area, Temper.cast),
   // In degrees above the room's temperature.
   heat: List<F32> = List.filled(area, F32(0.0)),
-  water: List<u8> = List.filled(area, u8(0)),
+  water: Layer = empty_layer(),
+  // There's a layer for each pigment.
+  ink: [Layer; 3] = [empty_layer(), empty_layer(), empty_layer()],
   tiles: Tiles = Tiles(),
   ticks: Int = 0,
 }
 
 pub fn Tray.new(take depths: Depths) -> Tray { Tray { lead: Lead(depths) } }
+
+// How far the cell would press into a sheet of paper.
+pub fn Tray.relief(self, cell: Cell) -> Int { max(Int(@lead.depths[cell]) - paper_high, 0) }
+
+pub fn Tray.is_raised(self, cell: Cell) -> Bool { @relief(cell) > 0 }
 
 // Whether lead can neither leave this cell nor enter it.
 pub fn Tray.is_held(self, cell: Cell) -> Bool { @tempers[cell] == :quenched or @water[cell] > 0 }

@@ -1,0 +1,52 @@
+// Ink is poured or rolled on. It seeps outward, water rinses it away, and molten lead burns it off.
+import ./grid { Cell, Patch, Point, column_of, disc, row_of }
+import ./heat { melting_point }
+import ./noise { eased, mottle }
+import ./seep { seep }
+import ./tray { Pigment, Tray }
+
+pub const radius = 22.0
+
+pub fn pour(edit tray: Tray, at: Point, pigment: Pigment) {
+  for touch in disc(at, radius) { coat(edit tray, touch.cell, pigment, 2.0 * touch.strength) }
+}
+
+// A roller touches only what's raised. It carries a blend of all the pigments, and leaves alone
+// whatever is well inked already, so that poured colors are kept.
+pub fn roll(edit tray: Tray, patch: Patch) {
+  for cell in patch.cells() {
+    if not tray.is_raised(cell) or total_at(tray, cell) > 160 { continue }
+    (x, y) = (u16(column_of(cell)), u16(row_of(cell)))
+    blush = eased(2.2 * mottle(x + y / 2, y, 170) - 0.6)
+    coat(edit tray, cell, :indigo, 1.0 - blush)
+    coat(edit tray, cell, :rose, blush)
+    coat(edit tray, cell, :gold, 0.8 * eased(2.4 * mottle(x + 900, y, 130) - 1.0))
+  }
+}
+
+fn coat(edit tray: Tray, cell: Cell, pigment: Pigment, strength: F64) {
+  edit layer = tray.ink[Int(pigment)]
+  layer[cell] = max(layer[cell], u8((strength * 255.0).to_int_clamped(0, 255)))
+  tray.tiles.wake(cell)
+}
+
+pub fn total_at(tray: Tray, cell: Cell) -> u16 {
+  u16(tray.ink[0][cell]) + tray.ink[1][cell] + tray.ink[2][cell]
+}
+
+// Takes this much of each pigment off a cell.
+pub fn thin(edit tray: Tray, cell: Cell, amount: u8) {
+  for edit layer in tray.ink { layer[cell] -= min(layer[cell], amount) }
+}
+
+// Advances an inked cell by one tick.
+pub fn advance(edit tray: Tray, cell: Cell) {
+  if tray.heat[cell] >= melting_point {
+    thin(edit tray, cell, 12)
+  } else if tray.water[cell] > 0 {
+    thin(edit tray, cell, 4)
+  } else if not tray.is_raised(cell) {
+    // Ink holds to whatever is raised, and seeps through the low places between.
+    for edit layer in tray.ink { seep(edit layer, edit tray.tiles, cell, 6) }
+  }
+}

@@ -1,0 +1,41 @@
+// Takes a proof from the tray.
+import ./grid { Cell, area, height, width }
+import ./lead { paper_high }
+import ./tray { Layer, Pigment, Tray }
+
+// How much of each pigment the paper took up, at each cell of its printed side.
+pub type Proof { pub readonly ink: [Layer; 3] }
+
+pub fn pull(tray: Tray) -> Proof {
+  // The paper is marked just where the tray, mirrored from left to right, is raised and inked, and
+  // in the same pigments.
+  claim every pigment in 0..3 {
+    every y in 0..height {
+      every x in 0..width {
+        spec under = y * width + (width - 1 - x)
+        spec is_raised = tray.lead.depths[under] > paper_high
+        spec mark = result.ink[pigment][y * width + x]
+        (mark > 0) == (is_raised and tray.ink[pigment][under] > 0)
+          and mark <= tray.ink[pigment][under]
+      }
+    }
+  }
+
+  Proof { ink: [print(tray, :indigo), print(tray, :rose), print(tray, :gold)] }
+}
+
+fn print(tray: Tray, pigment: Pigment) -> Layer {
+  List.filled_by(area, cell => taken_up(tray, opposite(cell), pigment))
+}
+
+fn opposite(cell: Cell) -> Cell {
+  grid.cell_at(grid.mirrored(grid.column_of(cell)), grid.row_of(cell))
+}
+
+// What's barely raised meets the paper lightly, which softens a letter's edge. Rounding up means
+// that it still leaves a mark.
+fn taken_up(tray: Tray, cell: Cell, pigment: Pigment) -> u8 {
+  firm = 200
+  pressure = min(tray.relief(cell), firm)
+  u8((Int(tray.ink[Int(pigment)][cell]) * pressure + firm - 1) / firm)
+}

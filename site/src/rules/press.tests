@@ -1,0 +1,37 @@
+import ./grid { Patch, cell_at, inside }
+import ./ink
+import ./reading { is_legible }
+import ./samples { one_line }
+
+fn legible_words(tray: Tray, text: Str) -> List<Text> {
+  (paper, stencil) = (pull(tray), samples.stencil(:third, text))
+  stencil.words.filter(word => is_legible(paper, stencil, word)).map(word => word.text)
+}
+
+test "inked type prints the line the right way round" {
+  var tray = one_line()
+  ink.roll(edit tray, inside)
+  (paper, stencil) = (pull(tray), samples.stencil(:third, "ask the pleasure"))
+  for offset, coverage in stencil.coverage {
+    expect paper.ink.any(layer => layer[cell_at(0, 230) + offset] > 0) == (coverage > 0)
+  }
+
+  expect legible_words(tray, "ask the pleasure") == ["ask", "the", "pleasure"]
+  expect legible_words(tray, "ask for pleasure") == ["ask", "pleasure"]
+}
+
+test "dry type prints nothing" {
+  expect pull(one_line()).ink.all(layer => layer.all(amount => amount == 0))
+}
+
+test "inking the left of the tray prints the end of the line" {
+  var tray = one_line()
+  ink.roll(edit tray, Patch { ..inside, right: 384 })
+  expect legible_words(tray, "ask the pleasure") == ["pleasure"]
+}
+
+test "no word can be read in a solid blot" {
+  var tray = Tray(List.filled(area, u16(1000)))
+  ink.roll(edit tray, inside)
+  expect legible_words(tray, "ask the pleasure") == []
+}
