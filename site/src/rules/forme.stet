@@ -1,7 +1,7 @@
 // Turns the outline of a line of text into the shape of the metal that would print it.
 import ./blur { blurred }
 import ./grid { Cell, Column, Patch, Row, area, cell_at, mirrored, rim, width }
-import ./lead { Depths, shoulder_high, type_high }
+import ./lead { Depths, pool_high, shoulder_high, type_high }
 
 // Each line owns a band of the tray, from `top` to `bottom`, and its blocks of type stand between
 // `head` and `foot`. Below the last band is a gutter.
@@ -67,14 +67,17 @@ pub fn cast(forme: [Stencil]) -> Depths {
   depths
 }
 
-const pool_high = 300.0
-
 // The least depth that each cell of the band needs for the line to stand again. Remembered letters
 // have no blocks, and rise from a pool that hugs them.
 pub fn Stencil.mould(self) -> List<u16> {
   letters = @backwards()
-  (rises, halo) = (beveled(letters), blurred(letters, width, 4))
-  List.filled_by(letters.size, i => raised(pool_high * min(F64(halo[i]) * 7.0, 1.0), rises[i]))
+  (rises, halo) = (beveled(letters), blurred(letters, width, 6))
+  List.filled_by(letters.size, i => raised(pool_depth(halo[i]), rises[i]))
+}
+
+// The square root gives the pool a rounded lip.
+fn pool_depth(nearness: F32) -> F64 {
+  F64(pool_high) * (F64(nearness) * 9.0 - 0.15).clamp(0.0, 1.0).sqrt()
 }
 
 fn Stencil.backwards(self) -> List<F32> {

@@ -2,9 +2,11 @@
 // make or lose any.
 import ./grid { Cell, area }
 
-// The depth of lead at the face of a letter, and at the block that the letter stands on.
+// The depth of lead at the face of a letter, at the block that a new letter stands on, and in the
+// pool that a remembered one rises from.
 pub const type_high = 1000
-pub const shoulder_high = 420
+pub const shoulder_high = 340
+pub const pool_high = 420
 
 // Paper touches lead that's deeper than this.
 pub const paper_high = 700

@@ -3,7 +3,10 @@ import time { Date }
 import ./forme { Line, Stencil, Word }
 import ./grid { Column, Point, cell_at, width }
 import ./invitation { Invitation, Seed }
+import ./ink
 import ./physics
+import ./press
+import ./reading { is_legible }
 import ./tray { Tray }
 
 pub fn invitation(seed: Seed) -> Invitation {
@@ -43,4 +46,14 @@ pub const middle = Point { x: 384.0, y: 269.0 }
 
 pub fn pass(edit tray: Tray, ticks: Int) {
   for _ in 0..ticks { physics.advance(edit tray) }
+}
+
+// The places that a tool passes over as it crosses the tray.
+pub fn sweep(y: F64) -> List<Point> { List.filled_by(128, i => Point { x: 6.0 * F64(i), y }) }
+
+// The words of `text` that can be read on the third line, once the tray has been inked.
+pub fn legible_words(take tray: Tray, text: Str) -> List<Text> {
+  ink.roll(edit tray, grid.inside)
+  (paper, line) = (press.pull(tray), stencil(:third, text))
+  line.words.filter(word => is_legible(paper, line, word)).map(word => word.text)
 }

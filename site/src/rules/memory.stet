@@ -1,0 +1,142 @@
+// When a line's old words come back. Melting the metal where a word once stood stirs it, and if
+// that metal is then left to cool, the word creeps out of it.
+import ./creep { creep }
+import ./forme { Line, Stencil }
+import ./grid { Patch, cell_at }
+import ./heat
+import ./lead { paper_high }
+import ./tray { Temper, Tray }
+
+// A word takes no notice of heat or water on fewer cells than this.
+const enough_cells = 200
+
+const ticks_between_looks = 6
+const ticks_to_creep = 200
+
+type Stage = asleep | stirred | creeping
+
+type Plot { patch: Patch, stage: Stage = :asleep, has_surfaced: Bool = false }
+
+// The words that one line is trying to remember, and the temper that they'll give its metal. The
+// words that are creeping share their metal, so they all stop together, when `age` reaches `end`.
+pub type Memory {
+  line: Line,
+  mould: List<u16>,
+  plots: List<Plot>,
+  temper: Temper,
+  age: Int = 0,
+  end: Int = 0,
+}
+
+// How a spell of creeping ended.
+pub type Outcome = fell_short | some_words | whole_line
+
+pub fn Memory.new(stencil: Stencil, temper: Temper) -> Memory {
+  plots = List.filled_by(stencil.words.size, i => Plot { patch: stencil.plot(i) })
+  Memory { line: stencil.line, mould: stencil.mould(), plots, temper }
+}
+
+pub fn Memory.is_stirred(self) -> Bool { @plots.any(plot => plot.stage == :stirred) }
+pub fn Memory.is_creeping(self) -> Bool { @plots.any(plot => plot.stage == :creeping) }
+
+// Advances the line by one tick, and returns an outcome if its words have just stopped creeping.
+pub fn Memory.advance(edit self, edit tray: Tray) -> Outcome? {
+  // The lines take turns to look, which spreads the work over the frames.
+  if tray.ticks % ticks_between_looks == Int(@line) { @look_at(tray) }
+  if not @is_creeping() {
+    @age = 0
+    return none
+  }
+
+  @age += 1
+  patches = @plots.filter(plot => plot.stage == :creeping).map(plot => plot.patch)
+  has_enough = creep(edit tray, @line, @mould, patches, @age)
+  if not has_enough {
+    for index in @sleeping_neighbors() { @set_stage(index, :creeping) }
+  }
+
+  if @age >= @end { @finish(edit tray) } else { none }
+}
+
+fn Memory.look_at(edit self, tray: Tray) {
+  neighbors = @sleeping_neighbors()
+  for index in 0..@plots.size {
+    found = survey(tray, Patch { ..@plots[index].patch, top: @line.head, bottom: u16(@line.foot) })
+
+    // Nothing can be melted where there's no metal, so a word there follows its neighbor.
+    is_following = neighbors.has(index) and found.metal < 4 * enough_cells
+    @set_stage(index, if is_following { :creeping } else { next_stage(@plots[index].stage, found) })
+  }
+}
+
+fn Memory.sleeping_neighbors(self) -> List<Int> {
+  List.filled_by(@plots.size, index => index).filter(index => {
+    nearby = @plots[max(index - 1, 0)..min(index + 2, @plots.size)]
+    @plots[index].stage == :asleep and nearby.any(plot => plot.stage == :creeping)
+  })
+}
+
+fn Memory.set_stage(edit self, index: Int, stage: Stage) {
+  if stage == :creeping and @plots[index].stage != :creeping { @end = @age + ticks_to_creep }
+  @plots[index].stage = stage
+}
+
+// How many of a plot's cells have lead in them, and how many of those are in each state.
+type Survey { metal: Int = 0, wet: Int = 0, molten: Int = 0, cooling: Int = 0 }
+
+fn survey(tray: Tray, patch: Patch) -> Survey {
+  var found = Survey {}
+  for y in patch.top..Int(patch.bottom) {
+    for x in patch.left..Int(patch.right) {
+      cell = cell_at(x, y)
+      if tray.lead.depths[cell] == 0 { continue }
+      found.metal += 1
+      if tray.water[cell] > 0 {
+        found.wet += 1
+      } else if heat.is_molten(tray, cell) {
+        found.molten += 1
+      } else if tray.heat[cell] > 250.0 and tray.tempers[cell] == :loose {
+        found.cooling += 1
+      }
+    }
+  }
+
+  found
+}
+
+fn next_stage(stage: Stage, found: Survey) -> Stage {
+  if found.molten >= enough_cells { return :stirred }
+  match stage {
+    :asleep => :asleep
+    :stirred if found.molten >= enough_cells / 4 => :stirred
+    :stirred if found.cooling < enough_cells / 4 => :asleep
+    :stirred | :creeping => if found.wet >= enough_cells { :asleep } else { :creeping }
+  }
+}
+
+fn Memory.finish(edit self, edit tray: Tray) -> Outcome {
+  var has_fallen_short = false
+  for index in 0..@plots.size {
+    if @plots[index].stage != :creeping { continue }
+    patch = @plots[index].patch
+    @set_hard(edit tray, patch)
+    @plots[index] = Plot { patch, has_surfaced: @is_standing(tray, patch) }
+    if not @plots[index].has_surfaced { has_fallen_short = true }
+  }
+
+  if has_fallen_short { return :fell_short }
+  is_whole = @plots.all(plot => plot.has_surfaced and plot.stage == :asleep)
+  if is_whole { :whole_line } else { :some_words }
+}
+
+fn Memory.set_hard(self, edit tray: Tray, patch: Patch) {
+  for cell in patch.cells() {
+    if tray.is_held(cell) { continue }
+    tray.tempers[cell] = if @mould[@line.offset_of(cell)] > 0 { @temper } else { :loose }
+  }
+}
+
+fn Memory.is_standing(self, tray: Tray, patch: Patch) -> Bool {
+  face = patch.cells().filter(cell => @mould[@line.offset_of(cell)] > paper_high)
+  face.count(cell => tray.lead.depths[cell] > paper_high) * 10 >= face.size * 9
+}

@@ -1,0 +1,81 @@
+import ./grid { Point }
+import ./physics
+import ./samples { legible_words, middle, one_line, sweep }
+import ./water
+
+const new_line = "ask the pleasure"
+const old_line = "lost with nine hands"
+
+fn old_memory() -> Memory { Memory(samples.stencil(:third, old_line), :recalled) }
+
+// Returns the outcomes that came in that time.
+fn cool(edit tray: Tray, edit memory: Memory, ticks: Int) -> List<Outcome> {
+  var outcomes = List<Outcome>()
+  for _ in 0..ticks {
+    physics.advance(edit tray)
+    if memory.advance(edit tray) is some(outcome) { outcomes.push(outcome) }
+  }
+
+  outcomes
+}
+
+fn melt_line(edit tray: Tray) {
+  for at in sweep(middle.y) { heat.hold_flame(edit tray, at) }
+}
+
+test "a line that's left alone remembers nothing" {
+  var tray = one_line(), memory = old_memory()
+  expect cool(edit tray, edit memory, 300) == [] and tray.lead == one_line().lead
+}
+
+test "a melted line that cools slowly creeps into its old words" {
+  var tray = one_line(), memory = old_memory()
+  melt_line(edit tray)
+  expect cool(edit tray, edit memory, 400) == [:whole_line]
+  expect legible_words(tray, old_line) == ["lost", "with", "nine", "hands"]
+  expect legible_words(tray, new_line) == []
+}
+
+test "an old word takes the metal of the new words where it stood, and leaves the rest" {
+  var tray = one_line(), memory = old_memory()
+  for _ in 0..8 { heat.hold_flame(edit tray, Point { ..middle, x: 530.0 }) }
+  expect cool(edit tray, edit memory, 400) == [:some_words]
+  expect legible_words(tray, old_line) == ["lost"]
+  expect legible_words(tray, new_line) == ["the", "pleasure"]
+}
+
+test "water freezes the line as it lies, whether it's molten or creeping" {
+  var tray = one_line(), memory = old_memory()
+  melt_line(edit tray)
+  is_creeping = each(false, true)
+  _ = cool(edit tray, edit memory, if is_creeping { 170 } else { 20 })
+  expect memory.is_creeping() == is_creeping and memory.is_stirred() != is_creeping
+
+  as_it_lay = copy tray.lead
+  for at in sweep(middle.y) { water.pour(edit tray, at) }
+  expect cool(edit tray, edit memory, 300) == [] and tray.lead == as_it_lay
+}
+
+// A slab at the right end of the line, where its first word stood.
+fn slab(depth: u16) -> Tray {
+  var depths = List.filled(grid.area, u16(0))
+  for cell in (Patch { left: 500, top: 244, right: 740, bottom: 294 }).cells() {
+    depths[cell] = depth
+  }
+
+  Tray(depths)
+}
+
+test "words that have no metal to melt get theirs from a neighbor" {
+  var tray = slab(600), memory = old_memory()
+  melt_line(edit tray)
+  expect cool(edit tray, edit memory, 450) == [:whole_line]
+  expect legible_words(tray, old_line).size == 4
+}
+
+test "too little metal leaves the words unfinished, and none is made up" {
+  var tray = slab(100), memory = old_memory()
+  melt_line(edit tray)
+  expect cool(edit tray, edit memory, 450) == [:fell_short]
+  expect tray.lead.depths.sum(depth => Int(depth)) == 240 * 50 * 100
+}
