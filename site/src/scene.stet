@@ -1,0 +1,31 @@
+// A shop, and all that it takes to show it on the canvas.
+import browser
+import ./paint/furniture
+import ./paint/picture { Picture }
+import ./paint/shading { shade }
+import ./paint/typeface { typeset }
+import ./rules/grid
+import ./rules/invitation { Invitation }
+import ./rules/past
+import ./rules/shop { Shop }
+
+pub type Scene { pub shop: Shop, picture: Picture }
+
+pub fn Scene.new(couple: Invitation) -> Scene {
+  old_jobs = past.jobs_before(couple).map(job => typeset(job.lines))
+  scene = Scene { shop: Shop([typeset(couple.lines())] + old_jobs), picture: Picture() }
+  scene.picture.repaint((edit pixels) => shade(edit pixels, scene.shop.tray, grid.inside))
+  scene
+}
+
+pub fn Scene.draw(self, pen: CanvasRenderingContext2D) {
+  patches = @shop.tray.tiles.disturbed()
+  if not patches.is_empty() {
+    @picture.repaint((edit pixels) => {
+      for patch in patches { shade(edit pixels, @shop.tray, patch) }
+    })
+  }
+
+  pen.draw_image(@picture.canvas, 0, 0)
+  furniture.draw_wall(pen)
+}
