@@ -1,6 +1,7 @@
 // The things round the tray that are drawn as shapes.
 import browser
-import ../rules/grid { height, rim, width }
+import math { tau }
+import ../rules/grid { Point, height, rim, width }
 
 pub fn draw_wall(pen: CanvasRenderingContext2D) {
   brass = pen.create_linear_gradient(0, 0, 512, 680)
@@ -21,4 +22,13 @@ pub fn draw_wall(pen: CanvasRenderingContext2D) {
 fn outline(pen: CanvasRenderingContext2D, inset: F64, thickness: F64) {
   pen.line_width = thickness
   pen.stroke_rect(inset, inset, F64(width) - 2.0 * inset, F64(height) - 2.0 * inset)
+}
+
+// A ring that shows how far the tool reaches.
+pub fn draw_reach(pen: CanvasRenderingContext2D, at: Point, radius: F64) {
+  pen.stroke_style = "rgb(255 244 220 / 0.45)"
+  pen.line_width = 1
+  pen.begin_path()
+  pen.arc(at.x, at.y, radius, 0, tau)
+  pen.stroke()
 }

@@ -1,0 +1,66 @@
+import test_tabs { BrowserTab, wait }
+import ./steps { color_of, comes_to_say, hold, open_shop, rows, says, sweep, tray }
+
+with test_tabs
+
+fn is_glowing(tab: BrowserTab, x: F64, y: F64) -> Bool {
+  color = color_of(tab, tray, x, y)
+  color.r > 150 and color.r > color.b + 80
+}
+
+test "the tray has lines of pale lead on dark iron" {
+  tab = open_shop()
+  expect color_of(tab, tray, 384.0, 480.0).g < 40
+  expect color_of(tab, tray, 110.0, 170.0).g > 60
+}
+
+test "a line glows under the flame, and remembers as it cools" {
+  set_time_limit(120s)
+  tab = open_shop()
+  sweep(tab, "Flame", rows[2])
+  expect says(tab, "is molten") and is_glowing(tab, 384.0, rows[2])
+  expect not is_glowing(tab, 384.0, rows[3])
+  expect comes_to_say(tab, "beginning to remember")
+  expect comes_to_say(tab, "An old line has surfaced")
+}
+
+test "a quenched line remembers nothing" {
+  set_time_limit(120s)
+  tab = open_shop()
+  sweep(tab, "Flame", rows[2])
+  sweep(tab, "Water", rows[2])
+  expect not is_glowing(tab, 384.0, rows[2])
+  wait(8s)
+  expect says(tab, "frozen as it lay")
+}
+
+test "ink is poured in the chosen color" {
+  tab = open_shop()
+  hold(tab, "Pour rose ink", 200.0, 470.0, 100ms)
+  hold(tab, "Pour indigo ink", 500.0, 470.0, 100ms)
+  (rose, indigo) = (color_of(tab, tray, 200.0, 470.0), color_of(tab, tray, 500.0, 470.0))
+  expect rose.r > rose.b + 20 and indigo.b > indigo.r + 20
+}
+
+test "the keys move the flame, and it goes out if the tray loses the focus" {
+  set_time_limit(120s)
+  tab = open_shop()
+  tab.focus(tray)
+  tab.key_down("space")
+  tab.key_down("right")
+  wait(500ms)
+  tab.key_up("right")
+  expect is_glowing(tab, 470.0, rows[1]) and not is_glowing(tab, 300.0, rows[1])
+  tab.focus("Water")
+  expect comes_to_say(tab, "Something has surfaced")
+}
+
+test "the flame goes out if a touch is interrupted" {
+  set_time_limit(120s)
+  tab = open_shop()
+  tab.finger_down(tray, 384.0, 170.0)
+  wait(300ms)
+  expect says(tab, "is molten")
+  tab.cancel_touch()
+  expect comes_to_say(tab, "Something has surfaced")
+}

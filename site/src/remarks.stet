@@ -1,0 +1,21 @@
+// What the page says about the state of the tray.
+import ./rules/shop { News }
+
+pub table Remark | text: Str {
+  fresh          | "Your invitation is set, backwards, as type must be. Draw the flame along a line."
+  molten         | "The lead is molten. Quench it, or leave it to cool slowly."
+  creeping       | "It is cooling slowly, and beginning to remember…"
+  frozen         | "The lead has frozen as it lay. Melt it again, and it may remember."
+  some_words     | "Something has surfaced. Melt the rest of that line, or ink it and press paper."
+  whole_line     | "An old line has surfaced. Ink it and press paper, then melt it again to go deeper."
+  own_line       | "The lead remembers you, too."
+  fell_short     | "An old word couldn't finish. Its lead is quenched, sealed or run away."
+}
+
+pub fn remark_on(news: News) -> Remark {
+  match news.outcome {
+    :fell_short => :fell_short
+    :some_words => :some_words
+    :whole_line => if news.job == 0 { :own_line } else { :whole_line }
+  }
+}

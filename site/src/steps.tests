@@ -1,0 +1,51 @@
+// What a person does on the page, for the page tests. Places are given in the tray's cells.
+import test_tabs { BrowserTab, TestColor, becomes_true, css, open_tab, wait }
+
+pub const tray = css("#tray")
+
+// The middle of each line.
+pub const rows = [71.0, 169.0, 269.0, 343.0, 417.0]
+
+pub fn open_shop(address: Str = "/") -> BrowserTab {
+  tab = open_tab(address)
+  tab.set_frame_rate(20)
+  wait(200ms)
+  tab
+}
+
+fn scale_of(tab: BrowserTab, canvas: Str) -> F64 { tab.bounding_box(canvas).width / 768.0 }
+
+pub fn point(tab: BrowserTab, x: F64, y: F64) {
+  scale = scale_of(tab, tray)
+  tab.point_at(tray, x * scale, y * scale)
+}
+
+pub fn color_of(tab: BrowserTab, canvas: Str, x: F64, y: F64) -> TestColor {
+  scale = scale_of(tab, canvas)
+  tab.color_at(canvas, x * scale, y * scale)
+}
+
+pub fn stroke(tab: BrowserTab, tool: Str, from: (F64, F64), to: (F64, F64)) {
+  tab.click(tool)
+  point(tab, from.0, from.1)
+  tab.pointer_down()
+  point(tab, to.0, to.1)
+  tab.pointer_up()
+  wait(200ms)
+}
+
+pub fn sweep(tab: BrowserTab, tool: Str, y: F64) { stroke(tab, tool, (20.0, y), (748.0, y)) }
+
+pub fn hold(tab: BrowserTab, tool: Str, x: F64, y: F64, time: Duration) {
+  tab.click(tool)
+  point(tab, x, y)
+  tab.pointer_down()
+  wait(time)
+  tab.pointer_up()
+}
+
+pub fn says(tab: BrowserTab, words: Str) -> Bool { tab.has_text(css("#remark"), words) }
+
+pub fn comes_to_say(tab: BrowserTab, words: Str) -> Bool {
+  becomes_true(15s, () => says(tab, words))
+}

@@ -1,0 +1,20 @@
+canvas {
+  grid-area: tray;
+  width: 100%;
+  height: auto;
+  border-radius: 6px;
+  box-shadow: 0 1.2rem 3rem rgb(0 0 0 / 0.6);
+  cursor: crosshair;
+  touch-action: none;
+  user-select: none;
+}
+
+.words { grid-area: words; min-height: 3.2rem; text-align: center; }
+#remark { font-size: 1.1rem; font-style: italic; }
+#hint { color: var(--faded); font-size: 0.92rem; }
+
+/* There's room for the longest remark, so that the buttons below stay where they are. */
+@media (width < 44rem) {
+  .words { min-height: 6rem; }
+  #remark { font-size: 1rem; }
+}
