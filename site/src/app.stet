@@ -1,5 +1,8 @@
+import site
 import ./views/rack { Rack }
 import ./views/stage { Stage }
+
+const config = site.Config { wasm: ["site/src/engine"] }
 
 view Page() {
   <main class="dark">

@@ -1,4 +1,5 @@
 // What the page says about the state of the tray.
+import ./engine { Report }
 import ./rules/shop { News }
 
 pub table Remark | text: Str {
@@ -12,7 +13,14 @@ pub table Remark | text: Str {
   fell_short     | "An old word couldn't finish. Its lead is quenched, sealed or run away."
 }
 
-pub fn remark_on(news: News) -> Remark {
+pub fn Remark.following(self, report: Report) -> Remark {
+  if report.news is some(news) { return remark_on(news) }
+  if report.is_stirred { return :molten }
+  if report.is_creeping { return :creeping }
+  if self is :molten | :creeping { :frozen } else { self }
+}
+
+fn remark_on(news: News) -> Remark {
   match news.outcome {
     :fell_short => :fell_short
     :some_words => :some_words

@@ -1,21 +1,18 @@
 // A picture the size of the tray, whose pixels the page works out itself.
 import browser
+import ../engine { Strip }
 import ../rules/grid { height, width }
 
-pub type Picture {
-  pub readonly canvas: OffscreenCanvas,
-  pen: OffscreenCanvasRenderingContext2D,
-  image: ImageData,
-}
+pub type Picture { pub readonly canvas: OffscreenCanvas, pen: OffscreenCanvasRenderingContext2D }
 
-pub fn Picture.new() -> Picture {
+pub fn Picture.new(first: Strip) -> Picture {
   canvas = OffscreenCanvas(width, height)
   pen = canvas.get_context("2d") else panic("a new canvas has a 2D context")
-  Picture { canvas, pen, image: pen.create_image_data(width, height) }
+  picture = Picture { canvas, pen }
+  picture.update(first)
+  picture
 }
 
-// `paint` gets four bytes for each pixel, as they were last left.
-pub fn Picture.repaint(self, paint: pure fn(edit [u8]) uses nothing) {
-  @image.data.update(paint)
-  @pen.put_image_data(@image, 0, 0)
+pub fn Picture.update(self, strip: Strip) {
+  @pen.put_image_data(ImageData(Uint8ClampedArray(strip.pixels), width), 0, strip.top)
 }

@@ -1,0 +1,38 @@
+// The work that's done cell by cell, which the page runs as Wasm. The shop stays on this side, and
+// only small reports and finished pixels cross over.
+import ./paint/shading { shade }
+import ./rules/forme { Forme }
+import ./rules/grid { Patch, Row, area, width }
+import ./rules/shop { News, Shop }
+import ./rules/tools { Dab }
+
+pub unique type Engine { shop: Shop, pixels: List<u8> }
+
+export fn start(take jobs: List<Forme>) -> Engine {
+  Engine { shop: Shop(jobs), pixels: List.filled(4 * area, u8(0)) }
+}
+
+pub data Report { news: News?, is_stirred: Bool, is_creeping: Bool }
+
+// Advances the shop by one tick.
+export fn advance(edit engine: Engine, dabs: [Dab]) -> Report {
+  edit shop = engine.shop
+  for dab in dabs { shop.apply(dab) }
+  Report { news: shop.advance(), is_stirred: shop.is_stirred(), is_creeping: shop.is_creeping() }
+}
+
+// Whole rows of a picture, with four bytes for each pixel.
+pub data Strip { top: Row, pixels: List<u8> }
+
+export fn paint_all(edit engine: Engine) -> Strip { paint(edit engine, [grid.inside]) }
+
+export fn paint_changes(edit engine: Engine) -> Strip? {
+  patches = engine.shop.tray.tiles.disturbed()
+  if patches.is_empty() { none } else { paint(edit engine, patches) }
+}
+
+fn paint(edit engine: Engine, patches: [Patch]) -> Strip {
+  for patch in patches { shade(edit engine.pixels, engine.shop.tray, patch) }
+  (top, bottom) = (patches[0].top, Int(patches[patches.size - 1].bottom))
+  Strip { top, pixels: engine.pixels[4 * width * top..4 * width * bottom] }
+}
