@@ -3,7 +3,7 @@ import ./color { Color, rgb, tints }
 import ../rules/grid { Cell, Patch, cell_at, width }
 import ../rules/heat { melting_point }
 import ../rules/noise { eased, mix, speckle }
-import ../rules/tray { Tray }
+import ../rules/tray { Temper, Tray }
 
 const iron = rgb(0.135, 0.12, 0.115)
 const new_lead = rgb(0.93, 0.97, 1.04)
@@ -55,15 +55,18 @@ fn paint_lead(edit color: Color, tray: Tray, cell: Cell) {
   // Metal that has flowed is glossy, so it shows gentler slopes, and quenching leaves it frosted.
   slope = facing(tray.lead.depths, cell, if temper == :cast { 260.0 } else { 70.0 })
   grain = (speckle(cell, 2) - 0.5) * if temper == :quenched { 0.2 } else { 0.04 }
-  body = if temper is :cast | :recalled { 0.33 } else { 0.45 }
-  light = mix(body, 0.82, eased((depth - 560.0) / 400.0))
-    + grain
-    + slope * if slope > 0.0 { 0.5 * slope + 0.12 } else { 0.3 }
-  color.cover(
-    if temper == :recalled { old_lead } else { new_lead },
-    min(depth / 50.0, 1.0),
-    light: light,
-  )
+  shine = slope * if slope > 0.0 { 0.7 * slope + 0.15 } else { 0.32 }
+  face = eased((depth - 560.0) / 400.0)
+  (low, high) = brightness_of(temper)
+  light = mix(low, high, face) + grain + shine
+  color.cover(new_lead, min(depth / 50.0, 1.0), light: light)
+  if temper == :recalled { color.cover(old_lead, face, light: light) }
+}
+
+// How bright lead is where it lies low, and where it stands high. Old words come up tarnished.
+table brightness_of(temper: Temper) -> (F64, F64) {
+  :cast => (0.33, 0.82)
+  else  => (0.44, 0.62)
 }
 
 fn paint_ink(edit color: Color, tray: Tray, cell: Cell) {
@@ -72,7 +75,7 @@ fn paint_ink(edit color: Color, tray: Tray, cell: Cell) {
     if layer[cell] == 0 { continue }
 
     // Each pigment shows in proportion to its share of the ink.
-    amount = F64(layer[cell]) / 255.0
+    amount = (F64(layer[cell]) / 255.0).sqrt()
     total += amount
     gloss = 0.45 * facing(tray.lead.depths, cell, 200.0)
     light = gloss + if tray.is_raised(cell) { 1.12 } else { 0.55 }
@@ -83,10 +86,10 @@ fn paint_ink(edit color: Color, tray: Tray, cell: Cell) {
 fn paint_heat(edit color: Color, tray: Tray, cell: Cell) {
   heat = F64(tray.heat[cell])
   metal = mix(0.16, 1.0, min(F64(tray.lead.depths[cell]) / 90.0, 1.0))
-  light = 0.62 + 0.85 * color.g
+  light = 0.56 + 1.15 * color.g
   color.cover(straw, 0.5 * metal * eased(heat / 260.0), light: 1.25 * color.g)
-  color.cover(ember, 0.85 * metal * eased((heat - 190.0) / 230.0), light: light)
-  color.cover(blaze, 0.9 * metal * metal * eased((heat - melting_point) / 400.0), light: light)
+  color.cover(ember, 0.8 * metal * eased((heat - 230.0) / 260.0), light: light)
+  color.cover(blaze, 0.8 * metal * metal * eased((heat - melting_point) / 400.0), light: light)
 }
 
 fn paint_water(edit color: Color, tray: Tray, cell: Cell) {

@@ -1,7 +1,7 @@
 // Lead that cools slowly creeps into the shape of a mould that isn't there.
-import ./forme { Line }
-import ./grid { Cell, Patch, cell_at, column_of, is_inside, row_of }
-import ./lead { paper_high, pool_high }
+import ./grid { Cell, Patch, cell_at, column_of, row_of }
+import ./lead { pool_high }
+import ./mould { Mould }
 import ./noise { mottle }
 import ./tray { Tray, sides }
 
@@ -21,14 +21,14 @@ type Census {
 
 // Moves the lead in these plots a little closer to the mould. `age` is the number of ticks since
 // they began. Returns false if there's no metal left in them for a letter that needs some.
-pub fn creep(edit tray: Tray, line: Line, mould: [u16], plots: [Patch], age: Int) -> Bool {
-  census = take_census(edit tray, line, mould, plots)
+pub fn creep(edit tray: Tray, mould: Mould, plots: [Patch], age: Int) -> Bool {
+  census = take_census(edit tray, mould, plots)
   var has_enough = true
   for cell in census.short {
     // Starting at different times makes the words spread through the metal, as frost does.
     if F64(age) < 100.0 * mottle(u16(column_of(cell)), u16(row_of(cell)), 36) { continue }
 
-    wanted = mould[line.offset_of(cell)]
+    wanted = mould.wanted(cell)
     is_letter = wanted > pool_high
     sources = if is_letter and census.spare.is_empty() {
       census.pooled[..]
@@ -45,20 +45,18 @@ pub fn creep(edit tray: Tray, line: Line, mould: [u16], plots: [Patch], age: Int
     tray.move_lead(source, cell, min(shortfall(tray.lead.depths[cell], wanted), bite))
   }
 
-  for cell in census.spare {
-    sink(edit tray, cell, mould[line.offset_of(cell)], census.spare)
-  }
+  for cell in census.spare { gather(edit tray, mould, plots, cell, census.spare) }
 
   has_enough
 }
 
-fn take_census(edit tray: Tray, line: Line, mould: [u16], plots: [Patch]) -> Census {
+fn take_census(edit tray: Tray, mould: Mould, plots: [Patch]) -> Census {
   var census = Census {}
   for plot in plots {
     for y in plot.top..Int(plot.bottom) {
       for x in plot.left..Int(plot.right) {
         cell = cell_at(x, y)
-        (depth, wanted) = (tray.lead.depths[cell], mould[line.offset_of(cell)])
+        (depth, wanted) = (tray.lead.depths[cell], mould.wanted(cell))
         if depth == 0 and wanted == 0 or tray.is_held(cell) { continue }
 
         if depth > 0 { tray.heat[cell] = max(tray.heat[cell], creeping_heat) }
@@ -76,21 +74,24 @@ fn take_census(edit tray: Tray, line: Line, mould: [u16], plots: [Patch]) -> Cen
   census
 }
 
-// Lets the metal that the mould has no use for sink into a level pool, too low to print.
-fn sink(edit tray: Tray, cell: Cell, wanted: u16, others: [Cell]) {
+// Metal that the words have no use for gathers into puddles and beads, too low to print.
+fn gather(edit tray: Tray, mould: Mould, plots: [Patch], cell: Cell, others: [Cell]) {
   for side in sides {
     neighbor: Cell = cell + side
-    (depth, beside) = (tray.lead.depths[cell], tray.lead.depths[neighbor])
-    if is_inside(neighbor) and (beside > 0 or depth > pool_high) {
-      tray.move_lead(cell, neighbor, min(shortfall(beside, depth) / 8, shortfall(wanted, depth)))
+    if plots.any(plot => plot.has(neighbor)) {
+      level_out(edit tray, mould, cell, neighbor, 1.0 / 14.0)
     }
   }
 
-  // What's walled in, as in the middle of an O, drains away beneath the letter.
-  other = pick(others, tray.chance(cell))
-  if tray.lead.depths[cell] > max(wanted, pool_high) and tray.lead.depths[other] < pool_high {
-    tray.move_lead(cell, other, min(tray.lead.depths[cell] - wanted, bite))
-  }
+  // It also drains along beneath the letters, or it would be trapped in the middle of an O.
+  level_out(edit tray, mould, cell, pick(others, tray.chance(cell)), 1.0 / 40.0)
+}
+
+fn level_out(edit tray: Tray, mould: Mould, from: Cell, to: Cell, share: F64) {
+  depth = tray.lead.depths[from]
+  fall = mould.level(from, depth) - mould.level(to, tray.lead.depths[to])
+  amount = u16((fall * share).to_int_clamped(0, 40))
+  tray.move_lead(from, to, min(amount, shortfall(mould.wanted(from), depth)))
 }
 
 fn shortfall(depth: u16, wanted: u16) -> u16 { wanted - min(depth, wanted) }

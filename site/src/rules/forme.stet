@@ -69,9 +69,9 @@ pub fn cast(forme: [Stencil]) -> Depths {
 
 // The least depth that each cell of the band needs for the line to stand again. Remembered letters
 // have no blocks, and rise from a pool that hugs them.
-pub fn Stencil.mould(self) -> List<u16> {
+pub fn Stencil.recalled_depths(self) -> List<u16> {
   letters = @backwards()
-  (rises, halo) = (beveled(letters), blurred(letters, width, 6))
+  (rises, halo) = (beveled(letters), blurred(letters, width, 4))
   List.filled_by(letters.size, i => raised(pool_depth(halo[i]), rises[i]))
 }
 

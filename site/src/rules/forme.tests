@@ -3,7 +3,7 @@ import ./samples
 
 test "type is cast backwards, and only the letters stand high enough to print" {
   stencil = samples.stencil(:third, "ask the pleasure")
-  (depths, mould) = (cast([stencil]), stencil.mould())
+  (depths, mould) = (cast([stencil]), stencil.recalled_depths())
   for y in 230..306 {
     for x in 0..768 {
       is_letter = stencil.coverage[(y - 230) * 768 + 767 - x] > 0

@@ -39,6 +39,10 @@ pub data Patch { left: Column, top: Row, right: u16, bottom: u16 }
 
 pub const inside = Patch { left: rim, top: rim, right: width - rim, bottom: height - rim }
 
+pub fn Patch.has(self, cell: Cell) -> Bool {
+  @left <= column_of(cell) < @right and @top <= row_of(cell) < @bottom
+}
+
 pub fn Patch.cells(self) -> List<Cell> {
   var cells = List<Cell>()
   for y in @top..Int(@bottom) {

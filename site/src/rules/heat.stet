@@ -6,10 +6,12 @@ import ./tray { Tray, sides }
 
 pub const melting_point = 327.0
 pub const hottest = 760.0
-pub const flame_radius = 40.0
+pub const flame_radius = 44.0
 
 pub fn hold_flame(edit tray: Tray, at: Point) {
-  for touch in disc(at, flame_radius) { warm(edit tray, touch.cell, 95.0 * touch.strength) }
+  for touch in disc(at, flame_radius) {
+    warm(edit tray, touch.cell, min(150.0 * touch.strength, 85.0))
+  }
 }
 
 // The hotter a cell is, the less it gains, so a pass of the flame melts it and only a flame that
@@ -38,7 +40,7 @@ pub fn advance(edit tray: Tray, cell: Cell) {
 
 fn run(edit tray: Tray, cell: Cell) {
   heat = F64(tray.heat[cell])
-  runniness = ((heat - 400.0) / 250.0).clamp(0.0, 1.0)
+  runniness = ((heat - 380.0) / 320.0).clamp(0.0, 1.0)
   for side in sides {
     neighbor: Cell = cell + side
     if not is_inside(neighbor) { continue }

@@ -5,6 +5,7 @@ import ./forme { Line, Stencil }
 import ./grid { Patch, cell_at }
 import ./heat
 import ./lead { paper_high }
+import ./mould { Mould }
 import ./tray { Temper, Tray }
 
 // A word takes no notice of heat or water on fewer cells than this.
@@ -21,7 +22,7 @@ type Plot { patch: Patch, stage: Stage = :asleep, has_surfaced: Bool = false }
 // words that are creeping share their metal, so they all stop together, when `age` reaches `end`.
 pub type Memory {
   line: Line,
-  mould: List<u16>,
+  mould: Mould,
   plots: List<Plot>,
   temper: Temper,
   age: Int = 0,
@@ -33,7 +34,7 @@ pub type Outcome = fell_short | some_words | whole_line
 
 pub fn Memory.new(stencil: Stencil, temper: Temper) -> Memory {
   plots = List.filled_by(stencil.words.size, i => Plot { patch: stencil.plot(i) })
-  Memory { line: stencil.line, mould: stencil.mould(), plots, temper }
+  Memory { line: stencil.line, mould: Mould(stencil), plots, temper }
 }
 
 pub fn Memory.is_stirred(self) -> Bool { @plots.any(plot => plot.stage == :stirred) }
@@ -50,7 +51,7 @@ pub fn Memory.advance(edit self, edit tray: Tray) -> Outcome? {
 
   @age += 1
   patches = @plots.filter(plot => plot.stage == :creeping).map(plot => plot.patch)
-  has_enough = creep(edit tray, @line, @mould, patches, @age)
+  has_enough = creep(edit tray, @mould, patches, @age)
   if not has_enough {
     for index in @sleeping_neighbors() { @set_stage(index, :creeping) }
   }
@@ -132,11 +133,11 @@ fn Memory.finish(edit self, edit tray: Tray) -> Outcome {
 fn Memory.set_hard(self, edit tray: Tray, patch: Patch) {
   for cell in patch.cells() {
     if tray.is_held(cell) { continue }
-    tray.tempers[cell] = if @mould[@line.offset_of(cell)] > 0 { @temper } else { :loose }
+    tray.tempers[cell] = if @mould.wanted(cell) > 0 { @temper } else { :loose }
   }
 }
 
 fn Memory.is_standing(self, tray: Tray, patch: Patch) -> Bool {
-  face = patch.cells().filter(cell => @mould[@line.offset_of(cell)] > paper_high)
+  face = patch.cells().filter(cell => @mould.wanted(cell) > paper_high)
   face.count(cell => tray.lead.depths[cell] > paper_high) * 10 >= face.size * 9
 }

@@ -22,5 +22,5 @@ pub fn seep(edit layer: [u8], edit tiles: Tiles, cell: Cell, pace: u8) {
 
 fn resistance(cell: Cell) -> Int {
   roughness = mottle(u16(column_of(cell)), u16(row_of(cell) / 2), 9)
-  (4.0 + 26.0 * roughness * roughness + 8.0 * speckle(cell, 0)).to_int_clamped(4, 40)
+  (3.0 + 22.0 * roughness * roughness * roughness + 7.0 * speckle(cell, 0)).to_int_clamped(4, 40)
 }

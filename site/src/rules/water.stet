@@ -3,7 +3,7 @@ import ./grid { Cell, Point, disc }
 import ./seep { seep }
 import ./tray { Tray }
 
-pub const radius = 44.0
+pub const radius = 50.0
 
 pub fn pour(edit tray: Tray, at: Point) {
   for touch in disc(at, radius) {

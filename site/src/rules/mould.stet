@@ -1,0 +1,33 @@
+// The shape that a line's metal remembers.
+import ./forme { Line, Stencil }
+import ./grid { Cell, width }
+import ./lead { pool_high }
+import ./noise { mottle }
+
+// Each list has a value for every cell of the line's band.
+pub type Mould { line: Line, depths: List<u16>, hollows: List<F32> }
+
+pub fn Mould.new(stencil: Stencil) -> Mould {
+  (line, depths) = (stencil.line, stencil.recalled_depths())
+  hollows =
+    List.filled_by(depths.size, i => hollow(line, u16(i % width), u16(line.top + i / width)))
+  Mould { line, depths, hollows }
+}
+
+// How strongly a place draws spare metal. It's uneven, and strongest along the middle of the line.
+fn hollow(line: Line, x: u16, y: u16) -> F32 {
+  off_center = (2.0 * F64(y) - F64(line.head + line.foot)) / F64(line.foot - line.head)
+  bumps = 1100.0 * mottle(x + y / 2, y + x / 3, 23) + 260.0 * mottle(x, y, 10)
+  near_wall = max((F64(x) - F64(width) / 2.0).abs() - 310.0, 0.0)
+  F32(bumps - 560.0 * off_center * off_center - 20.0 * near_wall)
+}
+
+// The least depth that the cell needs for the old words to stand.
+pub fn Mould.wanted(self, cell: Cell) -> u16 { @depths[@line.offset_of(cell)] }
+
+// Spare metal moves from a higher level to a lower one, and is very reluctant to rise above the
+// pool.
+pub fn Mould.level(self, cell: Cell, depth: u16) -> F64 {
+  overflow = max(F64(depth) - F64(pool_high), 0.0)
+  F64(depth) + 6.0 * overflow - F64(@hollows[@line.offset_of(cell)])
+}
