@@ -1,4 +1,5 @@
 import site
+import ./views/proofing { Proofing }
 import ./views/rack { Rack }
 import ./views/stage { Stage }
 
@@ -15,6 +16,7 @@ view Page() {
     <div class="bench">
       <Rack/>
       <Stage/>
+      <div class="press"><Proofing/></div>
     </div>
   </main>
 }

@@ -2,11 +2,14 @@
 // belongs to the frame loop, which copies into vars just what the rest of the page shows.
 import browser
 import time { Date }
+import ./engine { Reading }
 import ./holding
 import ./paint/furniture
 import ./remarks { Remark }
+import ./rules/grid
 import ./rules/invitation { Invitation }
 import ./rules/physics { ticks_a_second }
+import ./rules/presswork { Presswork }
 import ./scene { Scene }
 
 const sample = Invitation {
@@ -20,25 +23,82 @@ const sample = Invitation {
 const most_ticks_a_frame = 3.0
 
 pub var remark = Remark.fresh
+pub var step = Presswork.clear
+pub var reading: Reading? = none
+pub var proofs_pulled = 0
+
+var proof_pen: CanvasRenderingContext2D? = none
+
+pub fn show_proof_on(canvas: HTMLCanvasElement) { @proof_pen = canvas.get_context("2d") }
+
+pub fn roll_ink() {
+  if @step == :clear { @step = :rolling(grid.rim) }
+}
+
+// Someone who's quicker than the roller or the falling paper needn't press again.
+pub action press_or_peel() {
+  skip if running
+
+  match @step {
+    :clear | :rolling(_) => {
+      await until @step == :clear
+      @step = :laying(0.0)
+    }
+    :laying(_) | :pressed => {
+      await until @step is not :laying(_)
+      if @step == :pressed { @step = :peeling(0.0) }
+    }
+    :peeling(_) => {}
+  }
+}
 
 pub fn run(canvas: HTMLCanvasElement) {
   pen = canvas.get_context("2d") else return
   var scene = Scene(sample)
   var last_frame = await Window.next_frame(), ticks_due = 0.5
   loop {
-    scene.draw(pen)
-    if holding.is_over_tray {
-      furniture.draw_reach(pen, holding.hand.at, holding.tool.radius)
-    }
-
+    draw(edit scene, pen)
     now = await Window.next_frame()
     ticks_due += min((now - last_frame) * F64(ticks_a_second) / 1000.0, most_ticks_a_frame)
     last_frame = now
     while ticks_due >= 1.0 {
       ticks_due -= 1.0
-      scene.advance(holding.take_dabs())
+      advance(edit scene)
     }
-
-    @remark = scene.remark
   }
+}
+
+fn advance(edit scene: Scene) {
+  dabs = holding.take_dabs()
+  scene.advance(dabs, @step)
+
+  is_pressing = holding.hand.grip is not none or not dabs.is_empty()
+  next = @step.next(if is_pressing { holding.hand.at.x } else { none })
+  match (@step, next) {
+    (:laying(_), :pressed) => {
+      scene.pull_proof()
+      scene.remark = :pressed
+    }
+    (:peeling(_), :clear) => {
+      @reading = scene.reading()
+      @proofs_pulled += 1
+      scene.remark = :pulled
+    }
+    else => {}
+  }
+
+  @step = next
+  @remark = scene.remark
+}
+
+fn draw(edit scene: Scene, pen: CanvasRenderingContext2D) {
+  scene.draw(pen, @step)
+
+  // The last proof stays on show until the new one has been peeled away.
+  if @step.covers_tray() { return }
+  if holding.is_over_tray {
+    furniture.draw_reach(pen, holding.hand.at, holding.tool.radius)
+  }
+
+  if @proof_pen is some(proof_pen) { scene.draw_proof(proof_pen) }
 }

@@ -1,6 +1,7 @@
 // The work that's done cell by cell, which the page runs as Wasm. The shop stays on this side, and
 // only small reports and finished pixels cross over.
 import ./paint/shading { shade }
+import ./paint/watercolor { Watercolor }
 import ./rules/forme { Forme }
 import ./rules/grid { Patch, Row, area, width }
 import ./rules/shop { News, Shop }
@@ -21,6 +22,8 @@ export fn advance(edit engine: Engine, dabs: [Dab]) -> Report {
   Report { news: shop.advance(), is_stirred: shop.is_stirred(), is_creeping: shop.is_creeping() }
 }
 
+export fn roll_ink(edit engine: Engine, patch: Patch) { engine.shop.roll_ink(patch) }
+
 // Whole rows of a picture, with four bytes for each pixel.
 pub data Strip { top: Row, pixels: List<u8> }
 
@@ -35,4 +38,25 @@ fn paint(edit engine: Engine, patches: [Patch]) -> Strip {
   for patch in patches { shade(edit engine.pixels, engine.shop.tray, patch) }
   (top, bottom) = (patches[0].top, Int(patches[patches.size - 1].bottom))
   Strip { top, pixels: engine.pixels[4 * width * top..4 * width * bottom] }
+}
+
+// What can be read on a proof.
+pub data Reading { is_blank: Bool, lines: List<Text> }
+
+pub unique type Sheet { watercolor: Watercolor, reading: Reading }
+
+export fn pull_proof(edit engine: Engine) -> Sheet {
+  (print, lines) = engine.shop.pull_proof()
+  is_blank = print.ink.all(layer => layer.all(amount => amount == 0))
+  Sheet { watercolor: Watercolor(print), reading: Reading { is_blank, lines } }
+}
+
+export fn reading_of(sheet: Sheet) -> Reading { sheet.reading }
+
+export fn paint_front(sheet: Sheet, bloom: F64) -> Strip {
+  Strip { top: 0, pixels: sheet.watercolor.front(bloom) }
+}
+
+export fn paint_back(sheet: Sheet, engine: Engine) -> Strip {
+  Strip { top: 0, pixels: sheet.watercolor.back(engine.shop.tray) }
 }

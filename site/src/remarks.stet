@@ -9,6 +9,8 @@ pub table Remark | text: Str {
   frozen         | "The lead has frozen as it lay. Melt it again, and it may remember."
   some_words     | "Something has surfaced. Melt the rest of that line, or ink it and press paper."
   whole_line     | "An old line has surfaced. Ink it and press paper, then melt it again to go deeper."
+  pressed        | "The paper is down. Drag across it to peel it away."
+  pulled         | "The proof is pulled. Melt a line, and see what else the lead has held."
   own_line       | "The lead remembers you, too."
   fell_short     | "An old word couldn't finish. Its lead is quenched, sealed or run away."
 }

@@ -1,15 +1,34 @@
 // A running shop, and all that it takes to show it on the canvas.
 import browser
-import ./engine { Engine }
+import ./engine { Engine, Reading, Sheet }
 import ./paint/furniture
 import ./paint/picture { Picture }
+import ./paint/sheet
 import ./paint/typeface { typeset }
 import ./remarks { Remark }
 import ./rules/invitation { Invitation }
 import ./rules/past
+import ./rules/presswork { Presswork }
 import ./rules/tools { Dab }
 
-pub type Scene { shop: Engine, picture: Picture, pub readonly remark: Remark = :fresh }
+const ticks_to_bloom = 220
+
+// The latest proof. `age` is in ticks, and `front` was last painted at `painted_age`.
+type Pulled {
+  paper: Sheet,
+  reading: Reading,
+  back: Picture,
+  front: Picture,
+  age: Int = 0,
+  painted_age: Int = 0,
+}
+
+pub type Scene {
+  shop: Engine,
+  picture: Picture,
+  pulled: Pulled? = none,
+  pub remark: Remark = :fresh,
+}
 
 pub fn Scene.new(couple: Invitation) -> Scene {
   old_jobs = past.jobs_before(couple).map(job => typeset(job.lines))
@@ -18,13 +37,49 @@ pub fn Scene.new(couple: Invitation) -> Scene {
 }
 
 // Advances the scene by one tick.
-pub fn Scene.advance(edit self, dabs: [Dab]) {
+pub fn Scene.advance(edit self, dabs: [Dab], step: Presswork) {
+  if step != :pressed and edit @pulled is some(it) { it.age = min(it.age + 1, ticks_to_bloom) }
+  if step.covers_tray() { return }
+
+  if step.under_roller() is some(patch) { engine.roll_ink(edit @shop, patch) }
   report = engine.advance(edit @shop, dabs)
   @remark = @remark.following(report)
 }
 
-pub fn Scene.draw(edit self, pen: CanvasRenderingContext2D) {
+pub fn Scene.pull_proof(edit self) {
+  paper = engine.pull_proof(edit @shop)
+  back = Picture(engine.paint_back(paper, @shop))
+  front = Picture(engine.paint_front(paper, 0.0))
+  @pulled = Pulled { reading: engine.reading_of(paper), paper, back, front }
+}
+
+pub fn Scene.reading(self) -> Reading? { @pulled?.reading }
+
+pub fn Scene.draw(edit self, pen: CanvasRenderingContext2D, step: Presswork) {
   if engine.paint_changes(edit @shop) is some(strip) { @picture.update(strip) }
+  if edit @pulled is some(it) { it.repaint() }
   pen.draw_image(@picture.canvas, 0, 0)
   furniture.draw_wall(pen)
+  match step {
+    :clear => {}
+    :rolling(row) => sheet.draw_roller(pen, F64(row))
+    :laying(share) => sheet.draw_falling(pen, share)
+    :pressed => @draw_paper(pen, 0.0)
+    :peeling(fold) => @draw_paper(pen, fold)
+  }
+}
+
+fn Scene.draw_paper(self, pen: CanvasRenderingContext2D, fold: F64) {
+  if @pulled is some(it) { sheet.draw_folded(pen, it.back, it.front, fold) }
+}
+
+pub fn Scene.draw_proof(self, pen: CanvasRenderingContext2D) {
+  if @pulled is some(it) { pen.draw_image(it.front.canvas, 0, 0) }
+}
+
+// The wash spreads slowly and is costly to paint, so every fourth tick will do.
+fn Pulled.repaint(edit self) {
+  if @age / 4 == @painted_age / 4 { return }
+  @painted_age = @age
+  @front.update(engine.paint_front(@paper, F64(@age) / F64(ticks_to_bloom)))
 }

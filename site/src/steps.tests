@@ -49,3 +49,27 @@ pub fn says(tab: BrowserTab, words: Str) -> Bool { tab.has_text(css("#remark"), 
 pub fn comes_to_say(tab: BrowserTab, words: Str) -> Bool {
   becomes_true(15s, () => says(tab, words))
 }
+
+// Melts these rows, and lets them cool.
+pub fn recall(tab: BrowserTab, ys: [F64]) {
+  for y in ys { sweep(tab, "Flame", y) }
+  expect becomes_true(20s, () => not says(tab, "molten") and not says(tab, "cooling"))
+}
+
+pub fn press_paper(tab: BrowserTab) {
+  tab.click("Press paper")
+  expect comes_to_say(tab, "The paper is down")
+  tab.click("Peel it away")
+  wait(1500ms)
+}
+
+pub fn caption(tab: BrowserTab) -> List<Text> {
+  tab.texts(css("figcaption"))[0].split_text(" / ").list().map(line => "{line}")
+}
+
+// Inks the type, pulls a proof, and returns the lines that can be read on it.
+pub fn print(tab: BrowserTab) -> List<Text> {
+  tab.click("Roll ink")
+  press_paper(tab)
+  caption(tab)
+}

@@ -10,6 +10,7 @@ canvas {
 }
 
 .words { grid-area: words; min-height: 3.2rem; text-align: center; }
+.words p { margin: 0; }
 #remark { font-size: 1.1rem; font-style: italic; }
 #hint { color: var(--faded); font-size: 0.92rem; }
 

@@ -1,0 +1,34 @@
+section { display: grid; gap: 0.9rem; }
+.buttons { display: grid; grid-template-columns: 1fr 1fr; gap: 0.6rem; }
+.buttons button { min-height: 2.7rem; font-size: 1.05rem; }
+figure { display: grid; gap: 0.7rem; margin: 0; }
+
+.slot {
+  display: grid;
+  place-items: center;
+  width: 100%;
+  aspect-ratio: 3 / 2;
+  border-radius: 4px;
+  outline: 1px dashed rgb(210 178 115 / 0.35);
+  outline-offset: -8px;
+}
+
+.slot p { max-width: 15rem; color: var(--faded); font-style: italic; text-align: center; }
+
+canvas {
+  width: 100%;
+  height: auto;
+  border-radius: 2px;
+  box-shadow: 0 0.6rem 1.6rem rgb(0 0 0 / 0.55);
+  rotate: 0.8deg;
+}
+
+figcaption { color: var(--faded); font-size: 0.88rem; line-height: 1.35; text-align: center; }
+
+@media (prefers-reduced-motion: no-preference) {
+  canvas { animation: land 0.5s ease-out; }
+}
+
+@keyframes land {
+  from { opacity: 0; translate: -3rem 0; rotate: -3deg; }
+}

@@ -1,0 +1,50 @@
+// The roller, the paper, and the latest proof.
+import browser
+import icons { Icon }
+import ../bench
+import ../engine { Reading }
+import ../rules/grid
+
+fn caption_for(reading: Reading) -> Text {
+  if reading.is_blank {
+    return "The paper came away blank. Only what is raised and inked will print."
+  }
+
+  if reading.lines.is_empty() { return "There are marks, but no whole word can be read." }
+  reading.lines.join(" / ")
+}
+
+pub view Proofing() {
+  <section aria-label="The press">
+    <div class="buttons">
+      <button disabled={bench.step.covers_tray()} on.click={bench.roll_ink()}>
+        <Icon name={icons.paint_roller}/>
+        "Roll ink"
+      </button>
+      <button class="primary" on.click={bench.press_or_peel()}>
+        <Icon name={icons.scroll}/>
+        if bench.step.covers_tray() { "Peel it away" } else { "Press paper" }
+      </button>
+    </div>
+    <figure>
+      <div class="slot">
+        if bench.reading is not none {
+          <canvas
+            id="proof"
+            key={bench.proofs_pulled}
+            width={grid.width}
+            height={grid.height}
+            role="img"
+            aria-label="The proof"
+            on.mount={bench.show_proof_on(element)}
+          ></canvas>
+        } else {
+          <p>"Roll ink over the type, press paper on it, and your proof will dry here."</p>
+        }
+      </div>
+      if bench.reading is some(reading) {
+        <figcaption aria-live="polite">{caption_for(reading)}</figcaption>
+      }
+    </figure>
+  </section>
+}
