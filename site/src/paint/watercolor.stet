@@ -14,28 +14,25 @@ const cream = rgb(0.98, 0.96, 0.915)
 pub type Watercolor { print: Proof, tooth: List<F32>, soak: List<List<F32>> }
 
 pub fn Watercolor.new(take print: Proof) -> Watercolor {
-  tooth = List.filled_by(area, cell => {
-    F32(0.6 * mottle(u16(column_of(cell)), u16(row_of(cell)), 3) + 0.4 * speckle(cell, 3))
-  })
-
-  soak = List.filled_by(3, pigment => soak_from(print.ink[pigment], u16(1000 * pigment)))
+  tooth = List.filled_by(area, cell => F32(0.6 * mottle(cell, 3.0) + 0.4 * speckle(cell, 3)))
+  soak = List.filled_by(3, pigment => soak_from(print.ink[pigment], u8(3 * pigment)))
   Watercolor { print, tooth, soak }
 }
 
-// Each pigment has its own `shift`, so that they wander apart, as real ones do.
-fn soak_from(ink: [u8], shift: u16) -> List<F32> {
+// Each pigment has its own `pattern`, so that they wander apart, as real ones do.
+fn soak_from(ink: [u8], pattern: u8) -> List<F32> {
   spread = blurred(ink.map(amount => F32(amount) / 255.0), width, 19)
   List.filled_by(area, cell => {
-    (x, y) = (u16(column_of(cell)), u16(row_of(cell)))
-    across = (F64(x) + wander(x + shift, y)).to_int_clamped(0, width - 1)
-    down = (F64(y) + wander(x + shift, y + 700)).to_int_clamped(0, height - 1)
-    dampness = mottle(x + shift + y / 2, y + 1500, 90)
-    spread[cell_at(across, down)] * F32(0.15 + 2.0 * dampness * dampness)
+    at = grid.point_of(cell)
+    x = (at.x + wander(cell, pattern)).to_int_clamped(0, width - 1)
+    y = (at.y + wander(cell, pattern + 1)).to_int_clamped(0, height - 1)
+    dampness = mottle(cell, 90.0, pattern: pattern + 2)
+    spread[cell_at(x, y)] * F32(0.15 + 2.0 * dampness * dampness)
   })
 }
 
-fn wander(x: u16, y: u16) -> F64 {
-  56.0 * mottle(x + y / 3, y, 61) + 18.0 * mottle(x, y + x / 3, 17) + 7.0 * mottle(x, y, 5) - 40.5
+fn wander(cell: Cell, pattern: u8) -> F64 {
+  [61.0, 17.0, 6.0].sum(size => size * (mottle(cell, size, pattern: pattern) - 0.5))
 }
 
 // `bloom` goes from 0, as the paper is lifted, to 1 when it's dry.

@@ -1,5 +1,5 @@
 // Lead that cools slowly creeps into the shape of a mould that isn't there.
-import ./grid { Cell, Patch, cell_at, column_of, row_of }
+import ./grid { Cell, Patch, cell_at }
 import ./lead { pool_high }
 import ./mould { Mould }
 import ./noise { mottle }
@@ -26,7 +26,7 @@ pub fn creep(edit tray: Tray, mould: Mould, plots: [Patch], age: Int) -> Bool {
   var has_enough = true
   for cell in census.short {
     // Starting at different times makes the words spread through the metal, as frost does.
-    if F64(age) < 100.0 * mottle(u16(column_of(cell)), u16(row_of(cell)), 36) { continue }
+    if F64(age) < 100.0 * mottle(cell, 36.0) { continue }
 
     wanted = mould.wanted(cell)
     is_letter = wanted > pool_high

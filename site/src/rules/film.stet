@@ -1,6 +1,6 @@
 // How a thin layer of thick liquid, such as molten lead or wax, moves between neighboring cells.
-import ./grid { Cell, column_of, row_of, width }
-import ./noise { eased, mottle }
+import ./grid { Cell, width }
+import ./noise { eased, streaks }
 
 // A film that's thinner than this clings to the tray, which gives a puddle its edge.
 const clinging_depth = 70.0
@@ -33,6 +33,4 @@ fn pressure(depths: [u16], cell: Cell) -> F64 {
 }
 
 // The tray is slicker in some lanes than in others, so a sheet of liquid breaks into drips.
-fn slickness(cell: Cell) -> F64 {
-  0.62 * eased(2.2 * mottle(u16(column_of(cell)), u16(row_of(cell) / 9), 13) - 1.0)
-}
+fn slickness(cell: Cell) -> F64 { 0.62 * eased(2.2 * streaks(cell, 13.0, 117.0) - 1.0) }

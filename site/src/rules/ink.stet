@@ -1,5 +1,5 @@
 // Ink is poured or rolled on. It seeps outward, water rinses it away, and molten lead burns it off.
-import ./grid { Cell, Patch, Point, column_of, disc, row_of }
+import ./grid { Cell, Patch, Point, disc }
 import ./heat { melting_point }
 import ./noise { eased, mottle }
 import ./seep { seep }
@@ -16,11 +16,10 @@ pub fn pour(edit tray: Tray, at: Point, pigment: Pigment) {
 pub fn roll(edit tray: Tray, patch: Patch) {
   for cell in patch.cells() {
     if not tray.is_raised(cell) or total_at(tray, cell) > 160 { continue }
-    (x, y) = (u16(column_of(cell)), u16(row_of(cell)))
-    blush = eased(2.2 * mottle(x + y / 2, y, 170) - 0.6)
+    blush = eased(2.2 * mottle(cell, 150.0) - 0.7)
     coat(edit tray, cell, :indigo, 1.0 - blush)
     coat(edit tray, cell, :rose, blush)
-    coat(edit tray, cell, :gold, 0.8 * eased(2.4 * mottle(x + 900, y, 130) - 1.0))
+    coat(edit tray, cell, :gold, 0.8 * eased(2.4 * mottle(cell, 120.0, pattern: 1) - 1.2))
   }
 }
 

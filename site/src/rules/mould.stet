@@ -1,6 +1,6 @@
 // The shape that a line's metal remembers.
 import ./forme { Line, Stencil }
-import ./grid { Cell, width }
+import ./grid { Cell, cell_at, point_of, width }
 import ./lead { pool_high }
 import ./noise { mottle }
 
@@ -9,16 +9,16 @@ pub type Mould { line: Line, depths: List<u16>, hollows: List<F32> }
 
 pub fn Mould.new(stencil: Stencil) -> Mould {
   (line, depths) = (stencil.line, stencil.recalled_depths())
-  hollows =
-    List.filled_by(depths.size, i => hollow(line, u16(i % width), u16(line.top + i / width)))
+  hollows = List.filled_by(depths.size, offset => hollow(line, cell_at(0, line.top) + offset))
   Mould { line, depths, hollows }
 }
 
 // How strongly a place draws spare metal. It's uneven, and strongest along the middle of the line.
-fn hollow(line: Line, x: u16, y: u16) -> F32 {
-  off_center = (2.0 * F64(y) - F64(line.head + line.foot)) / F64(line.foot - line.head)
-  bumps = 1100.0 * mottle(x + y / 2, y + x / 3, 23) + 260.0 * mottle(x, y, 10)
-  near_wall = max((F64(x) - F64(width) / 2.0).abs() - 310.0, 0.0)
+fn hollow(line: Line, cell: Cell) -> F32 {
+  at = point_of(cell)
+  off_center = (2.0 * at.y - F64(line.head + line.foot)) / F64(line.foot - line.head)
+  bumps = 1100.0 * mottle(cell, 20.0) + 260.0 * mottle(cell, 11.0)
+  near_wall = max((at.x - F64(width) / 2.0).abs() - 310.0, 0.0)
   F32(bumps - 560.0 * off_center * off_center - 20.0 * near_wall)
 }
 

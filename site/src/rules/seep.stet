@@ -1,6 +1,6 @@
 // How a thin liquid, such as ink or water, creeps out from where it was poured.
-import ./grid { Cell, column_of, is_inside, row_of, width }
-import ./noise { mottle, speckle }
+import ./grid { Cell, is_inside, width }
+import ./noise { speckle, streaks }
 import ./tiles { Tiles }
 import ./tray { sides }
 
@@ -21,6 +21,6 @@ pub fn seep(edit layer: [u8], edit tiles: Tiles, cell: Cell, pace: u8) {
 }
 
 fn resistance(cell: Cell) -> Int {
-  roughness = mottle(u16(column_of(cell)), u16(row_of(cell) / 2), 9)
+  roughness = streaks(cell, 7.0, 16.0)
   (3.0 + 22.0 * roughness * roughness * roughness + 7.0 * speckle(cell, 0)).to_int_clamped(4, 40)
 }
