@@ -1,4 +1,5 @@
 import site
+import ./views/order_form { OrderForm }
 import ./views/proofing { Proofing }
 import ./views/rack { Rack }
 import ./views/stage { Stage }
@@ -12,6 +13,7 @@ view Page() {
         <h1>"What the Lead Remembers"</h1>
         <p>"Your invitation, set in metal that has been melted down many times."</p>
       </hgroup>
+      <OrderForm/>
     </header>
     <div class="bench">
       <Rack/>

@@ -1,23 +1,15 @@
 // Runs the scene, a frame at a time. The scene is megabytes that change at every tick, so it
 // belongs to the frame loop, which copies into vars just what the rest of the page shows.
 import browser
-import time { Date }
 import ./engine { Reading }
 import ./holding
+import ./order
 import ./paint/furniture
 import ./remarks { Remark }
 import ./rules/grid
-import ./rules/invitation { Invitation }
 import ./rules/physics { ticks_a_second }
 import ./rules/presswork { Presswork }
 import ./scene { Scene }
-
-const sample = Invitation {
-  first: "Nora",
-  second: "Elias",
-  date: Date { year: 2027, month: 6, day: 12 },
-  seed: 7,
-}
 
 // A slow device runs the tray in slow motion, since catching up would only slow it more.
 const most_ticks_a_frame = 3.0
@@ -54,7 +46,8 @@ pub action press_or_peel() {
 
 pub fn run(canvas: HTMLCanvasElement) {
   pen = canvas.get_context("2d") else return
-  var scene = Scene(sample)
+  clear_away()
+  var scene = Scene(order.couple)
   var last_frame = await Window.next_frame(), ticks_due = 0.5
   loop {
     draw(edit scene, pen)
@@ -66,6 +59,13 @@ pub fn run(canvas: HTMLCanvasElement) {
       advance(edit scene)
     }
   }
+}
+
+fn clear_away() {
+  press_or_peel.stop()
+  holding.let_go()
+  @step = :clear
+  @reading = none
 }
 
 fn advance(edit scene: Scene) {

@@ -3,11 +3,13 @@ import browser
 import ./rack { hint_for }
 import ../bench
 import ../holding
+import ../order
 import ../rules/grid
 
 pub view Stage() {
   <canvas
     id="tray"
+    key={order.castings}
     width={grid.width}
     height={grid.height}
     tabindex="0"

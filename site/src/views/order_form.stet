@@ -1,0 +1,34 @@
+// The form for the two names, the date and the seed.
+import time { Date }
+import ../order
+import ../rules/invitation { Invitation, Seed, longest_name, name_from }
+
+pub view OrderForm() {
+  var first: Text = order.couple.first
+  var second: Text = order.couple.second
+  var date: Date? = order.couple.date
+  var seed: Seed? = order.couple.seed
+  var problem = ""
+
+  fn submit() {
+    @problem = match (name_from(@first), name_from(@second), @date, @seed) {
+      (none, _, _, _) | (_, none, _, _) =>
+        "The printer needs two names, of up to {longest_name} letters each."
+      (_, _, none, _) => "The printer needs a date."
+      (_, _, _, none) => "Choose a seed from 1 to 9999."
+      (some(one), some(other), some(day), some(number)) => {
+        order.set_type(Invitation { first: one, second: other, date: day, seed: number })
+        ""
+      }
+    }
+  }
+
+  <form on.submit={submit()}>
+    <label>"Your name" <input autocomplete="off" value={edit @first}/></label>
+    <label>"Their name" <input autocomplete="off" value={edit @second}/></label>
+    <label>"The day" <input type="date" max="9999-12-31" value={edit @date}/></label>
+    <label>"Seed" <input inputmode="numeric" value={edit @seed}/></label>
+    <button>"Set the type"</button>
+    if not @problem.is_empty() { <p role="alert" class="danger">{@problem}</p> }
+  </form>
+}

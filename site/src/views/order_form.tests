@@ -1,0 +1,70 @@
+import test_tabs { css, role, wait }
+import ../steps { open_shop, print, rows, says, sweep }
+
+with test_tabs
+
+test "the names and the date are set in type, and kept in the address" {
+  set_time_limit(120s)
+  tab = open_shop()
+  tab.type("Your name", " Zoë  Ann ")
+  tab.type("Their name", "Иван")
+  tab.type("The day", "2028-02-29")
+  tab.type("Seed", "12")
+  tab.click("Set the type")
+  wanted: List<Text> = [
+    "Zoë Ann & Иван",
+    "ask the pleasure of your company",
+    "at their wedding, on Tuesday",
+    "the 29th of February, 2028",
+  ]
+  expect print(tab)[1..] == wanted
+
+  tab.reload()
+  expect tab.value("Your name") == "Zoë Ann" and tab.value("Seed") == "12"
+  expect print(tab)[1..] == wanted
+}
+
+test "a half-filled form says what it needs, and leaves the tray alone" {
+  tab = open_shop()
+  sweep(tab, "Flame", rows[2])
+  for (field, text, problem) in [
+    ("Seed", "", "Choose a seed from 1 to 9999."),
+    ("The day", "", "The printer needs a date."),
+    ("Their name", " ", "The printer needs two names, of up to 24 letters each."),
+    (
+      "Their name",
+      "Wolfeschlegelsteinhausenb",
+      "The printer needs two names, of up to 24 letters each.",
+    ),
+  ] {
+    tab.type(field, text)
+    tab.click("Set the type")
+    expect tab.texts(role(:alert)) == [problem]
+  }
+
+  expect says(tab, "molten") and tab.address() == "/"
+}
+
+test "the longest names still print legibly" {
+  set_time_limit(120s)
+  (first, second) = ("W".repeat(24), "Wolfeschlegelsteinhausen")
+  tab = open_shop(address: "/?first={first}&second={second}")
+  expect print(tab)[1] == "{first} & {second}"
+}
+
+test "what's wrong in an address is replaced, and the rest is kept" {
+  tab = open_shop(address: "/?first=%20&second=Ada&date=2027-02-30&seed=0")
+  values = ["Your name", "Their name", "The day", "Seed"].map(field => tab.value(field))
+  expect values == ["Nora", "Ada", "2027-06-12", "7"]
+}
+
+test "setting the type while paper is on its way, or down, starts afresh" {
+  tab = open_shop()
+  tab.click("Roll ink")
+  tab.click("Press paper")
+  wait(each(100ms, 2s))
+  tab.click("Set the type")
+  wait(3s)
+  expect tab.is_visible("Press paper") and says(tab, "Your invitation is set")
+  expect tab.count(css("#proof")) == 0
+}
