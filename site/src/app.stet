@@ -3,6 +3,7 @@ import ./views/order_form { OrderForm }
 import ./views/proofing { Proofing }
 import ./views/rack { Rack }
 import ./views/stage { Stage }
+import ./views/tale { Tale }
 
 const config = site.Config { wasm: ["site/src/engine"] }
 
@@ -20,5 +21,6 @@ view Page() {
       <Stage/>
       <div class="press"><Proofing/></div>
     </div>
+    <Tale/>
   </main>
 }

@@ -3,6 +3,7 @@
 import browser
 import ./engine { Reading }
 import ./holding
+import ./notebook
 import ./order
 import ./paint/furniture
 import ./remarks { Remark }
@@ -47,7 +48,7 @@ pub action press_or_peel() {
 pub fn run(canvas: HTMLCanvasElement) {
   pen = canvas.get_context("2d") else return
   clear_away()
-  var scene = Scene(order.couple)
+  var scene = Scene(order.couple, notebook.found)
   var last_frame = await Window.next_frame(), ticks_due = 0.5
   loop {
     draw(edit scene, pen)
@@ -81,6 +82,7 @@ fn advance(edit scene: Scene) {
     }
     (:peeling(_), :clear) => {
       @reading = scene.reading()
+      if @reading is some(latest) { notebook.note(latest.found) }
       @proofs_pulled += 1
       scene.remark = :pulled
     }

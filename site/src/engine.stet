@@ -5,12 +5,13 @@ import ./paint/watercolor { Watercolor }
 import ./rules/forme { Forme }
 import ./rules/grid { Patch, Row, area, width }
 import ./rules/shop { News, Shop }
+import ./rules/story { WordId }
 import ./rules/tools { Dab }
 
 pub unique type Engine { shop: Shop, pixels: List<u8> }
 
-export fn start(take jobs: List<Forme>) -> Engine {
-  Engine { shop: Shop(jobs), pixels: List.filled(4 * area, u8(0)) }
+export fn start(take jobs: List<Forme>, found: [WordId]) -> Engine {
+  Engine { shop: Shop(jobs, found), pixels: List.filled(4 * area, u8(0)) }
 }
 
 pub data Report { news: News?, is_stirred: Bool, is_creeping: Bool }
@@ -40,15 +41,16 @@ fn paint(edit engine: Engine, patches: [Patch]) -> Strip {
   Strip { top, pixels: engine.pixels[4 * width * top..4 * width * bottom] }
 }
 
-// What can be read on a proof.
-pub data Reading { is_blank: Bool, lines: List<Text> }
+// What can be read on a proof, and every word that has been read so far.
+pub data Reading { is_blank: Bool, lines: List<Text>, found: List<WordId> }
 
 pub unique type Sheet { watercolor: Watercolor, reading: Reading }
 
 export fn pull_proof(edit engine: Engine) -> Sheet {
   (print, lines) = engine.shop.pull_proof()
   is_blank = print.ink.all(layer => layer.all(amount => amount == 0))
-  Sheet { watercolor: Watercolor(print), reading: Reading { is_blank, lines } }
+  found = engine.shop.found.keys()
+  Sheet { watercolor: Watercolor(print), reading: Reading { is_blank, lines, found } }
 }
 
 export fn reading_of(sheet: Sheet) -> Reading { sheet.reading }

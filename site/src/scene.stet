@@ -9,6 +9,7 @@ import ./remarks { Remark }
 import ./rules/invitation { Invitation }
 import ./rules/past
 import ./rules/presswork { Presswork }
+import ./rules/story { WordId }
 import ./rules/tools { Dab }
 
 const ticks_to_bloom = 220
@@ -30,9 +31,9 @@ pub type Scene {
   pub remark: Remark = :fresh,
 }
 
-pub fn Scene.new(couple: Invitation) -> Scene {
+pub fn Scene.new(couple: Invitation, found: [WordId]) -> Scene {
   old_jobs = past.jobs_before(couple).map(job => typeset(job.lines))
-  var shop = engine.start([typeset(couple.lines())] + old_jobs)
+  var shop = engine.start([typeset(couple.lines())] + old_jobs, found)
   Scene { picture: Picture(engine.paint_all(edit shop)), shop }
 }
 

@@ -3,7 +3,7 @@ import browser
 import unicode
 import ../rules/forme { Forme, Line, Stencil, Word }
 import ../rules/grid { Column, width }
-import ../rules/invitation { Lines }
+import ../rules/invitation { Lines, words_of }
 
 const families =
   `"Iowan Old Style", "Palatino Linotype", Palatino, Georgia, "Liberation Serif", serif`
@@ -52,23 +52,3 @@ fn letter_edges(pen: OffscreenCanvasRenderingContext2D, word: Str, x: F64) -> Li
 }
 
 fn nearest_column(x: F64) -> Column { x.round().to_int_clamped(grid.rim, width - grid.rim) }
-
-// Words are set from left to right, so a run of Hebrew or Arabic ones is kept in one piece, for the
-// browser to put in order.
-fn words_of(text: Str) -> List<Text> {
-  var words = List<Text>(), was_leftward = false
-  for word in text.split(' ') {
-    is_leftward = word.chars.any(letter => letter is '\u{590}'..='\u{8ff}')
-    if is_leftward and was_leftward {
-      words[words.size - 1].add(" {word}")
-    } else {
-      words.push(word)
-    }
-
-    was_leftward = is_leftward
-  }
-
-  words
-}
-
-expect words_of("Mary Ann & בת שבע") == ["Mary", "Ann", "&", "בת שבע"]

@@ -43,3 +43,23 @@ table ordinal_suffix(day: Int) -> Str {
   3 or 23       => "rd"
   else          => "th"
 }
+
+// Words are set from left to right, so a run of Hebrew or Arabic ones is kept in one piece, for the
+// browser to put in order.
+pub fn words_of(text: Str) -> List<Text> {
+  var words = List<Text>(), was_leftward = false
+  for word in text.split(' ') {
+    is_leftward = word.chars.any(letter => letter is '\u{590}'..='\u{8ff}')
+    if is_leftward and was_leftward {
+      words[words.size - 1].add(" {word}")
+    } else {
+      words.push(word)
+    }
+
+    was_leftward = is_leftward
+  }
+
+  words
+}
+
+expect words_of("Mary Ann & בת שבע") == ["Mary", "Ann", "&", "בת שבע"]

@@ -1,33 +1,45 @@
 // The whole sandbox: a tray, the jobs that its metal has held, and the words that have been read.
-import ./forme { Forme, Line }
+import ./forme { Forme, Line, Word }
 import ./grid { Patch }
 import ./ink
 import ./memory { Memory, Outcome }
 import ./physics
 import ./press { Proof }
 import ./reading { is_legible }
+import ./story { WordId }
 import ./tools { Dab }
 import ./tray { Tray }
 
-// Job 0 is the couple's invitation, and the old ones follow it in the order that they're recalled.
-pub data WordId { job: Int, line: Line, index: Int }
+// The job that a line will recall next, and how that's going.
+type Recalling { job: Int, memory: Memory }
 
 pub type Shop {
   pub readonly tray: Tray,
   pub readonly jobs: List<Forme>,
   // The words that have been legible on any proof.
-  pub readonly found: Set<WordId> = Set(),
-  // For each line, the job that it will recall next, and how that's going.
-  recalling: List<(Int, Memory)>,
+  pub readonly found: Set<WordId>,
+  recalling: List<Recalling> = [],
+  // Each job that has ever started to creep out of each line.
+  begun: Set<(Int, Line)> = Set(),
   weight_as_cast: Int,
 }
   // Lead is never created or lost.
   claim @tray.lead.depths.sum(depth => Int(depth)) == @weight_as_cast
 
-pub fn Shop.new(take jobs: List<Forme>) -> Shop {
+// The first job is the couple's. `found` has any words that were read before this casting.
+pub fn Shop.new(take jobs: List<Forme>, found: [WordId]) -> Shop {
   tray = Tray(forme.cast(jobs[0]))
-  recalling = jobs[1].map(stencil => (1, Memory(stencil, :recalled)))
-  Shop { weight_as_cast: tray.lead.weight, tray, jobs, recalling }
+  var shop = Shop { weight_as_cast: tray.lead.weight, tray, jobs, found: Set.of(found) }
+  shop.recalling = Line.all.map(line => shop.recall_after(0, line))
+  shop
+}
+
+fn Shop.recall_after(self, job: Int, line: Line) -> Recalling {
+  next = next_job(job, List.filled_by(@jobs.size, other => @is_read(other, line)))
+  Recalling {
+    job: next,
+    memory: Memory(@jobs[next][Int(line)], if next == 0 { :cast } else { :recalled }),
+  }
 }
 
 pub fn Shop.apply(edit self, dab: Dab) {
@@ -52,14 +64,11 @@ pub fn Shop.advance(edit self) -> News? {
   physics.advance(edit @tray)
   var news: News? = none
   for line in Line.all {
-    job = @recalling[Int(line)].0
-    outcome = @recalling[Int(line)].1.advance(edit @tray) else continue
+    job = @recalling[Int(line)].job
+    if @recalling[Int(line)].memory.is_creeping() { @begun.add((job, line)) }
+    outcome = @recalling[Int(line)].memory.advance(edit @tray) else continue
     news = News { job, outcome }
-    if outcome == :whole_line {
-      next = next_job(job, List.filled_by(@jobs.size, other => @is_read(other, line)))
-      @recalling[Int(line)] =
-        (next, Memory(@jobs[next][Int(line)], if next == 0 { :cast } else { :recalled }))
-    }
+    if outcome == :whole_line { @recalling[Int(line)] = @recall_after(job, line) }
   }
 
   news
@@ -75,35 +84,42 @@ fn next_job(current: Int, is_read: [Bool]) -> Int {
 }
 
 fn Shop.is_read(self, job: Int, line: Line) -> Bool {
-  @found.count(word => word.job == job and word.line == line) == @jobs[job][Int(line)].words.size
+  count = @jobs[job][Int(line)].words.size
+  List.filled_by(count, index => WordId { job, line: Int(line), index }).all(id => @found.has(id))
 }
 
 // Returns a proof and the words that can be read on it, line by line, and notes them as found.
 pub fn Shop.pull_proof(edit self) -> (Proof, List<Text>) {
   claim identical(@tray, old @tray)
+  claim result.0 == press.pull(@tray)
 
   paper = press.pull(@tray)
   var transcript = List<Text>()
   for line in Line.all {
-    var legible = List<forme.Word>()
-    for job, stencils in @jobs {
-      for index, word in stencils[Int(line)].words {
-        if not is_legible(paper, stencils[Int(line)], word) { continue }
-        @found.add(WordId { job, line, index })
-
-        // Two jobs may have the same word in the same place.
-        if legible.all(other => other.right <= word.left or word.right <= other.left) {
-          legible.push(word)
-        }
-      }
-    }
-
-    legible.sort_by(word => word.left)
-    if not legible.is_empty() { transcript.push(legible.map(word => word.text).join(" ")) }
+    words = @read_line(paper, line)
+    if not words.is_empty() { transcript.push(words.map(word => word.text).join(" ")) }
   }
 
   (paper, transcript)
 }
 
-pub fn Shop.is_stirred(self) -> Bool { @recalling.any(((_, it)) => it.is_stirred()) }
-pub fn Shop.is_creeping(self) -> Bool { @recalling.any(((_, it)) => it.is_creeping()) }
+fn Shop.read_line(edit self, paper: Proof, line: Line) -> List<Word> {
+  var legible = List<Word>()
+  for job, stencils in @jobs {
+    // Two jobs may have the same word in the same place. It's listed once, and isn't credited to a
+    // job that the line hasn't come to yet.
+    if job != 0 and not @begun.has((job, line)) { continue }
+    for index, word in stencils[Int(line)].words {
+      if not is_legible(paper, stencils[Int(line)], word) { continue }
+      @found.add(WordId { job, line: Int(line), index })
+      if legible.all(other => other.right <= word.left or word.right <= other.left) {
+        legible.push(word)
+      }
+    }
+  }
+
+  legible.sorted_by(word => word.left)
+}
+
+pub fn Shop.is_stirred(self) -> Bool { @recalling.any(it => it.memory.is_stirred()) }
+pub fn Shop.is_creeping(self) -> Bool { @recalling.any(it => it.memory.is_creeping()) }

@@ -7,7 +7,7 @@ fn job(third_line: Str) -> Forme {
 }
 
 fn small_shop() -> Shop {
-  Shop([job("our wedding day"), job("a ship is lost"), job("my grey dog")])
+  Shop([job("our wedding day"), job("a ship is lost"), job("my grey dog")], [])
 }
 
 fn read_proof(edit shop: Shop) -> List<Text> {

@@ -7,6 +7,7 @@ form {
   max-width: none;
 }
 
+button { align-self: end; }
 label { gap: 0.1rem; color: var(--faded); font-size: 0.85rem; }
 input { min-width: 0; width: 100%; color: var(--paper); font-size: 1rem; }
 

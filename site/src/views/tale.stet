@@ -1,0 +1,44 @@
+// The story, as far as it has been read.
+import ../notebook
+import ../rules/story { Chapter }
+
+pub view Tale() {
+  <section aria-labelledby="tale">
+    <header>
+      <h2 id="tale">"What it has printed before"</h2>
+      <p id="progress">
+        if notebook.lines_read == 0 {
+          "Old words are written down here once you have read them on a proof."
+        } else if notebook.lines_read < notebook.lines_in_all {
+          "{notebook.lines_read} of {notebook.lines_in_all} lines read. It remembers them out of order."
+        } else {
+          "That is the whole story. Keep melting, and the lead will come round to yours."
+        }
+      </p>
+    </header>
+    <ol>
+      for chapter in notebook.chapters key chapter.number { <Slip chapter={chapter}/> }
+    </ol>
+  </section>
+}
+
+view Slip(chapter: Chapter) {
+  <li class.whole={chapter.lines_read() == chapter.lines.size}>
+    for number, line in chapter.lines key number {
+      <p>
+        for index, word in line key index {
+          match word {
+            :known(text) => <span>{text}</span>
+            :hidden(letters) => <span
+              class="gap"
+              role="img"
+              aria-label="unread"
+              style.width="{F64(letters) * 0.42}em"
+            ></span>
+          }
+          " "
+        }
+      </p>
+    }
+  </li>
+}
