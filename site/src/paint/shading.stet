@@ -11,6 +11,7 @@ const old_lead = rgb(1.06, 0.98, 0.84)
 const ember = rgb(0.86, 0.25, 0.08)
 const blaze = rgb(1.0, 0.8, 0.36)
 const straw = rgb(1.0, 0.72, 0.45)
+const sealing_wax = rgb(0.6, 0.09, 0.13)
 const water_tint = rgb(0.3, 0.58, 0.74)
 
 pub fn shade(edit pixels: [u8], tray: Tray, patch: Patch) {
@@ -21,8 +22,9 @@ pub fn shade(edit pixels: [u8], tray: Tray, patch: Patch) {
       color.cover(iron, 1.0, light: 0.9 + 0.1 * speckle(cell, 1) + 0.1 * speckle(y, x / 96))
       if tray.lead.depths[cell] > 0 { paint_lead(edit color, tray, cell) }
       paint_ink(edit color, tray, cell)
-      color.scale(lamplight(x, y) * shadow(tray.lead.depths, cell))
+      color.scale(lamplight(x, y) * shadow(tray.lead.depths, cell) * shadow(tray.wax, cell))
       if tray.heat[cell] > 0.0 { paint_heat(edit color, tray, cell) }
+      if tray.is_sealed(cell) { paint_wax(edit color, tray, cell) }
       if tray.water[cell] > 0 { paint_water(edit color, tray, cell) }
       color.store(edit pixels, u32(cell))
     }
@@ -90,6 +92,16 @@ fn paint_heat(edit color: Color, tray: Tray, cell: Cell) {
   color.cover(straw, 0.5 * metal * eased(heat / 260.0), light: 1.25 * color.g)
   color.cover(ember, 0.8 * metal * eased((heat - 230.0) / 260.0), light: light)
   color.cover(blaze, 0.8 * metal * metal * eased((heat - melting_point) / 400.0), light: light)
+}
+
+fn paint_wax(edit color: Color, tray: Tray, cell: Cell) {
+  slope = facing(tray.wax, cell, 45.0)
+  thickness = min(F64(tray.wax[cell]) / 120.0, 1.0)
+
+  // The letters show dimly through it, and it's brighter while it's soft.
+  light = 0.72 + 0.5 * color.g + 0.5 * slope + F64(tray.heat[cell]) / 500.0
+  color.cover(sealing_wax, mix(0.4, 0.96, thickness), light: light)
+  color.lighten(0.55 * thickness * max(slope, 0.0).powi(4))
 }
 
 fn paint_water(edit color: Color, tray: Tray, cell: Cell) {

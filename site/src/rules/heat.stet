@@ -32,8 +32,8 @@ pub fn advance(edit tray: Tray, cell: Cell) {
     run(edit tray, cell)
   }
 
-  // Bare iron cools much sooner than lead does.
-  kept = if tray.lead.depths[cell] > 0 { 0.998 } else { 0.95 }
+  // Bare iron cools much sooner than lead or wax does.
+  kept = if tray.lead.depths[cell] > 0 or tray.is_sealed(cell) { 0.998 } else { 0.95 }
   tray.heat[cell] = F32(max(F64(tray.heat[cell]) * kept - 1.0, 0.0))
   tray.tiles.wake(cell)
 }

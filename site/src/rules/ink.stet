@@ -24,6 +24,7 @@ pub fn roll(edit tray: Tray, patch: Patch) {
 }
 
 fn coat(edit tray: Tray, cell: Cell, pigment: Pigment, strength: F64) {
+  if tray.is_sealed(cell) { return }
   edit layer = tray.ink[Int(pigment)]
   layer[cell] = max(layer[cell], u8((strength * 255.0).to_int_clamped(0, 255)))
   tray.tiles.wake(cell)
@@ -40,12 +41,13 @@ pub fn thin(edit tray: Tray, cell: Cell, amount: u8) {
 
 // Advances an inked cell by one tick.
 pub fn advance(edit tray: Tray, cell: Cell) {
+  if tray.is_sealed(cell) { return }
   if tray.heat[cell] >= melting_point {
     thin(edit tray, cell, 12)
   } else if tray.water[cell] > 0 {
     thin(edit tray, cell, 4)
   } else if not tray.is_raised(cell) {
     // Ink holds to whatever is raised, and seeps through the low places between.
-    for edit layer in tray.ink { seep(edit layer, edit tray.tiles, cell, 6) }
+    for edit layer in tray.ink { seep(edit layer, edit tray.tiles, tray.wax, cell, 6) }
   }
 }

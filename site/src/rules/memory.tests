@@ -56,6 +56,15 @@ test "water freezes the line as it lies, whether it's molten or creeping" {
   expect cool(edit tray, edit memory, 300) == [] and tray.lead == as_it_lay
 }
 
+test "an old word can't take the metal that's under a seal" {
+  var tray = one_line(), memory = old_memory()
+  samples.seal(edit tray, middle)
+  melt_line(edit tray)
+  expect cool(edit tray, edit memory, 450) == [:fell_short]
+  as_cast = one_line().lead.depths
+  expect grid.disc(middle, 20.0).all(it => tray.lead.depths[it.cell] == as_cast[it.cell])
+}
+
 // A slab at the right end of the line, where its first word stood.
 fn slab(depth: u16) -> Tray {
   var depths = List.filled(grid.area, u16(0))

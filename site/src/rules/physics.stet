@@ -4,6 +4,7 @@ import ./heat
 import ./ink
 import ./tray { Tray }
 import ./water
+import ./wax
 
 pub const ticks_a_second = 60
 
@@ -24,6 +25,7 @@ pub fn advance(edit tray: Tray) {
 
 fn advance_cell(edit tray: Tray, cell: Cell) {
   if tray.water[cell] > 0 { water.advance(edit tray, cell) }
+  if tray.is_sealed(cell) { wax.advance(edit tray, cell) }
   if tray.heat[cell] > 0.0 { heat.advance(edit tray, cell) }
   if ink.total_at(tray, cell) > 0 { ink.advance(edit tray, cell) }
 }

@@ -8,15 +8,15 @@ pub type Proof { pub readonly ink: [Layer; 3] }
 
 pub fn pull(tray: Tray) -> Proof {
   // The paper is marked just where the tray, mirrored from left to right, is raised and inked, and
-  // in the same pigments.
+  // in the same pigments. Ink that's sealed under wax can't reach it.
   claim every pigment in 0..3 {
     every y in 0..height {
       every x in 0..width {
         spec under = y * width + (width - 1 - x)
         spec is_raised = tray.lead.depths[under] > paper_high
+        spec is_inked = tray.ink[pigment][under] > 0 and tray.wax[under] == 0
         spec mark = result.ink[pigment][y * width + x]
-        (mark > 0) == (is_raised and tray.ink[pigment][under] > 0)
-          and mark <= tray.ink[pigment][under]
+        (mark > 0) == (is_raised and is_inked) and mark <= tray.ink[pigment][under]
       }
     }
   }
@@ -35,6 +35,7 @@ fn opposite(cell: Cell) -> Cell {
 // What's barely raised meets the paper lightly, which softens a letter's edge. Rounding up means
 // that it still leaves a mark.
 fn taken_up(tray: Tray, cell: Cell, pigment: Pigment) -> u8 {
+  if tray.is_sealed(cell) { return 0 }
   firm = 200
   pressure = min(tray.relief(cell), firm)
   u8((Int(tray.ink[Int(pigment)][cell]) * pressure + firm - 1) / firm)

@@ -8,6 +8,7 @@ import ./physics
 import ./press
 import ./reading { is_legible }
 import ./tray { Tray }
+import ./wax
 
 pub fn invitation(seed: Seed) -> Invitation {
   Invitation { first: "Nora", second: "Elias", date: Date { year: 2027, month: 6, day: 12 }, seed }
@@ -56,4 +57,9 @@ pub fn legible_words(take tray: Tray, text: Str) -> List<Text> {
   ink.roll(edit tray, grid.inside)
   (paper, line) = (press.pull(tray), stencil(:third, text))
   line.words.filter(word => is_legible(paper, line, word)).map(word => word.text)
+}
+
+pub fn seal(edit tray: Tray, at: Point) {
+  for _ in 0..8 { wax.pour(edit tray, at) }
+  pass(edit tray, 130)
 }

@@ -5,12 +5,12 @@ import ./tiles { Tiles }
 import ./tray { sides }
 
 // Wets the cell's neighbors, but always to less than the cell itself, so a stain fades toward its
-// edge and comes to a stop. It goes furthest downhill.
-pub fn seep(edit layer: [u8], edit tiles: Tiles, cell: Cell, pace: u8) {
+// edge and comes to a stop. It goes furthest downhill, and wax stops it.
+pub fn seep(edit layer: [u8], edit tiles: Tiles, wax: [u16], cell: Cell, pace: u8) {
   for side in sides {
     neighbor: Cell = cell + side
     gap = Int(layer[cell]) - layer[neighbor]
-    if gap <= 2 or not is_inside(neighbor) { continue }
+    if gap <= 2 or not is_inside(neighbor) or wax[neighbor] > 0 { continue }
 
     gain = gap - if side == width { resistance(neighbor) / 2 } else { resistance(neighbor) }
     if gain > 0 {

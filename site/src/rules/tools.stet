@@ -4,6 +4,7 @@ import ./heat
 import ./ink
 import ./tray { Pigment, Tray }
 import ./water
+import ./wax
 
 // A tool that's dragged is used once in every `stride` cells. One that `pours` is also used at
 // every tick while it's held still.
@@ -11,6 +12,7 @@ pub table Tool | radius: F64       | stride: F64 | pours: Bool {
   flame        | heat.flame_radius | 6.0         | true
   water        | water.radius      | 14.0        | true
   ink          | ink.radius        | 6.0         | true
+  wax          | wax.radius        | 6.0         | true
 }
 
 // One use of a tool. Only ink takes notice of the pigment.
@@ -21,5 +23,6 @@ pub fn apply(edit tray: Tray, dab: Dab) {
     :flame => heat.hold_flame(edit tray, dab.at)
     :water => water.pour(edit tray, dab.at)
     :ink => ink.pour(edit tray, dab.at, dab.pigment)
+    :wax => wax.pour(edit tray, dab.at)
   }
 }

@@ -26,6 +26,7 @@ pub data Tray {
   water: Layer = empty_layer(),
   // There's a layer for each pigment.
   ink: [Layer; 3] = [empty_layer(), empty_layer(), empty_layer()],
+  wax: Depths = List.filled(area, u16(0)),
   tiles: Tiles = Tiles(),
   ticks: Int = 0,
 }
@@ -37,14 +38,20 @@ pub fn Tray.relief(self, cell: Cell) -> Int { max(Int(@lead.depths[cell]) - pape
 
 pub fn Tray.is_raised(self, cell: Cell) -> Bool { @relief(cell) > 0 }
 
+pub fn Tray.is_sealed(self, cell: Cell) -> Bool { @wax[cell] > 0 }
+
 // Whether lead can neither leave this cell nor enter it.
-pub fn Tray.is_held(self, cell: Cell) -> Bool { @tempers[cell] == :quenched or @water[cell] > 0 }
+pub fn Tray.is_held(self, cell: Cell) -> Bool {
+  @tempers[cell] == :quenched or @water[cell] > 0 or @is_sealed(cell)
+}
 
 // This is how all lead moves, whether it's running or creeping.
 pub fn Tray.move_lead(edit self, from: Cell, to: Cell, amount: u16) {
   claim @lead.weight == old @lead.weight
   claim every cell in 0..area {
-    if (old self).is_held(cell) { @lead.depths[cell] == old @lead.depths[cell] }
+    if @wax[cell] > 0 or @water[cell] > 0 or (old @tempers).get(cell) == some(:quenched) {
+      @lead.depths[cell] == old @lead.depths[cell]
+    }
   }
 
   if amount == 0 or @is_held(from) or @is_held(to) { return }

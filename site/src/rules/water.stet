@@ -16,7 +16,7 @@ pub fn pour(edit tray: Tray, at: Point) {
 // Advances a wet cell by one tick.
 pub fn advance(edit tray: Tray, cell: Cell) {
   if tray.heat[cell] > 0.0 { quench(edit tray, cell) }
-  seep(edit tray.water, edit tray.tiles, cell, 30)
+  seep(edit tray.water, edit tray.tiles, tray.wax, cell, 30)
   tray.water[cell] -= min(tray.water[cell], 3)
   tray.tiles.wake(cell)
 }

@@ -23,6 +23,7 @@
 .flame { --hue: #ffa04d; }
 .water { --hue: #7cc4e4; }
 .ink { --hue: #a3a6ee; }
+.wax { --hue: #e8666c; }
 .indigo { --hue: #5079c8; }
 .rose { --hue: #d65a80; }
 .gold { --hue: #e6b23c; }

@@ -8,12 +8,14 @@ table label_of(tool: Tool) -> (Str, icons.Drawing) {
   :flame => ("Flame", icons.flame)
   :water => ("Water", icons.droplets)
   :ink   => ("Ink", icons.pipette)
+  :wax   => ("Wax", icons.stamp)
 }
 
 pub table hint_for(tool: Tool) -> Str {
   :flame => "One pass of the flame melts a letter. Linger, and it runs."
   :water => "Water freezes hot lead as it lies, and rinses off ink."
   :ink   => "Ink seeps between the letters, and its colors mix."
+  :wax   => "Wax seals a word against ink, water and the past, until it's burned off."
 }
 
 pub view Rack() {

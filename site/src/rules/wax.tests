@@ -1,0 +1,36 @@
+import ./heat
+import ./ink
+import ./samples { legible_words, middle, one_line, pass, seal }
+import ./water
+
+test "sealed type takes no ink, and doesn't print" {
+  var tray = one_line()
+  seal(edit tray, Point { ..middle, x: 490.0 })
+  ink.pour(edit tray, Point { ..middle, x: 490.0 }, :rose)
+  expect tray.ink[1].all(amount => amount == 0)
+  expect legible_words(tray, "ask the pleasure") == ["the", "pleasure"]
+}
+
+test "water can't rinse the ink that's under a seal" {
+  var tray = one_line()
+  ink.roll(edit tray, grid.inside)
+  seal(edit tray, middle)
+  before = disc(middle, 20.0).map(it => ink.total_at(tray, it.cell))
+  water.pour(edit tray, middle)
+  pass(edit tray, 100)
+  expect disc(middle, 20.0).map(it => ink.total_at(tray, it.cell)) == before
+}
+
+test "a seal outlasts a pass of the flame, but not one that lingers" {
+  var tray = one_line()
+  seal(edit tray, middle)
+  ticks = each(15, 180)
+  for _ in 0..ticks {
+    heat.hold_flame(edit tray, middle)
+    pass(edit tray, 1)
+  }
+
+  as_cast = one_line().lead.depths
+  is_whole = disc(middle, 15.0).all(it => tray.lead.depths[it.cell] == as_cast[it.cell])
+  expect is_whole == (ticks == 15)
+}
