@@ -2,6 +2,7 @@
 import ./color { Color, rgb, tints }
 import ../rules/grid { Cell, Patch, cell_at, width }
 import ../rules/heat { melting_point }
+import ../rules/lace { ticks_to_burn }
 import ../rules/noise { eased, mix, speckle }
 import ../rules/tray { Temper, Tray }
 
@@ -11,6 +12,7 @@ const old_lead = rgb(1.06, 0.98, 0.84)
 const ember = rgb(0.86, 0.25, 0.08)
 const blaze = rgb(1.0, 0.8, 0.36)
 const straw = rgb(1.0, 0.72, 0.45)
+const ivory = rgb(0.98, 0.95, 0.88)
 const sealing_wax = rgb(0.6, 0.09, 0.13)
 const water_tint = rgb(0.3, 0.58, 0.74)
 
@@ -21,9 +23,11 @@ pub fn shade(edit pixels: [u8], tray: Tray, patch: Patch) {
       cell = cell_at(x, y)
       color.cover(iron, 1.0, light: 0.9 + 0.1 * speckle(cell, 1) + 0.1 * speckle(y, x / 96))
       if tray.lead.depths[cell] > 0 { paint_lead(edit color, tray, cell) }
+      paint_lace(edit color, tray, cell)
       paint_ink(edit color, tray, cell)
       color.scale(lamplight(x, y) * shadow(tray.lead.depths, cell) * shadow(tray.wax, cell))
       if tray.heat[cell] > 0.0 { paint_heat(edit color, tray, cell) }
+      if tray.embers[cell] > 0 { paint_ember(edit color, tray, cell) }
       if tray.is_sealed(cell) { paint_wax(edit color, tray, cell) }
       if tray.water[cell] > 0 { paint_water(edit color, tray, cell) }
       color.store(edit pixels, u32(cell))
@@ -69,6 +73,18 @@ fn paint_lead(edit color: Color, tray: Tray, cell: Cell) {
 table brightness_of(temper: Temper) -> (F64, F64) {
   :cast => (0.33, 0.82)
   else  => (0.44, 0.62)
+}
+
+fn paint_lace(edit color: Color, tray: Tray, cell: Cell) {
+  overhang = tray.lace[cell - 2 * width - 1]
+  if overhang > 0 { color.scale(1.0 - F64(overhang) / 500.0) }
+  if tray.lace[cell] > 0 { color.cover(ivory, F64(tray.lace[cell]) / 255.0) }
+}
+
+fn paint_ember(edit color: Color, tray: Tray, cell: Cell) {
+  life = F64(tray.embers[cell]) / F64(ticks_to_burn)
+  color.cover(ember, 0.9, light: 1.6 * life)
+  color.cover(blaze, life * life * tray.chance(cell), light: 1.3)
 }
 
 fn paint_ink(edit color: Color, tray: Tray, cell: Cell) {

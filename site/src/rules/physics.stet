@@ -2,6 +2,7 @@
 import ./grid { Cell, cell_at }
 import ./heat
 import ./ink
+import ./lace
 import ./tray { Tray }
 import ./water
 import ./wax
@@ -26,6 +27,7 @@ pub fn advance(edit tray: Tray) {
 fn advance_cell(edit tray: Tray, cell: Cell) {
   if tray.water[cell] > 0 { water.advance(edit tray, cell) }
   if tray.is_sealed(cell) { wax.advance(edit tray, cell) }
+  if tray.lace[cell] > 0 { lace.advance(edit tray, cell) }
   if tray.heat[cell] > 0.0 { heat.advance(edit tray, cell) }
   if ink.total_at(tray, cell) > 0 { ink.advance(edit tray, cell) }
 }

@@ -2,6 +2,7 @@
 import ./grid { Point }
 import ./heat
 import ./ink
+import ./lace
 import ./tray { Pigment, Tray }
 import ./water
 import ./wax
@@ -13,6 +14,7 @@ pub table Tool | radius: F64       | stride: F64 | pours: Bool {
   water        | water.radius      | 14.0        | true
   ink          | ink.radius        | 6.0         | true
   wax          | wax.radius        | 6.0         | true
+  lace         | lace.radius       | 36.0        | false
 }
 
 // One use of a tool. Only ink takes notice of the pigment.
@@ -24,5 +26,6 @@ pub fn apply(edit tray: Tray, dab: Dab) {
     :water => water.pour(edit tray, dab.at)
     :ink => ink.pour(edit tray, dab.at, dab.pigment)
     :wax => wax.pour(edit tray, dab.at)
+    :lace => lace.lay(edit tray, dab.at)
   }
 }

@@ -27,6 +27,9 @@ pub data Tray {
   // There's a layer for each pigment.
   ink: [Layer; 3] = [empty_layer(), empty_layer(), empty_layer()],
   wax: Depths = List.filled(area, u16(0)),
+  // How much of each cell a thread covers, and for how many more ticks that will burn.
+  lace: Layer = empty_layer(),
+  embers: Layer = empty_layer(),
   tiles: Tiles = Tiles(),
   ticks: Int = 0,
 }
@@ -34,7 +37,9 @@ pub data Tray {
 pub fn Tray.new(take depths: Depths) -> Tray { Tray { lead: Lead(depths) } }
 
 // How far the cell would press into a sheet of paper.
-pub fn Tray.relief(self, cell: Cell) -> Int { max(Int(@lead.depths[cell]) - paper_high, 0) }
+pub fn Tray.relief(self, cell: Cell) -> Int {
+  max(Int(@lead.depths[cell]) - paper_high, Int(@lace[cell]))
+}
 
 pub fn Tray.is_raised(self, cell: Cell) -> Bool { @relief(cell) > 0 }
 

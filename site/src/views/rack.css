@@ -24,6 +24,7 @@
 .water { --hue: #7cc4e4; }
 .ink { --hue: #a3a6ee; }
 .wax { --hue: #e8666c; }
+.lace { --hue: #f3e6dc; }
 .indigo { --hue: #5079c8; }
 .rose { --hue: #d65a80; }
 .gold { --hue: #e6b23c; }

@@ -9,6 +9,7 @@ table label_of(tool: Tool) -> (Str, icons.Drawing) {
   :water => ("Water", icons.droplets)
   :ink   => ("Ink", icons.pipette)
   :wax   => ("Wax", icons.stamp)
+  :lace  => ("Lace", icons.flower)
 }
 
 pub table hint_for(tool: Tool) -> Str {
@@ -16,6 +17,7 @@ pub table hint_for(tool: Tool) -> Str {
   :water => "Water freezes hot lead as it lies, and rinses off ink."
   :ink   => "Ink seeps between the letters, and its colors mix."
   :wax   => "Wax seals a word against ink, water and the past, until it's burned off."
+  :lace  => "Lace carries a flame from line to line. Inked, it prints."
 }
 
 pub view Rack() {
