@@ -24,6 +24,7 @@ pub fn shade(edit pixels: [u8], tray: Tray, patch: Patch) {
       color.cover(iron, 1.0, light: 0.9 + 0.1 * speckle(cell, 1) + 0.1 * speckle(y, x / 96))
       if tray.lead.depths[cell] > 0 { paint_lead(edit color, tray, cell) }
       paint_lace(edit color, tray, cell)
+      if tray.rice[cell] > 0 { paint_rice(edit color, F64(tray.rice[cell]) / 255.0) }
       paint_ink(edit color, tray, cell)
       color.scale(lamplight(x, y) * shadow(tray.lead.depths, cell) * shadow(tray.wax, cell))
       if tray.heat[cell] > 0.0 { paint_heat(edit color, tray, cell) }
@@ -79,6 +80,10 @@ fn paint_lace(edit color: Color, tray: Tray, cell: Cell) {
   overhang = tray.lace[cell - 2 * width - 1]
   if overhang > 0 { color.scale(1.0 - F64(overhang) / 500.0) }
   if tray.lace[cell] > 0 { color.cover(ivory, F64(tray.lace[cell]) / 255.0) }
+}
+
+fn paint_rice(edit color: Color, thickness: F64) {
+  color.cover(ivory, min(0.5 + 2.0 * thickness, 1.0), light: 0.5 + 0.52 * thickness.sqrt())
 }
 
 fn paint_ember(edit color: Color, tray: Tray, cell: Cell) {

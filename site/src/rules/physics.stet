@@ -3,6 +3,7 @@ import ./grid { Cell, cell_at }
 import ./heat
 import ./ink
 import ./lace
+import ./rice
 import ./tray { Tray }
 import ./water
 import ./wax
@@ -28,6 +29,7 @@ fn advance_cell(edit tray: Tray, cell: Cell) {
   if tray.water[cell] > 0 { water.advance(edit tray, cell) }
   if tray.is_sealed(cell) { wax.advance(edit tray, cell) }
   if tray.lace[cell] > 0 { lace.advance(edit tray, cell) }
+  if tray.grains[cell] > 0 { rice.advance(edit tray, cell) }
   if tray.heat[cell] > 0.0 { heat.advance(edit tray, cell) }
   if ink.total_at(tray, cell) > 0 { ink.advance(edit tray, cell) }
 }

@@ -13,7 +13,8 @@ pub fn pull(tray: Tray) -> Proof {
     every y in 0..height {
       every x in 0..width {
         spec under = y * width + (width - 1 - x)
-        spec is_raised = tray.lead.depths[under] > paper_high or tray.lace[under] > 0
+        spec is_raised =
+          tray.lead.depths[under] > paper_high or tray.lace[under] > 0 or tray.rice[under] > 0
         spec is_inked = tray.ink[pigment][under] > 0 and tray.wax[under] == 0
         spec mark = result.ink[pigment][y * width + x]
         (mark > 0) == (is_raised and is_inked) and mark <= tray.ink[pigment][under]

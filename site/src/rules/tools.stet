@@ -1,8 +1,9 @@
 // What someone can hold over the tray.
-import ./grid { Point }
+import ./grid { Point, disc }
 import ./heat
 import ./ink
 import ./lace
+import ./rice
 import ./tray { Pigment, Tray }
 import ./water
 import ./wax
@@ -15,6 +16,8 @@ pub table Tool | radius: F64       | stride: F64 | pours: Bool {
   ink          | ink.radius        | 6.0         | true
   wax          | wax.radius        | 6.0         | true
   lace         | lace.radius       | 36.0        | false
+  rice         | rice.radius       | 14.0        | true
+  brush        | 36.0              | 10.0        | true
 }
 
 // One use of a tool. Only ink takes notice of the pigment.
@@ -27,5 +30,19 @@ pub fn apply(edit tray: Tray, dab: Dab) {
     :ink => ink.pour(edit tray, dab.at, dab.pigment)
     :wax => wax.pour(edit tray, dab.at)
     :lace => lace.lay(edit tray, dab.at)
+    :rice => rice.throw(edit tray, dab.at)
+    :brush => brush(edit tray, dab.at)
+  }
+}
+
+fn brush(edit tray: Tray, at: Point) {
+  for touch in disc(at, Tool.brush.radius) {
+    cell = touch.cell
+    if tray.grains[cell] > 0 { rice.remove(edit tray, cell) }
+    ink.thin(edit tray, cell, 255)
+    tray.wax[cell] = 0
+    tray.lace[cell] = 0
+    tray.embers[cell] = 0
+    tray.tiles.wake(cell)
   }
 }

@@ -30,6 +30,9 @@ pub data Tray {
   // How much of each cell a thread covers, and for how many more ticks that will burn.
   lace: Layer = empty_layer(),
   embers: Layer = empty_layer(),
+  // The pose, counted from 1, of any grain that's seated in a cell, and how thickly rice covers it.
+  grains: Layer = empty_layer(),
+  rice: Layer = empty_layer(),
   tiles: Tiles = Tiles(),
   ticks: Int = 0,
 }
@@ -38,7 +41,7 @@ pub fn Tray.new(take depths: Depths) -> Tray { Tray { lead: Lead(depths) } }
 
 // How far the cell would press into a sheet of paper.
 pub fn Tray.relief(self, cell: Cell) -> Int {
-  max(Int(@lead.depths[cell]) - paper_high, Int(@lace[cell]))
+  max(Int(@lead.depths[cell]) - paper_high, Int(max(@lace[cell], @rice[cell])))
 }
 
 pub fn Tray.is_raised(self, cell: Cell) -> Bool { @relief(cell) > 0 }

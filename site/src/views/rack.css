@@ -25,6 +25,8 @@
 .ink { --hue: #a3a6ee; }
 .wax { --hue: #e8666c; }
 .lace { --hue: #f3e6dc; }
+.rice { --hue: #e5d59a; }
+.brush { --hue: #b3c4a0; }
 .indigo { --hue: #5079c8; }
 .rose { --hue: #d65a80; }
 .gold { --hue: #e6b23c; }

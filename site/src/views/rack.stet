@@ -10,6 +10,8 @@ table label_of(tool: Tool) -> (Str, icons.Drawing) {
   :ink   => ("Ink", icons.pipette)
   :wax   => ("Wax", icons.stamp)
   :lace  => ("Lace", icons.flower)
+  :rice  => ("Rice", icons.wheat)
+  :brush => ("Brush", icons.paintbrush)
 }
 
 pub table hint_for(tool: Tool) -> Str {
@@ -18,6 +20,8 @@ pub table hint_for(tool: Tool) -> Str {
   :ink   => "Ink seeps between the letters, and its colors mix."
   :wax   => "Wax seals a word against ink, water and the past, until it's burned off."
   :lace  => "Lace carries a flame from line to line. Inked, it prints."
+  :rice  => "Rice slides down the tray, and piles up on the lines. Inked, it prints."
+  :brush => "The brush takes off ink, wax, lace and rice. It never takes lead."
 }
 
 pub view Rack() {
