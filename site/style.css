@@ -39,12 +39,12 @@ hgroup p { color: var(--faded); }
 
 .bench {
   display: grid;
-  grid-template: "rack tray press" auto ". words press" 1fr / 4.6rem minmax(0, 1.7fr) minmax(0, 1fr);
+  grid-template: "rack tray press" auto "rack words press" 1fr / 4.6rem minmax(0, 1.7fr) minmax(0, 1fr);
   align-items: start;
   gap: 0.9rem 1.2rem;
 }
 
-.press { grid-area: press; display: grid; gap: 1rem; }
+.press { grid-area: press; display: grid; grid-template-columns: 100%; gap: 1rem; }
 
 @media (width < 64rem) {
   .bench { grid-template: "rack tray" "rack words" 1fr ". press" / 4.6rem minmax(0, 1fr); }

@@ -15,7 +15,7 @@ const deepest = 900
 
 pub fn pour(edit tray: Tray, at: Point) {
   for touch in disc(at, radius) {
-    depth = F64(tray.wax[touch.cell]) + 110.0 * touch.strength
+    depth = F64(tray.wax[touch.cell]) + 110.0 * touch.strength.sqrt()
     tray.wax[touch.cell] = u16(depth.to_int_clamped(0, deepest))
     tray.heat[touch.cell] = max(tray.heat[touch.cell], pouring_heat)
     tray.tiles.wake(touch.cell)

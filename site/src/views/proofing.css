@@ -1,7 +1,8 @@
-section { display: grid; gap: 0.9rem; }
+section, figure { display: grid; grid-template-columns: 100%; }
+section { gap: 0.9rem; }
 .buttons { display: grid; grid-template-columns: 1fr 1fr; gap: 0.6rem; }
 .buttons button { min-height: 2.7rem; font-size: 1.05rem; }
-figure { display: grid; gap: 0.7rem; margin: 0; }
+figure { gap: 0.7rem; margin: 0; }
 
 .slot {
   display: grid;

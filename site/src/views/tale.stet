@@ -29,14 +29,12 @@ view Slip(chapter: Chapter) {
         for index, word in line key index {
           match word {
             :known(text) => <span>{text}</span>
-            :hidden(letters) => <span
-              class="gap"
-              role="img"
-              aria-label="unread"
-              style.width="{F64(letters) * 0.42}em"
-            ></span>
+            :hidden(letters) => <span class="gap" style.width="{F64(letters) * 0.42}em"></span>
           }
           " "
+        }
+        if line.any(word => word is :hidden(_)) {
+          <small class="sr-only">"(still to be read)"</small>
         }
       </p>
     }
