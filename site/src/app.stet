@@ -1,4 +1,6 @@
 import site
+import ./bench
+import ./views/balance { Balance }
 import ./views/order_form { OrderForm }
 import ./views/proofing { Proofing }
 import ./views/rack { Rack }
@@ -19,7 +21,7 @@ view Page() {
     <div class="bench">
       <Rack/>
       <Stage/>
-      <div class="press"><Proofing/></div>
+      <div class="press"><Proofing/><Balance weights={bench.weights}/></div>
     </div>
     <Tale/>
   </main>

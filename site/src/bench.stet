@@ -10,12 +10,14 @@ import ./remarks { Remark }
 import ./rules/grid
 import ./rules/physics { ticks_a_second }
 import ./rules/presswork { Presswork }
+import ./rules/scales { Weights }
 import ./scene { Scene }
 
 // A slow device runs the tray in slow motion, since catching up would only slow it more.
 const most_ticks_a_frame = 3.0
 
 pub var remark = Remark.fresh
+pub var weights = Weights {}
 pub var step = Presswork.clear
 pub var reading: Reading? = none
 pub var proofs_pulled = 0
@@ -91,6 +93,7 @@ fn advance(edit scene: Scene) {
 
   @step = next
   @remark = scene.remark
+  @weights = scene.weights
 }
 
 fn draw(edit scene: Scene, pen: CanvasRenderingContext2D) {

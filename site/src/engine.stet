@@ -4,6 +4,7 @@ import ./paint/shading { shade }
 import ./paint/watercolor { Watercolor }
 import ./rules/forme { Forme }
 import ./rules/grid { Patch, Row, area, width }
+import ./rules/scales { Weights }
 import ./rules/shop { News, Shop }
 import ./rules/story { WordId }
 import ./rules/tools { Dab }
@@ -14,16 +15,23 @@ export fn start(take jobs: List<Forme>, found: [WordId]) -> Engine {
   Engine { shop: Shop(jobs, found), pixels: List.filled(4 * area, u8(0)) }
 }
 
-pub data Report { news: News?, is_stirred: Bool, is_creeping: Bool }
+pub data Report { news: News?, is_stirred: Bool, is_creeping: Bool, is_still: Bool }
 
 // Advances the shop by one tick.
 export fn advance(edit engine: Engine, dabs: [Dab]) -> Report {
   edit shop = engine.shop
   for dab in dabs { shop.apply(dab) }
-  Report { news: shop.advance(), is_stirred: shop.is_stirred(), is_creeping: shop.is_creeping() }
+  Report {
+    news: shop.advance(),
+    is_stirred: shop.is_stirred(),
+    is_creeping: shop.is_creeping(),
+    is_still: shop.tray.tiles.are_all_asleep(),
+  }
 }
 
 export fn roll_ink(edit engine: Engine, patch: Patch) { engine.shop.roll_ink(patch) }
+
+export fn weigh(engine: Engine) -> Weights { scales.weigh(engine.shop.tray) }
 
 // Whole rows of a picture, with four bytes for each pixel.
 pub data Strip { top: Row, pixels: List<u8> }

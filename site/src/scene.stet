@@ -9,10 +9,12 @@ import ./remarks { Remark }
 import ./rules/invitation { Invitation }
 import ./rules/past
 import ./rules/presswork { Presswork }
+import ./rules/scales { Weights }
 import ./rules/story { WordId }
 import ./rules/tools { Dab }
 
 const ticks_to_bloom = 220
+const ticks_between_weighings = 15
 
 // The latest proof. `age` is in ticks, and `front` was last painted at `painted_age`.
 type Pulled {
@@ -28,13 +30,16 @@ pub type Scene {
   shop: Engine,
   picture: Picture,
   pulled: Pulled? = none,
+  age: Int = 0,
+  needs_weighing: Bool = false,
+  pub readonly weights: Weights,
   pub remark: Remark = :fresh,
 }
 
 pub fn Scene.new(couple: Invitation, found: [WordId]) -> Scene {
   old_jobs = past.jobs_before(couple).map(job => typeset(job.lines))
   var shop = engine.start([typeset(couple.lines())] + old_jobs, found)
-  Scene { picture: Picture(engine.paint_all(edit shop)), shop }
+  Scene { picture: Picture(engine.paint_all(edit shop)), weights: engine.weigh(shop), shop }
 }
 
 // Advances the scene by one tick.
@@ -45,6 +50,12 @@ pub fn Scene.advance(edit self, dabs: [Dab], step: Presswork) {
   if step.under_roller() is some(patch) { engine.roll_ink(edit @shop, patch) }
   report = engine.advance(edit @shop, dabs)
   @remark = @remark.following(report)
+  @age += 1
+  if not report.is_still { @needs_weighing = true }
+  if @needs_weighing and @age % ticks_between_weighings == 0 {
+    @weights = engine.weigh(@shop)
+    @needs_weighing = false
+  }
 }
 
 pub fn Scene.pull_proof(edit self) {

@@ -1,0 +1,25 @@
+import test_tabs { BrowserTab, css, wait }
+import ../steps { hold, open_shop, recall, rows }
+
+with test_tabs
+
+fn grams(tab: BrowserTab, selector: Str) -> List<Int> {
+  tab.texts(css(selector)).filter_map(text => text.replace(",", "").replace(" g", "").to_int())
+}
+
+test "old words take their metal from yours, and the total never changes" {
+  set_time_limit(120s)
+  tab = open_shop()
+  total = grams(tab, "#total")[0]
+  expect total > 1000 and grams(tab, "dd") == [total, 0, 0]
+
+  hold(tab, "Flame", 384.0, rows[4], 1s)
+  molten = grams(tab, "dd")
+  expect molten[1] == 0 and molten[2] > 10 and molten.sum() == total
+
+  recall(tab, [])
+  wait(500ms)
+  cooled = grams(tab, "dd")
+  expect cooled[0] < molten[0] and cooled[1] > 10 and cooled.sum() == total
+  expect grams(tab, "#total") == [total]
+}
