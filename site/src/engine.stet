@@ -3,6 +3,7 @@
 import ./paint/shading { shade }
 import ./paint/watercolor { Watercolor }
 import ./rules/forme { Forme }
+import ./rules/fumes { Fume }
 import ./rules/grid { Patch, Row, area, width }
 import ./rules/scales { Weights }
 import ./rules/shop { News, Shop }
@@ -15,7 +16,13 @@ export fn start(take jobs: List<Forme>, found: [WordId]) -> Engine {
   Engine { shop: Shop(jobs, found), pixels: List.filled(4 * area, u8(0)) }
 }
 
-pub data Report { news: News?, is_stirred: Bool, is_creeping: Bool, is_still: Bool }
+pub data Report {
+  news: News?,
+  is_stirred: Bool,
+  is_creeping: Bool,
+  is_still: Bool,
+  fumes: List<Fume>,
+}
 
 // Advances the shop by one tick.
 export fn advance(edit engine: Engine, dabs: [Dab]) -> Report {
@@ -26,6 +33,7 @@ export fn advance(edit engine: Engine, dabs: [Dab]) -> Report {
     is_stirred: shop.is_stirred(),
     is_creeping: shop.is_creeping(),
     is_still: shop.tray.tiles.are_all_asleep(),
+    fumes: fumes.rising_from(shop.tray),
   }
 }
 

@@ -1,11 +1,13 @@
 // A running shop, and all that it takes to show it on the canvas.
 import browser
 import ./engine { Engine, Reading, Sheet }
+import ./paint/air { Air }
 import ./paint/furniture
 import ./paint/picture { Picture }
 import ./paint/sheet
 import ./paint/typeface { typeset }
 import ./remarks { Remark }
+import ./rules/fumes { Fume }
 import ./rules/invitation { Invitation }
 import ./rules/past
 import ./rules/presswork { Presswork }
@@ -29,6 +31,7 @@ type Pulled {
 pub type Scene {
   shop: Engine,
   picture: Picture,
+  air: Air = Air(),
   pulled: Pulled? = none,
   age: Int = 0,
   needs_weighing: Bool = false,
@@ -45,13 +48,24 @@ pub fn Scene.new(couple: Invitation, found: [WordId]) -> Scene {
 // Advances the scene by one tick.
 pub fn Scene.advance(edit self, dabs: [Dab], step: Presswork) {
   if step != :pressed and edit @pulled is some(it) { it.age = min(it.age + 1, ticks_to_bloom) }
+  @air.advance()
   if step.covers_tray() { return }
 
   if step.under_roller() is some(patch) { engine.roll_ink(edit @shop, patch) }
   report = engine.advance(edit @shop, dabs)
   @remark = @remark.following(report)
+  for fume in report.fumes { @air.release(fume) }
+  for dab in dabs.filter(dab => dab.tool == :flame) {
+    for _ in 0..2 { @air.release(Fume { kind: :fire, at: dab.at }) }
+  }
+
   @age += 1
-  if not report.is_still { @needs_weighing = true }
+  @keep_weighed(report.is_still)
+}
+
+// Weighing looks at every cell, so it's only done now and then, and after something has moved.
+fn Scene.keep_weighed(edit self, is_still: Bool) {
+  if not is_still { @needs_weighing = true }
   if @needs_weighing and @age % ticks_between_weighings == 0 {
     @weights = engine.weigh(@shop)
     @needs_weighing = false
@@ -72,6 +86,7 @@ pub fn Scene.draw(edit self, pen: CanvasRenderingContext2D, step: Presswork) {
   if edit @pulled is some(it) { it.repaint() }
   pen.draw_image(@picture.canvas, 0, 0)
   furniture.draw_wall(pen)
+  @air.draw(pen)
   match step {
     :clear => {}
     :rolling(row) => sheet.draw_roller(pen, F64(row))

@@ -15,6 +15,7 @@ pub fn advance(edit tray: Tray) {
 
   patches = tray.tiles.awake()
   tray.tiles.count_down()
+  tray.steaming.clear()
   tray.ticks += 1
 
   // Going from the bottom up stops a drip from crossing the whole tray in one tick.

@@ -33,6 +33,8 @@ pub data Tray {
   // The pose, counted from 1, of any grain that's seated in a cell, and how thickly rice covers it.
   grains: Layer = empty_layer(),
   rice: Layer = empty_layer(),
+  // A few of the cells where water met something hot in the latest tick.
+  steaming: List<Cell> = [],
   tiles: Tiles = Tiles(),
   ticks: Int = 0,
 }

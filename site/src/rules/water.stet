@@ -22,6 +22,7 @@ pub fn advance(edit tray: Tray, cell: Cell) {
 }
 
 fn quench(edit tray: Tray, cell: Cell) {
+  if tray.heat[cell] > 100.0 and tray.chance(cell) < 0.004 { tray.steaming.push(cell) }
   tray.heat[cell] = 0.0
   if tray.tempers[cell] == :loose and tray.lead.depths[cell] > 0 { tray.tempers[cell] = :quenched }
 }
