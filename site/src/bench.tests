@@ -8,8 +8,10 @@ fn is_glowing(tab: BrowserTab, x: F64, y: F64) -> Bool {
   color.r > 150 and color.r > color.b + 80
 }
 
-test "the tray has lines of pale lead on dark iron" {
+test "lines of pale lead drop into a tray of dark iron" {
   tab = open_shop()
+  expect color_of(tab, tray, 110.0, 170.0).g < 40
+  wait(2s)
   expect color_of(tab, tray, 384.0, 480.0).g < 40
   expect color_of(tab, tray, 110.0, 170.0).g > 60
 }

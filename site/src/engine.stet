@@ -9,6 +9,7 @@ import ./rules/scales { Weights }
 import ./rules/shop { News, Shop }
 import ./rules/story { WordId }
 import ./rules/tools { Dab }
+import ./rules/tray { Tray }
 
 pub unique type Engine { shop: Shop, pixels: List<u8> }
 
@@ -45,6 +46,12 @@ export fn weigh(engine: Engine) -> Weights { scales.weigh(engine.shop.tray) }
 pub data Strip { top: Row, pixels: List<u8> }
 
 export fn paint_all(edit engine: Engine) -> Strip { paint(edit engine, [grid.inside]) }
+
+export fn paint_empty_tray() -> Strip {
+  var pixels = List.filled(4 * area, u8(0))
+  shade(edit pixels, Tray(List.filled(area, u16(0))), grid.inside)
+  Strip { top: 0, pixels }
+}
 
 export fn paint_changes(edit engine: Engine) -> Strip? {
   patches = engine.shop.tray.tiles.disturbed()

@@ -2,6 +2,7 @@
 import browser
 import ./engine { Engine, Reading, Sheet }
 import ./paint/air { Air }
+import ./paint/dropping { Dropping, ticks_to_drop }
 import ./paint/furniture
 import ./paint/picture { Picture }
 import ./paint/sheet
@@ -31,6 +32,7 @@ type Pulled {
 pub type Scene {
   shop: Engine,
   picture: Picture,
+  dropping: Dropping?,
   air: Air = Air(),
   pulled: Pulled? = none,
   age: Int = 0,
@@ -40,15 +42,25 @@ pub type Scene {
 }
 
 pub fn Scene.new(couple: Invitation, found: [WordId]) -> Scene {
+  new_job = typeset(couple.lines())
+  dropping = Dropping(new_job, Picture(engine.paint_empty_tray()))
   old_jobs = past.jobs_before(couple).map(job => typeset(job.lines))
-  var shop = engine.start([typeset(couple.lines())] + old_jobs, found)
-  Scene { picture: Picture(engine.paint_all(edit shop)), weights: engine.weigh(shop), shop }
+  var shop = engine.start([new_job] + old_jobs, found)
+  Scene {
+    picture: Picture(engine.paint_all(edit shop)),
+    weights: engine.weigh(shop),
+    shop,
+    dropping,
+  }
 }
 
 // Advances the scene by one tick.
 pub fn Scene.advance(edit self, dabs: [Dab], step: Presswork) {
   if step != :pressed and edit @pulled is some(it) { it.age = min(it.age + 1, ticks_to_bloom) }
   @air.advance()
+
+  // Nobody has to wait for the type to land.
+  if @age >= ticks_to_drop or step != :clear or not dabs.is_empty() { @dropping = none }
   if step.covers_tray() { return }
 
   if step.under_roller() is some(patch) { engine.roll_ink(edit @shop, patch) }
@@ -84,7 +96,12 @@ pub fn Scene.reading(self) -> Reading? { @pulled?.reading }
 pub fn Scene.draw(edit self, pen: CanvasRenderingContext2D, step: Presswork) {
   if engine.paint_changes(edit @shop) is some(strip) { @picture.update(strip) }
   if edit @pulled is some(it) { it.repaint() }
-  pen.draw_image(@picture.canvas, 0, 0)
+  if @dropping is some(it) {
+    it.draw(pen, @picture, @age)
+  } else {
+    pen.draw_image(@picture.canvas, 0, 0)
+  }
+
   furniture.draw_wall(pen)
   @air.draw(pen)
   match step {
