@@ -12,13 +12,13 @@ pub table Remark | text: Str {
   pressed        | "The paper is down. Drag across it to peel it away."
   pulled         | "The proof is pulled. Melt a line, and see what else the lead has held."
   own_line       | "The lead remembers you, too."
-  fell_short     | "An old word couldn't finish. Its lead is quenched, sealed or run away."
+  fell_short     | "An old word couldn't finish. Melt any quenched or sealed lead, or set the type again."
 }
 
 pub fn Remark.following(self, report: Report) -> Remark {
-  if report.news is some(news) { return remark_on(news) }
   if report.is_stirred { return :molten }
   if report.is_creeping { return :creeping }
+  if report.news is some(news) { return remark_on(news) }
   if self is :molten | :creeping { :frozen } else { self }
 }
 
@@ -28,4 +28,11 @@ fn remark_on(news: News) -> Remark {
     :some_words => :some_words
     :whole_line => if news.job == 0 { :own_line } else { :whole_line }
   }
+}
+
+test "one line that finishes isn't announced while another is still creeping" {
+  news = News { job: 1, outcome: :whole_line }
+  report = Report { news, is_stirred: false, is_creeping: true, is_still: false, fumes: [] }
+  expect Remark.creeping.following(report) == :creeping
+  expect Remark.creeping.following(Report { ..report, is_creeping: false }) == :whole_line
 }

@@ -73,3 +73,16 @@ pub fn print(tab: BrowserTab) -> List<Text> {
   press_paper(tab)
   caption(tab)
 }
+
+// Draws the flame along a row as a person would, taking three seconds and not quite straight.
+pub fn dawdle(tab: BrowserTab, y: F64) {
+  tab.click("Flame")
+  point(tab, 70.0, y)
+  tab.pointer_down()
+  for i in 1..=20 {
+    point(tab, 70.0 + 31.0 * F64(i), y + 11.0 * F64(i).sin())
+    wait(150ms)
+  }
+
+  tab.pointer_up()
+}

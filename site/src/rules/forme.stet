@@ -4,13 +4,13 @@ import ./grid { Cell, Column, Patch, Row, area, cell_at, mirrored, rim, width }
 import ./lead { Depths, pool_high, shoulder_high, type_high }
 
 // Each line owns a band of the tray, from `top` to `bottom`, and its blocks of type stand between
-// `head` and `foot`. Below the last band is a gutter.
+// `head` and `foot`.
 pub table Line | top: Row | head: Row | baseline: Row | foot: Row | bottom: Row {
   opening      | 16       | 48        | 80            | 94        | 108
   headline     | 108      | 122       | 190           | 216       | 230
   third        | 230      | 244       | 279           | 294       | 306
   fourth       | 306      | 318       | 353           | 368       | 380
-  fifth        | 380      | 392       | 427           | 442       | 456
+  fifth        | 380      | 392       | 427           | 442       | 496
 }
 
 pub data Word { text: Text, left: Column, right: Column }

@@ -39,7 +39,8 @@ test "ink on the right of the tray prints on the left of the proof" {
 test "a recalled line prints in place of the couple's" {
   set_time_limit(120s)
   tab = open_shop()
-  recall(tab, [rows[1]])
+  steps.dawdle(tab, rows[1])
+  recall(tab, [])
   expect print(tab)[..3]
     == ["TOGETHER WITH THEIR FAMILIES", "Loss of the Merrow", "ask the pleasure of your company"]
 }
