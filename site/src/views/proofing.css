@@ -1,7 +1,7 @@
 section, figure { display: grid; grid-template-columns: 100%; }
 section { gap: 0.9rem; }
-.buttons { display: grid; grid-template-columns: 1fr 1fr; gap: 0.6rem; }
-.buttons button { min-height: 2.7rem; font-size: 1.05rem; }
+.buttons { display: grid; grid-template-columns: 1fr 1.3fr auto; gap: 0.5rem; }
+.buttons button { min-height: 2.7rem; padding-inline: 0.6rem; }
 figure { gap: 0.7rem; margin: 0; }
 
 .slot {

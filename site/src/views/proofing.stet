@@ -14,6 +14,13 @@ fn caption_for(reading: Reading) -> Text {
   reading.lines.join(" / ")
 }
 
+action save_proof() {
+  skip if running
+
+  picture = await document.element("canvas#proof").blob("image/png") else return
+  Files.download(File([picture], "proof.png", type: "image/png"))
+}
+
 pub view Proofing() {
   <section aria-label="The press">
     <div class="buttons">
@@ -24,6 +31,10 @@ pub view Proofing() {
       <button class="primary" on.click={bench.press_or_peel()}>
         <Icon name={icons.scroll}/>
         if bench.step.covers_tray() { "Peel it away" } else { "Press paper" }
+      </button>
+      <button disabled={bench.reading is none} on.click={save_proof()}>
+        <Icon name={icons.download}/>
+        "Save"
       </button>
     </div>
     <figure>

@@ -72,3 +72,13 @@ test "pressing twice in haste pulls one proof" {
   wait(3s)
   expect tab.count(paper) == 1 and tab.is_visible("Press paper")
 }
+
+test "a proof can be saved as a picture, once there is one" {
+  set_time_limit(120s)
+  tab = open_shop()
+  expect tab.is_disabled("Save")
+  _ = print(tab)
+  tab.click("Save")
+  wait(1s)
+  expect tab.downloads().map(file => file.name) == ["proof.png"]
+}
