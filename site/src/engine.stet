@@ -60,7 +60,8 @@ export fn paint_changes(edit engine: Engine) -> Strip? {
 
 fn paint(edit engine: Engine, patches: [Patch]) -> Strip {
   for patch in patches { shade(edit engine.pixels, engine.shop.tray, patch) }
-  (top, bottom) = (patches[0].top, Int(patches[patches.size - 1].bottom))
+  top = patches.map(patch => patch.top).min() else 0
+  bottom = patches.map(patch => Int(patch.bottom)).max() else 0
   Strip { top, pixels: engine.pixels[4 * width * top..4 * width * bottom] }
 }
 

@@ -2,7 +2,7 @@
 import ./grid { Cell, Patch, cell_at }
 import ./lead { pool_high }
 import ./mould { Mould }
-import ./noise { mottle }
+import ./noise { mottle, speckle }
 import ./tray { Tray, sides }
 
 // Freezing gives off heat, which keeps creeping metal at least this warm.
@@ -10,6 +10,8 @@ pub const creeping_heat = 120.0
 
 // The most that a cell gains in one tick.
 const bite = 12
+
+const latest_start = 100
 
 // The cells that can take part in this tick, sorted by how their depths compare with the mould.
 type Census {
@@ -26,7 +28,7 @@ pub fn creep(edit tray: Tray, mould: Mould, plots: [Patch], age: Int) -> Bool {
   var has_enough = true
   for cell in census.short {
     // Starting at different times makes the words spread through the metal, as frost does.
-    if F64(age) < 100.0 * mottle(cell, 36.0) { continue }
+    if age < latest_start and F64(age) < F64(latest_start) * mottle(cell, 36.0) { continue }
 
     wanted = mould.wanted(cell)
     is_letter = wanted > pool_high
@@ -45,7 +47,10 @@ pub fn creep(edit tray: Tray, mould: Mould, plots: [Patch], age: Int) -> Bool {
     tray.move_lead(source, cell, min(shortfall(tray.lead.depths[cell], wanted), bite))
   }
 
-  for cell in census.spare { gather(edit tray, mould, plots, cell, census.spare) }
+  // Gathering is the costly part, so each cell does it at about every other tick.
+  for cell in census.spare {
+    if speckle(tray.ticks, cell) < 0.5 { gather(edit tray, mould, plots, cell, census.spare) }
+  }
 
   has_enough
 }
@@ -78,19 +83,18 @@ fn take_census(edit tray: Tray, mould: Mould, plots: [Patch]) -> Census {
 fn gather(edit tray: Tray, mould: Mould, plots: [Patch], cell: Cell, others: [Cell]) {
   for side in sides {
     neighbor: Cell = cell + side
-    if plots.any(plot => plot.has(neighbor)) {
-      level_out(edit tray, mould, cell, neighbor, 1.0 / 14.0)
-    }
+    if plots.any(plot => plot.has(neighbor)) { level_out(edit tray, mould, cell, neighbor, 14) }
   }
 
   // It also drains along beneath the letters, or it would be trapped in the middle of an O.
-  level_out(edit tray, mould, cell, pick(others, tray.chance(cell)), 1.0 / 40.0)
+  level_out(edit tray, mould, cell, pick(others, tray.chance(cell)), 24)
 }
 
-fn level_out(edit tray: Tray, mould: Mould, from: Cell, to: Cell, share: F64) {
+fn level_out(edit tray: Tray, mould: Mould, from: Cell, to: Cell, slowness: Int) {
   depth = tray.lead.depths[from]
   fall = mould.level(from, depth) - mould.level(to, tray.lead.depths[to])
-  amount = u16((fall * share).to_int_clamped(0, 40))
+  if fall < slowness { return }
+  amount = u16(min(fall / slowness, 60))
   tray.move_lead(from, to, min(amount, shortfall(mould.wanted(from), depth)))
 }
 

@@ -40,7 +40,7 @@ pub fn advance(edit tray: Tray, cell: Cell) {
 
 fn run(edit tray: Tray, cell: Cell) {
   heat = F64(tray.heat[cell])
-  runniness = ((heat - 380.0) / 320.0).clamp(0.0, 1.0)
+  runniness = u8(((heat - 380.0) * 0.8).to_int_clamped(0, 255))
   for side in sides {
     neighbor: Cell = cell + side
     if not is_inside(neighbor) { continue }

@@ -4,30 +4,30 @@ import ./grid { Cell, cell_at, point_of, width }
 import ./lead { pool_high }
 import ./noise { mottle }
 
-// Each list has a value for every cell of the line's band.
-pub type Mould { line: Line, depths: List<u16>, hollows: List<F32> }
+// Each list has a value for every cell of the line's band, which begins at `start`.
+pub type Mould { start: Cell, depths: List<u16>, hollows: List<i16> }
 
 pub fn Mould.new(stencil: Stencil) -> Mould {
-  (line, depths) = (stencil.line, stencil.recalled_depths())
-  hollows = List.filled_by(depths.size, offset => hollow(line, cell_at(0, line.top) + offset))
-  Mould { line, depths, hollows }
+  (start, depths) = (cell_at(0, stencil.line.top), stencil.recalled_depths())
+  hollows = List.filled_by(depths.size, offset => hollow(stencil.line, start + offset))
+  Mould { start, depths, hollows }
 }
 
 // How strongly a place draws spare metal. It's uneven, and strongest along the middle of the line.
-fn hollow(line: Line, cell: Cell) -> F32 {
+fn hollow(line: Line, cell: Cell) -> i16 {
   at = point_of(cell)
   off_center = (2.0 * at.y - F64(line.head + line.foot)) / F64(line.foot - line.head)
   bumps = 1100.0 * mottle(cell, 20.0) + 260.0 * mottle(cell, 11.0)
   near_wall = max((at.x - F64(width) / 2.0).abs() - 310.0, 0.0)
-  F32(bumps - 560.0 * off_center * off_center - 20.0 * near_wall)
+  i16((bumps - 560.0 * off_center * off_center - 20.0 * near_wall).to_int_clamped())
 }
 
 // The least depth that the cell needs for the old words to stand.
-pub fn Mould.wanted(self, cell: Cell) -> u16 { @depths[@line.offset_of(cell)] }
+pub fn Mould.wanted(self, cell: Cell) -> u16 { @depths[cell - @start] }
 
 // Spare metal moves from a higher level to a lower one, and is very reluctant to rise above the
 // pool.
-pub fn Mould.level(self, cell: Cell, depth: u16) -> F64 {
-  overflow = max(F64(depth) - F64(pool_high), 0.0)
-  F64(depth) + 6.0 * overflow - F64(@hollows[@line.offset_of(cell)])
+pub fn Mould.level(self, cell: Cell, depth: u16) -> Int {
+  overflow = max(Int(depth) - pool_high, 0)
+  6 * overflow + depth - @hollows[cell - @start]
 }

@@ -1,6 +1,6 @@
 // Most of the tray is still at any moment. So it's divided into tiles, and only those where
 // something has just changed are simulated and painted again.
-import ./grid { Cell, Patch, column_of, height, row_of, width }
+import ./grid { Cell, Patch, column_of, height, inside, row_of, width }
 
 const side = 16
 const across = width / side
@@ -8,6 +8,8 @@ const count = across * (height / side)
 
 // Some changes only happen now and then, so a tile stays awake for this many ticks after one.
 const ticks_awake = 8
+
+const longest_shadow = 4
 
 pub type Tiles { ticks_left: List<u8> }
 
@@ -34,17 +36,25 @@ pub fn Tiles.awake(self) -> List<Patch> {
   patches
 }
 
-// The tiles that are awake and those next to them, where a shadow may have moved.
+// The tiles that are awake, each with a margin where its shadows and highlights may have changed.
 pub fn Tiles.disturbed(self) -> List<Patch> {
   var patches = List<Patch>()
-  for tile in across + 1..count - across - 1 {
-    rows = [tile - across, tile, tile + across]
-    if rows.any(middle => @ticks_left[middle - 1..middle + 2].any(ticks => ticks > 0)) {
-      patches.push(patch_of(tile))
-    }
+  for tile in 0..count {
+    if @ticks_left[tile] == 0 { continue }
+    Patch { left, top, right, bottom } = patch_of(tile)
+    patches.push(Patch {
+      left: max(left - @margin_in(tile - 1), inside.left),
+      top: max(top - @margin_in(tile - across), inside.top),
+      right: min(right + @margin_in(tile + 1), inside.right),
+      bottom: min(bottom + @margin_in(tile + across), inside.bottom),
+    })
   }
 
   patches
+}
+
+fn Tiles.margin_in(self, neighbor: Int) -> u8 {
+  if @ticks_left[neighbor] > 0 { 0 } else { longest_shadow }
 }
 
 fn patch_of(tile: Int) -> Patch {
@@ -52,11 +62,11 @@ fn patch_of(tile: Int) -> Patch {
   Patch { left, top, right: u16(left + side), bottom: u16(top + side) }
 }
 
-test "a change wakes its own tile for a while, and disturbs the eight round it" {
+test "a change wakes its own tile for a while, and disturbs a margin round it" {
   var tiles = Tiles()
   tiles.wake(grid.cell_at(100, 50))
   expect tiles.awake() == [Patch { left: 96, top: 48, right: 112, bottom: 64 }]
-  expect tiles.disturbed().size == 9
+  expect tiles.disturbed() == [Patch { left: 92, top: 44, right: 116, bottom: 68 }]
   for _ in 0..ticks_awake { tiles.count_down() }
   expect tiles.are_all_asleep()
 }

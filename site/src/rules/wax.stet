@@ -38,7 +38,7 @@ fn run(edit tray: Tray, cell: Cell) {
     neighbor: Cell = cell + side
     if not is_inside(neighbor) { continue }
     room = deepest - tray.wax[neighbor]
-    amount = min(film.flow(tray.wax, cell, neighbor, 0.4), room)
+    amount = min(film.flow(tray.wax, cell, neighbor, 100), room)
     if amount == 0 { continue }
     tray.wax[cell] -= amount
     tray.wax[neighbor] += amount
