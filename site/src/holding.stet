@@ -34,6 +34,11 @@ pub fn press_pointer(event: PointerEvent) {
 
 pub fn release_pointer(event: PointerEvent) { @hand.release(:pointer(event.id)) }
 
+// A menu that opened during a stroke would swallow its release, and leave the tool pouring.
+pub fn refuse_menu(event: PointerEvent) {
+  if @hand.grip is not none { event.prevent_default() }
+}
+
 pub fn leave_tray() { @is_over_tray = false }
 
 pub fn press_key(event: KeyEvent) {

@@ -16,7 +16,12 @@ pub const line_count = 5
 pub type Lines = List<Text> where it.size == line_count
 
 // Tidies a name as it was typed, and returns none if it's blank or too long.
-pub fn name_from(typed: Str) -> Name? { Name.of(unicode.words(typed).list().join(" ")) }
+pub fn name_from(typed: Str) -> Name? {
+  // An invisible word could never be read on a proof, so the story could never be finished.
+  words =
+    unicode.words(typed).list().filter(word => not word.chars.all(unicode.is_default_ignorable))
+  Name.of(words.join(" "))
+}
 
 const weekdays: List<Text> = [
   "Monday", "Tuesday", "Wednesday", "Thursday", "Friday", "Saturday", "Sunday",

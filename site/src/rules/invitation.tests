@@ -25,6 +25,7 @@ test wording {
 test "a name is tidied, and is measured in characters" {
   expect name_from("  Mary \u{a0} Ann ") == "Mary Ann"
   expect name_from(" \u{3000}") is none
+  expect name_from("\u{200b}") is none and name_from("Ann \u{200b}") == "Ann"
   expect name_from("é".repeat(24)) is not none
   expect name_from("e".repeat(25)) is none
 }

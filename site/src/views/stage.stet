@@ -21,6 +21,7 @@ pub view Stage() {
     on.pointerup={holding.release_pointer(event)}
     on.pointercancel={holding.release_pointer(event)}
     on.pointerleave={holding.leave_tray()}
+    on.contextmenu={holding.refuse_menu(event)}
     on.keydown={holding.press_key(event)}
     on.keyup={holding.release_key(event)}
     on.blur={holding.let_go()}
