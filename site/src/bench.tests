@@ -66,3 +66,24 @@ test "the flame goes out if a touch is interrupted" {
   tab.cancel_touch()
   expect comes_to_say(tab, "Something has surfaced")
 }
+
+test "lace that's lit at the top line melts one further down" {
+  set_time_limit(120s)
+  tab = open_shop()
+  steps.stroke(tab, "Lace", (200.0, 60.0), (200.0, 290.0))
+  hold(tab, "Flame", 200.0, 60.0, 200ms)
+  wait(1s)
+  expect not is_glowing(tab, 200.0, rows[2])
+  expect test_tabs.becomes_true(8s, () => is_glowing(tab, 200.0, rows[2]))
+}
+
+test "wax stays where it's poured, and rice ends up at the foot of the tray" {
+  set_time_limit(120s)
+  tab = open_shop()
+  hold(tab, "Wax", 200.0, rows[1], 300ms)
+  hold(tab, "Rice", 500.0, 455.0, 500ms)
+  wait(2s)
+  seal = color_of(tab, tray, 200.0, rows[1])
+  expect seal.r > 100 and seal.r > 2 * seal.g
+  expect color_of(tab, tray, 500.0, 489.0).g > 90 and color_of(tab, tray, 300.0, 489.0).g < 40
+}
