@@ -35,3 +35,9 @@ test "no word can be read in a solid blot" {
   ink.roll(edit tray, inside)
   expect legible_words(tray, "ask the pleasure") == []
 }
+
+test "a long word that has lost one letter isn't read" {
+  var tray = one_line()
+  ink.roll(edit tray, Patch { ..inside, left: 272 })
+  expect legible_words(tray, "ask the pleasure") == ["ask", "the"]
+}
