@@ -23,3 +23,9 @@ test "a tool that's held still goes on pouring, whatever a second finger does" {
   hand.release(:pointer(2))
   for _ in 0..2 { expect hand.take_places(:flame) == [across(100.0)] }
 }
+
+test "lace that's held still is laid only once" {
+  var hand = pressed_at(100.0)
+  expect hand.take_places(:lace) == [across(100.0)]
+  expect hand.take_places(:lace) == []
+}

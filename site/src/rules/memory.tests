@@ -65,6 +65,17 @@ test "an old word can't take the metal that's under a seal" {
   expect grid.disc(middle, 20.0).all(it => tray.lead.depths[it.cell] == as_cast[it.cell])
 }
 
+test "quenched metal stays as it lay, long after it has dried, while words creep round it" {
+  var tray = one_line(), memory = old_memory()
+  melt_line(edit tray)
+  _ = cool(edit tray, edit memory, 10)
+  as_it_lay = copy tray.lead.depths
+  water.pour(edit tray, Point { ..middle, x: 560.0 })
+  expect cool(edit tray, edit memory, 450) == [:fell_short]
+  quenched = grid.disc(Point { ..middle, x: 560.0 }, 20.0)
+  expect quenched.all(it => tray.lead.depths[it.cell] == as_it_lay[it.cell])
+}
+
 // A slab at the right end of the line, where its first word stood.
 fn slab(depth: u16) -> Tray {
   var depths = List.filled(grid.area, u16(0))

@@ -36,6 +36,12 @@ test "a line recalls each old job in turn, and then the couple's own" {
   }
 }
 
+test "a word that an old job shares with the couple's isn't found before its time" {
+  var shop = Shop([job("our wedding day"), job("our darkest day")], [])
+  expect read_proof(edit shop)[2] == "our wedding day"
+  expect shop.found.all(word => word.job == 0)
+}
+
 test next_job {
   1, [false, false, false, false] => 2
   1, [false, false, true, false]  => 3

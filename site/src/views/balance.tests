@@ -22,4 +22,9 @@ test "old words take their metal from yours, and the total never changes" {
   cooled = grams(tab, "dd")
   expect cooled[0] < molten[0] and cooled[1] > 10 and cooled.sum() == total
   expect grams(tab, "#total") == [total]
+
+  // The bar is divided as the figures are.
+  for i, part in ["yours", "recalled", "loose"] {
+    expect tab.attribute(css(".bar .{part}"), "style") == "flex-grow: {cooled[i]};"
+  }
 }
