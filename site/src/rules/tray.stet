@@ -18,25 +18,26 @@ pub type Layer = List<u8> where it.size == area
 
 fn empty_layer() -> Layer { List.filled(area, u8(0)) }
 
-pub data Tray {
-  lead: Lead,
-  tempers: List<Temper> = List.filled(area, Temper.cast),
+pub type Tray {
+  // Other files can't edit the lead, so no material can go round `move_lead`.
+  pub readonly lead: Lead,
+  pub tempers: List<Temper> = List.filled(area, Temper.cast),
   // In degrees above the room's temperature.
-  heat: List<F32> = List.filled(area, F32(0.0)),
-  water: Layer = empty_layer(),
+  pub heat: List<F32> = List.filled(area, F32(0.0)),
+  pub water: Layer = empty_layer(),
   // There's a layer for each pigment.
-  ink: [Layer; 3] = [empty_layer(), empty_layer(), empty_layer()],
-  wax: Depths = List.filled(area, u16(0)),
+  pub ink: [Layer; 3] = [empty_layer(), empty_layer(), empty_layer()],
+  pub wax: Depths = List.filled(area, u16(0)),
   // How much of each cell a thread covers, and for how many more ticks that will burn.
-  lace: Layer = empty_layer(),
-  embers: Layer = empty_layer(),
+  pub lace: Layer = empty_layer(),
+  pub embers: Layer = empty_layer(),
   // The pose, counted from 1, of any grain that's seated in a cell, and how thickly rice covers it.
-  grains: Layer = empty_layer(),
-  rice: Layer = empty_layer(),
+  pub grains: Layer = empty_layer(),
+  pub rice: Layer = empty_layer(),
   // A few of the cells where water met something hot in the latest tick.
-  steaming: List<Cell> = [],
-  tiles: Tiles = Tiles(),
-  ticks: Int = 0,
+  pub steaming: List<Cell> = [],
+  pub tiles: Tiles = Tiles(),
+  pub ticks: Int = 0,
 }
 
 pub fn Tray.new(take depths: Depths) -> Tray { Tray { lead: Lead(depths) } }
