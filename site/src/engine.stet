@@ -7,6 +7,7 @@ import ./rules/fumes { Fume }
 import ./rules/grid { Patch, Row, area, width }
 import ./rules/scales { Weights }
 import ./rules/shop { News, Shop }
+import ./rules/stillness { stays_put }
 import ./rules/story { WordId }
 import ./rules/tools { Dab }
 import ./rules/tray { Tray }
@@ -27,6 +28,13 @@ pub data Report {
 
 // Advances the shop by one tick.
 export fn advance(edit engine: Engine, dabs: [Dab]) -> Report {
+  claim engine.shop.tray.lead.weight == old engine.shop.tray.lead.weight
+
+  // Only the flame, lace or the brush can free lead that's quenched or sealed.
+  claim if every dab in dabs { dab.tool is not :flame | :lace | :brush } {
+    stays_put(old engine.shop.tray, engine.shop.tray)
+  }
+
   edit shop = engine.shop
   for dab in dabs { shop.apply(dab) }
   Report {

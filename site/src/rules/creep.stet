@@ -3,6 +3,7 @@ import ./grid { Cell, Patch, cell_at }
 import ./lead { pool_high }
 import ./mould { Mould }
 import ./noise { mottle, speckle }
+import ./stillness { stays_put }
 import ./tray { Tray, sides }
 
 // Freezing gives off heat, which keeps creeping metal at least this warm.
@@ -24,6 +25,8 @@ type Census {
 // Moves the lead in these plots a little closer to the mould. `age` is the number of ticks since
 // they began. Returns false if there's no metal left in them for a letter that needs some.
 pub fn creep(edit tray: Tray, mould: Mould, plots: [Patch], age: Int) -> Bool {
+  claim stays_put(old tray, tray)
+
   census = take_census(edit tray, mould, plots)
   var has_enough = true
   for cell in census.short {
@@ -56,6 +59,8 @@ pub fn creep(edit tray: Tray, mould: Mould, plots: [Patch], age: Int) -> Bool {
 }
 
 fn take_census(edit tray: Tray, mould: Mould, plots: [Patch]) -> Census {
+  claim stays_put(old tray, tray)
+
   var census = Census {}
   for plot in plots {
     for y in plot.top..Int(plot.bottom) {
@@ -81,6 +86,8 @@ fn take_census(edit tray: Tray, mould: Mould, plots: [Patch]) -> Census {
 
 // Metal that the words have no use for gathers into puddles and beads, too low to print.
 fn gather(edit tray: Tray, mould: Mould, plots: [Patch], cell: Cell, others: [Cell]) {
+  claim stays_put(old tray, tray)
+
   for side in sides {
     neighbor: Cell = cell + side
     if plots.any(plot => plot.has(neighbor)) { level_out(edit tray, mould, cell, neighbor, 14) }

@@ -11,6 +11,9 @@ const trail_depth = 130
 // How much runs from a cell to its neighbor in one tick. `runniness` goes from 0, for a liquid that
 // only slumps, to 255 for one that also drips down the tray.
 pub fn flow(depths: [u16], from: Cell, to: Cell, runniness: u8) -> u16 {
+  // A cell never runs dry, so a seal can't slide off what it covers.
+  claim result == 0 or result < depths[from]
+
   depth = Int(depths[from])
   if depth <= clinging_depth { return 0 }
 

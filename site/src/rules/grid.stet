@@ -26,6 +26,8 @@ pub data Point { x: F64, y: F64 }
 pub fn point_of(cell: Cell) -> Point { Point { x: F64(column_of(cell)), y: F64(row_of(cell)) } }
 
 pub fn Point.distance_to(self, other: Point) -> F64 {
+  claim not (result < 0.0)
+
   (across, down) = (other.x - @x, other.y - @y)
   (across * across + down * down).sqrt()
 }
@@ -58,15 +60,24 @@ pub data Touch { cell: Cell, strength: F64 }
 
 // The cells within `radius` of `center`, leaving out any that aren't inside the tray's wall.
 pub fn disc(center: Point, radius: F64) -> List<Touch> {
+  proved require radius >= 1.0
+
+  claim every touch in result { 0.0 <= touch.strength <= 1.0 }
+
   left = (center.x - radius).to_int_clamped(rim, width - rim)
   right = (center.x + radius + 1.0).to_int_clamped(rim, width - rim)
   top = (center.y - radius).to_int_clamped(rim, height - rim)
   bottom = (center.y + radius + 1.0).to_int_clamped(rim, height - rim)
   var touches = List<Touch>()
   for y in top..bottom {
+    invariant every touch in touches { 0.0 <= touch.strength <= 1.0 }
+
     for x in left..right {
+      invariant every touch in touches { 0.0 <= touch.strength <= 1.0 }
+
       reach = center.distance_to(Point { x: F64(x), y: F64(y) }) / radius
       if reach < 1.0 {
+        prove reach >= 0.0
         touches.push(Touch { cell: cell_at(x, y), strength: 1.0 - reach * reach })
       }
     }

@@ -2,6 +2,7 @@
 import ./film
 import ./grid { Cell, Point, disc, is_inside }
 import ./noise { mix }
+import ./stillness { is_frozen, is_quenched, stays_put, stays_put_at }
 import ./tray { Tray, sides }
 
 pub const melting_point = 327.0
@@ -27,6 +28,13 @@ pub fn is_molten(tray: Tray, cell: Cell) -> Bool {
 
 // Advances a warm cell by one tick.
 pub fn advance(edit tray: Tray, cell: Cell) {
+  // The cell itself is left out if water has just landed on it, since water has its turn first.
+  claim every other in 0..grid.area {
+    if other != cell or is_quenched(old tray, cell) or not is_frozen(old tray, cell) {
+      stays_put_at(old tray, tray, other)
+    }
+  }
+
   if is_molten(tray, cell) {
     tray.tempers[cell] = :loose
     run(edit tray, cell)
@@ -39,6 +47,8 @@ pub fn advance(edit tray: Tray, cell: Cell) {
 }
 
 fn run(edit tray: Tray, cell: Cell) {
+  claim stays_put(old tray, tray)
+
   heat = F64(tray.heat[cell])
   runniness = u8(((heat - 380.0) * 0.8).to_int_clamped(0, 255))
   for side in sides {

@@ -3,6 +3,7 @@ import ./grid { Cell, Patch, Point, disc }
 import ./heat { melting_point }
 import ./noise { eased, mottle }
 import ./seep { seep }
+import ./stillness { stays_put }
 import ./tray { Pigment, Tray }
 
 pub const radius = 22.0
@@ -41,6 +42,8 @@ pub fn thin(edit tray: Tray, cell: Cell, amount: u8) {
 
 // Advances an inked cell by one tick.
 pub fn advance(edit tray: Tray, cell: Cell) {
+  claim stays_put(old tray, tray)
+
   if tray.is_sealed(cell) { return }
   if tray.heat[cell] >= melting_point {
     thin(edit tray, cell, 12)

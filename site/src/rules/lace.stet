@@ -2,6 +2,7 @@
 // it.
 import ./grid { Cell, Point, disc, is_inside, point_of, width }
 import ./heat
+import ./stillness { are_near, stays_put }
 import ./tray { Tray }
 
 pub const radius = 22.0
@@ -29,6 +30,10 @@ fn rosette(distance: F64, angle: F64) -> F64 {
 
 // Advances a cell of lace by one tick.
 pub fn advance(edit tray: Tray, cell: Cell) {
+  proved require tray.lace[cell] > 0
+
+  claim stays_put(old tray, tray)
+
   if not can_burn(tray, cell) {
     tray.embers[cell] = 0
   } else if tray.embers[cell] > 0 {
@@ -56,8 +61,14 @@ fn burn(edit tray: Tray, cell: Cell) {
 
 // A random cell that's at most `reach` columns and rows away.
 fn nearby(tray: Tray, cell: Cell, reach: Int) -> Cell? {
+  proved require reach == 3 or reach == 6
+
+  claim if result is some(other) { are_near(other, cell) }
+
   side = 2 * reach + 1
   pick = (tray.chance(cell) * F64(side * side)).to_int_clamped()
+  prove 0 <= pick < side * side by { cases reach == 3 }
   other: Cell = cell + (pick / side - reach) * width + pick % side - reach
+  prove 0 <= pick / side < side by { cases reach == 3 }
   if is_inside(other) { other } else { none }
 }

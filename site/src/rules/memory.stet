@@ -6,6 +6,7 @@ import ./grid { Patch, cell_at }
 import ./heat
 import ./lead { paper_high }
 import ./mould { Mould }
+import ./stillness { stays_put }
 import ./tray { Temper, Tray }
 
 // A word takes no notice of heat or water on fewer cells than this.
@@ -42,6 +43,8 @@ pub fn Memory.is_creeping(self) -> Bool { @plots.any(plot => plot.stage == :cree
 
 // Advances the line by one tick, and returns an outcome if its words have just stopped creeping.
 pub fn Memory.advance(edit self, edit tray: Tray) -> Outcome? {
+  claim stays_put(old tray, tray)
+
   // The lines take turns to look, which spreads the work over the frames.
   if tray.ticks % ticks_between_looks == Int(@line) { @look_at(tray) }
   if not @is_creeping() {

@@ -3,6 +3,8 @@ import ./grid { Cell, column_of, row_of }
 
 // A number from 0 up to 1, which is unrelated to that of any neighboring arguments.
 pub fn speckle(a: Int, b: Int) -> F64 {
+  claim 0.0 <= result <= 16_777_215.0 / 16_777_216.0
+
   var bits = (u32.wrap(a) *% 0x9e37_79b1) ^ (u32.wrap(b) *% 0x85eb_ca77)
   bits = (bits ^ (bits >> 15)) *% 0x2c1b_3c6d
   bits = (bits ^ (bits >> 13)) *% 0x297a_2d39

@@ -4,6 +4,7 @@ import ./heat
 import ./ink
 import ./lace
 import ./rice
+import ./stillness { stays_put }
 import ./tray { Tray }
 import ./water
 import ./wax
@@ -12,6 +13,7 @@ pub const ticks_a_second = 60
 
 pub fn advance(edit tray: Tray) {
   claim tray.lead.weight == old tray.lead.weight
+  claim stays_put(old tray, tray)
 
   patches = tray.tiles.awake()
   tray.tiles.count_down()
@@ -27,6 +29,8 @@ pub fn advance(edit tray: Tray) {
 }
 
 fn advance_cell(edit tray: Tray, cell: Cell) {
+  claim stays_put(old tray, tray)
+
   if tray.water[cell] > 0 { water.advance(edit tray, cell) }
   if tray.is_sealed(cell) { wax.advance(edit tray, cell) }
   if tray.lace[cell] > 0 { lace.advance(edit tray, cell) }

@@ -3,6 +3,7 @@
 import math { tau }
 import ./grid { Cell, Point, column_of, disc, height, rim, row_of, width }
 import ./noise { speckle }
+import ./stillness { stays_put }
 import ./tray { Tray }
 
 pub const radius = 46.0
@@ -52,6 +53,8 @@ fn is_free_seat(tray: Tray, cell: Cell) -> Bool {
 
 // Advances the grain that's seated in this cell by one tick.
 pub fn advance(edit tray: Tray, cell: Cell) {
+  claim stays_put(old tray, tray)
+
   if tray.heat[cell] > burning_heat { return remove(edit tray, cell) }
   if tray.is_sealed(cell) { return }
 

@@ -6,6 +6,7 @@ import ./memory { Memory, Outcome }
 import ./physics
 import ./press { Proof }
 import ./reading { is_legible }
+import ./stillness { stays_put }
 import ./story { WordId }
 import ./tools { Dab }
 import ./tray { Tray }
@@ -43,12 +44,15 @@ fn Shop.recall_after(self, job: Int, line: Line) -> Recalling {
 }
 
 pub fn Shop.apply(edit self, dab: Dab) {
+  claim identical(@tray.lead, old @tray.lead)
+  claim if dab.tool is :water | :ink | :wax | :rice { stays_put(old @tray, @tray) }
   claim @weight_as_cast == old @weight_as_cast
 
   tools.apply(edit @tray, dab)
 }
 
 pub fn Shop.roll_ink(edit self, patch: Patch) {
+  claim stays_put(old @tray, @tray)
   claim @weight_as_cast == old @weight_as_cast
 
   ink.roll(edit @tray, patch)
@@ -59,6 +63,7 @@ pub data News { job: Int, outcome: Outcome }
 
 // Advances everything by one tick.
 pub fn Shop.advance(edit self) -> News? {
+  claim stays_put(old @tray, @tray)
   claim @weight_as_cast == old @weight_as_cast
 
   physics.advance(edit @tray)

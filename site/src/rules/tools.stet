@@ -4,6 +4,7 @@ import ./heat
 import ./ink
 import ./lace
 import ./rice
+import ./stillness { stays_put }
 import ./tray { Pigment, Tray }
 import ./water
 import ./wax
@@ -24,6 +25,9 @@ pub table Tool | radius: F64       | stride: F64 | pours: Bool {
 pub data Dab { tool: Tool, at: Point, pigment: Pigment = :indigo }
 
 pub fn apply(edit tray: Tray, dab: Dab) {
+  claim identical(tray.lead, old tray.lead)
+  claim if dab.tool is :water | :ink | :wax | :rice { stays_put(old tray, tray) }
+
   match dab.tool {
     :flame => heat.hold_flame(edit tray, dab.at)
     :water => water.pour(edit tray, dab.at)

@@ -3,6 +3,7 @@
 import ./grid { Cell, area, width }
 import ./lead { Depths, Lead, paper_high }
 import ./noise
+import ./stillness { stays_put }
 import ./tiles { Tiles }
 
 // What last happened to a cell's lead.
@@ -15,15 +16,17 @@ pub type Temper =
 pub type Pigment = indigo | rose | gold
 
 pub type Layer = List<u8> where it.size == area
+pub type Tempers = List<Temper> where it.size == area
+pub type Heats = List<F32> where it.size == area
 
 fn empty_layer() -> Layer { List.filled(area, u8(0)) }
 
 pub type Tray {
   // Other files can't edit the lead, so no material can go round `move_lead`.
   pub readonly lead: Lead,
-  pub tempers: List<Temper> = List.filled(area, Temper.cast),
+  pub tempers: Tempers = List.filled(area, Temper.cast),
   // In degrees above the room's temperature.
-  pub heat: List<F32> = List.filled(area, F32(0.0)),
+  pub heat: Heats = List.filled(area, F32(0.0)),
   pub water: Layer = empty_layer(),
   // There's a layer for each pigment.
   pub ink: [Layer; 3] = [empty_layer(), empty_layer(), empty_layer()],
@@ -59,6 +62,7 @@ pub fn Tray.is_held(self, cell: Cell) -> Bool {
 // This is how all lead moves, whether it's running or creeping.
 pub fn Tray.move_lead(edit self, from: Cell, to: Cell, amount: u16) {
   claim @lead.weight == old @lead.weight
+  claim stays_put(old self, self)
   claim every cell in 0..area {
     if @wax[cell] > 0 or @water[cell] > 0 or (old @tempers).get(cell) == some(:quenched) {
       @lead.depths[cell] == old @lead.depths[cell]

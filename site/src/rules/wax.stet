@@ -1,6 +1,7 @@
 // Wax is poured warm, and sets into a seal. Nothing reaches what's under it until it's burned off.
 import ./film
 import ./grid { Cell, Point, disc, is_inside }
+import ./stillness { stays_put }
 import ./tray { Tray, sides }
 
 pub const radius = 30.0
@@ -14,6 +15,8 @@ const boiling_point = 180.0
 const deepest = 900
 
 pub fn pour(edit tray: Tray, at: Point) {
+  claim stays_put(old tray, tray)
+
   for touch in disc(at, radius) {
     depth = F64(tray.wax[touch.cell]) + 110.0 * touch.strength.sqrt()
     tray.wax[touch.cell] = u16(depth.to_int_clamped(0, deepest))
@@ -24,6 +27,8 @@ pub fn pour(edit tray: Tray, at: Point) {
 
 // Advances a cell of wax by one tick.
 pub fn advance(edit tray: Tray, cell: Cell) {
+  claim stays_put(old tray, tray)
+
   if tray.heat[cell] > boiling_point {
     boiled_off = ((F64(tray.heat[cell]) - boiling_point) / 7.0).to_int_clamped(1, deepest)
     tray.wax[cell] -= min(tray.wax[cell], u16(boiled_off))
@@ -34,6 +39,10 @@ pub fn advance(edit tray: Tray, cell: Cell) {
 }
 
 fn run(edit tray: Tray, cell: Cell) {
+  proved require tray.heat[cell] <= boiling_point
+
+  claim stays_put(old tray, tray)
+
   for side in sides {
     neighbor: Cell = cell + side
     if not is_inside(neighbor) { continue }

@@ -1,0 +1,46 @@
+// What it means for quenched and sealed lead to stay put. Only claims use this file, and it reads
+// the tray's layers for itself, so that it can't share a mistake with the materials.
+import ./grid { Cell, area, width }
+import ./tray { Tray }
+
+// Quenched lead is still quenched, a seal is still a seal, and neither has gained or lost any
+// metal. So what holds of one tick holds of any number of them.
+pub spec fn stays_put(before: Tray, after: Tray) -> Bool {
+  every cell in 0..area { stays_put_at(before, after, cell) }
+}
+
+pub spec fn stays_put_at(before: Tray, after: Tray, cell: Cell) -> Bool {
+  is_unmoved = after.lead.depths[cell] == before.lead.depths[cell]
+  if is_clear_of_lace(before.lace, cell) {
+    is_clear_of_lace(after.lace, cell)
+      and (if is_frozen(before, cell) { is_frozen(after, cell) and is_unmoved })
+      and (if is_under_seal(before, cell) { is_under_seal(after, cell) and is_unmoved })
+  }
+}
+
+// Lead is frozen from the moment that water lands on it, until it's heated to its melting point.
+pub spec fn is_frozen(tray: Tray, cell: Cell) -> Bool {
+  is_quenched(tray, cell) or tray.water[cell] > 0 and is_warm_from_melting(tray, cell)
+}
+
+pub spec fn is_quenched(tray: Tray, cell: Cell) -> Bool {
+  tray.tempers[cell] == :quenched and tray.heat[cell] < 327.0
+}
+
+pub spec fn is_warm_from_melting(tray: Tray, cell: Cell) -> Bool {
+  tray.tempers[cell] is :loose | :quenched and tray.heat[cell] > 0.0 and tray.lead.depths[cell] > 0
+}
+
+// Wax that's any hotter than this is boiling away.
+pub spec fn is_under_seal(tray: Tray, cell: Cell) -> Bool {
+  tray.wax[cell] > 0 and tray.heat[cell] <= 180.0
+}
+
+// Lace may catch fire, and it then heats what's within six cells of it, as a flame would.
+pub spec fn is_clear_of_lace(lace: [u8], cell: Cell) -> Bool {
+  every other in 0..lace.size { lace[other] == 0 or not are_near(cell, other) }
+}
+
+pub spec fn are_near(one: Int, other: Int) -> Bool {
+  (one % width - other % width).abs() <= 6 and (one / width - other / width).abs() <= 6
+}
