@@ -51,6 +51,11 @@ fn particulars_of(seed: Seed) -> Particulars {
 
 // The old invitation shares just one name with the new one, so the sailor can't have the other.
 fn sailor_name(chosen: Int, couple: Invitation) -> Text {
+  claim sailors.has(result) and not has_name(couple, result)
+  claim if 0 <= chosen < sailors.size and not has_name(couple, sailors[chosen]) {
+    result == sailors[chosen]
+  }
+
   taken = [unicode.name_key(couple.first), unicode.name_key(couple.second)]
   in_turn = sailors[chosen..] + sailors[..chosen]
   in_turn.first_where(name => not taken.has(unicode.name_key(name)))
@@ -59,6 +64,15 @@ fn sailor_name(chosen: Int, couple: Invitation) -> Text {
 
 // The jobs are in the order in which the metal recalls them, which isn't the order of the story.
 pub fn jobs_before(couple: Invitation) -> List<Job> {
+  claim result.map(job => job.chapter) == [2, 3, 1, 4, 5]
+
+  // The old invitation is for one of the couple, and a sailor who has the name of neither.
+  claim any name in sailors {
+    spec headline = result[2].lines[1]
+    not has_name(couple, name)
+      and (headline == "{couple.first} & {name}" or headline == "{couple.second} & {name}")
+  }
+
   it = particulars_of(couple.seed)
   namesake = if it.is_about_first { couple.first } else { couple.second }
   sailor = sailor_name(it.sailor, couple)
@@ -119,4 +133,34 @@ fn Particulars.anniversary(self, namesake: Str) -> Lines {
     "so he asked {namesake} again.",
     "Every dog since has been {@dog}.",
   ]
+}
+
+spec fn has_name(couple: Invitation, name: Str) -> Bool {
+  key = unicode.name_key(name)
+  key == unicode.name_key(couple.first) or key == unicode.name_key(couple.second)
+}
+
+pub proof fn same_names_and_seed_hide_the_same_past(one: Invitation, other: Invitation) {
+  require one.seed == other.seed and one.first == other.first and one.second == other.second
+
+  claim jobs_before(one) == jobs_before(other)
+}
+
+// Another couple finds the same words, but for the two lines that have one of their own names, and
+// two more if the sailor had to give up his.
+pub proof fn same_seed_hides_the_same_past(one: Invitation, other: Invitation) {
+  require one.seed == other.seed
+
+  spec sailor = sailors[particulars_of(one.seed).sailor]
+  spec is_renamed = has_name(one, sailor) or has_name(other, sailor)
+  claim if jobs_before(one) returns ours and jobs_before(other) returns theirs {
+    every job in 0..5 {
+      every line in 0..5 {
+        spec names_couple = (job, line) is (2, 1) | (4, 3)
+        spec names_sailor = (job, line) is (0, 4) | (1, 3)
+        spec is_same = ours[job].lines[line] == theirs[job].lines[line]
+        is_same or names_couple or names_sailor and is_renamed
+      }
+    }
+  }
 }

@@ -1,3 +1,5 @@
+import codec
+import sha256 { sha256 }
 import time { Date }
 import ./samples
 
@@ -22,6 +24,25 @@ test "seed 7 hides this past" {
   expect jobs[1].lines[2] == "called Skipper, seen going north."
   expect jobs[3].lines[3] == "Now a grey lurcher has come,"
   expect jobs[4].lines[3..] == ["so he asked Elias again.", "Every dog since has been Skipper."]
+}
+
+// The claims compare two calls of one program. This catches a new version that tells any seed's
+// story differently, as it would if a ship were added to the list.
+test "every word of every seed's past is as it was when links were first shared" {
+  stories = List.filled_by(9999, i => story(samples.invitation(i + 1)).join("\n"))
+  expect codec.hex(sha256(stories.join("\n")))
+    == "093f18e0c50668bdeb40de3438936736fca3ba6d8229729e0b7ce8548a726ccc"
+}
+
+fn old_headline(first: invitation.Name, second: invitation.Name, seed: Seed) -> Text {
+  jobs_before(Invitation { ..samples.invitation(seed), first, second })[2].lines[1]
+}
+
+// A sailor whose name is taken has the next one that's free.
+test old_headline {
+  "Nora", "Elias", 7  => "Elias & Edwin"
+  "EDWIN", "Elias", 7 => "Elias & Jonah"
+  "Jonah", "Edwin", 7 => "Edwin & Silas"
 }
 
 test "the same seed hides the same past from another couple, but for the name" (
