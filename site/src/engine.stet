@@ -2,7 +2,7 @@
 // only small reports and finished pixels cross over.
 import ./paint/shading { shade }
 import ./paint/watercolor { Watercolor }
-import ./rules/forme { Forme }
+import ./rules/forme { Forme, Stencil }
 import ./rules/fumes { Fume }
 import ./rules/grid { Patch, Row, area, width }
 import ./rules/scales { Weights }
@@ -13,6 +13,8 @@ import ./rules/tools { Dab }
 import ./rules/tray { Tray }
 
 pub unique type Engine { shop: Shop, pixels: List<u8> }
+
+export fn is_too_heavy(stencil: Stencil) -> Bool { stencil.is_too_heavy() }
 
 export fn start(take jobs: List<Forme>, found: [WordId]) -> Engine {
   Engine { shop: Shop(jobs, found), pixels: List.filled(4 * area, u8(0)) }

@@ -1,6 +1,7 @@
 // Makes stencils with the browser's own fonts, so that a name can be in any script.
 import browser
 import unicode
+import ../engine
 import ../rules/forme { Forme, Line, Stencil, Word }
 import ../rules/grid { Column, width }
 import ../rules/invitation { Lines, words_of }
@@ -17,15 +18,26 @@ table face_of(line: Line) -> (Str, F64) {
   else      => ("bold", 41.0)
 }
 
-pub fn typeset(lines: Lines) -> Forme { Line.all.map(line => stencil(line, lines[Int(line)])) }
+pub fn typeset(lines: Lines) -> Forme { Line.all.map(line => fitted(line, lines[Int(line)])) }
 
-fn stencil(line: Line, text: Str) -> Stencil {
+// A heavy font, or a name that's mostly emoji, is set smaller until there's metal enough for it.
+fn fitted(line: Line, text: Str) -> Stencil {
+  var scale = 1.0
+  loop {
+    attempt = stencil(line, text, scale)
+    if not engine.is_too_heavy(attempt) { return attempt }
+    scale *= 0.95
+  }
+}
+
+fn stencil(line: Line, text: Str, scale: F64) -> Stencil {
   rows = line.bottom - line.top
   pen = OffscreenCanvas(width, rows).get_context("2d", will_read_frequently: true)
     else panic("a new canvas has a 2D context")
   (style, size) = face_of(line)
   pen.font = "{style} {size}px {families}"
-  pen.font = "{style} {size * min(widest_line / pen.measure_text(text).width, 1.0)}px {families}"
+  largest = size * min(widest_line / pen.measure_text(text).width, 1.0)
+  pen.font = "{style} {largest * scale}px {families}"
 
   var x = (F64(width) - pen.measure_text(text).width) / 2.0
   var words = List<Word>(), edges = List<Column>()

@@ -27,12 +27,15 @@ pub type Forme = List<Stencil>
 pub fn Line.offset_of(self, cell: Cell) -> Int { cell - @top * width }
 
 // A short line is filled out to this width with blank blocks, as a printer would. That also gives
-// it enough metal for the longest of the old lines.
+// it enough metal for any old line that isn't too heavy.
 const shortest_line = 600
 const blank_width = 30
 
 // The blocks that the line is made of, as they lie in the tray, in the order that they're read.
 pub fn Stencil.blocks(self) -> List<Patch> {
+  claim result.size > 0 and result[0].right - result[result.size - 1].left >= shortest_line
+  claim every i in 1..result.size { result[i].right == result[i - 1].left }
+
   var edges = @edges
   while edges[edges.size - 1] - edges[0] < shortest_line {
     edges.insert(0, edges[0] - blank_width)
@@ -73,6 +76,25 @@ pub fn Stencil.recalled_depths(self) -> List<u16> {
   letters = @backwards()
   (rises, halo) = (beveled(letters), blurred(letters, width, 4))
   List.filled_by(letters.size, i => raised(pool_depth(halo[i]), rises[i]))
+}
+
+// Whether the letters would take nearly all the metal in a line of blanks. Such an old line might
+// never finish creeping, and such a new one would leave so much over that it blotted the old ones.
+pub fn Stencil.is_too_heavy(self) -> Bool {
+  var needed = 0
+  for rise in beveled(@lettered_rows().map(amount => F32(amount) / 255.0)) {
+    if rise > 0.001 { needed += raised(F64(pool_high), rise) }
+  }
+
+  in_blanks = shortest_line * (@line.foot - @line.head) * shoulder_high
+  needed * 100 > in_blanks * 95
+}
+
+// The rows that the letters and their slopes take up. Beveling is slow, and most rows are empty.
+fn Stencil.lettered_rows(self) -> [u8] {
+  top = (@coverage.find_where(amount => amount > 0) else 0) / width - 2
+  bottom = (@coverage.find_last_where(amount => amount > 0) else 0) / width + 3
+  @coverage[max(top * width, 0)..min(bottom * width, @coverage.size)]
 }
 
 // The square root gives the pool a rounded lip.

@@ -25,3 +25,22 @@ test "plots meet between the words, and reach the walls" {
   sides = List.filled_by(3, i => (stencil.plot(i).left, stencil.plot(i).right))
   expect sides == [(440, 752), (360, 440), (16, 360)]
 }
+
+// A line that has one solid letter, which is 20 cells tall.
+fn bar(length: u16) -> Stencil {
+  var stencil = samples.stencil(:third, " ")
+  for cell in (Patch { left: 100, top: 259, right: 100 + length, bottom: 279 }).cells() {
+    stencil.coverage[Line.third.offset_of(cell)] = 255
+  }
+
+  stencil
+}
+
+test "a line that isn't too heavy needs less metal than even a blank one is cast with" {
+  blank = cast([samples.stencil(:third, " ")]).sum(depth => Int(depth))
+  for length in 20..=560 by 20 {
+    letters = bar(u16(length)).recalled_depths().filter(depth => depth > pool_high)
+    needed = letters.sum(depth => Int(depth))
+    expect if bar(u16(length)).is_too_heavy() { needed * 10 > blank * 9 } else { needed < blank }
+  }
+}

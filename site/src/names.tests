@@ -1,0 +1,54 @@
+// Whatever the names and the seed, every old line can be read. These tests use the browser's own
+// fonts, since how much metal a line needs depends on them.
+import json { Json }
+import test_tabs { BrowserTab, css, open_blank_tab, wait }
+import ./rules/story { WordId }
+import ./steps { open_shop, print, recall, rows }
+
+with test_tabs
+
+data Entry { past: Text, words: List<WordId> }
+Entry is Json
+
+// The only old lines that have a name in them, as a job and a line.
+const named_lines = [(3, 1), (5, 3)]
+
+// Opens seed 7, whose past is about the second name, with all the other old lines already read.
+fn open_at_named_lines(first: Str, second: Str) -> BrowserTab {
+  var words = List<WordId>()
+  for job in 1..=5 {
+    for line in 0..5 {
+      if named_lines.has((job, line)) { continue }
+      for index in 0..10 { words.push(WordId { job, line, index }) }
+    }
+  }
+
+  tab = open_blank_tab()
+  notebook: List<Entry> = [Entry { past: "7\n{first}\n{second}", words }]
+  tab.store(:local, "notebook", json.encode(notebook))
+  tab.visit("/?first={first}&second={second}")
+  tab.set_frame_rate(20)
+  wait(200ms)
+  tab
+}
+
+fn is_told(tab: BrowserTab) -> Bool { tab.has_text(css("#progress"), "That is the whole story.") }
+
+test "the old lines can be read with a long name in them, or one that takes a lot of metal" {
+  set_time_limit(5m)
+  name = each("W".repeat(24), "Anne - Marie d' Arc . I", "😀".repeat(7), "█".repeat(24))
+  tab = open_at_named_lines("I", name)
+  expect not is_told(tab)
+  recall(tab, [rows[1], rows[3]])
+  lines = print(tab)
+  expect (lines[1], lines[3]) == ("{name} & Edwin", "so he asked {name} again.")
+  expect is_told(tab)
+}
+
+test "the spare metal from heavy names doesn't blot an old headline" {
+  set_time_limit(5m)
+  name = "█".repeat(5)
+  tab = open_shop(address: "/?first={name}&second={name}")
+  recall(tab, [rows[1]])
+  expect print(tab)[1] == "Loss of the Merrow"
+}
