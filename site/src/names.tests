@@ -52,3 +52,12 @@ test "the spare metal from heavy names doesn't blot an old headline" {
   recall(tab, [rows[1]])
   expect print(tab)[1] == "Loss of the Merrow"
 }
+
+test "a word that leaves no mark doesn't stop the story from being finished" {
+  set_time_limit(5m)
+  tab = open_at_named_lines("Nora", "Ann \u{2800} Lee")
+  recall(tab, [rows[1], rows[3]])
+  expect not is_told(tab)
+  _ = print(tab)
+  expect is_told(tab)
+}

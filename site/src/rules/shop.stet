@@ -5,7 +5,7 @@ import ./ink
 import ./memory { Memory, Outcome }
 import ./physics
 import ./press { Proof }
-import ./reading { is_legible }
+import ./reading { can_be_printed, is_legible }
 import ./stillness { stays_put }
 import ./story { WordId }
 import ./tools { Dab }
@@ -114,12 +114,24 @@ fn Shop.read_line(edit self, paper: Proof, line: Line) -> List<Word> {
     // Two jobs may have the same word in the same place. It's listed once, and isn't credited to a
     // job that the line hasn't come to yet.
     if job != 0 and not @begun.has((job, line)) { continue }
-    for index, word in stencils[Int(line)].words {
-      if not is_legible(paper, stencils[Int(line)], word) { continue }
+    stencil = stencils[Int(line)]
+    var missed = List<Int>()
+    for index, word in stencil.words {
+      if not is_legible(paper, stencil, word) {
+        missed.push(index)
+        continue
+      }
+
       @found.add(WordId { job, line: Int(line), index })
       if legible.all(other => other.right <= word.left or word.right <= other.left) {
         legible.push(word)
       }
+    }
+
+    // A word that no proof could show is found with the rest of its line, or the story could never
+    // be finished.
+    if missed.all(index => not can_be_printed(stencil, stencil.words[index])) {
+      for index in missed { @found.add(WordId { job, line: Int(line), index }) }
     }
   }
 

@@ -42,6 +42,20 @@ test "a word that an old job shares with the couple's isn't found before its tim
   expect shop.found.all(word => word.job == 0)
 }
 
+test "a word that leaves no mark is found with the rest of its line, and no sooner" {
+  var ours = job("our wedding day")
+  edit line = ours[2]
+  for offset in 0..line.coverage.size {
+    if line.words[1].left <= offset % grid.width < line.words[1].right { line.coverage[offset] = 0 }
+  }
+
+  var shop = Shop([ours, job("my grey dog")], [])
+  shop.roll_ink(Patch { ..grid.inside, right: 330 })
+  expect shop.pull_proof().1 == ["day"]
+  expect shop.found.keys() == [WordId { job: 0, line: 2, index: 2 }]
+  expect read_proof(edit shop)[2] == "our day" and shop.is_read(0, :third)
+}
+
 test next_job {
   1, [false, false, false, false] => 2
   1, [false, false, true, false]  => 3
