@@ -34,6 +34,52 @@ fn open_at_named_lines(first: Str, second: Str) -> BrowserTab {
 
 fn is_told(tab: BrowserTab) -> Bool { tab.has_text(css("#progress"), "That is the whole story.") }
 
+// Seed 8328's past, in the order that it's recalled. No seed's is longer.
+fn longest_past(name: Str) -> Text {
+  """
+    NOTICE, NOVEMBER 1896
+    Loss of the Patience
+    on Gannet Rock, in sight of home.
+    Four hands were brought ashore.
+    Tobias was not among them.
+    STRAYED, JANUARY 1897
+    A Sandy Lurcher
+    called Farthing, seen going north.
+    He is all I have left of Tobias.
+    Please send word to the old mill.
+    WITH GREAT JOY, OCTOBER 1896
+    {name} & Tobias
+    will marry on the first Sunday
+    after the Patience comes home.
+    Supper follows at the old mill.
+    AT NORTHWICK, MARCH 1897
+    Who Knows Him?
+    The sea left us a man with no name.
+    Now a sandy lurcher has come,
+    and will not leave his door.
+    AT THE OLD MILL, JUNE 1947
+    Fifty Years Wed
+    He never did remember asking,
+    so he asked {name} again.
+    Every dog since has been Farthing.
+    """
+}
+
+// The date is a short one too, since its letters add to the metal of the last two lines.
+test "the longest past can be read to its end, with the shortest names and with the longest" {
+  set_time_limit(40m)
+  (first, second) = each(("I", "J"), ("Maximiliana Wilhelmina J", "Wolfeschlegelsteinhausen"))
+  tab = open_shop(address: "/?first={first}&second={second}&date=2026-05-01&seed=8328")
+  var printed = List<Text>()
+  for _ in 0..5 {
+    recall(tab, rows)
+    printed.append(print(tab))
+  }
+
+  expect printed.join("\n") == longest_past(second)
+  expect is_told(tab)
+}
+
 test "the old lines can be read with a long name in them, or one that takes a lot of metal" {
   set_time_limit(5m)
   name = each("W".repeat(24), "Anne - Marie d' Arc . I", "😀".repeat(7), "█".repeat(24))

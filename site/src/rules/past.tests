@@ -34,6 +34,12 @@ test "every word of every seed's past is as it was when links were first shared"
     == "093f18e0c50668bdeb40de3438936736fca3ba6d8229729e0b7ce8548a726ccc"
 }
 
+// names.tests plays this seed, to show that there's metal enough.
+test "no seed has a longer past than 8328" {
+  sizes = List.filled_by(9999, i => story(samples.invitation(i + 1)).sum(job => job.size))
+  expect sizes.max() == sizes[8327]
+}
+
 fn old_headline(first: invitation.Name, second: invitation.Name, seed: Seed) -> Text {
   jobs_before(Invitation { ..samples.invitation(seed), first, second })[2].lines[1]
 }

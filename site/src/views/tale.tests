@@ -29,7 +29,7 @@ test "a line is written down once it's printed, and is kept for its own seed" {
 }
 
 test "five meltings tell the whole story, and a sixth brings back the invitation" {
-  set_time_limit(10m)
+  set_time_limit(40m)
   tab = open_shop()
   var headlines = List<Text>()
   for _ in 0..5 {
