@@ -1,3 +1,4 @@
+import random
 import ./grid { Point }
 import ./samples { middle, stencil, sweep }
 import ./tools { Tool }
@@ -81,5 +82,66 @@ test "no pouring, anywhere, panics or puts lead on the wall" (moves: Moves) {
     }
   }
 
+  expect grid.inside.cells().sum(cell => Int(shop.tray.lead.depths[cell])) == shop.weight_as_cast
+}
+
+// The middle of the third line.
+const watched = (Patch { left: 330, top: 250, right: 440, bottom: 290 }).cells()
+
+// No tick dries this much water, or boils off this much wax.
+fn is_covered(tray: Tray, cell: grid.Cell) -> Bool { tray.water[cell] > 3 or tray.wax[cell] > 90 }
+
+// This reaches what the claims leave out, which is lead near a flame or lace, and wet cold lead.
+fn advance_and_watch(edit shop: Shop) -> News? {
+  held = watched
+    .filter(cell => is_covered(shop.tray, cell) or shop.tray.tempers[cell] == :quenched)
+    .map(cell => (cell, shop.tray.lead.depths[cell], is_covered(shop.tray, cell)))
+  news = shop.advance()
+  expect held.all(((cell, depth, was_covered)) => {
+    has_melted = not was_covered and shop.tray.heat[cell] > 320.0
+    shop.tray.lead.depths[cell] == depth or has_melted
+  })
+
+  news
+}
+
+// Returns the last news before the tray came to rest.
+fn settle(edit shop: Shop) -> News? {
+  var latest: News? = none
+  for _ in 0..1500 {
+    if advance_and_watch(edit shop) is some(news) { latest = news }
+    is_busy = shop.is_stirred() or shop.is_creeping() or not shop.tray.tiles.are_all_asleep()
+    if not is_busy { return latest }
+  }
+
+  panic("the tray never came to rest")
+}
+
+// A run takes seconds, so this draws a few pourings for itself, where parameters would give 200.
+test "whatever is poured on a cooling word, the tray comes to rest, and can still remember" {
+  set_time_limit(5m)
+  var dice = random.new(each(0..24))
+  var shop = Shop([job("our wedding day"), job("a lost ship"), job("my grey dog")], [])
+  for _ in 0..8 { shop.apply(Dab { tool: :flame, at: middle }) }
+  for _ in 0..5 {
+    for _ in 0..dice.below(160) { _ = advance_and_watch(edit shop) }
+    tool = Tool.all[dice.below(Tool.all.size)]
+    at = grid.point_of(watched[dice.below(watched.size)])
+    for _ in 0..6 {
+      shop.apply(Dab { tool, at })
+      _ = advance_and_watch(edit shop)
+    }
+  }
+
+  _ = settle(edit shop)
+
+  // Once it's brushed and melted again, a creep runs to its end, and its words can be read.
+  for tool in [Tool.brush, :flame] {
+    for at in sweep(middle.y) { shop.apply(Dab { tool, at }) }
+  }
+
+  news = settle(edit shop) else panic("nothing surfaced")
+  expect news.outcome == :whole_line
+  expect read_proof(edit shop).has(shop.jobs[news.job][2].words.map(word => word.text).join(" "))
   expect grid.inside.cells().sum(cell => Int(shop.tray.lead.depths[cell])) == shop.weight_as_cast
 }
