@@ -1,10 +1,11 @@
 // The work that's done cell by cell, which the page runs as Wasm. The shop stays on this side, and
 // only small reports and finished pixels cross over.
 import ./paint/shading { shade }
-import ./paint/watercolor { Watercolor }
+import ./paint/watercolor { Watercolor, shows_print_at }
 import ./rules/forme { Forme, Stencil }
 import ./rules/fumes { Fume }
 import ./rules/grid { Patch, Row, area, width }
+import ./rules/press
 import ./rules/scales { Weights }
 import ./rules/shop { News, Shop }
 import ./rules/stillness { stays_put }
@@ -81,6 +82,9 @@ pub data Reading { is_blank: Bool, lines: List<Text>, found: List<WordId> }
 pub unique type Sheet { watercolor: Watercolor, reading: Reading }
 
 export fn pull_proof(edit engine: Engine) -> Sheet {
+  claim result.watercolor.print == press.pull(engine.shop.tray)
+  claim identical(engine.shop.tray, old engine.shop.tray)
+
   (print, lines) = engine.shop.pull_proof()
   is_blank = print.ink.all(layer => layer.all(amount => amount == 0))
   found = engine.shop.found.keys()
@@ -90,6 +94,9 @@ export fn pull_proof(edit engine: Engine) -> Sheet {
 export fn reading_of(sheet: Sheet) -> Reading { sheet.reading }
 
 export fn paint_front(sheet: Sheet, bloom: F64) -> Strip {
+  claim result.top == 0 and result.pixels.size == 4 * area
+  claim every cell in 0..area { shows_print_at(result.pixels, sheet.watercolor.print, cell) }
+
   Strip { top: 0, pixels: sheet.watercolor.front(bloom) }
 }
 

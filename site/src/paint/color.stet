@@ -6,6 +6,10 @@ pub data Color { r: F64, g: F64, b: F64 }
 
 pub fn rgb(r: F64, g: F64, b: F64) -> Color { Color { r, g, b } }
 
+pub spec fn Color.is_in_range(self) -> Bool {
+  0.0 <= @r <= 1.0 and 0.0 <= @g <= 1.0 and 0.0 <= @b <= 1.0
+}
+
 pub fn Color.scale(edit self, by: F64) {
   @r *= by
   @g *= by

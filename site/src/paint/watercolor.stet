@@ -11,9 +11,11 @@ const cream = rgb(0.98, 0.96, 0.915)
 
 // `tooth` is the paper's roughness, from 0 to 1. `soak` says, for each pigment, how readily it
 // spreads to each cell.
-pub type Watercolor { print: Proof, tooth: List<F32>, soak: List<List<F32>> }
+pub type Watercolor { pub readonly print: Proof, tooth: List<F32>, soak: List<List<F32>> }
 
 pub fn Watercolor.new(take print: Proof) -> Watercolor {
+  claim result.print == print
+
   tooth = List.filled_by(area, cell => F32(0.6 * mottle(cell, 3.0) + 0.4 * speckle(cell, 3)))
   soak = List.filled_by(3, pigment => soak_from(print.ink[pigment], u8(3 * pigment)))
   Watercolor { print, tooth, soak }
@@ -37,32 +39,103 @@ fn wander(cell: Cell, pattern: u8) -> F64 {
 
 // `bloom` goes from 0, as the paper is lifted, to 1 when it's dry.
 pub fn Watercolor.front(self, bloom: F64) -> List<u8> {
+  claim result.size == 4 * area
+  claim every cell in 0..area { shows_print_at(result, @print, cell) }
+
   // The wash covers the cells that soak more readily than this.
   tide = mix(0.3, 0.014, 1.0 - (1.0 - bloom).powi(3))
   var pixels = List.filled(4 * area, u8(0))
   for cell in 0..area {
-    tooth = F64(@tooth[cell])
-    var color = paper(tooth)
-    for pigment, tint in tints {
-      soak = F64(@soak[pigment][cell])
-      if soak > tide { color.glaze(tint, wash(tide / soak) * mix(0.8, 1.2, tooth)) }
-      mark = F64(@print.ink[pigment][cell]) / 255.0
-      if mark > 0.0 { color.glaze(tint, mark * mix(0.72, 0.98, tooth)) }
-    }
+    invariant every done in 0..cell { shows_print_at(pixels, @print, done) }
 
-    color.store(edit pixels, u32(cell))
+    @color_at(cell, tide).store(edit pixels, u32(cell))
   }
 
   pixels
 }
 
+// A pixel is dark where a pigment printed in full, and no wash makes it so where nothing printed.
+pub spec fn shows_print_at(pixels: [u8], print: Proof, cell: Cell) -> Bool {
+  require pixels.size == 4 * area
+
+  is_dark = pixels[4 * cell] < 125 or pixels[4 * cell + 1] < 125 or pixels[4 * cell + 2] < 125
+  strongest = strongest_mark(print, cell)
+  pixels[4 * cell + 3] == 255 and if is_dark { strongest > 0 } else { strongest < 255 }
+}
+
+pub spec fn strongest_mark(print: Proof, cell: Cell) -> u8 {
+  max(print.ink[0][cell], max(print.ink[1][cell], print.ink[2][cell]))
+}
+
+fn Watercolor.color_at(self, cell: Cell, tide: F64) -> Color {
+  claim if strongest_mark(@print, cell) == 0 { is_pale(result, 3) }
+  claim if strongest_mark(@print, cell) == 255 { is_deep(result) }
+
+  tooth = F64(@tooth[cell])
+  var color = paper(tooth)
+  for pigment in 0..3 {
+    invariant color.is_in_range()
+    invariant if every done in 0..pigment { @print.ink[done][cell] == 0 } {
+      is_pale(color, pigment)
+    }
+
+    invariant if any done in 0..pigment { @print.ink[done][cell] == 255 } { is_deep(color) }
+
+    soak = F64(@soak[pigment][cell])
+    if soak > tide { lay_wash(edit color, pigment, wash(tide / soak), tooth) }
+    mark = @print.ink[pigment][cell]
+    if mark > 0 { lay_mark(edit color, pigment, mark, tooth) }
+  }
+
+  color
+}
+
+fn lay_wash(edit color: Color, pigment: Int, strength: F64, tooth: F64) {
+  proved require color.is_in_range() and 0.0 <= strength <= 0.245 and 0.0 <= tooth <= 1.0
+
+  claim color.is_in_range()
+  claim if is_pale(old color, pigment) { is_pale(color, pigment + 1) }
+  claim if is_deep(old color) { is_deep(color) }
+
+  color.glaze(tints[pigment], strength * mix(0.8, 1.2, tooth))
+}
+
+fn lay_mark(edit color: Color, pigment: Int, mark: u8, tooth: F64) {
+  proved require color.is_in_range() and 0.0 <= tooth <= 1.0
+
+  claim color.is_in_range()
+  claim if mark == 255 or is_deep(old color) { is_deep(color) }
+
+  color.glaze(tints[pigment], F64(mark) / 255.0 * mix(0.72, 0.98, tooth))
+}
+
+// No darker than paper can be under this many washes, which are of indigo, rose and then gold.
+spec fn is_pale(color: Color, washes: Int) -> Bool {
+  match washes {
+    0 => color.r >= 0.95 and color.g >= 0.93 and color.b >= 0.89
+    1 => color.r >= 0.72 and color.g >= 0.75 and color.b >= 0.798
+    2 => color.r >= 0.67 and color.g >= 0.58 and color.b >= 0.659
+    else => color.r >= 0.5 and color.g >= 0.5 and color.b >= 0.5
+  }
+}
+
+spec fn is_deep(color: Color) -> Bool { color.r <= 0.48 or color.g <= 0.48 or color.b <= 0.48 }
+
 // Pigment collects at the rim of a wash, where `nearness` is 1.
 fn wash(nearness: F64) -> F64 {
+  require 0.0 <= nearness <= 1.0
+
+  claim 0.0 <= result <= 0.245
+
   rim = nearness * nearness * nearness
   eased((1.0 - nearness) * 9.0) * (0.17 - 0.13 * nearness + 0.2 * rim)
 }
 
 fn paper(tooth: F64) -> Color {
+  require 0.0 <= tooth <= 1.0
+
+  claim result.is_in_range() and is_pale(result, 0)
+
   var color = cream
   color.scale(mix(1.015, 0.975, tooth))
   color
