@@ -1,4 +1,5 @@
-import test_tabs { css, wait }
+import test_tabs { BrowserTab, css, wait }
+import ../png_reader { Image, read_png }
 import ../steps {
   caption, color_of, hold, open_shop, point, press_paper, print, recall, rows, says, stroke, tray,
 }
@@ -81,4 +82,83 @@ test "a proof can be saved as a picture, once there is one" {
   tab.click("Save")
   wait(1s)
   expect tab.downloads().map(file => file.name) == ["proof.png"]
+}
+
+fn save(tab: BrowserTab) -> Image {
+  tab.click("Save")
+  wait(1s)
+  file = tab.downloads().last() else panic("nothing was saved")
+  read_png(file.body)
+}
+
+// The colors at the middles of these cells.
+fn colors(tab: BrowserTab, canvas: Str, cells: [(Int, Int)]) -> List<List<Int>> {
+  box = tab.bounding_box(canvas)
+  (across, down) = (box.width / 768.0, box.height / 512.0)
+  cells.map(((x, y)) => {
+    color = tab.color_at(canvas, (F64(x) + 0.5) * across, (F64(y) + 0.5) * down)
+    [color.r, color.g, color.b]
+  })
+}
+
+fn row(y: Int, left: Int, right: Int) -> List<(Int, Int)> {
+  List.filled_by(right - left, i => (left + i, y))
+}
+
+test "the saved picture is the latest proof, and mirrors what the roller was seen to ink" {
+  set_time_limit(5m)
+  tab = open_shop()
+  press_paper(tab)
+  expect save(tab).bytes.all(byte => byte > 220)
+
+  stroke(tab, "Lace", (80.0, 468.0), (160.0, 468.0))
+  hold(tab, "Rice", 600.0, 460.0, 500ms)
+  hold(tab, "Wax", 520.0, rows[1], 300ms)
+  tab.hover("Roll ink")
+  wait(3s)
+
+  // These cross the names and their seal, the lace, the rice, and all five lines.
+  cuts = [
+    row(175, 140, 630),
+    row(468, 56, 180),
+    row(484, 540, 660),
+    List.filled_by(400, y => (300, 40 + y)),
+  ]
+  dry = cuts.map(cut => colors(tab, tray, cut))
+  _ = print(tab)
+  wait(4s)
+  saved = save(tab)
+  expect (saved.width, saved.height) == (768, 512)
+  for number, cut in cuts {
+    var inked = List<Int>(), bare = List<Int>()
+    for i, color in colors(tab, tray, cut) {
+      shade = saved.at(767 - cut[i].0, cut[i].1).min() else 0
+      if color == dry[number][i] { bare.push(shade) } else { inked.push(shade) }
+    }
+
+    // The thin edge of a thread or a grain prints only faintly.
+    expect inked.size > 20 and inked.count(shade => shade < 170) * 3 > inked.size * 2
+    expect bare.all(shade => shade >= 150)
+  }
+
+  // It's also just what the page shows.
+  spots = List.filled_by(300, i => (20 + i * 97 % 728, 20 + i * 61 % 472))
+  expect colors(tab, paper, spots) == spots.map(((x, y)) => saved.at(x, y))
+}
+
+test "the print is the right way round on paper that's half peeled" {
+  set_time_limit(120s)
+  tab = open_shop()
+  hold(tab, "Lace", 100.0, 468.0, 100ms)
+  hold(tab, "Pour rose ink", 100.0, 468.0, 100ms)
+  tab.click("Press paper")
+  wait(1s)
+  point(tab, 600.0, 60.0)
+  tab.pointer_down()
+  wait(2s)
+
+  // The fold is at 300, so what lay on column 100 has been turned over to 500.
+  shown = colors(tab, tray, row(468, 350, 590))
+  dark = List.filled_by(240, i => 350 + i).filter(x => shown[x - 350][1] < 140)
+  expect dark.size >= 4 and dark.all(x => 477 <= x <= 522)
 }
