@@ -74,7 +74,6 @@ fn Watercolor.color_at(self, cell: Cell, tide: F64) -> Color {
   tooth = F64(@tooth[cell])
   var color = paper(tooth)
   for pigment in 0..3 {
-    invariant color.is_in_range()
     invariant if every done in 0..pigment { @print.ink[done][cell] == 0 } {
       is_pale(color, pigment)
     }

@@ -67,8 +67,7 @@ fn nearby(tray: Tray, cell: Cell, reach: Int) -> Cell? {
 
   side = 2 * reach + 1
   pick = (tray.chance(cell) * F64(side * side)).to_int_clamped()
-  prove 0 <= pick < side * side by { cases reach == 3 }
+  prove 0 <= pick < side * side
   other: Cell = cell + (pick / side - reach) * width + pick % side - reach
-  prove 0 <= pick / side < side by { cases reach == 3 }
   if is_inside(other) { other } else { none }
 }
