@@ -6,7 +6,7 @@ It's written in Stet, whose pages are experimental, and has only been tried in C
 
     stet run --watch    # serves it on port 8080, and needs Node 22.15 or later
     stet prove
-    stet test           # takes a few minutes, and needs Chromium
+    stet test           # takes about a quarter of an hour, and needs Chromium
 
 ## Using it
 
@@ -32,13 +32,31 @@ The names, date and seed are in the address, so a link shares them. The browser 
 
 **Lead is never created or lost.** It's proved that whatever is poured, and for however long, the lead in the tray's cells adds up to what was cast (`rules/lead.stet`, `rules/shop.stet`). So an old word can only be made of metal that was already there. It's also proved that the scales' three weights add up to the tray's (`rules/scales.stet`). Which weight a cell counts toward, and how they're shown, is only tested.
 
-**A proof is the true mirror of whatever is raised and inked.** It's proved that the print has a pigment at exactly those places where the tray, mirrored left to right, is raised, has that pigment and has no wax over it, and that pulling a proof leaves the tray as it was (`rules/press.stet`, `rules/shop.stet`). Tall lead, lace and rice count as raised. Painting that print is only tested. The watercolor wash spreads beyond it on purpose, and is tested to be paler.
+**A proof is the true mirror of whatever is raised and inked.** Tall lead, lace and rice count as raised.
 
-**The same seed hides the same past.** This is tested, and not proved. The past takes one name from the couple, and nothing from the date. If the seed's sailor has the name of either of the couple, he takes the next name on the list, so that the old invitation shares just one.
+- Proved: the print has a pigment at exactly those places where the tray, mirrored left to right, is raised, has that pigment and has no wax over it. Pulling a proof leaves the tray as it was (`rules/press.stet`, `rules/shop.stet`).
+- Proved: that's the print that is painted. However far the wash has spread, a pixel is dark wherever a pigment printed at full strength, and never where nothing printed. Dark means that its red, green or blue is under 125 (`paint/watercolor.stet`, `engine.stet`).
+- Only tested: how weaker marks look, which include much of what the roller leaves; the colors; and the back of the sheet. The wash is tried with rolled ink, and with ink poured on type, lace and rice.
+- Only tested: getting those pixels onto the canvas and into the saved file. One page test decodes that file, and compares some hundreds of its pixels with the proof on show, and with what the roller was seen to ink in the tray.
 
-**Quenched lead freezes as it lies, and sealed lead stays put.** It's proved that a single move of lead leaves alone every cell that's wet, quenched or sealed (`rules/tray.stet`). That water and wax mark the right cells, and that this holds from one tick to the next, is only tested.
+**The same seed hides the same past** (`rules/past.stet`).
 
-Everything else is only tested, including how each material behaves, which words count as legible, and the controls. One page test plays the whole story.
+- Proved: the same seed and names give the same words, whatever the date. Another couple gets the same words too, but for the two lines that have one of their names.
+- Proved: the old invitation is for one of the couple, and a sailor who has the name of neither. So if the seed's sailor is called as one of them is, he's renamed, and two more lines may differ.
+- Only tested: that he then takes the next free name on the list, and that the page sets and writes down those words. One digest pins every word of all 9,999 seeds, so that a new version can't change a shared link's story unnoticed.
+
+**Quenched lead freezes as it lies, and sealed lead stays put.** `rules/stillness.stet` says just what that means.
+
+- Proved: through a whole tick, with every material and every creeping word, quenched lead that's below its melting point stays quenched, wax that isn't boiling stays a seal, and neither cell gains or loses any lead. So that holds for any number of ticks. Lead that's still warm from melting counts as quenched from the moment that water is poured on it (`rules/water.stet`, `rules/shop.stet`, `engine.stet`).
+- Proved: no tool moves lead by itself, and water, ink, wax, rice and the roller free none. The flame and the brush may, and so may lace, which can catch fire. So the proof of a tick leaves out cells that have lace within six cells of them.
+- Proved: even there, a single move of lead leaves alone every cell that's wet, quenched or sealed. The compiler lets no material edit the tray's lead in any other way (`rules/tray.stet`).
+- Only tested: whole ticks near lace or under a flame, which cells a tool reaches, and how long a seal lasts in the flame.
+
+**Every old line can be read, whatever the names and the seed.** It's proved that a line's blocks meet, and span at least 600 cells (`rules/forme.stet`). Each line is checked as it's set, and is set smaller until its letters need no more than 95% of the metal in that many blanks. A word that leaves no mark is written down with the rest of its line. That this is enough is only tested, with the test machine's fonts. Page tests play the whole story for seed 7, and for the seed with the longest text, with one-letter names and with 24-letter ones. Others try names of emoji and solid blocks. It's no promise about a line whose lead has been run off down the tray, which may need the type to be set again.
+
+The proofs are about calls that return, and don't rule out a panic. Indexes and ranges that the compiler can't prove are checked at run time, as are two ranges that the watercolor's proof relies on, the paper's roughness and the nearness of a wash's rim.
+
+Everything else is only tested, including how each material behaves, which words count as legible, and the controls. One test pours things at random over a cooling word, runs until the tray is at rest, and then has it remember a whole line.
 
 ## The code
 
