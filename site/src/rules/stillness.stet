@@ -3,8 +3,8 @@
 import ./grid { Cell, area, width }
 import ./tray { Tray }
 
-// Quenched lead is still quenched, a seal is still a seal, and neither has gained or lost any
-// metal. So what holds of one tick holds of any number of them.
+// Quenched lead is still quenched and hasn't moved, and a seal is still a seal, with nothing
+// changed under it. So what holds of one tick holds of any number of them.
 pub spec fn stays_put(before: Tray, after: Tray) -> Bool {
   every cell in 0..area { stays_put_at(before, after, cell) }
 }
@@ -14,8 +14,19 @@ pub spec fn stays_put_at(before: Tray, after: Tray, cell: Cell) -> Bool {
   if is_clear_of_lace(before.lace, cell) {
     is_clear_of_lace(after.lace, cell)
       and (if is_frozen(before, cell) { is_frozen(after, cell) and is_unmoved })
-      and (if is_under_seal(before, cell) { is_under_seal(after, cell) and is_unmoved })
+      and (if is_under_seal(before, cell) {
+        is_under_seal(after, cell) and is_untouched(before, after, cell)
+      })
   }
+}
+
+// All that a seal would cover is as it was. Of rice, that's any grain whose middle is in the cell.
+pub spec fn is_untouched(before: Tray, after: Tray, cell: Cell) -> Bool {
+  after.lead.depths[cell] == before.lead.depths[cell]
+    and after.tempers[cell] == before.tempers[cell]
+    and after.lace[cell] == before.lace[cell]
+    and after.grains[cell] == before.grains[cell]
+    and every pigment in 0..3 { after.ink[pigment][cell] == before.ink[pigment][cell] }
 }
 
 // Lead is frozen from the moment that water lands on it, until it's heated to its melting point.

@@ -4,7 +4,7 @@ import ./heat
 import ./ink
 import ./lace
 import ./rice
-import ./stillness { stays_put }
+import ./stillness { is_untouched, stays_put }
 import ./tray { Pigment, Tray }
 import ./water
 import ./wax
@@ -27,6 +27,11 @@ pub data Dab { tool: Tool, at: Point, pigment: Pigment = :indigo }
 pub fn apply(edit tray: Tray, dab: Dab) {
   claim identical(tray.lead, old tray.lead)
   claim if dab.tool is :water | :ink | :wax | :rice { stays_put(old tray, tray) }
+
+  // Only the brush reaches what's under wax.
+  claim every cell in 0..grid.area {
+    if dab.tool != :brush and old tray.wax[cell] > 0 { is_untouched(old tray, tray, cell) }
+  }
 
   match dab.tool {
     :flame => heat.hold_flame(edit tray, dab.at)
