@@ -12,6 +12,7 @@ pub const ticks_to_burn = 44
 
 pub fn lay(edit tray: Tray, at: Point) {
   for touch in disc(at, radius) {
+    if tray.is_sealed(touch.cell) { continue }
     place = point_of(touch.cell)
     thread = rosette(at.distance_to(place), (place.y - at.y).atan2(place.x - at.x))
     tray.lace[touch.cell] = max(tray.lace[touch.cell], u8((255.0 * thread).to_int_clamped(0, 255)))

@@ -95,7 +95,7 @@ fn survey(tray: Tray, patch: Patch) -> Survey {
       cell = cell_at(x, y)
       if tray.lead.depths[cell] == 0 { continue }
       found.metal += 1
-      if tray.water[cell] > 0 {
+      if tray.is_wet(cell) {
         found.wet += 1
       } else if heat.is_molten(tray, cell) {
         found.molten += 1

@@ -65,6 +65,16 @@ test "an old word can't take the metal that's under a seal" {
   expect grid.disc(middle, 20.0).all(it => tray.lead.depths[it.cell] == as_cast[it.cell])
 }
 
+test "water that lies on a seal doesn't stop the words round it from creeping" {
+  var tray = one_line(), memory = old_memory()
+  samples.seal(edit tray, middle)
+  melt_line(edit tray)
+  _ = cool(edit tray, edit memory, 170)
+  for touch in grid.disc(middle, 15.0) { tray.water[touch.cell] = 255 }
+  _ = cool(edit tray, edit memory, 12)
+  expect memory.plots.all(plot => plot.stage == :creeping)
+}
+
 test "quenched metal stays as it lay, long after it has dried, while words creep round it" {
   var tray = one_line(), memory = old_memory()
   melt_line(edit tray)

@@ -36,6 +36,10 @@ fn shape(angle: F64) -> List<Part> {
 }
 
 pub fn throw(edit tray: Tray, at: Point) {
+  claim every cell in 0..grid.area {
+    tray.wax[cell] == 0 or tray.grains[cell] == old tray.grains[cell]
+  }
+
   for touch in disc(at, radius) {
     if tray.chance(touch.cell) < 0.02 * touch.strength and is_free_seat(tray, touch.cell) {
       pose = (speckle(tray.ticks, touch.cell) * F64(poses)).to_int_clamped(0, poses - 1)
@@ -48,7 +52,8 @@ fn is_free_seat(tray: Tray, cell: Cell) -> Bool {
   (x, y) = (column_of(cell), row_of(cell))
   margin = rim + reach
   is_clear_of_wall = margin <= x < width - margin and margin <= y < height - margin
-  is_clear_of_wall and x % seat_size == 2 and y % seat_size == 2 and tray.grains[cell] == 0
+  is_seat = is_clear_of_wall and x % seat_size == 2 and y % seat_size == 2
+  is_seat and tray.grains[cell] == 0 and not tray.is_sealed(cell)
 }
 
 // Advances the grain that's seated in this cell by one tick.
@@ -61,7 +66,8 @@ pub fn advance(edit tray: Tray, cell: Cell) {
   lean = if tray.chance(cell) < 0.5 { -1 } else { 1 }
   for aside in [0, lean, -lean, 2 * lean, -2 * lean] {
     below: Cell = cell + seat_size * (width + aside)
-    if is_free_seat(tray, below) and ground(tray, below) - ground(tray, cell) < 120 {
+    climb = Int(tray.lead.depths[below]) - tray.lead.depths[cell]
+    if is_free_seat(tray, below) and climb < 120 {
       grain = tray.grains[cell]
       remove(edit tray, cell)
       seat(edit tray, below, grain)
@@ -70,12 +76,14 @@ pub fn advance(edit tray: Tray, cell: Cell) {
   }
 }
 
-fn ground(tray: Tray, cell: Cell) -> Int { Int(tray.lead.depths[cell]) + tray.wax[cell] }
-
 pub fn remove(edit tray: Tray, cell: Cell) { seat(edit tray, cell, 0) }
 
 // Changes what's in a seat, and lays out the rice round it again, since grains overlap.
 fn seat(edit tray: Tray, cell: Cell, grain: u8) {
+  claim every other in 0..grid.area {
+    other == cell or tray.grains[other] == old tray.grains[other]
+  }
+
   tray.grains[cell] = grain
   for down in -reach..=reach {
     for across in -reach..=reach {

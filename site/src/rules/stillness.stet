@@ -31,15 +31,16 @@ pub spec fn is_untouched(before: Tray, after: Tray, cell: Cell) -> Bool {
 
 // Lead is frozen from the moment that water lands on it, until it's heated to its melting point.
 pub spec fn is_frozen(tray: Tray, cell: Cell) -> Bool {
-  is_quenched(tray, cell) or tray.water[cell] > 0 and is_warm_from_melting(tray, cell)
+  is_quenched(tray, cell) or tray.water[cell] > 0 and tray.tempers[cell] == :quenched
 }
 
 pub spec fn is_quenched(tray: Tray, cell: Cell) -> Bool {
   tray.tempers[cell] == :quenched and tray.heat[cell] < 327.0
 }
 
-pub spec fn is_warm_from_melting(tray: Tray, cell: Cell) -> Bool {
-  tray.tempers[cell] is :loose | :quenched and tray.heat[cell] > 0.0 and tray.lead.depths[cell] > 0
+pub spec fn can_be_quenched(tray: Tray, cell: Cell) -> Bool {
+  has_melted = tray.tempers[cell] is :loose | :quenched and tray.lead.depths[cell] > 0
+  has_melted and tray.heat[cell] > 0.0 and tray.wax[cell] == 0
 }
 
 // Wax that's any hotter than this is boiling away.

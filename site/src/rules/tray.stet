@@ -54,6 +54,9 @@ pub fn Tray.is_raised(self, cell: Cell) -> Bool { @relief(cell) > 0 }
 
 pub fn Tray.is_sealed(self, cell: Cell) -> Bool { @wax[cell] > 0 }
 
+// Water that lies on a seal doesn't wet what's under it.
+pub fn Tray.is_wet(self, cell: Cell) -> Bool { @water[cell] > 0 and not @is_sealed(cell) }
+
 // Whether lead can neither leave this cell nor enter it.
 pub fn Tray.is_held(self, cell: Cell) -> Bool {
   @tempers[cell] == :quenched or @water[cell] > 0 or @is_sealed(cell)

@@ -1,7 +1,7 @@
 // Water quenches whatever is hot, and soon dries.
 import ./grid { Cell, Point, disc }
 import ./seep { seep }
-import ./stillness { is_frozen, is_warm_from_melting, stays_put }
+import ./stillness { can_be_quenched, is_frozen, stays_put }
 import ./tray { Tray }
 
 pub const radius = 50.0
@@ -9,14 +9,24 @@ pub const radius = 50.0
 pub fn pour(edit tray: Tray, at: Point) {
   claim stays_put(old tray, tray)
 
-  // All the melted lead that it lands on is frozen, unless that has already gone cold.
+  // All the melted lead that it lands on is frozen, unless that's sealed or has gone cold.
   claim every touch in disc(at, radius) {
-    if is_warm_from_melting(old tray, touch.cell) { is_frozen(tray, touch.cell) }
+    if can_be_quenched(old tray, touch.cell) { is_frozen(tray, touch.cell) }
   }
 
-  for touch in disc(at, radius) {
+  touches = disc(at, radius)
+  for done, touch in touches {
+    invariant every it in touches[..done] {
+      if can_be_quenched(old tray, it.cell) { is_frozen(tray, it.cell) }
+    }
+
+    invariant every cell in 0..grid.area {
+      if can_be_quenched(old tray, cell) { can_be_quenched(tray, cell) }
+    }
+
     depth = u8((touch.strength * 500.0).to_int_clamped(1, 255))
     tray.water[touch.cell] = max(tray.water[touch.cell], depth)
+    quench(edit tray, touch.cell)
     tray.tiles.wake(touch.cell)
   }
 }
@@ -25,14 +35,15 @@ pub fn pour(edit tray: Tray, at: Point) {
 pub fn advance(edit tray: Tray, cell: Cell) {
   claim stays_put(old tray, tray)
 
-  if tray.heat[cell] > 0.0 { quench(edit tray, cell) }
+  quench(edit tray, cell)
+  if tray.heat[cell] > 100.0 and tray.chance(cell) < 0.004 { tray.steaming.push(cell) }
+  tray.heat[cell] = 0.0
   seep(edit tray.water, edit tray.tiles, tray.wax, cell, 30)
   tray.water[cell] -= min(tray.water[cell], 3)
   tray.tiles.wake(cell)
 }
 
 fn quench(edit tray: Tray, cell: Cell) {
-  if tray.heat[cell] > 100.0 and tray.chance(cell) < 0.004 { tray.steaming.push(cell) }
-  tray.heat[cell] = 0.0
+  if tray.heat[cell] <= 0.0 or not tray.is_wet(cell) { return }
   if tray.tempers[cell] == :loose and tray.lead.depths[cell] > 0 { tray.tempers[cell] = :quenched }
 }
