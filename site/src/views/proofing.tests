@@ -46,6 +46,13 @@ test "a recalled line prints in place of the couple's" {
     == ["TOGETHER WITH THEIR FAMILIES", "Loss of the Merrow", "ask the pleasure of your company"]
 }
 
+test "an old word isn't misread as a shorter one of the couple's that stood in its place" {
+  set_time_limit(5m)
+  tab = open_shop(address: "/?seed=4")
+  for _ in 0..3 { recall(tab, [rows[3]]) }
+  expect print(tab)[3] == "after the Curlew comes home."
+}
+
 test "the paper can be peeled by hand, and the flame doesn't reach through it" {
   set_time_limit(120s)
   tab = open_shop()
