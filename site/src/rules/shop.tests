@@ -57,6 +57,33 @@ test "a word that leaves no mark is found with the rest of its line, and no soon
   expect read_proof(edit shop)[2] == "our day" and shop.is_read(0, :third)
 }
 
+// These letters differ by one bar, so words often resemble each other, or fit inside one another.
+fn lookalikes(edit dice: random.Rng) -> Text {
+  words = List.filled_by(
+    5,
+    _ => List.filled_by(dice.between(1, 4), _ => ["o", "g", "n"][dice.below(3)]).join(""),
+  )
+  words.join(" ")
+}
+
+test "a clean proof is read as just the words that printed it, whatever else the line has held" {
+  set_time_limit(120s)
+  var dice = random.new(each(0..12))
+  texts = List.filled_by(4, _ => lookalikes(edit dice))
+  var shop = Shop(texts.map(text => job(text)), [])
+  for number in 0..4 { shop.begun.add((number, :third)) }
+  for number, text in texts {
+    var tray = Tray(forme.cast([stencil(:third, text)]))
+    ink.roll(edit tray, grid.inside)
+    shop.found = Set()
+    expect shop.read_line(press.pull(tray), :third).map(word => word.text).join(" ") == text
+    expect shop.is_read(number, :third)
+    for id in shop.found {
+      expect text.split(' ').list().has(shop.jobs[id.job][id.line].words[id.index].text)
+    }
+  }
+}
+
 test next_job {
   1, [false, false, false, false] => 2
   1, [false, false, true, false]  => 3
