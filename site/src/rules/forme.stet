@@ -15,6 +15,12 @@ pub table Line | top: Row | head: Row | baseline: Row | foot: Row | bottom: Row 
 
 pub data Word { text: Text, left: Column, right: Column }
 
+// Whether most of the narrower word lies within the other.
+pub fn Word.shares_place_with(self, other: Word) -> Bool {
+  overlap = min(@right, other.right) - max(@left, other.left)
+  2 * overlap > min(@right - @left, other.right - other.left)
+}
+
 // A line of text as it should look on paper. `coverage` has a value for each cell of the line's
 // band, from 0 outside the letters to 255 inside them. `edges` has the column where each letter
 // starts, and then the one where the last ends.

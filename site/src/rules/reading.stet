@@ -21,6 +21,12 @@ pub fn is_legible(paper: Proof, stencil: Stencil, word: Word) -> Bool {
   whole.printed * 100 > whole.wanted * 85 and whole.stray * 100 < whole.wanted * 35
 }
 
+// How many marked cells the word accounts for, less the cells where it's at odds with the paper.
+pub fn fit(paper: Proof, stencil: Stencil, word: Word) -> Int {
+  Tally { wanted, printed, stray } = tally(paper, stencil, word.left, word.right)
+  printed - (wanted - printed) - stray
+}
+
 // Some words have nothing solid to print, such as a blank Braille cell, or a dot in tiny type.
 pub fn can_be_printed(stencil: Stencil, word: Word) -> Bool {
   cells = box(stencil, word.left, word.right).cells()

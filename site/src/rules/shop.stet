@@ -109,33 +109,45 @@ pub fn Shop.pull_proof(edit self) -> (Proof, List<Text>) {
 }
 
 fn Shop.read_line(edit self, paper: Proof, line: Line) -> List<Word> {
-  var legible = List<Word>()
+  var guesses = List<Guess>()
   for job, stencils in @jobs {
     // Two jobs may have the same word in the same place. It's listed once, and isn't credited to a
     // job that the line hasn't come to yet.
     if job != 0 and not @begun.has((job, line)) { continue }
     stencil = stencils[Int(line)]
-    var missed = List<Int>()
+    ids = List.filled_by(stencil.words.size, index => WordId { job, line: Int(line), index })
+    var is_whole = true
     for index, word in stencil.words {
-      if not is_legible(paper, stencil, word) {
-        missed.push(index)
-        continue
-      }
-
-      @found.add(WordId { job, line: Int(line), index })
-      if legible.all(other => other.right <= word.left or word.right <= other.left) {
-        legible.push(word)
+      if is_legible(paper, stencil, word) {
+        guesses.push(Guess { id: ids[index], word, fit: reading.fit(paper, stencil, word) })
+      } else if can_be_printed(stencil, word) {
+        is_whole = false
       }
     }
 
-    // A word that no proof could show is found with the rest of its line, or the story could never
-    // be finished.
-    if missed.all(index => not can_be_printed(stencil, stencil.words[index])) {
-      for index in missed { @found.add(WordId { job, line: Int(line), index }) }
+    // A word that no proof could show, or tell from another job's, is found with the rest of its
+    // line, or the story could never be finished.
+    if is_whole {
+      for id in ids { @found.add(id) }
     }
   }
 
+  var legible = List<Word>()
+  for guess in guesses {
+    if guesses.any(other => other.beats(guess)) { continue }
+    @found.add(guess.id)
+    if not legible.any(word => word.shares_place_with(guess.word)) { legible.push(guess.word) }
+  }
+
   legible.sorted_by(word => word.left)
+}
+
+// A word that some marks on a proof could be, and how well it fits them.
+type Guess { id: WordId, word: Word, fit: Int }
+
+// The same marks may pass for two jobs' words, as the start of "after" does for "at".
+fn Guess.beats(self, other: Guess) -> Bool {
+  @word.shares_place_with(other.word) and @word.text != other.word.text and @fit > other.fit
 }
 
 pub fn Shop.is_stirred(self) -> Bool { @recalling.any(it => it.memory.is_stirred()) }

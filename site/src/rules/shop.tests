@@ -57,6 +57,18 @@ test "a word that leaves no mark is found with the rest of its line, and no soon
   expect read_proof(edit shop)[2] == "our day" and shop.is_read(0, :third)
 }
 
+// The samples' capitals are just like their small letters. Softening the top row of the old line
+// makes the couple's word the better fit.
+test "an old line can be finished though one of its words looks just like one of the couple's" {
+  set_time_limit(120s)
+  var theirs = job("the wedding day")
+  top = Line.third.offset_of(grid.cell_at(0, Line.third.baseline - 20))
+  for edit amount in theirs[2].coverage[top..top + grid.width] { amount = min(amount, 190) }
+  var shop = Shop([job("our WEDDING day"), theirs], [])
+  _ = melt_and_cool(edit shop)
+  expect read_proof(edit shop)[2] == "the WEDDING day" and shop.is_read(1, :third)
+}
+
 // These letters differ by one bar, so words often resemble each other, or fit inside one another.
 fn lookalikes(edit dice: random.Rng) -> Text {
   words = List.filled_by(
