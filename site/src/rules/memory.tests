@@ -44,6 +44,27 @@ test "an old word takes the metal of the new words where it stood, and leaves th
   expect legible_words(tray, new_line) == ["the", "pleasure"]
 }
 
+test "a line isn't whole while a word that had surfaced is melted away" {
+  set_time_limit(120s)
+  var tray = one_line(), memory = old_memory()
+  first_word = Point { ..middle, x: 530.0 }
+  for _ in 0..8 { heat.hold_flame(edit tray, first_word) }
+  expect cool(edit tray, edit memory, 400) == [:some_words]
+
+  for _ in 0..8 { heat.hold_flame(edit tray, first_word) }
+  _ = cool(edit tray, edit memory, 40)
+  water.pour(edit tray, first_word)
+  expect cool(edit tray, edit memory, 150) == []
+
+  for at in sweep(middle.y).filter(at => at.x < 420.0) { heat.hold_flame(edit tray, at) }
+  outcomes = cool(edit tray, edit memory, 450)
+  expect legible_words(tray, old_line) == ["with", "nine", "hands"]
+  expect outcomes == [:some_words]
+
+  melt_line(edit tray)
+  expect cool(edit tray, edit memory, 450) == [:whole_line]
+}
+
 test "water freezes the line as it lies, whether it's molten or creeping" {
   var tray = one_line(), memory = old_memory()
   melt_line(edit tray)
