@@ -45,6 +45,11 @@ pub fn Memory.is_creeping(self) -> Bool { @plots.any(plot => plot.stage == :cree
 pub fn Memory.advance(edit self, edit tray: Tray) -> Outcome? {
   claim stays_put(old tray, tray)
 
+  // A line is only called whole, and given up for the next, while every word of it stands.
+  claim if result == some(:whole_line) {
+    every plot in @plots { @is_standing(tray, plot.patch) }
+  }
+
   // The lines take turns to look, which spreads the work over the frames.
   if tray.ticks % ticks_between_looks == Int(@line) { @look_at(tray) }
   if not @is_creeping() {
