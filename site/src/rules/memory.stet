@@ -134,7 +134,11 @@ fn Memory.finish(edit self, edit tray: Tray) -> Outcome {
   }
 
   if has_fallen_short { return :fell_short }
-  is_whole = @plots.all(plot => plot.has_surfaced and plot.stage == :asleep)
+
+  // A word that surfaced in an earlier spell may have been melted away since.
+  is_whole = @plots.all(
+    plot => plot.has_surfaced and plot.stage == :asleep and @is_standing(tray, plot.patch)
+  )
   if is_whole { :whole_line } else { :some_words }
 }
 
