@@ -1,5 +1,6 @@
 import ./grid { area, cell_at, inside }
 import ./samples { middle, one_line, pass }
+import ./tools { Dab }
 import ./water
 
 test "poured ink seeps beyond where it fell, furthest downhill, and then stops" {
@@ -12,6 +13,17 @@ test "poured ink seeps beyond where it fell, furthest downhill, and then stops" 
   expect tray.ink[1][cell_at(200, 128)] > tray.ink[1][cell_at(200, 72)]
   expect total_at(tray, cell_at(300, 100)) == 0
   expect tray.ink[0].all(amount => amount == 0) and tray.ink[2].all(amount => amount == 0)
+}
+
+test "a stain seeps back down over the edge that the brush left, wherever that edge is" {
+  var tray = one_line()
+  edge = each(107, 112)
+  pour(edit tray, Point { x: 200.0, y: F64(edge) - 20.0 }, :rose)
+  pass(edit tray, 400)
+  for at in samples.sweep(F64(edge) + 35.0) { tools.apply(edit tray, Dab { tool: :brush, at }) }
+  expect total_at(tray, cell_at(200, edge + 1)) == 0
+  pass(edit tray, 400)
+  expect total_at(tray, cell_at(200, edge + 1)) > 200
 }
 
 test "the roller inks all that's raised, and nothing else" {
