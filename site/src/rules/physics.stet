@@ -1,4 +1,4 @@
-// Runs every material's rule, wherever the tray is awake.
+// Runs every material's rule, wherever something could move.
 import ./grid { Cell, cell_at }
 import ./heat
 import ./ink
@@ -15,7 +15,7 @@ pub fn advance(edit tray: Tray) {
   claim tray.lead.weight == old tray.lead.weight
   claim stays_put(old tray, tray)
 
-  patches = tray.tiles.awake()
+  patches = tray.tiles.restless()
   tray.tiles.count_down()
   tray.steaming.clear()
   tray.ticks += 1

@@ -1,5 +1,5 @@
 // Most of the tray is still at any moment. So it's divided into tiles, and only those where
-// something has just changed are simulated and painted again.
+// something has just changed, or next to one, are simulated and painted again.
 import ./grid { Cell, Patch, column_of, height, inside, row_of, width }
 
 const side = 16
@@ -36,6 +36,26 @@ pub fn Tiles.awake(self) -> List<Patch> {
   patches
 }
 
+// The tiles where something could move. Ink or rice that has come to rest may move again when the
+// next tile changes, so these are the ones that are awake, and those round them.
+pub fn Tiles.restless(self) -> List<Patch> {
+  var patches = List<Patch>()
+  for tile in 0..count {
+    patch = patch_of(tile)
+    if inside.has(grid.cell_at(patch.left, patch.top)) and @is_near_change(tile) {
+      patches.push(patch)
+    }
+  }
+
+  patches
+}
+
+fn Tiles.is_near_change(self, tile: Int) -> Bool {
+  [tile - across, tile, tile + across].any(
+    middle => @ticks_left[middle - 1..middle + 2].any(ticks => ticks > 0)
+  )
+}
+
 // The tiles that are awake, each with a margin where its shadows and highlights may have changed.
 pub fn Tiles.disturbed(self) -> List<Patch> {
   var patches = List<Patch>()
@@ -66,6 +86,7 @@ test "a change wakes its own tile for a while, and disturbs a margin round it" {
   var tiles = Tiles()
   tiles.wake(grid.cell_at(100, 50))
   expect tiles.awake() == [Patch { left: 96, top: 48, right: 112, bottom: 64 }]
+  expect tiles.restless().size == 9
   expect tiles.disturbed() == [Patch { left: 92, top: 44, right: 116, bottom: 68 }]
   for _ in 0..ticks_awake { tiles.count_down() }
   expect tiles.are_all_asleep()
