@@ -29,3 +29,7 @@ test "a name is tidied, and is measured in characters" {
   expect name_from("é".repeat(24)) is not none
   expect name_from("e".repeat(25)) is none
 }
+
+test "a Hebrew name with a dash between its parts is set in one piece" {
+  expect words_of("so he asked בת - שבע again.") == ["so", "he", "asked", "בת - שבע", "again."]
+}
