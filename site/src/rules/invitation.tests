@@ -33,3 +33,32 @@ test "a name is tidied, and is measured in characters" {
 test "a Hebrew name with a dash between its parts is set in one piece" {
   expect words_of("so he asked בת - שבע again.") == ["so", "he", "asked", "בת - שבע", "again."]
 }
+
+table Sample    | text: Str                  | is_leftward: Bool {
+  latin         | "Ann"                      | false
+  cyrillic      | "Иван"                     | false
+  dash          | "-"                        | false
+  number        | "2"                        | false
+  hebrew        | "\u{5d1}\u{5ea}"           | true
+  arabic        | "\u{639}\u{628}\u{62f}"    | true
+  shaped_hebrew | "\u{fb31}\u{fb4a}"         | true
+  shaped_arabic | "\u{fecb}\u{fe92}\u{feaa}" | true
+  rohingya      | "\u{10d00}\u{10d01}"       | true
+  adlam         | "\u{1e900}\u{1e923}"       | true
+}
+
+// The pieces are set from left to right, so only what's within a piece can run the other way.
+test "one piece of a line has all that's written leftward, and the rest are single words" (
+  first: Sample,
+  rest: List<Sample>,
+) {
+  text = ([first] + rest).map(word => word.text).join(" ")
+  leftward = Sample.all.filter(word => word.is_leftward).map(word => word.text)
+  pieces = words_of(text)
+  expect pieces.join(" ") == text
+  expect pieces.count(piece => leftward.any(word => piece.contains(word))) <= 1
+  for piece in pieces.filter(piece => piece.has(' ')) {
+    expect leftward.any(word => piece.starts_with(word))
+    expect leftward.any(word => piece.ends_with(word))
+  }
+}
