@@ -49,22 +49,19 @@ table ordinal_suffix(day: Int) -> Str {
   else          => "th"
 }
 
-// Words are set from left to right, so a run of Hebrew or Arabic ones is kept in one piece, for the
-// browser to put in order.
+// Words are set from left to right. So any that are written leftward are kept in one piece, with
+// whatever lies between them, for the browser to put in order.
 pub fn words_of(text: Str) -> List<Text> {
-  var words = List<Text>(), was_leftward = false
-  for word in text.split(' ') {
-    is_leftward = word.chars.any(letter => letter is '\u{590}'..='\u{8ff}')
-    if is_leftward and was_leftward {
-      words[words.size - 1].add(" {word}")
-    } else {
-      words.push(word)
-    }
+  words = text.split(' ').list().map(word => "{word}")
+  first = words.find_where(word => word.chars.any(is_leftward)) else return words
+  last = words.find_last_where(word => word.chars.any(is_leftward)) else panic("there's a first")
+  words[..first] + [words[first..last + 1].join(" ")] + words[last + 1..]
+}
 
-    was_leftward = is_leftward
-  }
-
-  words
+// These are the ranges that Unicode keeps for scripts such as Hebrew and Arabic.
+fn is_leftward(letter: Char) -> Bool {
+  letter is '\u{590}'..='\u{8ff}' | '\u{fb1d}'..='\u{fdff}' | '\u{fe70}'..='\u{fefc}'
+    or letter is '\u{10800}'..='\u{10fff}' | '\u{1e800}'..='\u{1efff}'
 }
 
 expect words_of("Mary Ann & בת שבע") == ["Mary", "Ann", "&", "בת שבע"]
