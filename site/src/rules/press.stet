@@ -8,7 +8,8 @@ pub type Proof { pub readonly ink: [Layer; 3] }
 
 pub fn pull(tray: Tray) -> Proof {
   // The paper is marked just where the tray, mirrored from left to right, is raised and inked, and
-  // in the same pigments. Ink that's sealed under wax can't reach it.
+  // in the same pigments. Ink that's sealed under wax can't reach it. Whatever stands near its full
+  // height gives up all of its ink.
   claim every pigment in 0..3 {
     every y in 0..height {
       every x in 0..width {
@@ -17,7 +18,11 @@ pub fn pull(tray: Tray) -> Proof {
           tray.lead.depths[under] > paper_high or tray.lace[under] > 0 or tray.rice[under] > 0
         spec is_inked = tray.ink[pigment][under] > 0 and tray.wax[under] == 0
         spec mark = result.ink[pigment][y * width + x]
-        (mark > 0) == (is_raised and is_inked) and mark <= tray.ink[pigment][under]
+        spec is_tall =
+          tray.lead.depths[under] >= 900 or tray.lace[under] >= 200 or tray.rice[under] >= 200
+        (mark > 0) == (is_raised and is_inked)
+          and mark <= tray.ink[pigment][under]
+          and (if is_tall and is_inked { mark == tray.ink[pigment][under] })
       }
     }
   }
