@@ -8,6 +8,12 @@ It's written in Stet, whose pages are experimental, and has only been tried in C
     stet prove
     stet test           # takes about ten minutes, and needs Chromium
 
+## Questions for the owner
+
+- **Should the page ask before it throws a tray away, or keep it?** Setting the type, which Enter in any field does, or reloading, discards the tray and any unsaved proof without a word. Only the words that were read are kept.
+- **Should the sailor give up a name that's only part of the couple's?** He's renamed for "Edwin", but not for "Edwin Jones", who with seed 7 finds "Elias & Edwin". Comparing word by word would change the story behind such links.
+- **Should a line that fell short always be mentioned?** When several lines cool together, the remark is about the last to finish, so it can say that a line has surfaced and not that another is stuck.
+
 ## Using it
 
 1. Type two names and a date, and **Set the type**. The seed chooses the past.
@@ -19,12 +25,12 @@ It's written in Stet, whose pages are experimental, and has only been tried in C
 | Flame | One pass melts letters, and lingering makes them run. It burns off ink, wax and rice. |
 | Water | Freezes hot lead as it lies, until it's melted again. It also rinses ink and puts out lace. |
 | Ink | Seeps through the low places. Its three colors mix. |
-| Wax | Seals what's under it against ink, water, paper and the past. |
+| Wax | Seals what's under it against ink, water, lace, rice, paper and the past. |
 | Lace | Carries a flame from line to line. It prints if it's inked. |
 | Rice | Slides down the tray and piles up. It prints if it's inked. |
 | Brush | Takes off ink, wax, lace and rice. |
 
-Each line remembers by itself. Once all of an old line has surfaced, the next melting brings up another. Words that can be read on a proof are written down below the tray, and a line that you missed comes round again. After the last, the metal remembers your invitation.
+Each line remembers by itself. Once all of an old line is standing, the next melting brings up another. Words that can be read on a proof are written down below the tray, and a line that you missed comes round again. Marks that could be either of two jobs' words are read as the one that fits them better. After the last, the metal remembers your invitation.
 
 The names, date and seed are in the address, so a link shares them. The browser keeps the words that you've read, for each pair of names and seed. It doesn't keep the tray: reloading, or setting the type again, casts a new one, with its own weight of lead.
 
@@ -34,7 +40,7 @@ The names, date and seed are in the address, so a link shares them. The browser 
 
 **A proof is the true mirror of whatever is raised and inked.** Tall lead, lace and rice count as raised.
 
-- Proved: the print has a pigment at exactly those places where the tray, mirrored left to right, is raised, has that pigment and has no wax over it. Pulling a proof leaves the tray as it was (`rules/press.stet`, `rules/shop.stet`).
+- Proved: the print has a pigment at exactly those places where the tray, mirrored left to right, is raised, has that pigment and has no wax over it. Whatever stands near its full height prints with all of its ink. Pulling a proof leaves the tray as it was (`rules/press.stet`, `rules/shop.stet`).
 - Proved: that's the print that is painted. However far the wash has spread, a pixel is dark wherever a pigment printed at full strength, and never where nothing printed. Dark means that its red, green or blue is under 125 (`paint/watercolor.stet`, `engine.stet`).
 - Only tested: how weaker marks look, which include much of what the roller leaves; the colors; and the back of the sheet. The wash is tried with rolled ink, and with ink poured on type, lace and rice.
 - Only tested: getting those pixels onto the canvas and into the saved file. One page test decodes that file, and compares some hundreds of its pixels with the proof on show, and with what the roller was seen to ink in the tray.
@@ -47,16 +53,19 @@ The names, date and seed are in the address, so a link shares them. The browser 
 
 **Quenched lead freezes as it lies, and sealed lead stays put.** `rules/stillness.stet` says just what that means.
 
-- Proved: through a whole tick, with every material and every creeping word, quenched lead that's below its melting point stays quenched, wax that isn't boiling stays a seal, and neither cell gains or loses any lead. So that holds for any number of ticks. Lead that's still warm from melting counts as quenched from the moment that water is poured on it (`rules/water.stet`, `rules/shop.stet`, `engine.stet`).
+- Proved: through a whole tick, with every material and every creeping word, quenched lead that's below its melting point stays quenched, wax that isn't boiling stays a seal, and neither cell gains or loses any lead. So that holds for any number of ticks. Lead that's still warm from melting counts as quenched from the moment that water is poured on it, unless it's sealed (`rules/water.stet`, `rules/shop.stet`, `engine.stet`).
 - Proved: no tool moves lead by itself, and water, ink, wax, rice and the roller free none. The flame and the brush may, and so may lace, which can catch fire. So the proof of a tick leaves out cells that have lace within six cells of them.
-- Proved: even there, a single move of lead leaves alone every cell that's wet, quenched or sealed. The compiler lets no material edit the tray's lead in any other way (`rules/tray.stet`).
+- Proved: such a tick also leaves the temper, ink, lace and grains under a seal as they were, and so does every tool but the brush (`rules/tools.stet`). The tip of a grain that lies beside a seal may reach under it.
+- Proved: even near lace or a flame, a single move of lead leaves alone every cell that's wet, quenched or sealed. The compiler lets no material edit the tray's lead in any other way (`rules/tray.stet`).
 - Only tested: whole ticks near lace or under a flame, which cells a tool reaches, and how long a seal lasts in the flame.
 
 **Every old line can be read, whatever the names and the seed.** It's proved that a line's blocks meet, and span at least 600 cells (`rules/forme.stet`). Each line is checked as it's set, and is set smaller until its letters need no more than 95% of the metal in that many blanks. A word that leaves no mark is written down with the rest of its line. That this is enough is only tested, with the test machine's fonts. Page tests play the whole story for seed 7, and for the seed with the longest text, with one-letter names and with 24-letter ones. Others try names of emoji and solid blocks. It's no promise about a line whose lead has been run off down the tray, which may need the type to be set again.
 
+**A line is only called whole while all of its words stand,** which means that nine tenths of each word's face is high enough to print. That's checked each time a line stops creeping, and it's proved that the check isn't skipped (`rules/memory.stet`). That the line then moves on to its next job is only tested.
+
 The proofs are about calls that return, and don't rule out a panic. Indexes and ranges that the compiler can't prove are checked at run time, as are two ranges that the watercolor's proof relies on, the paper's roughness and the nearness of a wash's rim.
 
-Everything else is only tested, including how each material behaves, which words count as legible, and the controls. One test pours things at random over a cooling word, runs until the tray is at rest, and then has it remember a whole line.
+Everything else is only tested, including how each material behaves, which words count as legible, and the controls. One test pours things at random over a cooling word, runs until the tray is at rest, and then has it remember a whole line. Others draw lines of look-alike words to be read, and pourings after which nothing may be left that could still move.
 
 ## The code
 
