@@ -14,12 +14,7 @@ pub fn pour(edit tray: Tray, at: Point) {
     if can_be_quenched(old tray, touch.cell) { is_frozen(tray, touch.cell) }
   }
 
-  touches = disc(at, radius)
-  for done, touch in touches {
-    invariant every it in touches[..done] {
-      if can_be_quenched(old tray, it.cell) { is_frozen(tray, it.cell) }
-    }
-
+  for touch in disc(at, radius) {
     invariant every cell in 0..grid.area {
       if can_be_quenched(old tray, cell) { can_be_quenched(tray, cell) }
     }
