@@ -1,7 +1,11 @@
-import test_tabs { css, role, wait }
-import ../steps { open_shop, print, rows, says, sweep }
+import test_tabs { BrowserTab, css, role, wait }
+import ../steps { caption, open_shop, print, recall, rows, says, sweep }
 
 with test_tabs
+
+fn is_asking(tab: BrowserTab) -> Bool {
+  tab.is_visible("Keep my tray") and tab.is_visible("Start again")
+}
 
 test "the names and the date are set in type, and kept in the address" {
   set_time_limit(120s)
@@ -67,4 +71,48 @@ test "setting the type while paper is on its way, or down, starts afresh" {
   wait(3s)
   expect tab.is_visible("Press paper") and says(tab, "Your invitation is set")
   expect tab.count(css("#proof")) == 0
+}
+
+test "Enter asks before it throws away a tray and its proof, and Enter again keeps them" {
+  set_time_limit(5m)
+  tab = open_shop()
+  recall(tab, [rows[1]])
+  expect print(tab)[1] == "Loss of the Merrow"
+
+  tab.type("Your name", "Ann")
+  tab.press("enter")
+  expect is_asking(tab) and tab.has_text(css("dialog"), "The tray and its proof will go")
+  tab.press("enter")
+  expect not is_asking(tab) and tab.is_visible(css("#proof"))
+  expect caption(tab)[1] == "Loss of the Merrow"
+  expect tab.address() == "/" and tab.value("Your name") == "Ann"
+  expect print(tab)[1] == "Loss of the Merrow"
+
+  tab.click("Set the type")
+  tab.click("Start again")
+  expect tab.count(css("#proof")) == 0
+  expect print(tab)[1] == "Ann & Elias"
+  expect open_shop().texts(css("ol span:not(.gap)")) == ["Loss", "of", "the", "Merrow"]
+}
+
+test "an untouched tray is set at once, a problem comes before the question, and Escape keeps" {
+  set_time_limit(120s)
+  tab = open_shop()
+  tab.click("Wax")
+  tab.type("Your name", "Ann")
+  tab.press("enter")
+  expect not is_asking(tab) and tab.address() == "/?first=Ann&second=Elias&date=2027-06-12&seed=7"
+
+  tab.click("Roll ink")
+  tab.type("Seed", "")
+  tab.click("Set the type")
+  expect tab.texts(role(:alert)) == ["Choose a seed from 1 to 9999."] and not is_asking(tab)
+
+  tab.type("Seed", "7")
+  tab.click("Set the type")
+  expect is_asking(tab) and tab.count(css("form p")) == 0
+  tab.press("escape")
+  expect not is_asking(tab)
+  steps.press_paper(tab)
+  expect caption(tab)[1] == "Ann & Elias"
 }
