@@ -1,5 +1,6 @@
 import site
 import ./bench
+import ./order
 import ./views/balance { Balance }
 import ./views/order_form { OrderForm }
 import ./views/proofing { Proofing }
@@ -10,6 +11,9 @@ import ./views/tale { Tale }
 const config = site.Config { wasm: ["site/src/engine"] }
 
 view Page() {
+  // Only the form sets the type, since it knows to ask first.
+  claim never uses order.set_type except [OrderForm]
+
   <main class="dark">
     <header>
       <hgroup>

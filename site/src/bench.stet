@@ -23,6 +23,12 @@ pub var reading: Reading? = none
 pub var proofs_pulled = 0
 
 var proof_pen: CanvasRenderingContext2D? = none
+var has_been_used = false
+
+// Whether no tool, roller or paper has been used on this casting, or will be at the next tick.
+pub fn is_untouched() -> Bool {
+  not @has_been_used and @step == :clear and not holding.hand.has_pending()
+}
 
 pub fn show_proof_on(canvas: HTMLCanvasElement) { @proof_pen = canvas.get_context("2d") }
 
@@ -69,11 +75,13 @@ fn clear_away() {
   holding.let_go()
   @step = :clear
   @reading = none
+  @has_been_used = false
 }
 
 fn advance(edit scene: Scene) {
   dabs = holding.take_dabs()
   scene.advance(dabs, @step)
+  if not dabs.is_empty() or @step != :clear { @has_been_used = true }
 
   is_pressing = holding.hand.grip is not none or not dabs.is_empty()
   next = @step.next(if is_pressing { holding.hand.at.x } else { none })

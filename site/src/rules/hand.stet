@@ -39,6 +39,8 @@ pub fn Hand.release(edit self, grip: Grip) {
 
 pub fn Hand.let_go(edit self) { @grip = none }
 
+pub fn Hand.has_pending(self) -> Bool { not @pending.is_empty() }
+
 // Returns the places to use the tool at in this tick.
 pub fn Hand.take_places(edit self, tool: Tool) -> List<Point> {
   if @pending.is_empty() and @grip is not none and tool.pours { return [@at] }

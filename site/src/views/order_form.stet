@@ -1,9 +1,16 @@
 // The form for the two names, the date and the seed.
 import time { Date }
+import widgets/dialog
+import ../bench
 import ../order
 import ../rules/invitation { Invitation, Seed, longest_name, name_from }
 
 pub view OrderForm() {
+  // Setting the type never discards a tray that has been worked on, unless the person agrees.
+  claim before order.set_type(_) {
+    bench.is_untouched returned true or dialog.confirm returned true
+  }
+
   var first: Text = order.couple.first
   var second: Text = order.couple.second
   var date: Date? = order.couple.date

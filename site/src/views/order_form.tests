@@ -116,3 +116,46 @@ test "an untouched tray is set at once, a problem comes before the question, and
   steps.press_paper(tab)
   expect caption(tab)[1] == "Ann & Elias"
 }
+
+// Uses one thing on the tray, as briefly as it can be used.
+fn use(tab: BrowserTab, thing: Str) {
+  match thing {
+    "Roll ink" | "Press paper" => tab.click(thing)
+    "Space" => tab.press_in(steps.tray, "space")
+    else => {
+      tab.click(thing)
+      tab.click(steps.tray)
+    }
+  }
+}
+
+// With no wait, the tray hasn't had a tick yet. After two seconds, the roller has finished.
+test "whatever was used on a casting, and however lately, that casting alone is asked about" {
+  set_time_limit(10m)
+  tab = open_shop()
+  pause = each(0s, 2s)
+  things: List<Text> = [
+    "Flame", "Water", "Ink", "Wax", "Lace", "Rice", "Brush", "Space", "Roll ink", "Press paper",
+  ]
+  for seed, thing in things {
+    use(tab, thing)
+    if pause > 0s { wait(pause) }
+    address = tab.address()
+    tab.type("Seed", "{seed + 10}")
+    tab.press("enter")
+    expect is_asking(tab)
+    tab.click("Keep my tray")
+    expect not is_asking(tab) and tab.address() == address
+
+    tab.click("Set the type")
+    tab.click("Start again")
+    expect tab.address().ends_with("seed={seed + 10}")
+
+    // Passing over the new tray isn't using it.
+    steps.point(tab, 300.0, 200.0)
+    wait(100ms)
+    tab.type("Seed", "7")
+    tab.press("enter")
+    expect not is_asking(tab) and tab.address().ends_with("seed=7")
+  }
+}
