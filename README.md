@@ -10,7 +10,6 @@ It's written in Stet, whose pages are experimental, and has only been tried in C
 
 ## Questions for the owner
 
-- **Should the page ask before it throws a tray away, or keep it?** Setting the type, which Enter in any field does, or reloading, discards the tray and any unsaved proof without a word. Only the words that were read are kept.
 - **Should the sailor give up a name that's only part of the couple's?** He's renamed for "Edwin", but not for "Edwin Jones", who with seed 7 finds "Elias & Edwin". Comparing word by word would change the story behind such links.
 - **Should a line that fell short always be mentioned?** When several lines cool together, the remark is about the last to finish, so it can say that a line has surfaced and not that another is stuck.
 
@@ -32,7 +31,7 @@ It's written in Stet, whose pages are experimental, and has only been tried in C
 
 Each line remembers by itself. Once all of an old line is standing, the next melting brings up another. Words that can be read on a proof are written down below the tray, and a line that you missed comes round again. Marks that could be either of two jobs' words are read as the one that fits them better. After the last, the metal remembers your invitation.
 
-The names, date and seed are in the address, so a link shares them. The browser keeps the words that you've read, for each pair of names and seed. It doesn't keep the tray: reloading, or setting the type again, casts a new one, with its own weight of lead.
+The names, date and seed are in the address, so a link shares them. The browser keeps the words that you've read, for each pair of names and seed. It doesn't keep the tray: reloading, or setting the type again, casts a new one, with its own weight of lead. Once a tool, the roller or the paper has been used on a tray, setting the type asks first, and Escape or a second Enter keeps it. Reloading doesn't ask.
 
 ## Its rules
 
@@ -50,6 +49,11 @@ The names, date and seed are in the address, so a link shares them. The browser 
 - Proved: the same seed and names give the same words, whatever the date. Another couple gets the same words too, but for the two lines that have one of their names.
 - Proved: the old invitation is for one of the couple, and a sailor who has the name of neither. So if the seed's sailor is called as one of them is, he's renamed, and two more lines may differ.
 - Only tested: that he then takes the next free name on the list, and that the page sets and writes down those words. One digest pins every word of all 9,999 seeds, so that a new version can't change a shared link's story unnoticed.
+
+**Setting the type never discards a tray that you've worked on, unless you agree** (`consent.stet`).
+
+- Proved: consent is only given if the bench said that the tray was untouched, or the question was answered with a yes. The compiler lets no code call `order.set_type` without it.
+- Only tested: that the bench notices each tool, the roller and the paper, which buttons and keys mean yes, and that keeping changes nothing.
 
 **Quenched lead freezes as it lies, and sealed lead stays put.** `rules/stillness.stet` says just what that means.
 
@@ -74,6 +78,6 @@ It's all in site/src.
 - `rules/` has the sandbox and the story, with no vars, views or browser. Start at `shop.stet`.
 - `paint/` turns the tray and the proof into pictures, and makes stencils from the device's own fonts.
 - `engine.stet` is the part that runs as Wasm, `scene.stet` draws it, and `bench.stet` has the frame loop.
-- `order.stet`, `holding.stet` and `notebook.stet` have the rest of the state, and `views/` has the markup.
+- `order.stet`, `holding.stet` and `notebook.stet` have the rest of the state, `consent.stet` asks before a tray goes, and `views/` has the markup.
 
-The page uses Stet's look and icons. It leaves out toasts and tooltips, since its remarks and hints have to stay in sight under the tray, on a touch screen too. It leaves out shortcuts, which hears presses where the tray needs held keys, and extra/zoomable, since a drag on the tray has to pour and not pan.
+The page uses Stet's look, icons and dialog. It leaves out toasts and tooltips, since its remarks and hints have to stay in sight under the tray, on a touch screen too. It leaves out shortcuts, which hears presses where the tray needs held keys, and extra/zoomable, since a drag on the tray has to pour and not pan.

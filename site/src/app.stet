@@ -1,6 +1,6 @@
 import site
+import widgets/dialog
 import ./bench
-import ./order
 import ./views/balance { Balance }
 import ./views/order_form { OrderForm }
 import ./views/proofing { Proofing }
@@ -11,9 +11,6 @@ import ./views/tale { Tale }
 const config = site.Config { wasm: ["site/src/engine"] }
 
 view Page() {
-  // Only the form sets the type, since it knows to ask first.
-  claim never uses order.set_type except [OrderForm]
-
   <main class="dark">
     <header>
       <hgroup>
@@ -28,5 +25,6 @@ view Page() {
       <div class="press"><Proofing/><Balance weights={bench.weights}/></div>
     </div>
     <Tale/>
+    <dialog.ConfirmDialog/>
   </main>
 }

@@ -73,6 +73,7 @@ pub fn run(canvas: HTMLCanvasElement) {
 fn clear_away() {
   press_or_peel.stop()
   holding.let_go()
+  _ = holding.take_dabs()  // These were meant for the old tray.
   @step = :clear
   @reading = none
   @has_been_used = false

@@ -1,6 +1,7 @@
 // The invitation that's in the tray. It's kept in the page's address, so a link shares it.
 import router
 import time { Date }
+import ./consent { Consent }
 import ./rules/invitation { Invitation, Seed, name_from }
 
 // Whatever is missing from the address, or wrong there, comes from this.
@@ -27,7 +28,7 @@ fn from_address() -> Invitation {
 
 fn seed_from(text: Str) -> Seed? { Seed.of(try text.to_int()) }
 
-pub fn set_type(it: Invitation) {
+pub fn set_type(it: Invitation, take _: Consent) {
   @couple = it
   @castings += 1
   date: Text = "{it.date}"

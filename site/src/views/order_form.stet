@@ -1,16 +1,16 @@
 // The form for the two names, the date and the seed.
 import time { Date }
-import widgets/dialog
-import ../bench
+import ../consent
 import ../order
 import ../rules/invitation { Invitation, Seed, longest_name, name_from }
 
-pub view OrderForm() {
-  // Setting the type never discards a tray that has been worked on, unless the person agrees.
-  claim before order.set_type(_) {
-    bench.is_untouched returned true or dialog.confirm returned true
-  }
+action set_if_agreed(invitation: Invitation) {
+  skip if running
 
+  if await consent.ask() is some(given) { order.set_type(invitation, given) }
+}
+
+pub view OrderForm() {
   var first: Text = order.couple.first
   var second: Text = order.couple.second
   var date: Date? = order.couple.date
@@ -24,7 +24,7 @@ pub view OrderForm() {
       (_, _, none, _) => "The printer needs a date."
       (_, _, _, none) => "Choose a seed from 1 to 9999."
       (some(one), some(other), some(day), some(number)) => {
-        order.set_type(Invitation { first: one, second: other, date: day, seed: number })
+        set_if_agreed(Invitation { first: one, second: other, date: day, seed: number })
         ""
       }
     }

@@ -68,6 +68,7 @@ test "setting the type while paper is on its way, or down, starts afresh" {
   tab.click("Press paper")
   wait(each(100ms, 2s))
   tab.click("Set the type")
+  tab.click("Start again")
   wait(3s)
   expect tab.is_visible("Press paper") and says(tab, "Your invitation is set")
   expect tab.count(css("#proof")) == 0

@@ -19,6 +19,7 @@ test "a line is written down once it's printed, and is kept for its own seed" {
 
   tab.type("Seed", "8")
   tab.click("Set the type")
+  tab.click("Start again")
   expect slip(tab, 2) == ""
 
   // Back with the first seed, the line carries on from where it had got to.

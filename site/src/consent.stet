@@ -1,0 +1,25 @@
+// Leave to throw the tray away. The type can't be set without it, and only this file can give it.
+import widgets/dialog
+import ./bench
+
+type Grounds = untouched | agreed
+
+pub unique type Consent { grounds: Grounds }
+
+// Returns none if the person wants to keep the tray.
+pub fn ask() -> Consent? {
+  // A tray that has been worked on only goes if the person agrees.
+  claim result is none or bench.is_untouched returned true or dialog.confirm returned true
+
+  if bench.is_untouched() { return Consent { grounds: :untouched } }
+
+  // A destructive question starts with the focus on declining, so a second Enter keeps the tray.
+  has_agreed = await dialog.confirm(
+    "Set the type again?",
+    detail: "The tray and its proof will go.",
+    accept: "Start again",
+    decline: "Keep my tray",
+    is_destructive: true,
+  )
+  if has_agreed { Consent { grounds: :agreed } } else { none }
+}
