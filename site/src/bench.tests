@@ -1,4 +1,4 @@
-import test_tabs { BrowserTab, wait }
+import test_tabs { BrowserTab, css, wait }
 import ./steps { color_of, comes_to_say, hold, open_shop, rows, says, sweep, tray }
 
 with test_tabs
@@ -86,4 +86,31 @@ test "wax stays where it's poured, and rice ends up at the foot of the tray" {
   seal = color_of(tab, tray, 200.0, rows[1])
   expect seal.r > 100 and seal.r > 2 * seal.g
   expect color_of(tab, tray, 500.0, 489.0).g > 90 and color_of(tab, tray, 300.0, 489.0).g < 40
+}
+
+test "a line that fell short is named, whichever line finished last, and only for that cooling" {
+  set_time_limit(5m)
+  tab = open_shop()
+  for tool in ["Flame", "Water"] { steps.stroke(tab, tool, (280.0, rows[1]), (490.0, rows[1])) }
+  wait(8s)
+
+  for line in each([2, 4], [4, 2]) {
+    if line == 2 {
+      steps.stroke(tab, "Flame", (20.0, rows[1]), (240.0, rows[1]))
+      steps.stroke(tab, "Flame", (530.0, rows[1]), (748.0, rows[1]))
+    } else {
+      sweep(tab, "Flame", rows[3])
+    }
+
+    wait(1s)
+  }
+
+  steps.recall(tab, [])
+  expect tab.texts(css("#remark"))
+    == ["Line 2 couldn't finish. Melt any quenched or sealed lead there, or set the type again."]
+  expect steps.print(tab).has("Nine hands were brought ashore.")
+  expect says(tab, "The proof is pulled.")
+
+  steps.recall(tab, [rows[4]])
+  expect tab.texts(css("#remark"))[0].starts_with("An old line has surfaced")
 }
