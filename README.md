@@ -11,7 +11,6 @@ It's written in Stet, whose pages are experimental, and has only been tried in C
 ## Questions for the owner
 
 - **Should the sailor give up a name that's only part of the couple's?** He's renamed for "Edwin", but not for "Edwin Jones", who with seed 7 finds "Elias & Edwin". Comparing word by word would change the story behind such links.
-- **Should a line that fell short always be mentioned?** When several lines cool together, the remark is about the last to finish, so it can say that a line has surfaced and not that another is stuck.
 
 ## Using it
 
@@ -30,6 +29,8 @@ It's written in Stet, whose pages are experimental, and has only been tried in C
 | Brush | Takes off ink, wax, lace and rice. |
 
 Each line remembers by itself. Once all of an old line is standing, the next melting brings up another. Words that can be read on a proof are written down below the tray, and a line that you missed comes round again. Marks that could be either of two jobs' words are read as the one that fits them better. After the last, the metal remembers your invitation.
+
+Once nothing is molten or creeping any more, the remark names every line that fell short in that cooling, counting from the top. A line is judged by its latest creep. One that water cuts off isn't judged, so the creep before it stands.
 
 The names, date and seed are in the address, so a link shares them. The browser keeps the words that you've read, for each pair of names and seed. It doesn't keep the tray: reloading, or setting the type again, casts a new one, with its own weight of lead. Once a tool, the roller or the paper has been used on a tray, setting the type asks first, and Escape or a second Enter keeps it. Reloading doesn't ask.
 
@@ -65,7 +66,7 @@ The names, date and seed are in the address, so a link shares them. The browser 
 
 **Every old line can be read, whatever the names and the seed.** It's proved that a line's blocks meet, and span at least 600 cells (`rules/forme.stet`). Each line is checked as it's set, and is set smaller until its letters need no more than 95% of the metal in that many blanks. A word that leaves no mark is written down with the rest of its line. That this is enough is only tested, with the test machine's fonts. Page tests play the whole story for seed 7, and for the seed with the longest text, with one-letter names and with 24-letter ones. Others try names of emoji and solid blocks. It's no promise about a line whose lead has been run off down the tray, which may need the type to be set again.
 
-**A line is only called whole while all of its words stand,** which means that nine tenths of each word's face is high enough to print. That's checked each time a line stops creeping, and it's proved that the check isn't skipped (`rules/memory.stet`). That the line then moves on to its next job is only tested.
+**A line is only called whole while all of its words stand,** which means that nine tenths of each word's face is high enough to print. That's checked each time a line stops creeping, and it's proved that the check isn't skipped (`rules/memory.stet`). That the line then moves on to its next job is only tested, and so is the naming of lines that fell short.
 
 The proofs are about calls that return, and don't rule out a panic. Indexes and ranges that the compiler can't prove are checked at run time, as are two ranges that the watercolor's proof relies on, the paper's roughness and the nearness of a wash's rim.
 

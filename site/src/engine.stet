@@ -2,7 +2,7 @@
 // only small reports and finished pixels cross over.
 import ./paint/shading { shade }
 import ./paint/watercolor { Watercolor, shows_print_at }
-import ./rules/forme { Forme, Stencil }
+import ./rules/forme { Forme, Line, Stencil }
 import ./rules/fumes { Fume }
 import ./rules/grid { Patch, Row, area, width }
 import ./rules/press
@@ -23,6 +23,7 @@ export fn start(take jobs: List<Forme>, found: [WordId]) -> Engine {
 
 pub data Report {
   news: News?,
+  stuck: List<Line>,
   is_stirred: Bool,
   is_creeping: Bool,
   is_still: Bool,
@@ -42,6 +43,7 @@ export fn advance(edit engine: Engine, dabs: [Dab]) -> Report {
   for dab in dabs { shop.apply(dab) }
   Report {
     news: shop.advance(),
+    stuck: shop.stuck_lines(),
     is_stirred: shop.is_stirred(),
     is_creeping: shop.is_creeping(),
     is_still: shop.tray.tiles.are_all_asleep(),

@@ -31,7 +31,7 @@ fn Bench.use(edit self, tool: Tool, number: Int) {
 fn Bench.cool(edit self) -> Text {
   @pass(12)
   for _ in 0..1500 {
-    if @remark is not :molten | :creeping { return @remark.text }
+    if @remark is not :molten | :creeping { return @remark.text() }
     @tick([])
   }
 

@@ -22,6 +22,8 @@ pub type Shop {
   recalling: List<Recalling> = [],
   // Each job that has ever started to creep out of each line.
   begun: Set<(Int, Line)> = Set(),
+  // The lines whose latest creep fell short, since the last time that nothing was cooling.
+  stuck: Set<Line> = Set(),
   weight_as_cast: Int,
 }
   // Lead is never created or lost.
@@ -66,6 +68,7 @@ pub fn Shop.advance(edit self) -> News? {
   claim stays_put(old @tray, @tray)
   claim @weight_as_cast == old @weight_as_cast
 
+  if not @is_stirred() and not @is_creeping() { @stuck.clear() }
   physics.advance(edit @tray)
   var news: News? = none
   for line in Line.all {
@@ -73,6 +76,7 @@ pub fn Shop.advance(edit self) -> News? {
     if @recalling[Int(line)].memory.is_creeping() { @begun.add((job, line)) }
     outcome = @recalling[Int(line)].memory.advance(edit @tray) else continue
     news = News { job, outcome }
+    if outcome == :fell_short { @stuck.add(line) } else { @stuck.swap_remove(line) }
     if outcome == :whole_line { @recalling[Int(line)] = @recall_after(job, line) }
   }
 
@@ -152,3 +156,7 @@ fn Guess.beats(self, other: Guess) -> Bool {
 
 pub fn Shop.is_stirred(self) -> Bool { @recalling.any(it => it.memory.is_stirred()) }
 pub fn Shop.is_creeping(self) -> Bool { @recalling.any(it => it.memory.is_creeping()) }
+
+// The lines that have fallen short in this cooling, from the top. They last until the tick after
+// it has ended.
+pub fn Shop.stuck_lines(self) -> List<Line> { Line.all.filter(line => @stuck.has(line)) }

@@ -15,7 +15,15 @@ canvas {
 #hint { color: var(--faded); font-size: 0.92rem; }
 
 /* There's room for the longest remark, so that the buttons below stay where they are. */
+@media (width < 56rem) {
+  .words { min-height: 4.5rem; }
+}
+
 @media (width < 44rem) {
   .words { min-height: 6rem; }
   #remark { font-size: 1rem; }
+}
+
+@media (width < 22rem) {
+  .words { min-height: 7rem; }
 }

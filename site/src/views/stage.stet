@@ -27,7 +27,7 @@ pub view Stage() {
     on.blur={holding.let_go()}
   ></canvas>
   <div class="words">
-    <p id="remark" role="status">{bench.remark.text}</p>
+    <p id="remark" role="status">{bench.remark.text()}</p>
     <p id="hint">{hint_for(holding.tool)}</p>
   </div>
 }
