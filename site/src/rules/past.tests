@@ -46,9 +46,23 @@ fn old_headline(first: invitation.Name, second: invitation.Name, seed: Seed) -> 
 
 // A sailor whose name is taken has the next one that's free.
 test old_headline {
-  "Nora", "Elias", 7  => "Elias & Edwin"
-  "EDWIN", "Elias", 7 => "Elias & Jonah"
-  "Jonah", "Edwin", 7 => "Edwin & Silas"
+  "Nora", "Elias", 7           => "Elias & Edwin"
+  "EDWIN", "Elias", 7          => "Elias & Jonah"
+  "Jonah", "Edwin", 7          => "Edwin & Silas"
+  "Nora", "Edwin Jones", 7     => "Edwin Jones & Jonah"
+  "JONAH-Lee", "Mary Edwin", 7 => "Mary Edwin & Silas"
+  "Edwina", "Elias", 7         => "Elias & Edwin"
+}
+
+test "a sailor who gives up his name has the new one all through the story" {
+  (first, second, sailor): (invitation.Name, invitation.Name, Text) = each(
+    ("Nora", "Edwin Jones", "Jonah"),
+    ("Tobias Amos Edwin Jonah", "Silas Anders Emlyn Davy", "Walter"),
+  )
+  jobs = jobs_before(Invitation { ..samples.invitation(7), first, second })
+  expect jobs[2].lines[1] == "{second} & {sailor}"
+  expect jobs[0].lines[4] == "{sailor} was not among them."
+  expect jobs[1].lines[3] == "He is all I have left of {sailor}."
 }
 
 test "the same seed hides the same past from another couple, but for the name" (
