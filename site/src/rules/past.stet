@@ -62,6 +62,16 @@ fn sailor_name(chosen: Int, couple: Invitation) -> Text {
     else panic("there are more than two sailors")
 }
 
+// The words of a name, in the form in which they're compared. They end at spaces and hyphens.
+fn word_keys(name: Str) -> List<Text> {
+  words = unicode.words(name).flat_map(word => unicode.split_where(word, is_hyphen))
+  words.map(word => unicode.name_key(word))
+}
+
+fn is_hyphen(letter: Char) -> Bool {
+  letter is '-' | '\u{2010}' | '\u{2011}' | '\u{fe63}' | '\u{ff0d}'
+}
+
 // The jobs are in the order in which the metal recalls them, which isn't the order of the story.
 pub fn jobs_before(couple: Invitation) -> List<Job> {
   claim result.map(job => job.chapter) == [2, 3, 1, 4, 5]
@@ -135,9 +145,10 @@ fn Particulars.anniversary(self, namesake: Str) -> Lines {
   ]
 }
 
+// Whether it's a whole word of either of their names.
 spec fn has_name(couple: Invitation, name: Str) -> Bool {
   key = unicode.name_key(name)
-  key == unicode.name_key(couple.first) or key == unicode.name_key(couple.second)
+  word_keys(couple.first).has(key) or word_keys(couple.second).has(key)
 }
 
 pub proof fn same_names_and_seed_hide_the_same_past(one: Invitation, other: Invitation) {

@@ -86,3 +86,41 @@ test "the old invitation shares just one name, even if the couple have sailors' 
   names = jobs_before(couple)[2].lines[1].lower_ascii()
   expect names.words().list().count(name => name == "amos" or name == "edwin") == 1
 }
+
+const in_turn: List<Text> = ["Tobias", "Amos", "Edwin", "Jonah", "Silas", "Anders", "Emlyn", "Davy"]
+
+// Returns a name of as many drawn words as will fit, and adds the sailors in it to `taken`.
+fn draw_name(edit dice: random.Rng, edit taken: Set<Text>) -> invitation.Name {
+  joints: List<Text> = [" ", "-", " - ", "\u{a0}", "\u{2010}", "\u{2011}", "\u{fe63}", "\u{ff0d}"]
+  var name: invitation.Name = "Jo"
+  for count in 0..6 {
+    sailor = in_turn[dice.below(8)]
+    spellings = [sailor, sailor.upper_ascii(), sailor.lower_ascii()]
+    lookalikes = ["{sailor}a", "Mc{sailor}", "O'{sailor}", "{sailor[..3]}"]
+    is_his = dice.below(3) > 0
+    word = if is_his { spellings[dice.below(3)] } else { lookalikes[dice.below(4)] }
+    longer = if count == 0 { word } else { name + joints[dice.below(joints.size)] + word }
+    name = invitation.Name.of(longer) else break
+    if is_his { taken.add(sailor) }
+  }
+
+  name
+}
+
+test "the sailor has the next name that's no word of the couple's, and nothing else changes" (
+  seed: Seed,
+  draw: u32,
+) {
+  var dice = random.new(draw), taken = Set<Text>()
+  first = draw_name(edit dice, edit taken)
+  second = draw_name(edit dice, edit taken)
+  usual = jobs_before(samples.invitation(seed))
+  own_name = usual[0].lines[4].cut(' ').0
+  start = in_turn.find_where(name => name == own_name) else panic("he's on the list")
+  free = List.filled_by(8, i => in_turn[(start + i) % 8]).filter(name => not taken.has(name))
+  sailor = free.first() else "Walter"
+
+  wanted = story(samples.invitation(seed))
+    .map(job => job.replace(own_name, sailor).replace("Nora", first).replace("Elias", second))
+  expect story(Invitation { ..samples.invitation(seed), first, second }) == wanted
+}
