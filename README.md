@@ -8,10 +8,6 @@ It's written in Stet, whose pages are experimental, and has only been tried in C
     stet prove
     stet test           # takes about ten minutes, and needs Chromium
 
-## Questions for the owner
-
-- **Should the sailor give up a name that's only part of the couple's?** He's renamed for "Edwin", but not for "Edwin Jones", who with seed 7 finds "Elias & Edwin". Comparing word by word would change the story behind such links.
-
 ## Using it
 
 1. Type two names and a date, and **Set the type**. The seed chooses the past.
@@ -48,8 +44,8 @@ The names, date and seed are in the address, so a link shares them. The browser 
 **The same seed hides the same past** (`rules/past.stet`).
 
 - Proved: the same seed and names give the same words, whatever the date. Another couple gets the same words too, but for the two lines that have one of their names.
-- Proved: the old invitation is for one of the couple, and a sailor who has the name of neither. So if the seed's sailor is called as one of them is, he's renamed, and two more lines may differ.
-- Only tested: that he then takes the next free name on the list, and that the page sets and writes down those words. One digest pins every word of all 9,999 seeds, so that a new version can't change a shared link's story unnoticed.
+- Proved: the old invitation is for one of the couple, and a sailor whose name isn't a word of either of theirs, in capitals or not. So if the seed's sailor has such a name, he's renamed, and two more lines may differ. He's only Walter if all eight names on the list are taken. That Walter is then free is checked on every call, and a test shows that two names are too short to hold all nine.
+- Only tested: where a name's words end, which is at spaces and hyphens (typographic and full-width ones too, but not dashes or apostrophes); that he takes the next free name on the list; and that the page sets and writes down those words. One digest pins every word of all 9,999 seeds, so that a new version can't change a shared link's story unnoticed.
 
 **Setting the type never discards a tray that you've worked on, unless you agree** (`consent.stet`).
 

@@ -107,3 +107,18 @@ test "a word that leaves no mark doesn't stop the story from being finished" {
   _ = print(tab)
   expect is_told(tab)
 }
+
+test "a renamed sailor's lines stay read, and his new name can be printed" {
+  set_time_limit(5m)
+  (first, second, sailor) = each(
+    ("Nora", "Edwin Jones", "Jonah"),
+    ("Tobias Amos Edwin Jonah", "Silas Anders Emlyn Davy", "Walter"),
+  )
+  tab = open_at_named_lines(first, second)
+  known = tab.texts(css("ol span:not(.gap)")).join(" ")
+  expect known.contains("{sailor} was not among them.")
+  expect known.contains("He is all I have left of {sailor}.")
+  recall(tab, [rows[1], rows[3]])
+  expect print(tab)[1] == "{second} & {sailor}"
+  expect is_told(tab)
+}

@@ -22,6 +22,7 @@ data Particulars {
 }
 
 const sailors: List<Text> = ["Tobias", "Amos", "Edwin", "Jonah", "Silas", "Anders", "Emlyn", "Davy"]
+const last_resort: Text = "Walter"
 const ships: List<Text> = ["Petrel", "Linnet", "Patience", "Curlew", "Halcyon", "Merrow", "Plover"]
 const reefs: List<Text> = ["Gannet Rock", "the Sisters", "Black Ledge", "the Anvil", "Widow Bank"]
 const numbers: List<Text> = ["Four", "Five", "Six", "Seven", "Nine"]
@@ -49,17 +50,19 @@ fn particulars_of(seed: Seed) -> Particulars {
   }
 }
 
-// The old invitation shares just one name with the new one, so the sailor can't have the other.
+// The old invitation shares just one name with the new one, so the sailor can't have any part of
+// either.
 fn sailor_name(chosen: Int, couple: Invitation) -> Text {
-  claim sailors.has(result) and not has_name(couple, result)
+  claim not has_name(couple, result)
+  claim sailors.has(result) or result == last_resort and sailors.all(name => has_name(couple, name))
   claim if 0 <= chosen < sailors.size and not has_name(couple, sailors[chosen]) {
     result == sailors[chosen]
   }
 
-  taken = [unicode.name_key(couple.first), unicode.name_key(couple.second)]
-  in_turn = sailors[chosen..] + sailors[..chosen]
+  taken = word_keys(couple.first) + word_keys(couple.second)
+  in_turn = sailors[chosen..] + sailors[..chosen] + [last_resort]
   in_turn.first_where(name => not taken.has(unicode.name_key(name)))
-    else panic("there are more than two sailors")
+    else panic("two names have no room for all of these")
 }
 
 // The words of a name, in the form in which they're compared. They end at spaces and hyphens.
@@ -76,8 +79,8 @@ fn is_hyphen(letter: Char) -> Bool {
 pub fn jobs_before(couple: Invitation) -> List<Job> {
   claim result.map(job => job.chapter) == [2, 3, 1, 4, 5]
 
-  // The old invitation is for one of the couple, and a sailor who has the name of neither.
-  claim any name in sailors {
+  // The old invitation is for one of the couple, and a sailor whose name is no word of theirs.
+  claim any name in sailors + [last_resort] {
     spec headline = result[2].lines[1]
     not has_name(couple, name)
       and (headline == "{couple.first} & {name}" or headline == "{couple.second} & {name}")

@@ -87,6 +87,11 @@ test "the old invitation shares just one name, even if the couple have sailors' 
   expect names.words().list().count(name => name == "amos" or name == "edwin") == 1
 }
 
+// Else a couple could leave the sailor with no name at all. One gap comes free, between the names.
+test "two names are too short to hold all of the sailors' and the last resort" {
+  expect (sailors + [last_resort]).join(" ").size - 1 > 2 * invitation.longest_name
+}
+
 const in_turn: List<Text> = ["Tobias", "Amos", "Edwin", "Jonah", "Silas", "Anders", "Emlyn", "Davy"]
 
 // Returns a name of as many drawn words as will fit, and adds the sailors in it to `taken`.
