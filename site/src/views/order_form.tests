@@ -160,3 +160,24 @@ test "whatever was used on a casting, and however lately, that casting alone is 
     expect not is_asking(tab) and tab.address().ends_with("seed=7")
   }
 }
+
+test "a year before the first is a wrong date in an address, and the first isn't" {
+  set_time_limit(120s)
+  tab = open_shop(address: "/?second=Ada&date=0000-01-01")
+  expect tab.value("The day") == "2027-06-12"
+  lines = print(tab)
+  expect (lines[1], lines[4]) == ("Nora & Ada", "the 12th of June, 2027")
+
+  earliest = open_shop(address: "/?date=0001-01-01")
+  expect earliest.value("The day") == "0001-01-01"
+  expect print(earliest)[3..] == ["at their wedding, on Monday", "the 1st of January, 1"]
+
+  earliest.click("Set the type")
+  earliest.click("Start again")
+  expect earliest.address() == "/?first=Nora&second=Elias&date=0001-01-01&seed=7"
+}
+
+test "the last year is kept in an address, and any after it is replaced" {
+  (date, shown) = each(("9999-12-31", "9999-12-31"), ("10000-01-01", "2027-06-12"))
+  expect open_shop(address: "/?date={date}").value("The day") == shown
+}
