@@ -8,7 +8,10 @@ pub const longest_name = 24
 pub type Name = Text where 1 <= it.char_count() <= longest_name
 pub type Seed = Int where 1 <= it <= 9999, "Choose a seed from 1 to 9999."
 
-pub data Invitation { first: Name, second: Name, date: Date, seed: Seed }
+// These are the dates that the form's field can show.
+pub type Day = Date where 1 <= it.year <= 9999
+
+pub data Invitation { first: Name, second: Name, date: Day, seed: Seed }
 
 // Every job that this metal has printed had the same number of lines.
 pub const line_count = 5

@@ -1,6 +1,5 @@
 import codec
 import sha256 { sha256 }
-import time { Date }
 import ./samples
 
 fn story(couple: Invitation) -> List<Text> {
@@ -67,7 +66,7 @@ test "a sailor who gives up his name has the new one all through the story" {
 
 test "the same seed hides the same past from another couple, but for the name" (
   seed: Seed,
-  date: Date,
+  date: invitation.Day,
 ) {
   theirs = story(Invitation { first: "Xia", second: "Yusuf", date, seed })
   renamed = theirs.map(job => job.replace("Xia", "Nora").replace("Yusuf", "Elias"))
