@@ -2,7 +2,7 @@
 import router
 import time { Date }
 import ./consent { Consent }
-import ./rules/invitation { Invitation, Seed, name_from }
+import ./rules/invitation { Day, Invitation, Seed, name_from }
 
 // Whatever is missing from the address, or wrong there, comes from this.
 const sample = Invitation {
@@ -21,11 +21,12 @@ fn from_address() -> Invitation {
   Invitation {
     first: name_from(router.query("first") else "") else sample.first,
     second: name_from(router.query("second") else "") else sample.second,
-    date: Date.parse(router.query("date") else "") else sample.date,
+    date: day_from(router.query("date") else "") else sample.date,
     seed: seed_from(router.query("seed") else "") else sample.seed,
   }
 }
 
+fn day_from(text: Str) -> Day? { Day.of(try Date.parse(text)) }
 fn seed_from(text: Str) -> Seed? { Seed.of(try text.to_int()) }
 
 pub fn set_type(it: Invitation, take _: Consent) {

@@ -1,8 +1,7 @@
 // The form for the two names, the date and the seed.
-import time { Date }
 import ../consent
 import ../order
-import ../rules/invitation { Invitation, Seed, longest_name, name_from }
+import ../rules/invitation { Day, Invitation, Seed, longest_name, name_from }
 
 action set_if_agreed(invitation: Invitation) {
   skip if running
@@ -13,7 +12,7 @@ action set_if_agreed(invitation: Invitation) {
 pub view OrderForm() {
   var first: Text = order.couple.first
   var second: Text = order.couple.second
-  var date: Date? = order.couple.date
+  var date: Day? = order.couple.date
   var seed: Seed? = order.couple.seed
   var problem = ""
 
