@@ -54,11 +54,12 @@ The names, date and seed are in the address, so a link shares them. Whatever is 
 
 **Quenched lead freezes as it lies, and sealed lead stays put.** `rules/stillness.stet` says just what that means.
 
-- Proved: through a whole tick, with every material and every creeping word, quenched lead that's below its melting point stays quenched, wax that isn't boiling stays a seal, and neither cell gains or loses any lead. So that holds for any number of ticks. Lead that's still warm from melting counts as quenched from the moment that water is poured on it, unless it's sealed (`rules/water.stet`, `rules/shop.stet`, `engine.stet`).
+- Proved: through a whole tick, with every material and every creeping word, quenched lead that's below its melting point stays quenched, wax that isn't boiling, or is wet, stays a seal, and neither cell gains or loses any lead. So that holds for any number of ticks. Lead that's still warm from melting counts as quenched from the moment that water is poured on it, unless it's sealed (`rules/water.stet`, `rules/shop.stet`, `engine.stet`).
+- Proved: warm, melted, unsealed lead that water has seeped onto is quenched at that cell's next turn. Until then it gains and loses nothing, and can't dry or go cold. Wax may run over it first, and then it's sealed instead. Water quenches nothing under a seal (`rules/water.stet`, `rules/physics.stet`).
 - Proved: no tool moves lead by itself, and water, ink, wax, rice and the roller free none. The flame and the brush may, and so may lace, which can catch fire. So the proof of a tick leaves out cells that have lace within six cells of them.
 - Proved: such a tick also leaves the temper, ink, lace and grains under a seal as they were, and so does every tool but the brush (`rules/tools.stet`). The tip of a grain that lies beside a seal may reach under it.
 - Proved: even near lace or a flame, a single move of lead leaves alone every cell that's wet, quenched or sealed. The compiler lets no material edit the tray's lead in any other way (`rules/tray.stet`).
-- Only tested: whole ticks near lace or under a flame, which cells a tool reaches, and how long a seal lasts in the flame.
+- Only tested: whole ticks near lace or under a flame, which cells a tool reaches, how far water seeps, that a wet cell has its turn within a tick, and how long a seal lasts in the flame.
 
 **Every old line can be read, whatever the names and the seed.** It's proved that a line's blocks meet, and span at least 600 cells (`rules/forme.stet`). Each line is checked as it's set, and is set smaller until its letters need no more than 95% of the metal in that many blanks. A word that leaves no mark is written down with the rest of its line. That this is enough is only tested, with the test machine's fonts. Page tests play the whole story for seed 7, and for the seed with the longest text, with one-letter names and with 24-letter ones. Others try names of emoji and solid blocks. It's no promise about a line whose lead has been run off down the tray, which may need the type to be set again.
 

@@ -2,7 +2,7 @@
 import ./film
 import ./grid { Cell, Point, disc, is_inside }
 import ./noise { mix }
-import ./stillness { is_frozen, is_quenched, stays_put, stays_put_at }
+import ./stillness { is_cold_or_dry, stays_put }
 import ./tray { Tray, sides }
 
 pub const melting_point = 327.0
@@ -28,12 +28,9 @@ pub fn is_molten(tray: Tray, cell: Cell) -> Bool {
 
 // Advances a warm cell by one tick.
 pub fn advance(edit tray: Tray, cell: Cell) {
-  // The cell itself is left out if water has just landed on it, since water has its turn first.
-  claim every other in 0..grid.area {
-    if other != cell or is_quenched(old tray, cell) or not is_frozen(old tray, cell) {
-      stays_put_at(old tray, tray, other)
-    }
-  }
+  proved require is_cold_or_dry(tray, cell)
+
+  claim stays_put(old tray, tray)
 
   if is_molten(tray, cell) {
     tray.tempers[cell] = :loose

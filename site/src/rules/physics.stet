@@ -4,7 +4,7 @@ import ./heat
 import ./ink
 import ./lace
 import ./rice
-import ./stillness { stays_put }
+import ./stillness { is_doused, is_quenched, stays_put }
 import ./tray { Tray }
 import ./water
 import ./wax
@@ -31,9 +31,14 @@ pub fn advance(edit tray: Tray) {
 fn advance_cell(edit tray: Tray, cell: Cell) {
   claim stays_put(old tray, tray)
 
+  // Lead that water has seeped onto is quenched at its next turn.
+  claim if is_doused(old tray, cell) { tray.tempers[cell] == :quenched }
+
   if tray.water[cell] > 0 { water.advance(edit tray, cell) }
   if tray.is_sealed(cell) { wax.advance(edit tray, cell) }
+  prove if is_doused(old tray, cell) { is_quenched(tray, cell) and tray.heat[cell] == 0.0 }
   if tray.lace[cell] > 0 { lace.advance(edit tray, cell) }
+  prove if is_doused(old tray, cell) { is_quenched(tray, cell) }
   if tray.grains[cell] > 0 { rice.advance(edit tray, cell) }
   if tray.heat[cell] > 0.0 { heat.advance(edit tray, cell) }
   if ink.total_at(tray, cell) > 0 { ink.advance(edit tray, cell) }

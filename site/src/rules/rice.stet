@@ -3,7 +3,7 @@
 import math { tau }
 import ./grid { Cell, Point, column_of, disc, height, rim, row_of, width }
 import ./noise { speckle }
-import ./stillness { stays_put }
+import ./stillness { is_cold_or_dry, stays_put }
 import ./tray { Tray }
 
 pub const radius = 46.0
@@ -58,6 +58,8 @@ fn is_free_seat(tray: Tray, cell: Cell) -> Bool {
 
 // Advances the grain that's seated in this cell by one tick.
 pub fn advance(edit tray: Tray, cell: Cell) {
+  proved require is_cold_or_dry(tray, cell)
+
   claim stays_put(old tray, tray)
 
   if tray.heat[cell] > burning_heat { return remove(edit tray, cell) }

@@ -4,7 +4,8 @@ import ./grid { Cell, area, width }
 import ./tray { Tray }
 
 // Quenched lead is still quenched and hasn't moved, and a seal is still a seal, with nothing
-// changed under it. So what holds of one tick holds of any number of them.
+// changed under it. Doused lead hasn't moved either, and can only go on to be quenched or sealed.
+// So what holds of one tick holds of any number of them.
 pub spec fn stays_put(before: Tray, after: Tray) -> Bool {
   every cell in 0..area { stays_put_at(before, after, cell) }
 }
@@ -14,6 +15,10 @@ pub spec fn stays_put_at(before: Tray, after: Tray, cell: Cell) -> Bool {
   if is_clear_of_lace(before.lace, cell) {
     is_clear_of_lace(after.lace, cell)
       and (if is_frozen(before, cell) { is_frozen(after, cell) and is_unmoved })
+      and (if is_doused(before, cell) {
+        is_unmoved
+          and (is_doused(after, cell) or is_frozen(after, cell) or is_under_seal(after, cell))
+      })
       and (if is_under_seal(before, cell) {
         is_under_seal(after, cell) and is_untouched(before, after, cell)
       })
@@ -43,9 +48,20 @@ pub spec fn can_be_quenched(tray: Tray, cell: Cell) -> Bool {
   has_melted and tray.heat[cell] > 0.0 and tray.wax[cell] == 0
 }
 
-// Wax that's any hotter than this is boiling away.
+// Water has reached warm, melted lead. If it seeped there, the lead isn't quenched until the cell's
+// next turn, and wax may run over it first.
+pub spec fn is_doused(tray: Tray, cell: Cell) -> Bool {
+  tray.water[cell] > 0 and can_be_quenched(tray, cell)
+}
+
+// Wax that's any hotter than this is boiling away, unless there's water to cool it.
 pub spec fn is_under_seal(tray: Tray, cell: Cell) -> Bool {
-  tray.wax[cell] > 0 and tray.heat[cell] <= 180.0
+  tray.wax[cell] > 0 and (tray.heat[cell] <= 180.0 or tray.water[cell] > 0)
+}
+
+// This is how water leaves a cell, and it has its turn before the other materials.
+pub spec fn is_cold_or_dry(tray: Tray, cell: Cell) -> Bool {
+  tray.heat[cell] == 0.0 or tray.water[cell] == 0
 }
 
 // Lace may catch fire, and it then heats what's within six cells of it, as a flame would.

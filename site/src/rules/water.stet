@@ -1,7 +1,7 @@
 // Water quenches whatever is hot, and soon dries.
 import ./grid { Cell, Point, disc }
 import ./seep { seep }
-import ./stillness { can_be_quenched, is_frozen, stays_put }
+import ./stillness { can_be_quenched, is_doused, is_frozen, is_quenched, is_untouched, stays_put }
 import ./tray { Tray }
 
 pub const radius = 50.0
@@ -29,6 +29,10 @@ pub fn pour(edit tray: Tray, at: Point) {
 // Advances a wet cell by one tick.
 pub fn advance(edit tray: Tray, cell: Cell) {
   claim stays_put(old tray, tray)
+
+  // However the water got here, it quenches warm, melted lead, but not under a seal.
+  claim if is_doused(old tray, cell) { is_quenched(tray, cell) }
+  claim if old tray.wax[cell] > 0 { is_untouched(old tray, tray, cell) }
 
   quench(edit tray, cell)
   if tray.heat[cell] > 100.0 and tray.chance(cell) < 0.004 { tray.steaming.push(cell) }

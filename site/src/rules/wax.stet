@@ -1,7 +1,7 @@
 // Wax is poured warm, and sets into a seal. Nothing reaches what's under it until it's burned off.
 import ./film
 import ./grid { Cell, Point, disc, is_inside }
-import ./stillness { stays_put }
+import ./stillness { is_cold_or_dry, stays_put }
 import ./tray { Tray, sides }
 
 pub const radius = 30.0
@@ -27,6 +27,8 @@ pub fn pour(edit tray: Tray, at: Point) {
 
 // Advances a cell of wax by one tick.
 pub fn advance(edit tray: Tray, cell: Cell) {
+  proved require is_cold_or_dry(tray, cell)
+
   claim stays_put(old tray, tray)
 
   if tray.heat[cell] > boiling_point {
