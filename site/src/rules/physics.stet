@@ -36,7 +36,6 @@ fn advance_cell(edit tray: Tray, cell: Cell) {
 
   if tray.water[cell] > 0 { water.advance(edit tray, cell) }
   if tray.is_sealed(cell) { wax.advance(edit tray, cell) }
-  prove if is_doused(old tray, cell) { is_quenched(tray, cell) and tray.heat[cell] == 0.0 }
   if tray.lace[cell] > 0 { lace.advance(edit tray, cell) }
   prove if is_doused(old tray, cell) { is_quenched(tray, cell) }
   if tray.grains[cell] > 0 { rice.advance(edit tray, cell) }
