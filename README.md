@@ -55,7 +55,7 @@ The names, date and seed are in the address, so a link shares them. Whatever is 
 **Quenched lead freezes as it lies, and sealed lead stays put.** `rules/stillness.stet` says just what that means.
 
 - Proved: through a whole tick, with every material and every creeping word, quenched lead that's below its melting point stays quenched, wax that isn't boiling, or is wet, stays a seal, and neither cell gains or loses any lead. So that holds for any number of ticks. Lead that's still warm from melting counts as quenched from the moment that water is poured on it, unless it's sealed (`rules/water.stet`, `rules/shop.stet`, `engine.stet`).
-- Proved: warm, melted, unsealed lead that water has seeped onto is quenched at that cell's next turn. Until then it gains and loses nothing, and can't dry or go cold. Wax may run over it first, and then it's sealed instead. Water quenches nothing under a seal (`rules/water.stet`, `rules/physics.stet`).
+- Proved: warm, melted, unsealed lead that water has seeped onto is quenched at that cell's next turn. Until then, through any such tick, it gains and loses no lead, and can't dry or go cold. Wax may run over it first, and then it's sealed instead. Water quenches nothing under a seal (`rules/water.stet`, `rules/physics.stet`).
 - Proved: no tool moves lead by itself, and water, ink, wax, rice and the roller free none. The flame and the brush may, and so may lace, which can catch fire. So the proof of a tick leaves out cells that have lace within six cells of them.
 - Proved: such a tick also leaves the temper, ink, lace and grains under a seal as they were, and so does every tool but the brush (`rules/tools.stet`). The tip of a grain that lies beside a seal may reach under it.
 - Proved: even near lace or a flame, a single move of lead leaves alone every cell that's wet, quenched or sealed. The compiler lets no material edit the tray's lead in any other way (`rules/tray.stet`).
