@@ -12,7 +12,7 @@ It's written in Stet, whose pages are experimental, and has only been tried in C
 
 1. Type two names and a date, and **Set the type**. The seed chooses the past.
 2. Pick something from the rack, and drag it over the tray. With the keyboard, focus the tray, move with the arrows and hold Space.
-3. **Roll ink**, **Press paper**, and drag the paper away. **Save** keeps the proof as a picture.
+3. **Roll ink**, **Press paper**, and drag the paper away. The proof hangs on the drying line, and **Save** gives it to you as a picture.
 
 | | |
 |-|-|
@@ -29,6 +29,20 @@ Each line remembers by itself. Once all of an old line is standing, the next mel
 Once nothing is molten or creeping any more, the remark names every line that fell short in that cooling, counting from the top. A line is judged by its latest creep. One that water cuts off isn't judged, so the creep before it stands.
 
 The names, date and seed are in the address, so a link shares them. Whatever is wrong there, such as a year outside 1 to 9999, is replaced from the sample invitation. The browser keeps the words that you've read, for each pair of names and seed. It doesn't keep the tray: reloading, or setting the type again, casts a new one, with its own weight of lead. Once a tool, the roller or the paper has been used on a tray, setting the type asks first, and Escape or a second Enter keeps it. Reloading doesn't ask.
+
+### The roller
+
+It carries Blend, Indigo, Rose or Gold. With another choice than was last rolled on this casting, it wipes whatever is raised and unsealed as it goes. Otherwise it keeps poured colors. Ink that lies in the low places isn't wiped, and may seep back onto a letter's edge. A choice counts from the next rolling, and lasts until the page is reloaded.
+
+"Roll ink" is the bright button until ink has been rolled or poured on this casting, and then "Press paper" is.
+
+### The drying line
+
+- **Hanging.** A proof hangs as soon as it's peeled away, newest first, with its wash fully spread. A blank sheet doesn't, and nor does one with exactly the marks and colors of one that's hanging.
+- **Keeping.** The browser keeps a line for each pair of names and seed, whatever the date, and its tabs share it. A proof that it can't store hangs until the page is left, and the page says so for as long as there is one, even on another couple's line.
+- **Looking.** Choose a hung proof, or the one beside the tray if its copy is hanging. The left arrow is Newer, the right is Older, and Escape closes. Looking isn't using the tray, and writes down no words.
+- **Taking down** asks first, and Escape or a second Enter keeps the proof. Then the next older one shows, or else the next newer, or else the view closes. The same happens if another tab takes it down. Words that were read stay read.
+- **The story.** A line on a slip opens the oldest hung proof on which all of that line can be read. The oldest that has all five lines of a job takes its slip's place. Once the story is whole, and a whole line of your invitation has come back on this casting, in either order, the page says that the lead has come round to yours.
 
 ## Its rules
 
