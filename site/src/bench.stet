@@ -22,6 +22,9 @@ pub var step = Presswork.clear
 pub var reading: Reading? = none
 pub var proofs_pulled = 0
 
+// Whether ink has been rolled or poured on this casting.
+pub var has_been_inked = false
+
 var proof_pen: CanvasRenderingContext2D? = none
 var has_been_used = false
 
@@ -33,7 +36,9 @@ pub fn is_untouched() -> Bool {
 pub fn show_proof_on(canvas: HTMLCanvasElement) { @proof_pen = canvas.get_context("2d") }
 
 pub fn roll_ink() {
-  if @step == :clear { @step = :rolling(grid.rim) }
+  if @step != :clear { return }
+  @step = :rolling(grid.rim)
+  @has_been_inked = true
 }
 
 // Someone who's quicker than the roller or the falling paper needn't press again.
@@ -77,12 +82,14 @@ fn clear_away() {
   @step = :clear
   @reading = none
   @has_been_used = false
+  @has_been_inked = false
 }
 
 fn advance(edit scene: Scene) {
   dabs = holding.take_dabs()
   scene.advance(dabs, @step)
   if not dabs.is_empty() or @step != :clear { @has_been_used = true }
+  if dabs.any(dab => dab.tool == :ink) and not @step.covers_tray() { @has_been_inked = true }
 
   is_pressing = holding.hand.grip is not none or not dabs.is_empty()
   next = @step.next(if is_pressing { holding.hand.at.x } else { none })

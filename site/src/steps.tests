@@ -63,6 +63,13 @@ pub fn press_paper(tab: BrowserTab) {
   wait(1500ms)
 }
 
+pub fn bright_buttons(tab: BrowserTab) -> List<Text> { tab.texts(css("button.primary")) }
+
+pub fn start_again(tab: BrowserTab) {
+  tab.click("Set the type")
+  tab.click("Start again")
+}
+
 pub fn caption(tab: BrowserTab) -> List<Text> {
   tab.texts(css("figcaption"))[0].split_text(" / ").list().map(line => "{line}")
 }

@@ -24,11 +24,15 @@ action save_proof() {
 pub view Proofing() {
   <section aria-label="The press">
     <div class="buttons">
-      <button disabled={bench.step.covers_tray()} on.click={bench.roll_ink()}>
+      <button
+        class.primary={not bench.has_been_inked}
+        disabled={bench.step.covers_tray()}
+        on.click={bench.roll_ink()}
+      >
         <Icon name={icons.paint_roller}/>
         "Roll ink"
       </button>
-      <button class="primary" on.click={bench.press_or_peel()}>
+      <button class.primary={bench.has_been_inked} on.click={bench.press_or_peel()}>
         <Icon name={icons.scroll}/>
         if bench.step.covers_tray() { "Peel it away" } else { "Press paper" }
       </button>

@@ -1,7 +1,8 @@
 import test_tabs { BrowserTab, css, wait }
 import ../png_reader { Image, read_png }
 import ../steps {
-  caption, color_of, hold, open_shop, point, press_paper, print, recall, rows, says, stroke, tray,
+  bright_buttons, caption, color_of, hold, open_shop, point, press_paper, print, recall, rows, says,
+  stroke, tray,
 }
 
 with test_tabs
@@ -24,6 +25,28 @@ test "type that isn't inked leaves the paper blank, and the page says why" {
   tab = open_shop()
   press_paper(tab)
   expect caption(tab) == ["The paper came away blank. Only what is raised and inked will print."]
+}
+
+test "Roll ink is the bright button until ink has been rolled or poured on this casting" {
+  set_time_limit(120s)
+  tab = open_shop()
+  expect bright_buttons(tab) == ["Roll ink"]
+
+  // Water isn't ink, and ink can't be poured through paper.
+  hold(tab, "Water", 200.0, 470.0, 100ms)
+  tab.click("Press paper")
+  wait(1s)
+  hold(tab, "Ink", 200.0, 470.0, 100ms)
+  wait(2s)
+  expect bright_buttons(tab) == ["Roll ink"] and tab.is_visible("Press paper")
+
+  hold(tab, "Ink", 200.0, 470.0, 100ms)
+  expect bright_buttons(tab) == ["Press paper"]
+
+  steps.start_again(tab)
+  expect bright_buttons(tab) == ["Roll ink"]
+  tab.click("Roll ink")
+  expect bright_buttons(tab) == ["Press paper"]
 }
 
 test "ink on the right of the tray prints on the left of the proof" {
