@@ -25,6 +25,9 @@ pub var proofs_pulled = 0
 // Whether ink has been rolled or poured on this casting.
 pub var has_been_inked = false
 
+// Whether a line of the invitation has come back on this casting.
+pub var has_come_round = false
+
 var proof_pen: CanvasRenderingContext2D? = none
 var has_been_used = false
 
@@ -83,6 +86,7 @@ fn clear_away() {
   @reading = none
   @has_been_used = false
   @has_been_inked = false
+  @has_come_round = false
 }
 
 fn advance(edit scene: Scene) {
@@ -110,6 +114,7 @@ fn advance(edit scene: Scene) {
   @step = next
   @remark = scene.remark
   @weights = scene.weights
+  @has_come_round = scene.has_come_round
 }
 
 fn draw(edit scene: Scene, pen: CanvasRenderingContext2D) {

@@ -27,6 +27,7 @@ pub data Report {
   is_stirred: Bool,
   is_creeping: Bool,
   is_still: Bool,
+  has_come_round: Bool,
   fumes: List<Fume>,
 }
 
@@ -47,6 +48,7 @@ export fn advance(edit engine: Engine, dabs: [Dab]) -> Report {
     is_stirred: shop.is_stirred(),
     is_creeping: shop.is_creeping(),
     is_still: shop.tray.tiles.are_all_asleep(),
+    has_come_round: shop.has_come_round,
     fumes: fumes.rising_from(shop.tray),
   }
 }

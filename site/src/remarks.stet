@@ -57,6 +57,7 @@ test "one line that finishes isn't announced while another is still creeping" {
     is_stirred: false,
     is_creeping: true,
     is_still: false,
+    has_come_round: false,
     fumes: [],
   }
 

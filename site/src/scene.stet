@@ -38,6 +38,7 @@ pub type Scene {
   age: Int = 0,
   needs_weighing: Bool = false,
   pub readonly weights: Weights,
+  pub readonly has_come_round: Bool = false,
   pub remark: Remark = :fresh,
 }
 
@@ -66,6 +67,7 @@ pub fn Scene.advance(edit self, dabs: [Dab], step: Presswork) {
   if step.under_roller() is some(patch) { engine.roll_ink(edit @shop, patch) }
   report = engine.advance(edit @shop, dabs)
   @remark = @remark.following(report)
+  @has_come_round = report.has_come_round
   for fume in report.fumes { @air.release(fume) }
   for dab in dabs.filter(dab => dab.tool == :flame) {
     for _ in 0..2 { @air.release(Fume { kind: :fire, at: dab.at }) }

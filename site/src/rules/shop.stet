@@ -19,6 +19,8 @@ pub type Shop {
   pub readonly jobs: List<Forme>,
   // The words that have been legible on any proof.
   pub readonly found: Set<WordId>,
+  // Whether a whole line of the couple's has ever come back.
+  pub readonly has_come_round: Bool = false,
   recalling: List<Recalling> = [],
   // Each job that has ever started to creep out of each line.
   begun: Set<(Int, Line)> = Set(),
@@ -77,7 +79,9 @@ pub fn Shop.advance(edit self) -> News? {
     outcome = @recalling[Int(line)].memory.advance(edit @tray) else continue
     news = News { job, outcome }
     if outcome == :fell_short { @stuck.add(line) } else { @stuck.swap_remove(line) }
-    if outcome == :whole_line { @recalling[Int(line)] = @recall_after(job, line) }
+    if outcome != :whole_line { continue }
+    if job == 0 { @has_come_round = true }
+    @recalling[Int(line)] = @recall_after(job, line)
   }
 
   news

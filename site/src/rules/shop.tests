@@ -31,9 +31,22 @@ test "a line recalls each old job in turn, and then the couple's own" {
   expect read_proof(edit shop) == ["our", "our", "our wedding day", "our", "our"]
   for (number, text) in [(1, "a ship is lost"), (2, "my grey dog"), (0, "our wedding day")] {
     expect melt_and_cool(edit shop) == News { job: number, outcome: :whole_line }
+    expect shop.has_come_round == (number == 0)
     expect shop.is_read(number, :third) == (number == 0)
     expect read_proof(edit shop) == ["our", "our", text, "our", "our"]
     expect shop.is_read(number, :third)
+  }
+}
+
+test "the lead has come round once a whole line is back, though it's melted again" {
+  set_time_limit(120s)
+  var shop = Shop([job("our wedding day"), job("a ship is lost")], [])
+  _ = melt_and_cool(edit shop)
+  for _ in 0..8 { shop.apply(Dab { tool: :flame, at: middle }) }
+  expect settle(edit shop) == News { job: 0, outcome: :some_words } and not shop.has_come_round
+
+  for number in [0, 1] {
+    expect melt_and_cool(edit shop).job == number and shop.has_come_round
   }
 }
 

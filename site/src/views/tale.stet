@@ -1,4 +1,5 @@
 // The story, as far as it has been read.
+import ../bench
 import ../notebook
 import ../rules/story { Chapter }
 
@@ -11,6 +12,8 @@ pub view Tale() {
           "Old words are written down here once you have read them on a proof."
         } else if notebook.lines_read < notebook.lines_in_all {
           "{notebook.lines_read} of {notebook.lines_in_all} lines read. It remembers them out of order."
+        } else if bench.has_come_round {
+          "That is the whole story, and the lead has come round to yours."
         } else {
           "That is the whole story. Keep melting, and the lead will come round to yours."
         }

@@ -3,6 +3,9 @@ import ../steps { open_shop, print, recall, rows, says }
 
 with test_tabs
 
+const keep_melting = "That is the whole story. Keep melting, and the lead will come round to yours."
+const come_round = "That is the whole story, and the lead has come round to yours."
+
 fn slip(tab: BrowserTab, number: Int) -> Text {
   tab.texts(css("ol li:nth-child({number}) span:not(.gap)")).join(" ")
 }
@@ -41,11 +44,16 @@ test "five meltings tell the whole story, and a sixth brings back the invitation
   expect headlines == [
     "Loss of the Merrow", "A Grey Lurcher", "Elias & Edwin", "Who Knows Him?", "Fifty Years Wed",
   ]
-  expect progress(tab).starts_with("That is the whole story.")
+  expect progress(tab) == keep_melting
   expect slip(tab, 1).starts_with("WITH GREAT JOY, OCTOBER 1877 Elias & Edwin will marry")
   expect slip(tab, 5).ends_with("so he asked Elias again. Every dog since has been Skipper.")
 
   recall(tab, rows)
   expect says(tab, "The lead remembers you, too.")
+  expect progress(tab) == come_round
   expect print(tab)[1..3] == ["Nora & Elias", "ask the pleasure of your company"]
+  expect progress(tab) == come_round
+
+  steps.start_again(tab)
+  expect progress(tab) == keep_melting
 }
