@@ -40,7 +40,7 @@ pub fn show_proof_on(canvas: HTMLCanvasElement) { @proof_pen = canvas.get_contex
 
 pub fn roll_ink() {
   if @step != :clear { return }
-  @step = :rolling(grid.rim)
+  @step = :rolling(grid.rim, holding.roller_ink)
   @has_been_inked = true
 }
 
@@ -49,7 +49,7 @@ pub action press_or_peel() {
   skip if running
 
   match @step {
-    :clear | :rolling(_) => {
+    :clear | :rolling(_, _) => {
       await until @step == :clear
       @step = :laying(0.0)
     }

@@ -5,6 +5,7 @@ import ./paint/watercolor { Watercolor, shows_print_at }
 import ./rules/forme { Forme, Line, Stencil }
 import ./rules/fumes { Fume }
 import ./rules/grid { Patch, Row, area, width }
+import ./rules/ink { RollerInk }
 import ./rules/press
 import ./rules/scales { Weights }
 import ./rules/shop { News, Shop }
@@ -53,7 +54,9 @@ export fn advance(edit engine: Engine, dabs: [Dab]) -> Report {
   }
 }
 
-export fn roll_ink(edit engine: Engine, patch: Patch) { engine.shop.roll_ink(patch) }
+export fn roll_ink(edit engine: Engine, patch: Patch, carried: RollerInk) {
+  engine.shop.roll_ink(patch, carried: carried)
+}
 
 export fn weigh(engine: Engine) -> Weights { scales.weigh(engine.shop.tray) }
 

@@ -1,6 +1,7 @@
 // The tool that's been chosen, and the pointer and keys that move it.
 import ./rules/grid { Point }
 import ./rules/hand { Hand }
+import ./rules/ink { RollerInk }
 import ./rules/tools { Dab, Tool }
 import ./rules/tray { Pigment }
 
@@ -9,6 +10,7 @@ const key_speed = 4.0
 
 pub var tool = Tool.flame
 pub var pigment = Pigment.indigo
+pub var roller_ink = RollerInk.blend
 pub var hand = Hand()
 pub var is_over_tray = false
 
@@ -20,6 +22,8 @@ pub fn choose_pigment(chosen: Pigment) {
   @tool = :ink
   @pigment = chosen
 }
+
+pub fn choose_roller_ink(chosen: RollerInk) { @roller_ink = chosen }
 
 pub fn move_pointer(event: PointerEvent) {
   scale = F64(grid.width) / event.width

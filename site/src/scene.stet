@@ -64,7 +64,7 @@ pub fn Scene.advance(edit self, dabs: [Dab], step: Presswork) {
   if @age >= ticks_to_drop or step != :clear or not dabs.is_empty() { @dropping = none }
   if step.covers_tray() { return }
 
-  if step.under_roller() is some(patch) { engine.roll_ink(edit @shop, patch) }
+  if step.under_roller() is some((patch, carried)) { engine.roll_ink(edit @shop, patch, carried) }
   report = engine.advance(edit @shop, dabs)
   @remark = @remark.following(report)
   @has_come_round = report.has_come_round
@@ -108,7 +108,7 @@ pub fn Scene.draw(edit self, pen: CanvasRenderingContext2D, step: Presswork) {
   @air.draw(pen)
   match step {
     :clear => {}
-    :rolling(row) => sheet.draw_roller(pen, F64(row))
+    :rolling(row, carried) => sheet.draw_roller(pen, F64(row), carried)
     :laying(share) => sheet.draw_falling(pen, share)
     :pressed => @draw_paper(pen, 0.0)
     :peeling(fold) => @draw_paper(pen, fold)

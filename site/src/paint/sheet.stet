@@ -2,13 +2,19 @@
 import browser
 import ./picture { Picture }
 import ../rules/grid { height, width }
+import ../rules/ink { RollerInk }
 import ../rules/noise { eased }
 
-pub fn draw_roller(pen: CanvasRenderingContext2D, y: F64) {
+table colors_of(carried: RollerInk) -> List<Text> {
+  :blend  => ["#3f62ad", "#c2476d", "#d99a3e", "#4a7d8c", "#a8497f"]
+  :indigo => ["#3f62ad"]
+  :rose   => ["#c2476d"]
+  :gold   => ["#d99a3e"]
+}
+
+pub fn draw_roller(pen: CanvasRenderingContext2D, y: F64, carried: RollerInk) {
   inks = pen.create_linear_gradient(0, 0, width, 0)
-  for at, color in ["#3f62ad", "#c2476d", "#d99a3e", "#4a7d8c", "#a8497f"] {
-    inks.add_color_stop(F64(at) / 4.0, color)
-  }
+  for at, color in colors_of(carried) { inks.add_color_stop(F64(at) / 4.0, color) }
 
   roundness = pen.create_linear_gradient(0, y - 24.0, 0, y + 24.0)
   for at, color in ["#0008", "#fff6", "#0000", "#0006", "#000c"] {

@@ -12,15 +12,40 @@ pub fn pour(edit tray: Tray, at: Point, pigment: Pigment) {
   for touch in disc(at, radius) { coat(edit tray, touch.cell, pigment, 2.0 * touch.strength) }
 }
 
-// A roller touches only what's raised. It carries a blend of all the pigments, and leaves alone
-// whatever is well inked already, so that poured colors are kept.
-pub fn roll(edit tray: Tray, patch: Patch) {
+// What the roller carries, which is one pigment or a blend of them all.
+pub table RollerInk | label: Str | pigment: Pigment? {
+  blend             | "Blend"    | none
+  indigo            | "Indigo"   | :indigo
+  rose              | "Rose"     | :rose
+  gold              | "Gold"     | :gold
+}
+
+// A roller touches only what's raised. It leaves alone whatever is well inked already, so that
+// poured colors are kept.
+pub fn roll(edit tray: Tray, patch: Patch, carried: RollerInk = :blend) {
   for cell in patch.cells() {
     if not tray.is_raised(cell) or total_at(tray, cell) > 160 { continue }
-    blush = eased(2.2 * mottle(cell, 150.0) - 0.7)
-    coat(edit tray, cell, :indigo, 1.0 - blush)
-    coat(edit tray, cell, :rose, blush)
-    coat(edit tray, cell, :gold, 0.8 * eased(2.4 * mottle(cell, 120.0, pattern: 1) - 1.2))
+    if carried.pigment is some(pigment) {
+      coat(edit tray, cell, pigment, 1.0)
+    } else {
+      coat_with_blend(edit tray, cell)
+    }
+  }
+}
+
+fn coat_with_blend(edit tray: Tray, cell: Cell) {
+  blush = eased(2.2 * mottle(cell, 150.0) - 0.7)
+  coat(edit tray, cell, :indigo, 1.0 - blush)
+  coat(edit tray, cell, :rose, blush)
+  coat(edit tray, cell, :gold, 0.8 * eased(2.4 * mottle(cell, 120.0, pattern: 1) - 1.2))
+}
+
+// Takes the ink off whatever is raised and unsealed.
+pub fn wipe(edit tray: Tray, patch: Patch) {
+  for cell in patch.cells() {
+    if not tray.is_raised(cell) or tray.is_sealed(cell) { continue }
+    thin(edit tray, cell, 255)
+    tray.tiles.wake(cell)
   }
 }
 

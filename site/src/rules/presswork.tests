@@ -6,9 +6,9 @@ fn later(from: Presswork, ticks: Int, held_at: F64?) -> Presswork {
 }
 
 test "the roller passes over every row once" {
-  var step = Presswork.rolling(rim), reached = 16
-  while step.under_roller() is some(patch) {
-    expect patch.top == reached
+  var step = Presswork.rolling(rim, :gold), reached = 16
+  while step.under_roller() is some((patch, carried)) {
+    expect patch.top == reached and carried == :gold
     reached = patch.bottom
     step = step.next(none)
   }

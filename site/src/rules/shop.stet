@@ -1,12 +1,12 @@
 // The whole sandbox: a tray, the jobs that its metal has held, and the words that have been read.
 import ./forme { Forme, Line, Word }
 import ./grid { Patch }
-import ./ink
+import ./ink { RollerInk }
 import ./memory { Memory, Outcome }
 import ./physics
 import ./press { Proof }
 import ./reading { can_be_printed, is_legible }
-import ./stillness { stays_put }
+import ./stillness { is_untouched, stays_put }
 import ./story { WordId }
 import ./tools { Dab }
 import ./tray { Tray }
@@ -26,6 +26,8 @@ pub type Shop {
   begun: Set<(Int, Line)> = Set(),
   // The lines whose latest creep fell short, since the last time that nothing was cooling.
   stuck: Set<Line> = Set(),
+  // What the roller carried when it last went all the way down the tray.
+  last_rolled: RollerInk? = none,
   weight_as_cast: Int,
 }
   // Lead is never created or lost.
@@ -55,11 +57,20 @@ pub fn Shop.apply(edit self, dab: Dab) {
   tools.apply(edit @tray, dab)
 }
 
-pub fn Shop.roll_ink(edit self, patch: Patch) {
+// The roller comes down the tray a patch at a time, and wipes as it goes if its ink has changed.
+pub fn Shop.roll_ink(edit self, patch: Patch, carried: RollerInk = :blend) {
+  // Whichever ink it carries, the roller moves no lead, and changes nothing under any wax.
+  claim identical(@tray.lead, old @tray.lead) and @tray.wax == old @tray.wax
+  claim every cell in 0..grid.area {
+    if @tray.wax[cell] > 0 { is_untouched(old @tray, @tray, cell) }
+  }
+
   claim stays_put(old @tray, @tray)
   claim @weight_as_cast == old @weight_as_cast
 
-  ink.roll(edit @tray, patch)
+  if @last_rolled is some(last) and last != carried { ink.wipe(edit @tray, patch) }
+  ink.roll(edit @tray, patch, carried: carried)
+  if patch.bottom == grid.inside.bottom { @last_rolled = carried }
 }
 
 // What has just stopped creeping.

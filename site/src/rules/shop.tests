@@ -1,5 +1,6 @@
 import random
 import ./grid { Point }
+import ./presswork { Presswork }
 import ./samples { middle, stencil, sweep }
 import ./tools { Tool }
 
@@ -107,6 +108,50 @@ test "a clean proof is read as just the words that printed it, whatever else the
       expect text.split(' ').list().has(shop.jobs[id.job][id.line].words[id.index].text)
     }
   }
+}
+
+// Takes the roller down the tray as the bench does, with the ink seeping meanwhile.
+fn roll_down(edit shop: Shop, choice: RollerInk) {
+  var step = Presswork.rolling(grid.rim, choice)
+  while step.under_roller() is some((patch, carried)) {
+    shop.roll_ink(patch, carried: carried)
+    _ = shop.advance()
+    step = step.next(none)
+  }
+}
+
+test "after any other ink, the roller leaves just what it would on new type" {
+  set_time_limit(120s)
+  (earlier, later) = (each(0..4), each(0..4))
+  var used = small_shop(), fresh = small_shop()
+  roll_down(edit used, RollerInk.all[earlier])
+  roll_down(edit used, RollerInk.all[later])
+  roll_down(edit fresh, RollerInk.all[later])
+  expect used.tray.ink == fresh.tray.ink
+  expect fresh.tray.ink.map(layer => layer.any(amount => amount > 0))
+    == List.filled_by(3, pigment => later == 0 or later == pigment + 1)
+}
+
+fn ink_at(shop: Shop, cell: grid.Cell) -> List<u8> { shop.tray.ink.map(layer => layer[cell]) }
+
+test "poured ink is kept until the roller's changes, and then only in low or sealed places" {
+  set_time_limit(120s)
+  var shop = small_shop()
+  raised = watched.filter(cell => shop.tray.is_raised(cell))
+  bare = raised.min_by(grid.column_of) else panic("there's type")
+  sealed = raised.max_by(grid.column_of) else panic("there's type")
+  low = grid.cell_at(384, 470)
+  for cell in [bare, sealed, low] { shop.apply(Dab { tool: :ink, at: grid.point_of(cell) }) }
+  shop.apply(Dab { tool: :wax, at: grid.point_of(sealed) })
+
+  for _ in 0..2 {
+    shop.roll_ink(grid.inside, carried: :rose)
+    expect [bare, sealed, low].all(cell => ink_at(shop, cell) == [255, 0, 0])
+  }
+
+  shop.roll_ink(grid.inside, carried: :gold)
+  expect ink_at(shop, bare) == [0, 0, 255]
+  expect [sealed, low].all(cell => ink_at(shop, cell) == [255, 0, 0])
 }
 
 test next_job {

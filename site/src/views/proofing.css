@@ -4,6 +4,14 @@ section { gap: 0.9rem; }
 .buttons button { min-height: 2.7rem; padding-inline: 0.6rem; }
 figure { gap: 0.7rem; margin: 0; }
 
+.inks { display: flex; width: 100%; }
+.inks button { flex: auto; gap: 0.4rem; padding-inline: 0.3rem; }
+.inks button::before { content: ""; width: 0.8rem; height: 0.8rem; border-radius: 50%; background: var(--ink); }
+.blend { --ink: conic-gradient(#5079c8, #d65a80, #e6b23c, #5079c8); }
+.indigo { --ink: #5079c8; }
+.rose { --ink: #d65a80; }
+.gold { --ink: #e6b23c; }
+
 .slot {
   display: grid;
   place-items: center;

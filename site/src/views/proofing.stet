@@ -3,7 +3,9 @@ import browser
 import icons { Icon }
 import ../bench
 import ../engine { Reading }
+import ../holding
 import ../rules/grid
+import ../rules/ink { RollerInk }
 
 fn caption_for(reading: Reading) -> Text {
   if reading.is_blank {
@@ -23,6 +25,7 @@ action save_proof() {
 
 pub view Proofing() {
   <section aria-label="The press">
+    <RollerInks/>
     <div class="buttons">
       <button
         class.primary={not bench.has_been_inked}
@@ -62,4 +65,18 @@ pub view Proofing() {
       }
     </figure>
   </section>
+}
+
+view RollerInks() {
+  <div class="segmented inks" role="group" aria-label="The roller's ink">
+    for choice in RollerInk.all {
+      <button
+        class={choice.name}
+        aria-pressed={holding.roller_ink == choice}
+        on.click={holding.choose_roller_ink(choice)}
+      >
+        {choice.label}
+      </button>
+    }
+  </div>
 }

@@ -192,3 +192,63 @@ test "the print is the right way round on paper that's half peeled" {
   dark = List.filled_by(240, i => 350 + i).filter(x => shown[x - 350][1] < 140)
   expect dark.size >= 4 and dark.all(x => 477 <= x <= 522)
 }
+
+// The pigment of each mark in these rows of a proof. A wash is never this dark.
+fn pigments_in(proof: Image, top: Int, bottom: Int) -> List<Text> {
+  var seen = Set<Text>()
+  for y in top..bottom {
+    for x in 0..768 {
+      if pigment_at(proof, x, y) is some(pigment) { seen.add(pigment) }
+    }
+  }
+
+  seen.keys().sorted()
+}
+
+fn pigment_at(proof: Image, x: Int, y: Int) -> Text? {
+  [red, green, blue] = proof.at(x, y) else panic("a color has three parts")
+  if min(red, min(green, blue)) >= 125 { return none }
+  if blue > green > red { return "indigo" }
+  if red > blue > green and red > 170 { return "rose" }
+  if red > green > blue and red > 190 { "gold" } else { "mixed" }
+}
+
+fn print_with(tab: BrowserTab, choice: Str) -> Image {
+  tab.click(choice)
+  expect print(tab).size == 5
+  wait(4s)
+  save(tab)
+}
+
+test "the roller lays the ink that's chosen, and a new casting's first rolling wipes nothing" {
+  set_time_limit(10m)
+  tab = open_shop()
+  expect tab.texts(css(".inks [aria-pressed=true]")) == ["Blend"]
+  expect pigments_in(print_with(tab, "Rose"), 0, 512) == ["rose"]
+  words = caption(tab)
+  expect pigments_in(print_with(tab, "Gold"), 0, 512) == ["gold"] and caption(tab) == words
+  blend = print_with(tab, "Blend")
+  expect pigments_in(blend, 0, 512).size > 1
+
+  steps.start_again(tab)
+  expect print_with(tab, "Blend") == blend
+
+  // The "&" is at about column 380 of the proof.
+  steps.start_again(tab)
+  hold(tab, "Pour indigo ink", 387.0, rows[1], 0s)
+  dabbed = print_with(tab, "Rose")
+  middle = row(169, 372, 389).filter_map(((x, y)) => pigment_at(dabbed, x, y))
+  expect middle.size >= 4 and middle.all(pigment => pigment == "indigo")
+  expect pigments_in(dabbed, 392, 442) == ["rose"]
+}
+
+test "a choice that's made while the roller is on its way waits for the next rolling" {
+  set_time_limit(120s)
+  tab = open_shop()
+  tab.click("Indigo")
+  tab.click("Roll ink")
+  wait(200ms)
+  tab.click("Gold")
+  press_paper(tab)
+  expect pigments_in(save(tab), 0, 512) == ["indigo"]
+}
