@@ -3,6 +3,7 @@ import widgets/dialog
 import ./bench
 import ./views/balance { Balance }
 import ./views/order_form { OrderForm }
+import ./views/pegs { Pegs }
 import ./views/proofing { Proofing }
 import ./views/rack { Rack }
 import ./views/stage { Stage }
@@ -24,6 +25,7 @@ view Page() {
       <Stage/>
       <div class="press"><Proofing/><Balance weights={bench.weights}/></div>
     </div>
+    <Pegs/>
     <Tale/>
     <dialog.ConfirmDialog/>
   </main>

@@ -1,6 +1,7 @@
 // Runs the scene, a frame at a time. The scene is megabytes that change at every tick, so it
 // belongs to the frame loop, which copies into vars just what the rest of the page shows.
 import browser
+import ./drying
 import ./engine { Reading }
 import ./holding
 import ./notebook
@@ -103,8 +104,10 @@ fn advance(edit scene: Scene) {
       scene.remark = :pressed
     }
     (:peeling(_), :clear) => {
-      @reading = scene.reading()
-      if @reading is some(latest) { notebook.note(latest.found) }
+      (latest, picture) = scene.latest_proof() else panic("the paper has been pressed")
+      @reading = latest
+      notebook.note(latest.found)
+      drying.hang(latest, picture)
       @proofs_pulled += 1
       scene.remark = :pulled
     }

@@ -83,8 +83,17 @@ fn paint(edit engine: Engine, patches: [Patch]) -> Strip {
   Strip { top, pixels: engine.pixels[4 * width * top..4 * width * bottom] }
 }
 
-// What can be read on a proof, and every word that has been read so far.
-pub data Reading { is_blank: Bool, lines: List<Text>, found: List<WordId> }
+// The digest of a proof's marks, what can be read on it, and every word that has been read so far.
+pub data Reading { marks: Text, is_blank: Bool, lines: List<Text>, found: List<WordId> }
+
+pub fn Reading.caption(self) -> Text {
+  if @is_blank {
+    return "The paper came away blank. Only what is raised and inked will print."
+  }
+
+  if @lines.is_empty() { return "There are marks, but no whole word can be read." }
+  @lines.join(" / ")
+}
 
 pub unique type Sheet { watercolor: Watercolor, reading: Reading }
 
@@ -94,8 +103,8 @@ export fn pull_proof(edit engine: Engine) -> Sheet {
 
   (print, lines) = engine.shop.pull_proof()
   is_blank = print.ink.all(layer => layer.all(amount => amount == 0))
-  found = engine.shop.found.keys()
-  Sheet { watercolor: Watercolor(print), reading: Reading { is_blank, lines, found } }
+  reading = Reading { marks: print.digest(), is_blank, lines, found: engine.shop.found.keys() }
+  Sheet { watercolor: Watercolor(print), reading }
 }
 
 export fn reading_of(sheet: Sheet) -> Reading { sheet.reading }

@@ -9,15 +9,18 @@ Entry is Json
 
 live entries = storage.slot("notebook", List<Entry>())
 
-// A name never has a line break in it.
-live past = "{order.couple.seed}\n{order.couple.first}\n{order.couple.second}"
+pub live found =
+  @entries.value.filter(entry => entry.past == order.past).flat_map(entry => entry.words)
 
-pub live found = @entries.value.filter(entry => entry.past == @past).flat_map(entry => entry.words)
 pub live chapters = story.so_far(order.couple, @found)
 pub live lines_read = @chapters.sum(chapter => chapter.lines_read())
 pub live lines_in_all = @chapters.sum(chapter => chapter.lines.size)
 
 pub fn note(words: [WordId]) {
-  entry = Entry { past: @past, words: words.filter(word => word.job != 0 and not @found.has(word)) }
+  entry = Entry {
+    past: order.past,
+    words: words.filter(word => word.job != 0 and not @found.has(word)),
+  }
+
   if not entry.words.is_empty() { @entries.change(all => all.push(entry)) }
 }

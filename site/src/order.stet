@@ -14,6 +14,9 @@ const sample = Invitation {
 
 pub var couple = from_address()
 
+// Stands for the pair of names and the seed. A name never has a line break in it.
+pub live past = "{@couple.seed}\n{@couple.first}\n{@couple.second}"
+
 // How many times the type has been set, since setting the same words again also starts afresh.
 pub var castings = 0
 

@@ -19,12 +19,14 @@ import ./rules/tools { Dab }
 const ticks_to_bloom = 220
 const ticks_between_weighings = 15
 
-// The latest proof. `age` is in ticks, and `front` was last painted at `painted_age`.
+// The latest proof. `age` is in ticks, and `front` was last painted at `painted_age`. `dried` is
+// how it will look once its wash has spread.
 type Pulled {
   paper: Sheet,
   reading: Reading,
   back: Picture,
   front: Picture,
+  dried: File,
   age: Int = 0,
   painted_age: Int = 0,
 }
@@ -90,10 +92,13 @@ pub fn Scene.pull_proof(edit self) {
   paper = engine.pull_proof(edit @shop)
   back = Picture(engine.paint_back(paper, @shop))
   front = Picture(engine.paint_front(paper, 0.0))
-  @pulled = Pulled { reading: engine.reading_of(paper), paper, back, front }
+
+  // This takes a moment, so it's done now, while nothing is moving.
+  dried = Picture(engine.paint_front(paper, 1.0)).to_png()
+  @pulled = Pulled { reading: engine.reading_of(paper), paper, back, front, dried }
 }
 
-pub fn Scene.reading(self) -> Reading? { @pulled?.reading }
+pub fn Scene.latest_proof(self) -> (Reading, File)? { @pulled.map(it => (it.reading, it.dried)) }
 
 pub fn Scene.draw(edit self, pen: CanvasRenderingContext2D, step: Presswork) {
   if engine.paint_changes(edit @shop) is some(strip) { @picture.update(strip) }

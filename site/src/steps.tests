@@ -93,3 +93,19 @@ pub fn dawdle(tab: BrowserTab, y: F64) {
 
   tab.pointer_up()
 }
+
+// The captions of the sample invitation's first proof, and of one with its second line melted.
+pub const ours = with_headline("Nora & Elias")
+pub const wreck = with_headline("Loss of the Merrow")
+
+pub fn with_headline(headline: Str) -> Text {
+  "TOGETHER WITH THEIR FAMILIES / {headline} / ask the pleasure of your company"
+    + " / at their wedding, on Saturday / the 12th of June, 2027"
+}
+
+pub fn peg(number: Int) -> Text { css("#pegs li:nth-child({number}) img") }
+
+// The captions of the proofs on the drying line, from the left.
+pub fn hanging(tab: BrowserTab) -> List<Text> {
+  List.filled_by(tab.count(css("#pegs li")), i => tab.name_of(peg(i + 1)))
+}

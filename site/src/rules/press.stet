@@ -1,10 +1,19 @@
 // Takes a proof from the tray.
+import codec
+import sha256 { Sha256 }
 import ./grid { Cell, area, height, width }
 import ./lead { paper_high }
 import ./tray { Layer, Pigment, Tray }
 
 // How much of each pigment the paper took up, at each cell of its printed side.
 pub type Proof { pub readonly ink: [Layer; 3] }
+
+// Stands for the marks and their colors, so that two proofs can be compared without their prints.
+pub fn Proof.digest(self) -> Text {
+  var hash = Sha256()
+  for layer in @ink { hash.add(layer) }
+  codec.hex(hash.digest())
+}
 
 pub fn pull(tray: Tray) -> Proof {
   // The paper is marked just where the tray, mirrored from left to right, is raised and inked, and

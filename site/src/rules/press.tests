@@ -41,3 +41,17 @@ test "a long word that has lost one letter isn't read" {
   ink.roll(edit tray, Patch { ..inside, left: 272 })
   expect legible_words(tray, "ask the pleasure") == ["ask", "the"]
 }
+
+test "one faint mark, or another color, is enough to change a proof's digest" {
+  var tray = samples.one_line(), rose = samples.one_line()
+  ink.roll(edit tray, inside, carried: :gold)
+  ink.roll(edit rose, inside, carried: :rose)
+  first = pull(tray).digest()
+  expect pull(rose).digest() != first
+
+  // Ink that doesn't print makes no difference.
+  tray.ink[2][grid.cell_at(384, 470)] = 1
+  expect pull(tray).digest() == first
+  tray.lace[grid.cell_at(384, 470)] = 1
+  expect pull(tray).digest() != first
+}

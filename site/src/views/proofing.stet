@@ -2,19 +2,9 @@
 import browser
 import icons { Icon }
 import ../bench
-import ../engine { Reading }
 import ../holding
 import ../rules/grid
 import ../rules/ink { RollerInk }
-
-fn caption_for(reading: Reading) -> Text {
-  if reading.is_blank {
-    return "The paper came away blank. Only what is raised and inked will print."
-  }
-
-  if reading.lines.is_empty() { return "There are marks, but no whole word can be read." }
-  reading.lines.join(" / ")
-}
 
 action save_proof() {
   skip if running
@@ -61,7 +51,7 @@ pub view Proofing() {
         }
       </div>
       if bench.reading is some(reading) {
-        <figcaption aria-live="polite">{caption_for(reading)}</figcaption>
+        <figcaption aria-live="polite">{reading.caption()}</figcaption>
       }
     </figure>
   </section>

@@ -1,0 +1,44 @@
+// The proofs that hang on one drying line.
+
+// What's known of a proof, besides its picture. `marks` is its print's digest, so two proofs have
+// the same one just if their marks and colors are the same. `hung_at` is in milliseconds.
+pub data Label { marks: Text, hung_at: Int, caption: Text }
+
+// Two tabs may hang proofs in the same millisecond, and still have to agree on their order.
+pub fn Label.is_newer_than(self, other: Label) -> Bool {
+  @hung_at > other.hung_at or @hung_at == other.hung_at and @marks > other.marks
+}
+
+pub data Hung<Picture> { label: Label, picture: Picture }
+
+pub type DryingLine<Picture> { pub readonly proofs: List<Hung<Picture>> = [] }
+  // The newest is first, and no two have the same marks.
+  claim every older in 0..@proofs.size {
+    every newer in 0..older {
+      @proofs[newer].label.is_newer_than(@proofs[older].label)
+        and @proofs[newer].label.marks != @proofs[older].label.marks
+    }
+  }
+
+pub fn DryingLine.new<Picture>() -> DryingLine<Picture> { DryingLine {} }
+
+pub fn DryingLine.find<Picture>(self, marks: Str) -> Label? {
+  @proofs.first_where(hung => hung.label.marks == marks)?.label
+}
+
+// Hangs a proof that has just been pulled, unless one with its marks is hanging already.
+pub fn DryingLine.hang<Picture>(edit self, take pulled: Hung<Picture>) -> Bool {
+  claim result == old @proofs.all(hung => hung.label.marks != pulled.label.marks)
+  claim identical(@proofs[if result { 1 } else { 0 }..], old @proofs[..])
+  claim if result {
+    spec label = Label { ..pulled.label, hung_at: @proofs[0].label.hung_at }
+    identical(@proofs[0], Hung { label, picture: pulled.picture })
+  }
+
+  if @find(pulled.label.marks) is not none { return false }
+
+  // It's the newest even if the clock has been put back.
+  hung_at = max(pulled.label.hung_at, (@proofs.first()?.label.hung_at else 0) + 1)
+  @proofs.insert(0, Hung { label: Label { ..pulled.label, hung_at }, picture: pulled.picture })
+  true
+}

@@ -1,0 +1,14 @@
+// A picture is only a number here.
+fn pulled(marks: Str, at: Int) -> Hung<Int> {
+  Hung { label: Label { marks, hung_at: at, caption: "{marks} at {at}" }, picture: at }
+}
+
+fn captions(line: DryingLine<Int>) -> List<Text> { line.proofs.map(hung => hung.label.caption) }
+
+test "the latest proof comes first, whatever the clock says, and a repeat changes nothing" {
+  var line = DryingLine<Int>()
+  for (marks, at) in [("c", 500), ("b", 500), ("a", 20)] { expect line.hang(pulled(marks, at)) }
+  expect not line.hang(pulled("c", 900))
+  expect captions(line) == ["a at 20", "b at 500", "c at 500"]
+  expect line.proofs.map(hung => hung.label.hung_at) == [502, 501, 500]
+}

@@ -1,0 +1,21 @@
+// The drying line, with its proofs on their pegs.
+import ../drying
+
+pub view Pegs() {
+  <section aria-labelledby="drying">
+    <header><h2 id="drying">"The drying line"</h2></header>
+    if drying.line.proofs.is_empty() {
+      <p class="purpose">
+        "Each proof that you peel away hangs here to dry, and is yours to keep."
+      </p>
+    } else {
+      <ul id="pegs">
+        for hung in drying.line.proofs key hung.label.marks {
+          <li>
+            <img file={hung.picture} alt={hung.label.caption} loading="lazy" decoding="async"/>
+          </li>
+        }
+      </ul>
+    }
+  </section>
+}
