@@ -53,3 +53,5 @@ hgroup p { color: var(--faded); }
 @media (width < 44rem) {
   .bench { grid-template: "tray" "rack" "words" "press" / minmax(0, 1fr); gap: 0.6rem; }
 }
+
+:root:has(dialog.viewer) { overflow: hidden; }

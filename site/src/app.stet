@@ -8,6 +8,7 @@ import ./views/proofing { Proofing }
 import ./views/rack { Rack }
 import ./views/stage { Stage }
 import ./views/tale { Tale }
+import ./views/viewer { Viewer }
 
 const config = site.Config { wasm: ["site/src/engine"] }
 
@@ -27,6 +28,7 @@ view Page() {
     </div>
     <Pegs/>
     <Tale/>
+    <Viewer/>
     <dialog.ConfirmDialog/>
   </main>
 }

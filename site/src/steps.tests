@@ -1,5 +1,6 @@
 // What a person does on the page, for the page tests. Places are given in the tray's cells.
 import test_tabs { BrowserTab, TestColor, becomes_true, css, open_tab, wait }
+import ./png_reader { Image, read_png }
 
 pub const tray = css("#tray")
 
@@ -81,6 +82,13 @@ pub fn print(tab: BrowserTab) -> List<Text> {
   caption(tab)
 }
 
+pub fn save(tab: BrowserTab) -> Image {
+  tab.click("Save")
+  wait(1s)
+  file = tab.downloads().last() else panic("nothing was saved")
+  read_png(file.body)
+}
+
 // Draws the flame along a row as a person would, taking three seconds and not quite straight.
 pub fn dawdle(tab: BrowserTab, y: F64) {
   tab.click("Flame")
@@ -108,4 +116,15 @@ pub fn peg(number: Int) -> Text { css("#pegs li:nth-child({number}) img") }
 // The captions of the proofs on the drying line, from the left.
 pub fn hanging(tab: BrowserTab) -> List<Text> {
   List.filled_by(tab.count(css("#pegs li")), i => tab.name_of(peg(i + 1)))
+}
+
+// The place and the caption of the proof that's open, if one is.
+pub fn looking_at(tab: BrowserTab) -> List<Text> { tab.texts(css("#place, #caption")) }
+
+// Prints the invitation once in each of these inks.
+pub fn print_in(tab: BrowserTab, inks: [Str]) {
+  for ink in inks {
+    tab.click(ink)
+    _ = print(tab)
+  }
 }

@@ -26,6 +26,24 @@ pub fn DryingLine.find<Picture>(self, marks: Str) -> Label? {
   @proofs.first_where(hung => hung.label.marks == marks)?.label
 }
 
+// Where to look for a proof, from 0 for the newest. If it has gone, that's the next older one, or
+// else the next newer.
+pub fn DryingLine.place_for<Picture>(self, label: Label) -> Int? {
+  claim (result is none) == @proofs.is_empty()
+  claim every place, hung in @proofs {
+    if hung.label == label { result == place }
+  }
+
+  claim if result is some(place) {
+    0 <= place < @proofs.size
+      and (every newer in 0..place { @proofs[newer].label.is_newer_than(label) })
+      and (place == @proofs.size - 1 or not @proofs[place].label.is_newer_than(label))
+  }
+
+  if @proofs.is_empty() { return none }
+  @proofs.find_where(hung => not hung.label.is_newer_than(label)) else @proofs.size - 1
+}
+
 // Hangs a proof that has just been pulled, unless one with its marks is hanging already.
 pub fn DryingLine.hang<Picture>(edit self, take pulled: Hung<Picture>) -> Bool {
   claim result == old @proofs.all(hung => hung.label.marks != pulled.label.marks)

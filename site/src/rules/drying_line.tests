@@ -12,3 +12,12 @@ test "the latest proof comes first, whatever the clock says, and a repeat change
   expect captions(line) == ["a at 20", "b at 500", "c at 500"]
   expect line.proofs.map(hung => hung.label.hung_at) == [502, 501, 500]
 }
+
+test "a proof that has gone is looked for at the next older, or else at the next newer" {
+  var line = DryingLine<Int>()
+  expect line.place_for(pulled("a", 10).label) is none
+  for (marks, at) in [("a", 10), ("m", 20), ("z", 30)] { _ = line.hang(pulled(marks, at)) }
+  for (marks, at, place) in [("m", 20, 1), ("x", 40, 0), ("x", 20, 1), ("b", 20, 2), ("x", 5, 2)] {
+    expect line.place_for(pulled(marks, at).label) == place
+  }
+}

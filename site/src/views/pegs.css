@@ -29,6 +29,8 @@ li::after {
   pointer-events: none;
 }
 
+button { display: block; cursor: zoom-in; }
+
 img {
   display: block;
   width: 10.2rem;

@@ -1,5 +1,6 @@
 // The drying line, with its proofs on their pegs.
 import ../drying
+import ../looking
 
 pub view Pegs() {
   <section aria-labelledby="drying">
@@ -12,7 +13,9 @@ pub view Pegs() {
       <ul id="pegs">
         for hung in drying.line.proofs key hung.label.marks {
           <li>
-            <img file={hung.picture} alt={hung.label.caption} loading="lazy" decoding="async"/>
+            <button class="plain" on.click={looking.open(hung.label)}>
+              <img file={hung.picture} alt={hung.label.caption} loading="lazy" decoding="async"/>
+            </button>
           </li>
         }
       </ul>

@@ -24,7 +24,11 @@ figure { gap: 0.7rem; margin: 0; }
 
 .slot p { max-width: 15rem; color: var(--faded); font-style: italic; text-align: center; }
 
+.slot button { display: block; width: 100%; cursor: zoom-in; }
+.slot button:disabled { opacity: 1; cursor: default; }
+
 canvas {
+  display: block;
   width: 100%;
   height: auto;
   border-radius: 2px;

@@ -2,7 +2,9 @@
 import browser
 import icons { Icon }
 import ../bench
+import ../drying
 import ../holding
+import ../looking
 import ../rules/grid
 import ../rules/ink { RollerInk }
 
@@ -36,16 +38,23 @@ pub view Proofing() {
     </div>
     <figure>
       <div class="slot">
-        if bench.reading is not none {
-          <canvas
-            id="proof"
-            key={bench.proofs_pulled}
-            width={grid.width}
-            height={grid.height}
-            role="img"
-            aria-label="The proof"
-            on.mount={bench.show_proof_on(element)}
-          ></canvas>
+        if bench.reading is some(reading) {
+          hung_copy = drying.line.find(reading.marks)
+          <button
+            class="plain"
+            disabled={hung_copy is none}
+            on.click={looking.open(hung_copy else return)}
+          >
+            <canvas
+              id="proof"
+              key={bench.proofs_pulled}
+              width={grid.width}
+              height={grid.height}
+              role="img"
+              aria-label="The proof"
+              on.mount={bench.show_proof_on(element)}
+            ></canvas>
+          </button>
         } else {
           <p>"Roll ink over the type, press paper on it, and your proof will dry here."</p>
         }

@@ -1,7 +1,7 @@
 import test_tabs { BrowserTab, css, wait }
-import ../png_reader { Image, read_png }
+import ../png_reader { Image }
 import ../steps {
-  bright_buttons, caption, color_of, hold, open_shop, point, press_paper, print, recall, rows, says,
+  bright_buttons, caption, color_of, hold, open_shop, point, press_paper, print, recall, rows, save, says,
   stroke, tray,
 }
 
@@ -112,13 +112,6 @@ test "a proof can be saved as a picture, once there is one" {
   tab.click("Save")
   wait(1s)
   expect tab.downloads().map(file => file.name) == ["proof.png"]
-}
-
-fn save(tab: BrowserTab) -> Image {
-  tab.click("Save")
-  wait(1s)
-  file = tab.downloads().last() else panic("nothing was saved")
-  read_png(file.body)
 }
 
 // The colors at the middles of these cells.

@@ -1,0 +1,63 @@
+// One hung proof, as large as the window allows.
+import icons { Icon }
+import extra/zoomable { Zoomable }
+import widgets/dialog
+import ../drying
+import ../looking
+
+fn press_key(event: KeyEvent) {
+  if event.alt or event.ctrl or event.meta { return }
+  match event.key {
+    "ArrowLeft" => looking.turn_by(-1)
+    "ArrowRight" => looking.turn_by(1)
+    else => return
+  }
+
+  event.prevent_default()
+}
+
+pub view Viewer() {
+  place = looking.place else return
+  hung = drying.line.proofs.get(place) else return
+  count = drying.line.proofs.size
+
+  <dialog.Dialog
+    class="viewer"
+    aria-label="A proof from the drying line"
+    on.close={looking.close()}
+    on.keydown={press_key(event)}
+  >
+    <Zoomable
+      class="sheet"
+      label="The whole proof"
+      fills={true}
+      most={4.0}
+      index={place}
+      count={count}
+      on.swipe={looking.turn_by(value - place)}
+    >
+      <img id="whole" file={hung.picture} alt=""/>
+    </Zoomable>
+    <div class="about" aria-live="polite">
+      <p id="place">"{place + 1} of {count}"</p>
+      <p id="caption">{hung.label.caption}</p>
+    </div>
+    <div class="controls">
+      // A button that's really disabled would drop the focus, and with it the arrow keys.
+      <div>
+        <button aria-disabled={place == 0} on.click={looking.turn_by(-1)}>
+          <Icon name={icons.chevron_left}/>
+          "Newer"
+        </button>
+        <button aria-disabled={place == count - 1} on.click={looking.turn_by(1)}>
+          "Older"
+          <Icon name={icons.chevron_right}/>
+        </button>
+      </div>
+      <div>
+        <button on.click={Files.download(hung.picture)}><Icon name={icons.download}/>"Save"</button>
+        <button autofocus on.click={looking.close()}><Icon name={icons.x}/>"Close"</button>
+      </div>
+    </div>
+  </dialog.Dialog>
+}

@@ -1,0 +1,96 @@
+import test_tabs { BrowserTab, css, open_blank_tab, wait }
+import ../steps { looking_at, open_shop, ours, peg, press_paper, print, print_in, save }
+
+with test_tabs
+
+const whole = css("#whole")
+
+fn place(tab: BrowserTab) -> Text { looking_at(tab)[0] }
+
+test "the keys and the buttons go one proof at a time, and stop at the ends" {
+  set_time_limit(5m)
+  tab = open_shop()
+  print_in(tab, ["Blend", "Rose", "Gold"])
+  second = css("#pegs li:nth-child(2) button")
+  tab.press_in(second, "enter")
+  expect looking_at(tab) == ["2 of 3", ours]
+
+  // The keys work wherever the focus is, even on the button that has just reached its end.
+  for target in ["Close", "Older", "The whole proof"] {
+    tab.focus(target)
+    for (key, wanted) in [
+      ("right", 3), ("right", 3), ("left", 2), ("left", 1), ("left", 1), ("right", 2),
+    ] {
+      tab.press(key)
+      expect place(tab) == "{wanted} of 3"
+    }
+  }
+
+  for (button, wanted) in [("Older", 3), ("Older", 3), ("Newer", 2), ("Newer", 1), ("Newer", 1)] {
+    tab.press_in(button, "enter")
+    expect place(tab) == "{wanted} of 3"
+    expect tab.texts(css(".controls [aria-disabled=true]"))
+      == if wanted == 2 { [] } else { [button] }
+  }
+
+  tab.press("escape")
+  expect looking_at(tab) == [] and tab.is_focused(second)
+  tab.click(peg(3))
+  expect place(tab) == "3 of 3"
+  tab.click("Close")
+  expect looking_at(tab) == []
+}
+
+test "the proof beside the tray opens its hung copy, whose wash has already spread" {
+  set_time_limit(5m)
+  tab = open_shop()
+  press_paper(tab)
+  expect tab.is_disabled(css("figure button"))
+
+  _ = print(tab)
+  tab.click(css("#proof"))
+  early = save(tab)
+  tab.click("Close")
+  wait(4s)
+  expect save(tab) == early and tab.downloads().all(file => file.name == "proof.png")
+
+  print_in(tab, ["Rose", "Blend"])
+  tab.click(css("#proof"))
+  expect place(tab) == "2 of 2" and save(tab) == early
+}
+
+test "a proof opens whole and as large as it can, and a finger can turn to the next" {
+  set_time_limit(5m)
+  tab = open_blank_tab()
+  tab.add_touch_screen()
+  tab.visit("/")
+  tab.set_frame_rate(20)
+  print_in(tab, ["Blend", "Rose"])
+  tab.tap(peg(1))
+  for (width, height, least) in [
+    (1920, 1080, 1400.0), (1280, 800, 1000.0), (800, 390, 380.0), (340, 700, 320.0),
+  ] {
+    tab.resize(width, height)
+    wait(500ms)
+    picture = tab.bounding_box(whole)
+    expect picture.width >= least and picture.width.is_near(1.5 * picture.height, 1.0)
+    others = tab.bounding_boxes(css(".about, .controls button"))
+    expect others.all(box => not box.overlaps(picture))
+    expect (others + [picture]).all(box => {
+      box.x >= 0.0
+        and box.y >= 0.0
+        and box.x + box.width <= F64(width)
+        and box.y + box.height <= F64(height)
+    })
+  }
+
+  tab.finger_down(whole, 300.0, 100.0)
+  tab.finger_move(whole, 20.0, 100.0)
+  tab.finger_up()
+  wait(500ms)
+  expect place(tab) == "2 of 2"
+  tab.tap("Newer")
+  expect place(tab) == "1 of 2"
+  tab.tap("Close")
+  expect looking_at(tab) == []
+}
