@@ -15,3 +15,20 @@ pub fn turn_by(steps: Int) {
   from = @place else return
   if drying.line.proofs.get(from + steps) is some(hung) { open(hung.label) }
 }
+
+// Otherwise the next proof to be hung would open by itself.
+task close_when_none_is_left {
+  run while @chosen is not none and drying.line.proofs.is_empty()
+
+  close()
+}
+
+// The focus goes back to what opened the view, but that may have gone with its proof.
+task catch_focus {
+  loop {
+    await until @chosen is not none
+    await until @chosen is none
+    await next_draw()
+    if Window.find(":focus", "").is_empty() { Window.focus("drying") }
+  }
+}

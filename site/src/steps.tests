@@ -128,3 +128,9 @@ pub fn print_in(tab: BrowserTab, inks: [Str]) {
     _ = print(tab)
   }
 }
+
+pub fn take_down(tab: BrowserTab) {
+  tab.click("Take down")
+  tab.click("Take it down")
+  wait(200ms)
+}

@@ -60,3 +60,9 @@ pub fn DryingLine.hang<Picture>(edit self, take pulled: Hung<Picture>) -> Bool {
   @proofs.insert(0, Hung { label: Label { ..pulled.label, hung_at }, picture: pulled.picture })
   true
 }
+
+pub fn DryingLine.take_down<Picture>(edit self, marks: Str) {
+  claim identical(@proofs, old @proofs.filter(hung => hung.label.marks != marks))
+
+  @proofs.retain(hung => hung.label.marks != marks)
+}

@@ -4,7 +4,7 @@ import ../looking
 
 pub view Pegs() {
   <section aria-labelledby="drying">
-    <header><h2 id="drying">"The drying line"</h2></header>
+    <header><h2 id="drying" tabindex="-1">"The drying line"</h2></header>
     if drying.line.proofs.is_empty() {
       <p class="purpose">
         "Each proof that you peel away hangs here to dry, and is yours to keep."

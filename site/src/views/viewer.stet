@@ -56,6 +56,10 @@ pub view Viewer() {
       </div>
       <div>
         <button on.click={Files.download(hung.picture)}><Icon name={icons.download}/>"Save"</button>
+        <button on.click={await drying.ask_to_take_down(hung.label)}>
+          <Icon name={icons.trash}/>
+          "Take down"
+        </button>
         <button autofocus on.click={looking.close()}><Icon name={icons.x}/>"Close"</button>
       </div>
     </div>

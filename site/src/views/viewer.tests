@@ -1,5 +1,7 @@
 import test_tabs { BrowserTab, css, open_blank_tab, wait }
-import ../steps { looking_at, open_shop, ours, peg, press_paper, print, print_in, save }
+import ../steps {
+  hanging, take_down, looking_at, open_shop, ours, peg, press_paper, print, print_in, save,
+}
 
 with test_tabs
 
@@ -93,4 +95,40 @@ test "a proof opens whole and as large as it can, and a finger can turn to the n
   expect place(tab) == "1 of 2"
   tab.tap("Close")
   expect looking_at(tab) == []
+}
+
+test "taking down asks first, and then shows the next older, or the next newer, or nothing" {
+  set_time_limit(5m)
+  tab = open_shop()
+  print_in(tab, ["Blend", "Rose", "Gold"])
+  tab.click(peg(3))
+  blend = save(tab)
+  tab.press("left")
+  tab.press("left")
+  gold = save(tab)
+  tab.press("right")
+
+  for key in ["escape", "enter"] {
+    tab.press_in("Take down", "enter")
+    expect tab.is_visible("Take it down") and tab.is_focused("Keep it")
+    tab.press("right")
+    tab.press(key)
+    expect not tab.is_visible("Take it down") and place(tab) == "2 of 3"
+  }
+
+  tab.click("Take down")
+  tab.click("Keep it")
+  expect place(tab) == "2 of 3"
+
+  take_down(tab)
+  expect place(tab) == "2 of 2" and tab.is_focused("Take down") and save(tab) == blend
+  take_down(tab)
+  expect place(tab) == "1 of 1" and save(tab) == gold
+  take_down(tab)
+  expect looking_at(tab) == [] and hanging(tab) == [] and tab.is_focused(css("#drying"))
+  expect tab.is_visible(css("#proof")) and tab.is_disabled(css("figure button"))
+
+  // The same marks can hang again, and don't open by themselves.
+  _ = print(tab)
+  expect hanging(tab) == [ours] and looking_at(tab) == []
 }
