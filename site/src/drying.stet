@@ -10,7 +10,13 @@ pub live line = @lines.get(order.past) else DryingLine<File>()
 
 pub fn hang(reading: Reading, picture: File) {
   if reading.is_blank { return }
-  label = Label { marks: reading.marks, hung_at: Clock.now().ms(), caption: reading.caption() }
+  label = Label {
+    marks: reading.marks,
+    hung_at: Clock.now().ms(),
+    caption: reading.caption(),
+    old_lines: reading.old_lines,
+  }
+
   edit ours = @lines.get_or_insert(order.past, DryingLine<File>())
   _ = ours.hang(Hung { label, picture })
 }

@@ -83,8 +83,16 @@ fn paint(edit engine: Engine, patches: [Patch]) -> Strip {
   Strip { top, pixels: engine.pixels[4 * width * top..4 * width * bottom] }
 }
 
-// The digest of a proof's marks, what can be read on it, and every word that has been read so far.
-pub data Reading { marks: Text, is_blank: Bool, lines: List<Text>, found: List<WordId> }
+pub data Reading {
+  // The digest of a proof's marks.
+  marks: Text,
+  is_blank: Bool,
+  // What can be read on it, and the old lines that are there in full.
+  lines: List<Text>,
+  old_lines: List<Text>,
+  // Every word that has been read so far, on any proof.
+  found: List<WordId>,
+}
 
 pub fn Reading.caption(self) -> Text {
   if @is_blank {
@@ -101,9 +109,10 @@ export fn pull_proof(edit engine: Engine) -> Sheet {
   claim result.watercolor.print == press.pull(engine.shop.tray)
   claim identical(engine.shop.tray, old engine.shop.tray)
 
-  (print, lines) = engine.shop.pull_proof()
+  (print, lines, old_lines) = engine.shop.pull_proof()
   is_blank = print.ink.all(layer => layer.all(amount => amount == 0))
-  reading = Reading { marks: print.digest(), is_blank, lines, found: engine.shop.found.keys() }
+  found = engine.shop.found.keys()
+  reading = Reading { marks: print.digest(), is_blank, lines, old_lines, found }
   Sheet { watercolor: Watercolor(print), reading }
 }
 

@@ -89,6 +89,7 @@ test "the old lines can be read with a long name in them, or one that takes a lo
   lines = print(tab)
   expect (lines[1], lines[3]) == ("{name} & Edwin", "so he asked {name} again.")
   expect is_told(tab)
+  expect tab.texts(css("ol button")) == [lines[1], lines[3]]
 }
 
 test "the spare metal from heavy names doesn't blot an old headline" {
@@ -106,6 +107,7 @@ test "a word that leaves no mark doesn't stop the story from being finished" {
   expect not is_told(tab)
   _ = print(tab)
   expect is_told(tab)
+  expect tab.count(css("ol button")) == 2
 }
 
 test "a renamed sailor's lines stay read, and his new name can be printed" {

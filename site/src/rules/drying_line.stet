@@ -1,8 +1,9 @@
 // The proofs that hang on one drying line.
 
 // What's known of a proof, besides its picture. `marks` is its print's digest, so two proofs have
-// the same one just if their marks and colors are the same. `hung_at` is in milliseconds.
-pub data Label { marks: Text, hung_at: Int, caption: Text }
+// the same one just if their marks and colors are the same. `hung_at` is in milliseconds, and
+// `old_lines` are the lines of the story that can be read on it in full.
+pub data Label { marks: Text, hung_at: Int, caption: Text, old_lines: List<Text> }
 
 // Two tabs may hang proofs in the same millisecond, and still have to agree on their order.
 pub fn Label.is_newer_than(self, other: Label) -> Bool {
@@ -24,6 +25,22 @@ pub fn DryingLine.new<Picture>() -> DryingLine<Picture> { DryingLine {} }
 
 pub fn DryingLine.find<Picture>(self, marks: Str) -> Label? {
   @proofs.first_where(hung => hung.label.marks == marks)?.label
+}
+
+// The oldest proof on which all of these lines of the story can be read.
+pub fn DryingLine.oldest_with<Picture>(self, lines: [Text]) -> read Hung<Picture>? {
+  claim if result is some(found) {
+    @proofs.any(hung => identical(hung, found))
+      and every line in lines { found.label.old_lines.has(line) }
+  }
+
+  claim every hung in @proofs {
+    if every line in lines { hung.label.old_lines.has(line) } {
+      result is some(found) and not found.label.is_newer_than(hung.label)
+    }
+  }
+
+  @proofs.last_where(hung => lines.all(line => hung.label.old_lines.has(line)))
 }
 
 // Where to look for a proof, from 0 for the newest. If it has gone, that's the next older one, or

@@ -1,6 +1,6 @@
 // A picture is only a number here.
-fn pulled(marks: Str, at: Int) -> Hung<Int> {
-  Hung { label: Label { marks, hung_at: at, caption: "{marks} at {at}" }, picture: at }
+fn pulled(marks: Str, at: Int, old_lines: [Text] = []) -> Hung<Int> {
+  Hung { label: Label { marks, hung_at: at, caption: "{marks} at {at}", old_lines }, picture: at }
 }
 
 fn captions(line: DryingLine<Int>) -> List<Text> { line.proofs.map(hung => hung.label.caption) }
@@ -20,4 +20,13 @@ test "a proof that has gone is looked for at the next older, or else at the next
   for (marks, at, place) in [("m", 20, 1), ("x", 40, 0), ("x", 20, 1), ("b", 20, 2), ("x", 5, 2)] {
     expect line.place_for(pulled(marks, at).label) == place
   }
+}
+
+test "lines are looked for on the oldest proof that has them all, and never on several" {
+  var line = DryingLine<Int>()
+  sheets: List<List<Text>> = [["ship"], ["dog", "man"], ["ship", "dog"], ["ship", "dog"]]
+  for at, old_lines in sheets { _ = line.hang(pulled("{at}", at, old_lines: old_lines)) }
+  expect line.oldest_with(["dog"])?.picture == 1
+  expect line.oldest_with(["ship", "dog"])?.picture == 2
+  expect line.oldest_with(["ship", "man"]) is none and line.oldest_with(["do"]) is none
 }

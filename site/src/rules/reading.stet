@@ -27,6 +27,14 @@ pub fn fit(paper: Proof, stencil: Stencil, word: Word) -> Int {
   printed - (wanted - printed) - stray
 }
 
+// Whether the words that were read on one line of a proof make up all of this stencil.
+pub fn has_all_of(stencil: Stencil, legible: [Word]) -> Bool {
+  stencil.words.all(word => {
+    legible.any(other => other.text == word.text and other.shares_place_with(word))
+      or not can_be_printed(stencil, word)
+  })
+}
+
 // Some words have nothing solid to print, such as a blank Braille cell, or a dot in tiny type.
 pub fn can_be_printed(stencil: Stencil, word: Word) -> Bool {
   cells = box(stencil, word.left, word.right).cells()

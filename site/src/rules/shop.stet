@@ -112,20 +112,28 @@ fn Shop.is_read(self, job: Int, line: Line) -> Bool {
   List.filled_by(count, index => WordId { job, line: Int(line), index }).all(id => @found.has(id))
 }
 
-// Returns a proof and the words that can be read on it, line by line, and notes them as found.
-pub fn Shop.pull_proof(edit self) -> (Proof, List<Text>) {
+// Returns a proof, the words that can be read on it, line by line, and the old lines that can be
+// read there in full. It notes the words as found.
+pub fn Shop.pull_proof(edit self) -> (Proof, List<Text>, List<Text>) {
   claim identical(@tray, old @tray)
   claim result.0 == press.pull(@tray)
 
   paper = press.pull(@tray)
-  var transcript = List<Text>()
+  var transcript = List<Text>(), old_lines = List<Text>()
   for line in Line.all {
     words = @read_line(paper, line)
-    if not words.is_empty() { transcript.push(words.map(word => word.text).join(" ")) }
+    if words.is_empty() { continue }
+    transcript.push(text_of(words))
+    for stencils in @jobs[1..] {
+      stencil = stencils[Int(line)]
+      if reading.has_all_of(stencil, words) { old_lines.push(text_of(stencil.words)) }
+    }
   }
 
-  (paper, transcript)
+  (paper, transcript, old_lines)
 }
+
+fn text_of(words: [Word]) -> Text { words.map(word => word.text).join(" ") }
 
 fn Shop.read_line(edit self, paper: Proof, line: Line) -> List<Word> {
   var guesses = List<Guess>()

@@ -36,7 +36,24 @@ test "a line recalls each old job in turn, and then the couple's own" {
     expect shop.is_read(number, :third) == (number == 0)
     expect read_proof(edit shop) == ["our", "our", text, "our", "our"]
     expect shop.is_read(number, :third)
+
+    // The old jobs' other lines are "a s" and "my ", which haven't come back.
+    expect shop.pull_proof().2 == if number == 0 { [] } else { [text] }
   }
+}
+
+test "an old line that was read a piece at a time is whole on neither proof" {
+  set_time_limit(120s)
+  var shop = small_shop()
+  _ = melt_and_cool(edit shop)
+  shop.roll_ink(Patch { ..grid.inside, left: 390 }, carried: :rose)
+  (_, words, old_lines) = shop.pull_proof()
+  expect words.has("a ship") and old_lines == []
+
+  ink.wipe(edit shop.tray, grid.inside)
+  shop.roll_ink(Patch { ..grid.inside, right: 390 }, carried: :rose)
+  (_, rest, none_whole) = shop.pull_proof()
+  expect rest.has("is lost") and none_whole == [] and shop.is_read(1, :third)
 }
 
 test "the lead has come round once a whole line is back, though it's melted again" {
@@ -81,6 +98,9 @@ test "an old line can be finished though one of its words looks just like one of
   var shop = Shop([job("our WEDDING day"), theirs], [])
   _ = melt_and_cool(edit shop)
   expect read_proof(edit shop)[2] == "the WEDDING day" and shop.is_read(1, :third)
+
+  // The story doesn't offer a proof whose caption says something else.
+  expect shop.pull_proof().2 == []
 }
 
 // These letters differ by one bar, so words often resemble each other, or fit inside one another.

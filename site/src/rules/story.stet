@@ -10,14 +10,15 @@ WordId is Json
 // A word that hasn't been read gives away only its length.
 pub type Glimpse = known(Text) | hidden(letters: Int)
 
-pub data Chapter { number: Int, lines: List<List<Glimpse>> }
+// `texts` are the lines as they were printed, and `lines` are as much of them as has been read.
+pub data Chapter { number: Int, texts: List<Text>, lines: List<List<Glimpse>> }
 
 pub fn so_far(couple: Invitation, found: [WordId]) -> List<Chapter> {
   var chapters = List<Chapter>()
   for place, job in past.jobs_before(couple) {
     lines =
       List.filled_by(job.lines.size, line => glimpses(job.lines[line], place + 1, line, found))
-    chapters.push(Chapter { number: job.chapter, lines })
+    chapters.push(Chapter { number: job.chapter, texts: job.lines, lines })
   }
 
   chapters.sorted_by(chapter => chapter.number)

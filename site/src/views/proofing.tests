@@ -1,8 +1,8 @@
 import test_tabs { BrowserTab, css, wait }
 import ../png_reader { Image }
 import ../steps {
-  bright_buttons, caption, color_of, hold, open_shop, point, press_paper, print, recall, rows, save, says,
-  stroke, tray,
+  bright_buttons, caption, color_of, hold, open_shop, point, press_paper, print, recall, rows, save,
+  says, stroke, tray,
 }
 
 with test_tabs

@@ -37,6 +37,21 @@ li p:nth-child(2) { font-size: 1.35rem; font-style: italic; }
 
 .whole:nth-child(even) { rotate: 0.7deg; }
 
+.line {
+  font: inherit;
+  letter-spacing: inherit;
+  text-align: center;
+  text-decoration: underline dotted;
+  text-underline-offset: 0.2em;
+}
+
+.line:hover { text-decoration-style: solid; }
+
+.proof { position: relative; align-self: center; padding: 0; background: none; rotate: -0.6deg; }
+.proof:nth-child(even) { rotate: 0.7deg; }
+.proof button { display: block; width: 100%; cursor: zoom-in; }
+.proof img { display: block; width: 100%; aspect-ratio: 3 / 2; border-radius: 3px; }
+
 .gap {
   display: inline-block;
   max-width: 90%;

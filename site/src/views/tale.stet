@@ -1,7 +1,10 @@
 // The story, as far as it has been read.
 import ../bench
+import ../drying
+import ../looking
 import ../notebook
-import ../rules/story { Chapter }
+import ../rules/drying_line { Hung }
+import ../rules/story { Chapter, Glimpse }
 
 pub view Tale() {
   <section aria-labelledby="tale">
@@ -20,26 +23,53 @@ pub view Tale() {
       </p>
     </header>
     <ol>
-      for chapter in notebook.chapters key chapter.number { <Slip chapter={chapter}/> }
+      for chapter in notebook.chapters key chapter.number {
+        if drying.line.oldest_with(chapter.texts) is some(hung) {
+          <ProofOf chapter={chapter} hung={hung}/>
+        } else {
+          <Slip chapter={chapter}/>
+        }
+      }
     </ol>
   </section>
+}
+
+view ProofOf(chapter: Chapter, hung: Hung<File>) {
+  <li class="proof">
+    <button class="plain" on.click={looking.open(hung.label)}>
+      <img file={hung.picture} alt="Your proof of {chapter.texts[1]}"/>
+    </button>
+    <div class="sr-only">
+      for number, text in chapter.texts key number { <p><span>{text}</span></p> }
+    </div>
+  </li>
 }
 
 view Slip(chapter: Chapter) {
   <li class.whole={chapter.lines_read() == chapter.lines.size}>
     for number, line in chapter.lines key number {
       <p>
-        for index, word in line key index {
-          match word {
-            :known(text) => <span>{text}</span>
-            :hidden(letters) => <span class="gap" style.width="{F64(letters) * 0.42}em"></span>
-          }
-          " "
-        }
-        if line.any(word => word is :hidden(_)) {
-          <small class="sr-only">"(still to be read)"</small>
+        if drying.line.oldest_with([chapter.texts[number]]) is some(hung) {
+          <button class="plain line" on.click={looking.open(hung.label)}>
+            <Words line={line}/>
+          </button>
+        } else {
+          <Words line={line}/>
         }
       </p>
     }
   </li>
+}
+
+view Words(line: [Glimpse]) {
+  for index, word in line key index {
+    match word {
+      :known(text) => <span>{text}</span>
+      :hidden(letters) => <span class="gap" style.width="{F64(letters) * 0.42}em"></span>
+    }
+    " "
+  }
+  if line.any(word => word is :hidden(_)) {
+    <small class="sr-only">"(still to be read)"</small>
+  }
 }

@@ -1,5 +1,7 @@
-import test_tabs { BrowserTab, css }
-import ../steps { open_shop, print, recall, rows, says }
+import test_tabs { BrowserTab, css, wait }
+import ../steps {
+  hanging, looking_at, open_shop, ours, print, recall, rows, says, stroke, take_down, wreck,
+}
 
 with test_tabs
 
@@ -30,6 +32,89 @@ test "a line is written down once it's printed, and is kept for its own seed" {
   expect progress(again) == "1 of 25 lines read. It remembers them out of order."
   recall(again, [rows[4]])
   expect print(again)[4] == "Please send word to the old mill."
+}
+
+// The lines on the slips that open a proof.
+fn links(tab: BrowserTab) -> List<Text> { tab.texts(css("ol p button")) }
+
+const hands = "Nine hands were brought ashore."
+
+test "a line opens the oldest hung proof that has it, and stays read when there's none" {
+  set_time_limit(10m)
+  tab = open_shop()
+  _ = print(tab)
+  for row in [rows[1], rows[3]] {
+    recall(tab, [row])
+    _ = print(tab)
+  }
+
+  expect links(tab) == ["Loss of the Merrow", hands]
+  tab.click(hands)
+  expect looking_at(tab)[0] == "1 of 3"
+  tab.press("escape")
+  tab.press_in("Loss of the Merrow", "enter")
+  expect looking_at(tab) == ["2 of 3", wreck]
+
+  tab.click("Take down")
+  tab.press("escape")
+  expect looking_at(tab) == ["2 of 3", wreck]
+  take_down(tab)
+  expect looking_at(tab) == ["2 of 2", ours]
+  tab.click("Close")
+
+  tab.click("Loss of the Merrow")
+  expect looking_at(tab)[0] == "1 of 2"
+  take_down(tab)
+  tab.click("Close")
+  expect links(tab) == [] and slip(tab, 2) == "Loss of the Merrow {hands}"
+  expect progress(tab).starts_with("2 of 25 lines read") and hanging(tab) == [ours]
+}
+
+test "words from part of a line are written down, and open nothing" {
+  set_time_limit(5m)
+  tab = open_shop()
+  for tool in ["Flame", "Water"] { stroke(tab, tool, (280.0, rows[1]), (490.0, rows[1])) }
+  wait(8s)
+  stroke(tab, "Flame", (20.0, rows[1]), (240.0, rows[1]))
+  stroke(tab, "Flame", (530.0, rows[1]), (748.0, rows[1]))
+  recall(tab, [])
+  _ = print(tab)
+  expect hanging(tab) == [steps.with_headline("Loss & Merrow")]
+  expect slip(tab, 2) == "Loss Merrow" and links(tab) == []
+}
+
+fn slips_that_are_proofs(tab: BrowserTab) -> List<Int> {
+  [1, 2, 3, 4, 5].filter(number => tab.count(css("ol li:nth-child({number}) img")) == 1)
+}
+
+const notice =
+  "NOTICE, NOVEMBER 1877 / Loss of the Merrow / on Widow Bank, in sight of home. / {hands}"
+    + " / Edwin was not among them."
+
+test "a proof of a whole job takes its slip's place, for as long as it hangs" {
+  set_time_limit(40m)
+  tab = open_shop()
+  recall(tab, rows)
+  expect print(tab).join(" / ") == notice and slips_that_are_proofs(tab) == [2]
+  expect slip(tab, 2) == notice.replace(" / ", " ")
+
+  steps.start_again(tab)
+  expect tab.count(css("#proof")) == 0
+  expect hanging(tab) == [notice] and slips_that_are_proofs(tab) == [2]
+  tab.click("Your proof of Loss of the Merrow")
+  expect looking_at(tab) == ["1 of 1", notice]
+  take_down(tab)
+  expect looking_at(tab) == [] and slips_that_are_proofs(tab) == [] and links(tab) == []
+  expect slip(tab, 2) == notice.replace(" / ", " ")
+
+  for _ in 0..4 {
+    recall(tab, rows)
+    _ = print(tab)
+  }
+
+  expect slips_that_are_proofs(tab) == [1, 3, 4, 5] and progress(tab) == keep_melting
+  recall(tab, [rows[1]])
+  expect progress(tab) == come_round
 }
 
 test "five meltings tell the whole story, and a sixth brings back the invitation" {
