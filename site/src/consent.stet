@@ -16,7 +16,7 @@ pub fn ask() -> Consent? {
   // A destructive question starts with the focus on declining, so a second Enter keeps the tray.
   has_agreed = await dialog.confirm(
     "Set the type again?",
-    detail: "The tray and its proof will go.",
+    detail: "The tray will go. Your proofs stay on their drying line.",
     accept: "Start again",
     decline: "Keep my tray",
     is_destructive: true,

@@ -14,6 +14,11 @@ pub fn open_shop(address: Str = "/") -> BrowserTab {
   tab
 }
 
+pub fn reload(tab: BrowserTab) {
+  tab.reload()
+  wait(200ms)
+}
+
 fn scale_of(tab: BrowserTab, canvas: Str) -> F64 { tab.bounding_box(canvas).width / 768.0 }
 
 pub fn point(tab: BrowserTab, x: F64, y: F64) {

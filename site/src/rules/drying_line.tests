@@ -30,3 +30,20 @@ test "lines are looked for on the oldest proof that has them all, and never on s
   expect line.oldest_with(["ship", "dog"])?.picture == 2
   expect line.oldest_with(["ship", "man"]) is none and line.oldest_with(["do"]) is none
 }
+
+fn kept(marks: Str, at: Int) -> Hung<Int> { Hung { ..pulled(marks, at), keeping: :kept } }
+
+test "catching up takes in other tabs' changes, and leaves what the browser hasn't got" {
+  var line = DryingLine<Int>()
+  for (marks, at) in [("a", 10), ("b", 20), ("c", 30), ("d", 40)] {
+    _ = line.hang(pulled(marks, at))
+  }
+
+  line.note_keeping(pulled("a", 10).label, :kept)
+  line.note_keeping(pulled("b", 20).label, :kept)
+  line.note_keeping(pulled("c", 30).label, :refused)
+
+  // Another tab has taken "a" down, and two have hung "e".
+  line.catch_up([kept("e", 50), kept("b", 20), kept("e", 15), kept("f", 30)])
+  expect captions(line) == ["d at 40", "f at 30", "c at 30", "b at 20", "e at 15"]
+}

@@ -82,7 +82,8 @@ test "Enter asks before it throws away a tray and its proof, and Enter again kee
 
   tab.type("Your name", "Ann")
   tab.press("enter")
-  expect is_asking(tab) and tab.has_text(css("dialog"), "The tray and its proof will go")
+  expect is_asking(tab)
+    and tab.has_text(css("dialog"), "The tray will go. Your proofs stay on their drying line.")
   tab.press("enter")
   expect not is_asking(tab) and tab.is_visible(css("#proof"))
   expect caption(tab)[1] == "Loss of the Merrow"

@@ -39,3 +39,14 @@ img {
   background: var(--paper);
   box-shadow: 0 0.3rem 0.6rem rgb(0 0 0 / 0.5);
 }
+
+small {
+  position: absolute;
+  right: 0.2rem;
+  bottom: 0.2rem;
+  padding: 0 0.35rem;
+  border-radius: 2px;
+  background: #8f2430;
+  color: var(--paper);
+  pointer-events: none;
+}

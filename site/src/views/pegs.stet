@@ -4,7 +4,14 @@ import ../looking
 
 pub view Pegs() {
   <section aria-labelledby="drying">
-    <header><h2 id="drying" tabindex="-1">"The drying line"</h2></header>
+    <header>
+      <h2 id="drying" tabindex="-1">"The drying line"</h2>
+      if drying.has_unkept {
+        <p role="alert" class="danger">
+          "This browser couldn't keep a proof. Save it before you leave."
+        </p>
+      }
+    </header>
     if drying.line.proofs.is_empty() {
       <p class="purpose">
         "Each proof that you peel away hangs here to dry, and is yours to keep."
@@ -16,6 +23,7 @@ pub view Pegs() {
             <button class="plain" on.click={looking.open(hung.label)}>
               <img file={hung.picture} alt={hung.label.caption} loading="lazy" decoding="async"/>
             </button>
+            if hung.keeping == :refused { <small>"Not kept"</small> }
           </li>
         }
       </ul>

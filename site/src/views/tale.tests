@@ -68,6 +68,8 @@ test "a line opens the oldest hung proof that has it, and stays read when there'
   tab.click("Close")
   expect links(tab) == [] and slip(tab, 2) == "Loss of the Merrow {hands}"
   expect progress(tab).starts_with("2 of 25 lines read") and hanging(tab) == [ours]
+  steps.reload(tab)
+  expect progress(tab).starts_with("2 of 25 lines read") and hanging(tab) == [ours]
 }
 
 test "words from part of a line are written down, and open nothing" {

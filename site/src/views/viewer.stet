@@ -41,6 +41,7 @@ pub view Viewer() {
     <div class="about" aria-live="polite">
       <p id="place">"{place + 1} of {count}"</p>
       <p id="caption">{hung.label.caption}</p>
+      if drying.stuck == hung.label { <p class="danger">"This browser couldn't take it down."</p> }
     </div>
     <div class="controls">
       // A button that's really disabled would drop the focus, and with it the arrow keys.
@@ -56,7 +57,7 @@ pub view Viewer() {
       </div>
       <div>
         <button on.click={Files.download(hung.picture)}><Icon name={icons.download}/>"Save"</button>
-        <button on.click={await drying.ask_to_take_down(hung.label)}>
+        <button on.click={await drying.ask_to_take_down(hung)}>
           <Icon name={icons.trash}/>
           "Take down"
         </button>
