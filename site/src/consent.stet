@@ -1,4 +1,5 @@
-// Leave to throw the tray away. The type can't be set without it, and only this file can give it.
+// Leave to throw away the tray or a proof. Neither can go without it, and only this file can give
+// it.
 import widgets/dialog
 import ./bench
 
@@ -22,4 +23,23 @@ pub fn ask() -> Consent? {
     is_destructive: true,
   )
   if has_agreed { Consent { grounds: :agreed } } else { none }
+}
+
+// Leave to take down the one proof that has these marks.
+pub unique type Leave { marks: Text }
+
+pub fn Leave.marks(self) -> Text { @marks }
+
+// Returns none if the person wants to keep the proof.
+pub fn ask_to_take_down(marks: Str) -> Leave? {
+  claim if result is some(leave) { leave.marks == marks and dialog.confirm returned true }
+
+  has_agreed = await dialog.confirm(
+    "Take this proof down?",
+    detail: "It will be gone for good. The words that you read on it stay read.",
+    accept: "Take it down",
+    decline: "Keep it",
+    is_destructive: true,
+  )
+  if has_agreed { Leave { marks } } else { none }
 }

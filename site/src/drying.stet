@@ -1,6 +1,6 @@
 // The proofs that have been pulled. There's a drying line for each pair of names and seed.
 import storage
-import widgets/dialog
+import ./consent { Leave }
 import ./engine { Reading }
 import ./keeping
 import ./order
@@ -13,8 +13,8 @@ pub live line = @lines.get(order.past) else DryingLine<File>()
 // Whether any proof would be lost by leaving, even one on another line.
 pub live has_unkept = @lines.any((_, it) => it.proofs.any(hung => hung.keeping == :refused))
 
-// The last proof that the browser wouldn't erase, which is still hanging.
-pub var stuck: Label? = none
+// The marks of the last proof that the browser wouldn't erase, which is still hanging.
+pub var stuck: Text? = none
 
 live other_tabs = storage.watch(keeping.folder, on.outside_change: catch_up())
 
@@ -57,32 +57,16 @@ action keep(past: Text, hung: Hung<File>) {
   catch_up()
 }
 
-pub fn ask_to_take_down(hung: Hung<File>) {
-  // Only the proof that was asked about comes down, and only if the person agrees.
-  claim before take_down(_, taken) { taken.label == hung.label and dialog.confirm returned true }
-
-  past = order.past
-
-  // A destructive question starts with the focus on declining, so a second Enter keeps the proof.
-  has_agreed = await dialog.confirm(
-    "Take this proof down?",
-    detail: "It will be gone for good. The words that you read on it stay read.",
-    accept: "Take it down",
-    decline: "Keep it",
-    is_destructive: true,
-  )
-  if has_agreed { take_down(past, hung) }
-}
-
-action take_down(past: Text, hung: Hung<File>) {
+pub action take_down(take leave: Leave) {
   overlap if running
 
+  (past, marks) = (order.past, leave.marks())
+  is_unkept = @line.proofs.any(hung => hung.label.marks == marks and hung.keeping == :refused)
   @stuck = none
-  is_erased = await keeping.erase(past, hung.label.marks)
-  if not is_erased and hung.keeping != :refused {
-    @stuck = hung.label
-  } else if edit @lines.get(past) is some(theirs) {
-    theirs.take_down(hung.label.marks)
+  if await keeping.erase(past, leave) or is_unkept {
+    if edit @lines.get(past) is some(theirs) { theirs.take_down(marks) }
+  } else {
+    @stuck = marks
   }
 
   catch_up()

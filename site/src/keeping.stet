@@ -1,6 +1,7 @@
 // The proofs that the browser keeps. Each is a PNG file of its own, so one tab's save can't replace
 // another's. Its label is in its key, so the two are stored together or not at all.
 import json
+import ./consent { Leave }
 import ./rules/drying_line { Hung, Label }
 
 pub const folder = "proofs/"
@@ -24,10 +25,10 @@ pub fn read_all(past: Str) -> List<(Text, Hung<File>)>? {
 }
 
 // Two tabs may each have stored these marks before they heard of the other's, and both copies go.
-pub fn erase(past: Str, marks: Str) -> Bool {
+pub fn erase(past: Str, take leave: Leave) -> Bool {
   stored = await read_all(past) else return false
   for (key, hung) in stored {
-    if hung.label.marks == marks and not await Storage.set_file(key, none) { return false }
+    if hung.label.marks == leave.marks() and not await Storage.set_file(key, none) { return false }
   }
 
   true

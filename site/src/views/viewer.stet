@@ -2,6 +2,7 @@
 import icons { Icon }
 import extra/zoomable { Zoomable }
 import widgets/dialog
+import ../consent
 import ../drying
 import ../looking
 
@@ -14,6 +15,10 @@ fn press_key(event: KeyEvent) {
   }
 
   event.prevent_default()
+}
+
+fn take_down_if_agreed(marks: Str) {
+  if await consent.ask_to_take_down(marks) is some(leave) { drying.take_down(leave) }
 }
 
 pub view Viewer() {
@@ -41,7 +46,9 @@ pub view Viewer() {
     <div class="about" aria-live="polite">
       <p id="place">"{place + 1} of {count}"</p>
       <p id="caption">{hung.label.caption}</p>
-      if drying.stuck == hung.label { <p class="danger">"This browser couldn't take it down."</p> }
+      if drying.stuck == hung.label.marks {
+        <p class="danger">"This browser couldn't take it down."</p>
+      }
     </div>
     <div class="controls">
       // A button that's really disabled would drop the focus, and with it the arrow keys.
@@ -57,7 +64,7 @@ pub view Viewer() {
       </div>
       <div>
         <button on.click={Files.download(hung.picture)}><Icon name={icons.download}/>"Save"</button>
-        <button on.click={await drying.ask_to_take_down(hung)}>
+        <button on.click={await take_down_if_agreed(hung.label.marks)}>
           <Icon name={icons.trash}/>
           "Take down"
         </button>
