@@ -61,6 +61,8 @@ pub fn Shop.apply(edit self, dab: Dab) {
 pub fn Shop.roll_ink(edit self, patch: Patch, carried: RollerInk = :blend) {
   // Whichever ink it carries, the roller moves no lead, and changes nothing under any wax.
   claim identical(@tray.lead, old @tray.lead) and @tray.wax == old @tray.wax
+  claim @tray.rice == old @tray.rice and @tray.water == old @tray.water
+  claim identical(@tray.heat, old @tray.heat) and @tray.embers == old @tray.embers
   claim every cell in 0..grid.area {
     if @tray.wax[cell] > 0 { is_untouched(old @tray, @tray, cell) }
   }
