@@ -16,6 +16,10 @@
 
 .viewer > * { margin: 0; }
 .sheet { container-type: size; }
+
+/* The zoom buttons would cover a corner of the proof. Pinching, double-clicking and keys still zoom. */
+.sheet :global(button) { display: none; }
+
 img { width: min(100cqw, 150cqh); aspect-ratio: 3 / 2; }
 
 .about { text-align: center; overflow-wrap: anywhere; }

@@ -1,6 +1,6 @@
 // One hung proof, as large as the window allows.
 import icons { Icon }
-import extra/zoomable { Zoomable }
+import extra/zoomable { Zoom, Zoomable }
 import widgets/dialog
 import ../consent
 import ../drying
@@ -22,6 +22,15 @@ fn take_down_if_agreed(marks: Str) {
 }
 
 pub view Viewer() {
+  var zoom = Zoom()
+
+  // Each proof starts whole, however closely the last was looked at.
+  task show_whole {
+    restart on looking.place.map(at => drying.line.proofs[at].label)
+
+    @zoom = Zoom()
+  }
+
   place = looking.place else return
   hung = drying.line.proofs.get(place) else return
   count = drying.line.proofs.size
@@ -36,6 +45,7 @@ pub view Viewer() {
       class="sheet"
       label="The whole proof"
       fills={true}
+      zoom={edit @zoom}
       most={4.0}
       index={place}
       count={count}

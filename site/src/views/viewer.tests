@@ -76,7 +76,7 @@ test "a proof opens whole and as large as it can, and a finger can turn to the n
     wait(500ms)
     picture = tab.bounding_box(whole)
     expect picture.width >= least and picture.width.is_near(1.5 * picture.height, 1.0)
-    others = tab.bounding_boxes(css(".about, .controls button"))
+    others = tab.bounding_boxes(css(".about, dialog button"))
     expect others.all(box => not box.overlaps(picture))
     expect (others + [picture]).all(box => {
       box.x >= 0.0
@@ -91,8 +91,13 @@ test "a proof opens whole and as large as it can, and a finger can turn to the n
   tab.finger_up()
   wait(500ms)
   expect place(tab) == "2 of 2"
+  fitted = tab.bounding_box(whole)
+  tab.press_in("The whole proof", "+")
+  wait(500ms)
+  expect tab.bounding_box(whole).width > fitted.width
   tab.tap("Newer")
-  expect place(tab) == "1 of 2"
+  wait(500ms)
+  expect place(tab) == "1 of 2" and tab.bounding_box(whole) == fitted
   tab.tap("Close")
   expect looking_at(tab) == []
 }
