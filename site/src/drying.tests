@@ -148,3 +148,44 @@ test "words from before there was a drying line are plain text, and nothing hang
   expect tab.texts(css("ol span:not(.gap)")) == ["Loss", "of", "the", "Merrow"]
   expect tab.count(css("ol button")) == 0 and hanging(tab) == []
 }
+
+// Stores proofs as this version does, so that a later one which couldn't find them fails here.
+fn store_copies(tab: BrowserTab, count: Int, picture: [u8]) {
+  for number in 1..=count {
+    label = `{"marks":"N","hung_at":N,"caption":"Proof N","old_lines":[]}`.replace("N", "{number}")
+    tab.store_file("proofs/7\nNora\nElias\n{label}", picture)
+  }
+}
+
+test "forty proofs scroll sideways, in order, and a file that can't be read is left alone" {
+  set_time_limit(5m)
+  tab = open_shop()
+  _ = print(tab)
+  tab.click(peg(1))
+  picture = save(tab)
+  store_copies(tab, 39, tab.downloads()[0].body)
+  damaged = "proofs/7\nNora\nElias\nnot a label"
+  tab.store_file(damaged, "?".bytes)
+  reload(tab)
+  expect hanging(tab) == [ours] + List.filled_by(39, i => "Proof {39 - i}")
+  for width in [1280, 340] {
+    tab.resize(width, 800)
+    expect tab.overflows_horizontally(css("#pegs")) and not tab.overflows_horizontally(css("html"))
+  }
+
+  tab.click(peg(40))
+  expect looking_at(tab) == ["40 of 40", "Proof 1"] and save(tab) == picture
+  take_down(tab)
+  expect looking_at(tab) == ["39 of 39", "Proof 2"] and tab.stored_file(damaged) is not none
+}
+
+test "looking at a proof writes down none of its words" {
+  tab = open_shop()
+  label = `{"marks":"1","hung_at":1,"caption":"Loss","old_lines":["Loss of the Merrow"]}`
+  tab.store_file("proofs/7\nNora\nElias\n{label}", [])
+  reload(tab)
+  tab.click(peg(1))
+  expect looking_at(tab) == ["1 of 1", "Loss"]
+  tab.click("Close")
+  expect tab.count(css("ol span:not(.gap)")) == 0 and tab.stored(:local, "notebook") is none
+}

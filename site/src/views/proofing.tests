@@ -221,7 +221,9 @@ test "the roller lays the ink that's chosen, and a new casting's first rolling w
   words = caption(tab)
   expect pigments_in(print_with(tab, "Gold"), 0, 512) == ["gold"] and caption(tab) == words
   blend = print_with(tab, "Blend")
-  expect pigments_in(blend, 0, 512).size > 1
+  expect pigments_in(blend, 0, 512).size > 1 and steps.hanging(tab).size == 3
+  steps.print_in(tab, ["Rose"])
+  expect steps.hanging(tab).size == 3
 
   steps.start_again(tab)
   expect print_with(tab, "Blend") == blend
