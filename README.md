@@ -6,7 +6,11 @@ It's written in Stet, whose pages are experimental, and has only been tried in C
 
     stet run --watch    # serves it on port 8080, and needs Node 22.15 or later
     stet prove
-    stet test           # takes about ten minutes, and needs Chromium
+    stet test           # takes about fifteen minutes, and needs Chromium
+
+## A question for the owner
+
+Should a change of the roller's ink also clean the low places? It wipes only what's raised, as asked. But a dab, or melting a line that was inked, leaves ink between the letters, and that seeps back onto their edges. So a Gold proof can have a trace of indigo, until that line is brushed or rinsed.
 
 ## Using it
 
@@ -32,17 +36,17 @@ The names, date and seed are in the address, so a link shares them. Whatever is 
 
 ### The roller
 
-It carries Blend, Indigo, Rose or Gold. With another choice than was last rolled on this casting, it wipes whatever is raised and unsealed as it goes. Otherwise it keeps poured colors. Ink that lies in the low places isn't wiped, and may seep back onto a letter's edge. A choice counts from the next rolling, and lasts until the page is reloaded.
+It carries Blend, Indigo, Rose or Gold. With another choice than was last rolled on this casting, it wipes whatever is raised and unsealed as it goes. Otherwise it keeps poured colors. A choice counts from the next rolling, and lasts until the page is reloaded.
 
 "Roll ink" is the bright button until ink has been rolled or poured on this casting, and then "Press paper" is.
 
 ### The drying line
 
 - **Hanging.** A proof hangs as soon as it's peeled away, newest first, with its wash fully spread. A blank sheet doesn't, and nor does one with exactly the marks and colors of one that's hanging.
-- **Keeping.** The browser keeps a line for each pair of names and seed, whatever the date, and its tabs share it. A proof that it can't store hangs until the page is left, and the page says so for as long as there is one, even on another couple's line.
-- **Looking.** Choose a hung proof, or the one beside the tray if its copy is hanging. The left arrow is Newer, the right is Older, and Escape closes. Looking isn't using the tray, and writes down no words.
-- **Taking down** asks first, and Escape or a second Enter keeps the proof. Then the next older one shows, or else the next newer, or else the view closes. The same happens if another tab takes it down. Words that were read stay read.
-- **The story.** A line on a slip opens the oldest hung proof on which all of that line can be read. The oldest that has all five lines of a job takes its slip's place. Once the story is whole, and a whole line of your invitation has come back on this casting, in either order, the page says that the lead has come round to yours.
+- **Keeping.** The browser keeps a line for each pair of names and seed, whatever the date, and its tabs share it. A proof that it can't store hangs until the page is left, marked "Not kept", and the page says so for as long as there is one, even on another couple's line. A proof takes about 750 KB, and clearing the browser's data loses them all.
+- **Looking.** Choose a hung proof, or the one beside the tray if its copy is hanging. The left arrow is Newer, the right is Older, and Escape closes. A swipe turns too, and a pinch or a double click zooms. Looking isn't using the tray, and writes down no words.
+- **Taking down** asks first, and Escape or a second Enter keeps the proof. Then the next older one shows, or else the next newer, or else the view closes. The same happens if another tab takes it down. Words that were read stay read. If the browser won't erase a proof, it stays, and the view says so.
+- **The story.** A line on a slip opens the oldest hung proof on which all of that line can be read, going by its caption. The oldest that has all five lines of a job takes its slip's place. Once the story is whole, and a whole line of your invitation has come back on this casting, in either order, the page says that the lead has come round to yours.
 
 ## Its rules
 
@@ -65,6 +69,17 @@ It carries Blend, Indigo, Rose or Gold. With another choice than was last rolled
 
 - Proved: consent is only given if the bench said that the tray was untouched, or the question was answered with a yes. The compiler lets no code call `order.set_type` without it.
 - Only tested: that the bench notices each tool, the roller and the paper, which buttons and keys mean yes, and that keeping changes nothing.
+
+**A hung proof stays exactly the proof that you pulled, until you agree to take it down** (`rules/drying_line.stet`, `consent.stet`).
+
+- Proved: a line is always newest first, and never has the same marks twice. Hanging a proof, storing it, or taking one down changes no other proof's picture or caption. Catching up with the browser's storage changes none either, brings in all the marks that are stored, and only drops a proof that had been stored and no longer is.
+- Proved: leave to take a proof down is only given after a yes, and for the proof that the question was called for. The compiler lets no code call `drying.take_down` or `keeping.erase` without it.
+- Only tested: that the picture and caption which are hung are those of the sheet, storing and reading them, that erasing removes just that proof's files, what two tabs do at once, and which buttons and keys mean yes. Marks are compared by their SHA-256. A browser that refuses to erase was only tried by hand.
+- Measured by hand: the tray's frame rate during a melting was no lower with forty proofs than with none.
+
+**The story only shows or opens a proof on which those words can be read.** It's proved that the proof chosen for a line or a slip is hanging, has all of those lines in its label, and is the oldest that does, and that one is chosen whenever there is one. It's also proved that the place worked out for the view is that very proof's (`rules/drying_line.stet`). Drawing it is only tested, and so is which lines go in the label. They're those whose every word was read on that sheet, in its place, leaving out any word that makes no mark.
+
+**The roller never moves lead, or changes anything under a seal.** It's proved that with any of its inks, wiping or not, it leaves all the lead, wax, heat, water, rice and embers as they were, and the ink, lace, grains and temper under any wax (`rules/shop.stet`). What it wipes and lays elsewhere is only tested.
 
 **Quenched lead freezes as it lies, and sealed lead stays put.** `rules/stillness.stet` says just what that means.
 
@@ -90,6 +105,7 @@ It's all in site/src.
 - `rules/` has the sandbox and the story, with no vars, views or browser. Start at `shop.stet`.
 - `paint/` turns the tray and the proof into pictures, and makes stencils from the device's own fonts.
 - `engine.stet` is the part that runs as Wasm, `scene.stet` draws it, and `bench.stet` has the frame loop.
-- `order.stet`, `holding.stet` and `notebook.stet` have the rest of the state, `consent.stet` asks before a tray goes, and `views/` has the markup.
+- `drying.stet` has the hung proofs, `keeping.stet` stores them, and `looking.stet` has the one that's open.
+- `order.stet`, `holding.stet` and `notebook.stet` have the rest of the state, `consent.stet` asks before a tray or a proof goes, and `views/` has the markup.
 
-The page uses Stet's look, icons and dialog. It leaves out toasts and tooltips, since its remarks and hints have to stay in sight under the tray, on a touch screen too. It leaves out shortcuts, which hears presses where the tray needs held keys, and extra/zoomable, since a drag on the tray has to pour and not pan.
+The page uses Stet's look, icons and dialog, and extra/zoomable for an open proof. It leaves out toasts and tooltips, since its remarks, hints and warning have to stay in sight, on a touch screen too. It leaves out shortcuts, since the tray needs held keys and an open proof has just two. The tray isn't zoomable, since a drag there has to pour and not pan. Proofs are files and not `storage.records`, which would read every couple's pictures as the page opens.
