@@ -6,7 +6,7 @@ It's written in Stet, whose pages are experimental, and has only been tried in C
 
     stet run --watch    # serves it on port 8080, and needs Node 22.15 or later
     stet prove
-    stet test           # takes about fifteen minutes, and needs Chromium
+    stet test           # takes about ten minutes, and needs Chromium
 
 ## A question for the owner
 
