@@ -8,10 +8,6 @@ It's written in Stet, whose pages are experimental, and has only been tried in C
     stet prove
     stet test           # takes about ten minutes, and needs Chromium
 
-## A question for the owner
-
-Should a change of the roller's ink also clean the low places? It wipes only what's raised, as asked. But a dab, or melting a line that was inked, leaves ink between the letters, and that seeps back onto their edges. So a Gold proof can have a trace of indigo, until that line is brushed or rinsed.
-
 ## Using it
 
 1. Type two names and a date, and **Set the type**. The seed chooses the past.
@@ -34,9 +30,13 @@ Once nothing is molten or creeping any more, the remark names every line that fe
 
 The names, date and seed are in the address, so a link shares them. Whatever is wrong there, such as a year outside 1 to 9999, is replaced from the sample invitation. The browser keeps the words that you've read, for each pair of names and seed. It doesn't keep the tray: reloading, or setting the type again, casts a new one, with its own weight of lead. Once a tool, the roller or the paper has been used on a tray, setting the type asks first, and Escape or a second Enter keeps it. Reloading doesn't ask.
 
+### Drips
+
+While a stretch of a line creeps, it draws back the drips that have cooled in the gap below it, and they're gone when it stops. The gap ends where the next line's blocks begin, or once did, and lead that has run past that stays. A puddle below is left with a rounded top. Drips stay if they're molten, wet, quenched or sealed, or below a stretch that doesn't creep.
+
 ### The roller
 
-It carries Blend, Indigo, Rose or Gold. With another choice than was last rolled on this casting, it wipes whatever is raised and unsealed as it goes. Otherwise it keeps poured colors. A choice counts from the next rolling, and lasts until the page is reloaded.
+It carries Blend, Indigo, Rose or Gold. With another choice than was last rolled on this casting, it wipes the ink off everything unsealed as it goes, raised or low. Otherwise it wipes nothing, and keeps poured colors. A choice counts from the next rolling, and lasts until the page is reloaded.
 
 "Roll ink" is the bright button until ink has been rolled or poured on this casting, and then "Press paper" is.
 
@@ -80,6 +80,10 @@ It carries Blend, Indigo, Rose or Gold. With another choice than was last rolled
 **The story only shows or opens a proof on which those words can be read.** It's proved that the proof chosen for a line or a slip is hanging, has all of those lines in its label, and is the oldest that does, and that one is chosen whenever there is one. It's also proved that the place worked out for the view is that very proof's (`rules/drying_line.stet`). Drawing it is only tested, and so is which lines go in the label. They're those whose every word was read on that sheet, in its place, leaving out any word that makes no mark.
 
 **The roller never moves lead, or changes anything under a seal.** It's proved that with any of its inks, wiping or not, it leaves all the lead, wax, heat, water, rice and embers as they were, and the ink, lace, grains and temper under any wax (`rules/shop.stet`). What it wipes and lays elsewhere is only tested.
+
+**Once the roller has changed its ink, nothing unsealed has any of the ink that was there before.**
+
+**Clearing drips never changes a letter of the line below, or leaves a blot on a proof.**
 
 **Quenched lead freezes as it lies, and sealed lead stays put.** `rules/stillness.stet` says just what that means.
 
