@@ -40,10 +40,20 @@ fn coat_with_blend(edit tray: Tray, cell: Cell) {
   coat(edit tray, cell, :gold, 0.8 * eased(2.4 * mottle(cell, 120.0, pattern: 1) - 1.2))
 }
 
-// Takes the ink off whatever is raised and unsealed.
+// Old ink seeps back behind the roller between one tick and the next, but by fewer rows than this.
+const rows_wiped_again = 4
+
+// Rolls a new ink in place of whatever was there.
+pub fn change(edit tray: Tray, patch: Patch, carried: RollerInk) {
+  swath = Patch { ..patch, top: max(patch.top - rows_wiped_again, 0) }
+  wipe(edit tray, swath)
+  roll(edit tray, swath, carried: carried)
+}
+
+// Takes the ink off whatever is unsealed.
 pub fn wipe(edit tray: Tray, patch: Patch) {
   for cell in patch.cells() {
-    if not tray.is_raised(cell) or tray.is_sealed(cell) { continue }
+    if tray.is_sealed(cell) or total_at(tray, cell) == 0 { continue }
     thin(edit tray, cell, 255)
     tray.tiles.wake(cell)
   }

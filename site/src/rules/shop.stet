@@ -70,8 +70,12 @@ pub fn Shop.roll_ink(edit self, patch: Patch, carried: RollerInk = :blend) {
   claim stays_put(old @tray, @tray)
   claim @weight_as_cast == old @weight_as_cast
 
-  if @last_rolled is some(last) and last != carried { ink.wipe(edit @tray, patch) }
-  ink.roll(edit @tray, patch, carried: carried)
+  if @last_rolled is some(last) and last != carried {
+    ink.change(edit @tray, patch, carried)
+  } else {
+    ink.roll(edit @tray, patch, carried: carried)
+  }
+
   if patch.bottom == grid.inside.bottom { @last_rolled = carried }
 }
 

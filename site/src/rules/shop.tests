@@ -3,6 +3,7 @@ import ./grid { Point }
 import ./presswork { Presswork }
 import ./samples { middle, stencil, sweep }
 import ./tools { Tool }
+import ./tray { Pigment }
 
 fn job(third_line: Str) -> Forme {
   Line.all.map(line => stencil(line, if line == :third { third_line } else { third_line[..3] }))
@@ -154,7 +155,7 @@ test "after any other ink, the roller leaves just what it would on new type" {
 
 fn ink_at(shop: Shop, cell: grid.Cell) -> List<u8> { shop.tray.ink.map(layer => layer[cell]) }
 
-test "poured ink is kept until the roller's changes, and then only in low or sealed places" {
+test "poured ink is kept until the roller's changes, and then only under a seal" {
   set_time_limit(120s)
   var shop = small_shop()
   raised = watched.filter(cell => shop.tray.is_raised(cell))
@@ -170,8 +171,34 @@ test "poured ink is kept until the roller's changes, and then only in low or sea
   }
 
   shop.roll_ink(grid.inside, carried: :gold)
-  expect ink_at(shop, bare) == [0, 0, 255]
-  expect [sealed, low].all(cell => ink_at(shop, cell) == [255, 0, 0])
+  expect [bare, low, sealed].map(cell => ink_at(shop, cell))
+    == [[0, 0, 255], [0, 0, 0], [255, 0, 0]]
+}
+
+// The dabs lie at every height from the roller's stops, on type and on bare iron, and by each wall.
+test "no old ink seeps back behind the roller, however lately it was poured" {
+  set_time_limit(120s)
+  (later, delay) = (each(RollerInk.blend, :gold), each(0, 3, 30))
+  var used = small_shop(), fresh = small_shop()
+  roll_down(edit used, :rose)
+  for i in 0..=36 {
+    at = Point { x: 20.0 + 91.0 * F64(i % 9), y: 20.0 + 13.0 * F64(i) }
+    used.apply(Dab { tool: :ink, at, pigment: Pigment.all[i % 3] })
+  }
+
+  for _ in 0..delay { _ = used.advance() }
+  roll_down(edit used, later)
+  roll_down(edit fresh, later)
+  expect used.tray.ink == fresh.tray.ink
+}
+
+test "ink that's poured behind the roller stays, though it's still wiping" {
+  var shop = small_shop()
+  roll_down(edit shop, :rose)
+  shop.roll_ink(Patch { ..grid.inside, bottom: 100 }, carried: :gold)
+  shop.apply(Dab { tool: :ink, at: Point { x: 100.0, y: 30.0 } })
+  shop.roll_ink(Patch { ..grid.inside, top: 100 }, carried: :gold)
+  expect ink_at(shop, grid.cell_at(100, 30)) == [255, 0, 0]
 }
 
 test next_job {

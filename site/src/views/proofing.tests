@@ -247,3 +247,51 @@ test "a choice that's made while the roller is on its way waits for the next rol
   press_paper(tab)
   expect pigments_in(save(tab), 0, 512) == ["indigo"]
 }
+
+// Gold takes hardly any red from the paper, and even a trace of another pigment takes more.
+fn is_gold_alone(proof: Image) -> Bool {
+  reds = List.filled_by(768 * 512, pixel => proof.bytes[pixel * proof.channels])
+  pigments_in(proof, 0, 512) == ["gold"] and reds.all(red => red >= 218)
+}
+
+// Those of these cells of the tray that have indigo or rose on them. Lead is only faintly blue.
+fn stained(tab: BrowserTab, cells: [(Int, Int)]) -> List<(Int, Int)> {
+  var found = List<(Int, Int)>()
+  for i, color in colors(tab, tray, cells) {
+    if color[2] * 100 > min(color[0], color[1]) * 125 { found.push(cells[i]) }
+  }
+
+  found
+}
+
+test "a change of ink wipes the stains that melting an inked line left" {
+  set_time_limit(5m)
+  tab = open_shop()
+  _ = print_with(tab, "Indigo")
+  recall(tab, [rows[1]])
+  round_the_words = [128, 140, 165, 195, 205].flat_map(y => row(y, 200, 300))
+  expect stained(tab, round_the_words).size > 100
+
+  expect is_gold_alone(print_with(tab, "Gold")) and caption(tab)[1] == "Loss of the Merrow"
+  everywhere = List.filled_by(600, i => (20 + i * 97 % 728, 20 + i * 61 % 472))
+  expect stained(tab, round_the_words + everywhere) == []
+}
+
+test "the same ink again wipes no dab, and another wipes even one that's still seeping" {
+  set_time_limit(5m)
+  tab = open_shop()
+  _ = print_with(tab, "Rose")
+  hold(tab, "Pour indigo ink", 387.0, rows[1], 0s)
+  dabbed = print_with(tab, "Rose")
+  expect row(169, 372, 389).any(((x, y)) => pigment_at(dabbed, x, y) is "indigo" | "mixed")
+
+  // This is just below the foot of the "&".
+  low = row(194, 382, 392)
+  expect stained(tab, low) == low
+
+  tab.click("Gold")
+  hold(tab, "Pour indigo ink", 387.0, rows[1], 0s)
+  expect is_gold_alone(print_with(tab, "Gold"))
+  round_the_dab = [367, 387, 407].flat_map(x => List.filled_by(150, y => (x, 110 + y)))
+  expect stained(tab, round_the_dab) == []
+}
