@@ -105,8 +105,8 @@ fn level_out(edit tray: Tray, mould: Mould, from: Cell, to: Cell, slowness: Int)
   tray.move_lead(from, to, min(amount, shortfall(mould.wanted(from), depth)))
 }
 
-fn shortfall(depth: u16, wanted: u16) -> u16 { wanted - min(depth, wanted) }
+pub fn shortfall(depth: u16, wanted: u16) -> u16 { wanted - min(depth, wanted) }
 
-fn pick(cells: [Cell], chance: F64) -> Cell {
+pub fn pick(cells: [Cell], chance: F64) -> Cell {
   cells[(chance * F64(cells.size)).to_int_clamped(0, grid.area)]
 }

@@ -1,6 +1,7 @@
 // When a line's old words come back. Melting the metal where a word once stood stirs it, and if
 // that metal is then left to cool, the word creeps out of it.
 import ./creep { creep }
+import ./drips
 import ./forme { Line, Stencil }
 import ./grid { Patch, cell_at }
 import ./heat
@@ -59,7 +60,9 @@ pub fn Memory.advance(edit self, edit tray: Tray) -> Outcome? {
 
   @age += 1
   patches = @plots.filter(plot => plot.stage == :creeping).map(plot => plot.patch)
+  drips.draw_back(edit tray, @line, @mould, patches, @end - @age)
   has_enough = creep(edit tray, @mould, patches, @age)
+  for patch in patches { drips.keep_all(edit tray, @line, patch) }
   if not has_enough {
     for index in @sleeping_neighbors() { @set_stage(index, :creeping) }
   }
@@ -129,6 +132,7 @@ fn Memory.finish(edit self, edit tray: Tray) -> Outcome {
     if @plots[index].stage != :creeping { continue }
     patch = @plots[index].patch
     @set_hard(edit tray, patch)
+    drips.keep_puddle(edit tray, @line, @mould, patch)
     @plots[index] = Plot { patch, has_surfaced: @is_standing(tray, patch) }
     if not @plots[index].has_surfaced { has_fallen_short = true }
   }

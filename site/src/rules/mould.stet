@@ -1,7 +1,7 @@
 // The shape that a line's metal remembers.
 import ./forme { Line, Stencil }
 import ./grid { Cell, cell_at, point_of, width }
-import ./lead { pool_high }
+import ./lead { paper_high, pool_high }
 import ./noise { mottle }
 
 // Each list has a value for every cell of the line's band, which begins at `start`.
@@ -30,4 +30,13 @@ pub fn Mould.wanted(self, cell: Cell) -> u16 { @depths[cell - @start] }
 pub fn Mould.level(self, cell: Cell, depth: u16) -> Int {
   overflow = max(Int(depth) - pool_high, 0)
   6 * overflow + depth - @hollows[cell - @start]
+}
+
+// Spare metal that has settled at this level is too low to print, even in the deepest hollow.
+const highest_safe_level = 900
+
+// The depth that the cell has at that level.
+pub fn Mould.fullest(self, cell: Cell) -> u16 {
+  depth = highest_safe_level + Int(@hollows[cell - @start])
+  u16(min(depth, (depth + 6 * pool_high) / 7).clamp(0, paper_high))
 }

@@ -24,6 +24,9 @@ fn empty_layer() -> Layer { List.filled(area, u8(0)) }
 pub type Tray {
   // Other files can't edit the lead, so no material can go round `move_lead`.
   pub readonly lead: Lead,
+  // In the gap above a line, how much lead is that line's own, as it was cast or last crept. Tall
+  // letters and puddles reach up there, and mustn't be taken for drips.
+  pub placed: Depths,
   pub tempers: Tempers = List.filled(area, Temper.cast),
   // In degrees above the room's temperature.
   pub heat: Heats = List.filled(area, F32(0.0)),
@@ -43,7 +46,7 @@ pub type Tray {
   pub ticks: Int = 0,
 }
 
-pub fn Tray.new(take depths: Depths) -> Tray { Tray { lead: Lead(depths) } }
+pub fn Tray.new(take depths: Depths) -> Tray { Tray { placed: depths, lead: Lead(depths) } }
 
 // How far the cell would press into a sheet of paper.
 pub fn Tray.relief(self, cell: Cell) -> Int {

@@ -1,0 +1,308 @@
+import ./forme { Stencil }
+import ./grid { Point }
+import ./memory { Memory }
+import ./physics
+import ./samples { legible_words, middle, stencil, sweep }
+import ./tray { Temper }
+import ./water
+
+const old_line = "lost with nine hands"
+
+// The rows between the third line's band and the fourth line's blocks, and all that's past them.
+const gap = Patch { ..grid.inside, top: 306, bottom: 318 }
+const past_the_gap = Patch { ..grid.inside, top: 318 }
+
+// The first old word stands at the right, and its stretch begins at column 472.
+const first_word = Point { x: 560.0, y: 269.0 }
+
+// A line whose first word has a tall accent, which reaches up into the gap.
+fn accented(text: Str) -> Stencil {
+  var line = stencil(:fourth, text)
+  left = line.words[0].left
+  for cell in (Patch { left, top: 309, right: u16(left + 12), bottom: 330 }).cells() {
+    line.coverage[Line.fourth.offset_of(cell)] = 255
+  }
+
+  line
+}
+
+fn two_lines(lower: Stencil = stencil(:fourth, "at their wedding")) -> Tray {
+  Tray(forme.cast([stencil(:third, "ask the pleasure"), lower]))
+}
+
+fn upper_memory() -> Memory { Memory(stencil(:third, old_line), :recalled) }
+
+fn depths_in(tray: Tray, patch: Patch) -> List<u16> {
+  patch.cells().map(cell => tray.lead.depths[cell])
+}
+
+fn lead_in(tray: Tray, patch: Patch) -> Int { depths_in(tray, patch).sum(depth => Int(depth)) }
+
+// Holds the flame until the lead runs, and lets it go cold with nothing remembered.
+fn drip(edit tray: Tray, xs: [F64]) {
+  for _ in 0..200 {
+    for x in xs { heat.hold_flame(edit tray, Point { x, y: 272.0 }) }
+    physics.advance(edit tray)
+  }
+
+  samples.pass(edit tray, 500)
+}
+
+fn melt(edit tray: Tray, y: F64) {
+  for at in sweep(y) { heat.hold_flame(edit tray, at) }
+}
+
+fn start_creeping(edit tray: Tray, edit memory: Memory) {
+  while not memory.is_creeping() {
+    physics.advance(edit tray)
+    _ = memory.advance(edit tray)
+  }
+}
+
+// Returns how much lead was in the gap at each tick of the creep.
+fn cool(edit tray: Tray, edit memory: Memory) -> List<Int> {
+  start_creeping(edit tray, edit memory)
+  var amounts = List<Int>()
+  while memory.is_creeping() {
+    physics.advance(edit tray)
+    _ = memory.advance(edit tray)
+    amounts.push(lead_in(tray, gap))
+  }
+
+  amounts
+}
+
+fn recall(edit tray: Tray, y: F64, take memory: Memory) {
+  melt(edit tray, y)
+  _ = cool(edit tray, edit memory)
+}
+
+test "drips shrink away as old words or the couple's creep, and what ran past the gap stays" {
+  set_time_limit(120s)
+  var tray = two_lines(), memory = Memory(stencil(:third, old_line), each(Temper.recalled, :cast))
+  drip(edit tray, [200.0, 384.0, 560.0])
+  (dripped, past) = (lead_in(tray, gap), depths_in(tray, past_the_gap))
+  expect dripped > 100_000 and past != depths_in(two_lines(), past_the_gap)
+
+  melt(edit tray, middle.y)
+  amounts = cool(edit tray, edit memory)
+  expect dripped / 2 < amounts[5] < dripped and amounts == amounts.sorted().reversed()
+  expect lead_in(tray, Patch { ..gap, top: 303 }) == 0 and depths_in(tray, past_the_gap) == past
+  expect legible_words(tray, old_line).size == 4
+}
+
+test "one word clears the drips below its own stretch, and no others" {
+  set_time_limit(120s)
+  var tray = two_lines(), memory = upper_memory()
+  drip(edit tray, [384.0, 650.0])
+  (own, other) = (Patch { ..gap, left: 472 }, Patch { ..gap, right: 472 })
+  others = depths_in(tray, other)
+  expect lead_in(tray, own) > 0 and lead_in(tray, other) > 0
+
+  for _ in 0..8 { heat.hold_flame(edit tray, first_word) }
+  _ = cool(edit tray, edit memory)
+  expect lead_in(tray, own) == 0 and depths_in(tray, other) == others
+}
+
+test "drips below the last line go too" {
+  set_time_limit(120s)
+  var tray = Tray(forme.cast([stencil(:fifth, "the twelfth of June")]))
+  for _ in 0..400 {
+    for y in [430.0, 470.0] { heat.hold_flame(edit tray, Point { x: 384.0, y }) }
+    physics.advance(edit tray)
+  }
+
+  foot_of_tray = Patch { ..grid.inside, top: 456 }
+  expect lead_in(tray, foot_of_tray) > 100_000
+  recall(edit tray, 417.0, Memory(stencil(:fifth, old_line), :recalled))
+  expect lead_in(tray, foot_of_tray) == 0
+}
+
+// A drip that has been put in the gap below the first word, however deep.
+const blob = Patch { ..gap, left: 535, right: 575 }
+
+fn with_blob(take tray: Tray, depth: u16) -> Tray {
+  var depths = tray.lead.depths
+  for cell in blob.cells() { depths[cell] = max(depths[cell], depth) }
+  var dripped = Tray(depths)
+  dripped.placed = tray.placed
+  dripped.tempers = tray.tempers
+  for cell in blob.cells() {
+    if depths[cell] != tray.lead.depths[cell] { dripped.tempers[cell] = :loose }
+  }
+
+  dripped
+}
+
+type Hindrance = molten | wet | quenched | sealed
+
+test "a drip stays while it's molten, wet, quenched or sealed" {
+  var tray = with_blob(two_lines(), 300)
+  hindrance = each(Hindrance.all)
+  for cell in blob.cells() {
+    match hindrance {
+      :molten => tray.heat[cell] = 327.0
+      :wet => tray.water[cell] = 1
+      :quenched => tray.tempers[cell] = :quenched
+      :sealed => tray.wax[cell] = 1
+    }
+  }
+
+  words = stencil(:third, old_line)
+  draw_back(edit tray, :third, Mould(words), [words.plot(0)], 1)
+  expect depths_in(tray, blob).all(depth => depth == 300)
+}
+
+test "a drip that's deep enough to print, or only cools late in the creep, is gone by its end" {
+  set_time_limit(120s)
+  var tray = with_blob(two_lines(), 3000), memory = upper_memory()
+  melt(edit tray, middle.y)
+  start_creeping(edit tray, edit memory)
+  for _ in 0..each(0, 160) {
+    for cell in blob.cells() { tray.heat[cell] = 400.0 }
+    _ = memory.advance(edit tray)
+  }
+
+  for cell in blob.cells() { tray.heat[cell] = 0.0 }
+  expect lead_in(tray, gap) > 1_000_000
+  _ = cool(edit tray, edit memory)
+  expect lead_in(tray, gap) == 0 and blots(tray) == 0
+}
+
+// How many cells of the third line would print, though they're no part of its old words.
+fn blots(tray: Tray) -> Int {
+  mould = Mould(stencil(:third, old_line))
+  band = Patch { ..grid.inside, top: 230, bottom: 306 }
+  band.cells().count(cell => tray.is_raised(cell) and mould.wanted(cell) <= paper_high)
+}
+
+// The lead is heaped at one end, so there seems to be room at the other until it has settled.
+test "a stretch that's nearly full takes only as much of a drip as leaves no blot" {
+  set_time_limit(120s)
+  var depths = List.filled(grid.area, u16(0))
+  heap = each(u16(1150), 1480)
+  for cell in (Patch { left: 400, top: 230, right: 752, bottom: 306 }).cells() {
+    depths[cell] = if 472 <= column_of(cell) < 565 { heap } else { 100 }
+  }
+
+  var tray = with_blob(Tray(depths), 3000), memory = upper_memory()
+  dripped = lead_in(tray, gap)
+  for _ in 0..8 { heat.hold_flame(edit tray, first_word) }
+  _ = cool(edit tray, edit memory)
+  expect blots(tray) == 0 and lead_in(tray, gap) > 0
+  expect (lead_in(tray, gap) < dripped) == (heap == 1150)
+}
+
+type Origin = cast | recalled | cut_off
+
+test "a letter that reaches up into the gap is left as it was, though a drip lies round it" {
+  set_time_limit(120s)
+  origin = each(Origin.all)
+  tall = accented("Emile and his dear wife")
+  var tray = if origin == :cast { two_lines(lower: tall) } else { two_lines() }
+  var lower = Memory(tall, :recalled)
+  if origin != :cast {
+    melt(edit tray, 343.0)
+    start_creeping(edit tray, edit lower)
+    for _ in 0..if origin == :cut_off { 180 } else { 200 } {
+      physics.advance(edit tray)
+      _ = lower.advance(edit tray)
+    }
+
+    samples.pass(edit tray, 200)
+  }
+
+  accent = gap.cells().filter(cell => tray.is_raised(cell))
+  expect accent.size > 100 and accent.all(cell => column_of(cell) >= 550)
+  before = copy tray
+  tray = with_blob(tray, 900)
+  recall(edit tray, middle.y, upper_memory())
+  expect gap.cells().filter(cell => tray.is_raised(cell)) == accent
+  expect accent.all(cell => tray.lead.depths[cell] == before.lead.depths[cell])
+  expect depths_in(tray, past_the_gap) == depths_in(before, past_the_gap)
+}
+
+// The longest level run in the top outline of the fourth line's lead, on any of these rows.
+fn longest_ruled_edge(tray: Tray, rows: [Int]) -> Int {
+  var longest = 0, run = 0, last = 0
+  for x in 16..752 {
+    top = List.filled_by(20, i => 306 + i).first_where(y => tray.lead.depths[cell_at(x, y)] > 30)
+    run = if top is some(y) and rows.has(y) {
+      if y == last { run + 1 } else { 1 }
+    } else {
+      0
+    }
+
+    last = top else 0
+    longest = max(longest, run)
+  }
+
+  longest
+}
+
+test "a puddle below keeps its own lead, and is rounded where drips ran onto it" {
+  set_time_limit(120s)
+  var tray = two_lines()
+  recall(edit tray, 343.0, Memory(stencil(:fourth, "nine were saved"), :recalled))
+  samples.pass(edit tray, 200)
+  (puddle, flattest) = (lead_in(tray, gap), longest_ruled_edge(tray, [317, 318]))
+  drip(edit tray, [120.0, 250.0, 384.0, 520.0, 650.0])
+  past = depths_in(tray, past_the_gap)
+  expect longest_ruled_edge(tray, [306]) > 20
+
+  recall(edit tray, middle.y, upper_memory())
+  expect longest_ruled_edge(tray, [306]) == 0 and longest_ruled_edge(tray, [317, 318]) <= flattest
+  expect depths_in(tray, past_the_gap) == past
+  expect lead_in(tray, gap) >= puddle
+}
+
+test "a drip that ran past the gap, where there's no block, is left with a rounded top" {
+  set_time_limit(120s)
+  var depths = forme.cast([stencil(:third, "ask the pleasure")])
+  for cell in (Patch { ..blob, top: 318, bottom: 330 }).cells() { depths[cell] = 300 }
+  var tray = with_blob(Tray(depths), 300)
+  for cell in past_the_gap.cells() { tray.tempers[cell] = :loose }
+  recall(edit tray, middle.y, upper_memory())
+  expect lead_in(tray, Patch { ..gap, bottom: 310 }) == 0
+  expect 0 < longest_ruled_edge(tray, List.filled_by(13, i => 306 + i)) < 15
+}
+
+test "a puddle that had filled its band is given a wavy top" {
+  set_time_limit(120s)
+  var depths = two_lines().lead.depths
+  for cell in (Patch { left: 100, top: 318, right: 668, bottom: 368 }).cells() {
+    depths[cell] = 700
+  }
+
+  var tray = Tray(depths)
+  recall(edit tray, 343.0, Memory(stencil(:fourth, "nine were saved"), :recalled))
+  expect longest_ruled_edge(tray, [306]) > 40
+
+  recall(edit tray, middle.y, upper_memory())
+  expect longest_ruled_edge(tray, [306]) == 0
+  expect longest_ruled_edge(tray, List.filled_by(13, i => 306 + i)) < 20
+}
+
+test "two lines that creep at once leave no drip, and the lower one keeps its letters and its weight" {
+  set_time_limit(120s)
+  var tray = two_lines(), upper = upper_memory()
+  var lower = Memory(accented("Emile and his dear wife"), :recalled)
+  lower_band = Patch { ..grid.inside, top: 306 }
+  weight = lead_in(tray, lower_band)
+  drip(edit tray, [250.0, 560.0])
+  lag = each(-60, 0, 60)
+  for tick in 0..520 {
+    if tick == max(-lag, 0) { melt(edit tray, middle.y) }
+    if tick == max(lag, 0) { melt(edit tray, 343.0) }
+    physics.advance(edit tray)
+    _ = upper.advance(edit tray)
+    _ = lower.advance(edit tray)
+  }
+
+  expect not upper.is_creeping() and not lower.is_creeping()
+  expect lead_in(tray, Patch { ..gap, top: 304, right: 540, bottom: 308 }) == 0
+  expect lead_in(tray, lower_band) > weight - weight / 1000
+    and legible_words(tray, old_line).size == 4
+  expect (Patch { left: 556, top: 309, right: 568, bottom: 318 }).cells()
+    .all(cell => tray.is_raised(cell))
+}
