@@ -31,6 +31,20 @@ pub fn color_of(tab: BrowserTab, canvas: Str, x: F64, y: F64) -> TestColor {
   tab.color_at(canvas, x * scale, y * scale)
 }
 
+// The colors at the middles of these cells.
+pub fn colors(tab: BrowserTab, canvas: Str, cells: [(Int, Int)]) -> List<List<Int>> {
+  box = tab.bounding_box(canvas)
+  (across, down) = (box.width / 768.0, box.height / 512.0)
+  cells.map(((x, y)) => {
+    color = tab.color_at(canvas, (F64(x) + 0.5) * across, (F64(y) + 0.5) * down)
+    [color.r, color.g, color.b]
+  })
+}
+
+pub fn row(y: Int, left: Int, right: Int) -> List<(Int, Int)> {
+  List.filled_by(right - left, i => (left + i, y))
+}
+
 pub fn stroke(tab: BrowserTab, tool: Str, from: (F64, F64), to: (F64, F64)) {
   tab.click(tool)
   point(tab, from.0, from.1)

@@ -4,7 +4,6 @@ import ./memory { Memory }
 import ./physics
 import ./samples { legible_words, middle, stencil, sweep }
 import ./tray { Temper }
-import ./water
 
 const old_line = "lost with nine hands"
 

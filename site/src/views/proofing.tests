@@ -1,8 +1,8 @@
 import test_tabs { BrowserTab, css, wait }
 import ../png_reader { Image }
 import ../steps {
-  bright_buttons, caption, color_of, hold, open_shop, point, press_paper, print, recall, rows, save,
-  says, stroke, tray,
+  bright_buttons, caption, color_of, colors, hold, open_shop, point, press_paper, print, recall,
+  row, rows, save, says, stroke, tray,
 }
 
 with test_tabs
@@ -112,20 +112,6 @@ test "a proof can be saved as a picture, once there is one" {
   tab.click("Save")
   wait(1s)
   expect tab.downloads().map(file => file.name) == ["proof.png"]
-}
-
-// The colors at the middles of these cells.
-fn colors(tab: BrowserTab, canvas: Str, cells: [(Int, Int)]) -> List<List<Int>> {
-  box = tab.bounding_box(canvas)
-  (across, down) = (box.width / 768.0, box.height / 512.0)
-  cells.map(((x, y)) => {
-    color = tab.color_at(canvas, (F64(x) + 0.5) * across, (F64(y) + 0.5) * down)
-    [color.r, color.g, color.b]
-  })
-}
-
-fn row(y: Int, left: Int, right: Int) -> List<(Int, Int)> {
-  List.filled_by(right - left, i => (left + i, y))
 }
 
 test "the saved picture is the latest proof, and mirrors what the roller was seen to ink" {

@@ -1,0 +1,79 @@
+import test_tabs { BrowserTab, wait }
+import ../steps {
+  colors, comes_to_say, hold, open_shop, print, recall, row, rows, save, says, tray,
+}
+
+with test_tabs
+
+fn linger_along(tab: BrowserTab, y: F64) {
+  for x in 90..=690 by 60 { hold(tab, "Flame", F64(x), y, 2s) }
+  wait(20s)
+}
+
+// Those of these cells that aren't bare iron. The pointer is taken away, since it draws a ring.
+fn covered(tab: BrowserTab, cells: [(Int, Int)]) -> List<(Int, Int)> {
+  tab.hover("Roll ink")
+  wait(50ms)
+  var found = List<(Int, Int)>()
+  for i, color in colors(tab, tray, cells) {
+    if color[1] >= 40 { found.push(cells[i]) }
+  }
+
+  found
+}
+
+// Every other cell of rows 110 to 120, as on a chessboard.
+const first_gap = List
+  .filled_by(11, i => row(110 + i, 17, 751))
+  .flat_map(cells => cells.filter(((x, y)) => (x + y) % 2 == 0))
+
+test "a drip below one word is gone when that word has surfaced" {
+  set_time_limit(5m)
+  tab = open_shop()
+  hold(tab, "Flame", 630.0, rows[0], 3s)
+  expect comes_to_say(tab, "It is cooling slowly")
+  expect covered(tab, row(111, 620, 640)).size >= 10
+  expect comes_to_say(tab, "Something has surfaced.") and covered(tab, first_gap) == []
+  expect print(tab)[..2] == ["NOTICE, THEIR FAMILIES", "Nora & Elias"]
+}
+
+test "lingering along a line leaves no stub and no blot, and both lines go on remembering" {
+  set_time_limit(10m)
+  tab = open_shop()
+  linger_along(tab, rows[0])
+  expect says(tab, "An old line has surfaced.") and covered(tab, first_gap) == []
+  expect print(tab) == [
+    "NOTICE, NOVEMBER 1877",
+    "Nora & Elias",
+    "ask the pleasure of your company",
+    "at their wedding, on Saturday",
+    "the 12th of June, 2027",
+  ]
+
+  // A wash is never this dark. The names begin below row 125.
+  proof = save(tab)
+  marks = List
+    .filled_by(125, y => row(y, 0, 768))
+    .flat_map(cells => cells.filter(((x, y)) => proof.at(x, y).any(part => part < 125)))
+  expect marks.size > 2000 and marks.all(((x, y)) => 185 <= x <= 583 and 56 <= y <= 88)
+
+  recall(tab, [rows[1]])
+  recall(tab, [rows[0]])
+  expect print(tab)[..2] == ["STRAYED, JANUARY 1878", "Loss of the Merrow"]
+}
+
+test "drips that ran onto a puddle leave it rounded, and its words as they were" {
+  set_time_limit(10m)
+  tab = open_shop()
+  recall(tab, [rows[3]])
+  linger_along(tab, rows[2])
+
+  // Stubs were cut off along row 306, and the fourth line's blocks began at row 318.
+  metal = Set.of(covered(tab, List.filled_by(13, i => 306 + i).flat_map(y => row(y, 17, 751))))
+  expect metal.size > 1000 and metal.all(((_, y)) => y > 306)
+
+  // The puddle's own gentlest curve is level for 18 cells.
+  tops = Set.of(metal.keys().filter(((x, y)) => not metal.has((x, y - 1))))
+  expect not tops.any(((x, y)) => row(y, x, x + 20).all(cell => tops.has(cell)))
+  expect print(tab)[2..4] == ["on Widow Bank, in sight of home.", "Nine hands were brought ashore."]
+}
