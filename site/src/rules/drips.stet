@@ -13,14 +13,13 @@ import ./tray { Tray, sides }
 // A cell that has more lead than should be left there.
 type Drip { cell: Cell, left_over: u16 }
 
-// Shrinks the drips below these plots, so that they're gone in time, and gives the plots their
-// lead.
+// Moves a tick's worth of the drips below these plots back into them, so that all are gone in time.
 pub fn draw_back(edit tray: Tray, line: Line, mould: Mould, plots: [Patch], ticks_left: Int) {
   claim stays_put(old tray, tray)
 
   below = Line.all.get(Int(line) + 1) else return
   drips = drips_above(tray, below, plots)
-  if drips.is_empty() or not has_room(tray, mould, plots) { return }
+  if drips.is_empty() { return }
   takers = takers_in(tray, line, mould, plots)
   if takers.is_empty() { return }
 
@@ -86,24 +85,24 @@ fn has_block(tray: Tray, line: Line, x: Column) -> Bool {
   false
 }
 
-// Whether the plots could hold more lead, once it had settled, without any of it printing.
-fn has_room(tray: Tray, mould: Mould, plots: [Patch]) -> Bool {
-  var room = 0
+// Lead that comes back joins the metal along the middle of the line, so that it leaves no specks.
+// There are no takers if the plots are so full that any more would print, once it had settled.
+fn takers_in(tray: Tray, line: Line, mould: Mould, plots: [Patch]) -> List<Cell> {
+  var takers = List<Cell>(), room = 0
   for plot in plots {
-    for cell in plot.cells() {
-      if tray.is_held(cell) { continue }
-      room += Int(max(mould.wanted(cell), mould.fullest(cell))) - tray.lead.depths[cell]
+    for y in line.top..line.bottom {
+      is_middle = line.head <= y < line.foot
+      for x in plot.left..Int(plot.right) {
+        cell = cell_at(x, y)
+        if tray.is_held(cell) { continue }
+        (depth, fullest) = (tray.lead.depths[cell], mould.fullest(cell))
+        room += Int(max(mould.wanted(cell), fullest)) - depth
+        if is_middle and 0 < depth < fullest { takers.push(cell) }
+      }
     }
   }
 
-  room > 0
-}
-
-// Lead that comes back joins the metal along the middle of the line, so that it leaves no specks.
-fn takers_in(tray: Tray, line: Line, mould: Mould, plots: [Patch]) -> List<Cell> {
-  plots
-    .flat_map(plot => Patch { ..plot, top: line.head, bottom: u16(line.foot) }.cells())
-    .filter(cell => 0 < tray.lead.depths[cell] < mould.fullest(cell) and not tray.is_held(cell))
+  if room > 0 { takers } else { [] }
 }
 
 // While a plot creeps, all the lead in the gap above it is its own, since it's gathering that too.
