@@ -2,7 +2,7 @@
 // so this file clears the rest of the gap, which is the top of the next line's band.
 import ./creep { pick, shortfall }
 import ./forme { Line }
-import ./grid { Cell, Column, Patch, cell_at, column_of, row_of }
+import ./grid { Cell, Column, Patch, area, cell_at, column_of, row_of, width }
 import ./heat
 import ./lead { paper_high, pool_high, shoulder_high }
 import ./mould { Mould }
@@ -16,6 +16,7 @@ type Drip { cell: Cell, left_over: u16 }
 // Moves a tick's worth of the drips below these plots back into them, so that all are gone in time.
 pub fn draw_back(edit tray: Tray, line: Line, mould: Mould, plots: [Patch], ticks_left: Int) {
   claim stays_put(old tray, tray)
+  claim every cell in 0..area { does_no_harm(old tray, tray, line, cell) }
 
   below = Line.all.get(Int(line) + 1) else return
   drips = drips_above(tray, below, plots)
@@ -24,6 +25,8 @@ pub fn draw_back(edit tray: Tray, line: Line, mould: Mould, plots: [Patch], tick
   if takers.is_empty() { return }
 
   for drip in drips {
+    invariant every cell in 0..area { does_no_harm(old tray, tray, line, cell) }
+
     taker = pick(takers, tray.chance(drip.cell))
     excess = shortfall(drip.left_over, tray.lead.depths[drip.cell])
     loss = max(wear(tray, drip.cell), Int(excess).ceil_div(max(ticks_left, 1)))
@@ -32,7 +35,27 @@ pub fn draw_back(edit tray: Tray, line: Line, mould: Mould, plots: [Patch], tick
   }
 }
 
+// Clearing raises nothing high enough to print. Outside the line's own band, it takes only cooled,
+// loose lead from the gap, and none that's the lower line's own.
+spec fn does_no_harm(before: Tray, after: Tray, line: Line, cell: Cell) -> Bool {
+  (was, now, y) = (before.lead.depths[cell], after.lead.depths[cell], cell / width)
+  is_in_gap = Line.all.any(below => below.top == line.bottom and below.top <= y < below.head)
+  is_drip = is_in_gap and before.tempers[cell] == :loose and not (before.heat[cell] >= 327.0)
+  (now <= was or now <= paper_high)
+    and if y < line.top or y >= line.bottom {
+      after.tempers[cell] == before.tempers[cell]
+        and (now == was or is_drip and before.placed[cell] <= now < was)
+    }
+}
+
 fn drips_above(tray: Tray, below: Line, plots: [Patch]) -> List<Drip> {
+  claim every drip in result {
+    below.top <= drip.cell / width < below.head
+      and drip.left_over >= tray.placed[drip.cell]
+      and tray.tempers[drip.cell] == :loose
+      and not (tray.heat[drip.cell] >= 327.0)
+  }
+
   var drips = List<Drip>()
   for plot in plots {
     for y in below.top..below.head {
@@ -88,6 +111,8 @@ fn has_block(tray: Tray, line: Line, x: Column) -> Bool {
 // Lead that comes back joins the metal along the middle of the line, so that it leaves no specks.
 // There are no takers if the plots are so full that any more would print, once it had settled.
 fn takers_in(tray: Tray, line: Line, mould: Mould, plots: [Patch]) -> List<Cell> {
+  claim every cell in result { line.head <= cell / width < line.foot }
+
   var takers = List<Cell>(), room = 0
   for plot in plots {
     for y in line.top..line.bottom {
@@ -107,6 +132,10 @@ fn takers_in(tray: Tray, line: Line, mould: Mould, plots: [Patch]) -> List<Cell>
 
 // While a plot creeps, all the lead in the gap above it is its own, since it's gathering that too.
 pub fn keep_all(edit tray: Tray, line: Line, plot: Patch) {
+  claim every cell in (Patch { ..plot, bottom: u16(line.head) }).cells() {
+    tray.is_held(cell) or tray.placed[cell] == tray.lead.depths[cell]
+  }
+
   for cell in (Patch { ..plot, bottom: u16(line.head) }).cells() {
     if not tray.is_held(cell) { tray.placed[cell] = tray.lead.depths[cell] }
   }
@@ -114,6 +143,10 @@ pub fn keep_all(edit tray: Tray, line: Line, plot: Patch) {
 
 // Once it has set, it keeps its letters and its puddle, but no drip that it was still gathering.
 pub fn keep_puddle(edit tray: Tray, line: Line, mould: Mould, plot: Patch) {
+  claim every cell in (Patch { ..plot, bottom: u16(line.head) }).cells() {
+    tray.is_held(cell) or tray.placed[cell] >= mould.wanted(cell)
+  }
+
   for cell in (Patch { ..plot, bottom: u16(line.head) }).cells() {
     if tray.is_held(cell) { continue }
     (depth, edge) = (tray.lead.depths[cell], cell_at(column_of(cell), line.head))

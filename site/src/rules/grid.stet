@@ -46,9 +46,23 @@ pub fn Patch.has(self, cell: Cell) -> Bool {
 }
 
 pub fn Patch.cells(self) -> List<Cell> {
+  claim every cell in 0..area {
+    if @has(cell) { result.has(cell) }
+  }
+
   var cells = List<Cell>()
   for y in @top..Int(@bottom) {
-    for x in @left..Int(@right) { cells.push(cell_at(x, y)) }
+    invariant every cell in 0..area {
+      if @has(cell) and row_of(cell) < y { cells.has(cell) }
+    }
+
+    for x in @left..Int(@right) {
+      invariant every cell in 0..area {
+        if @has(cell) and cell < y * width + x { cells.has(cell) }
+      }
+
+      cells.push(cell_at(x, y))
+    }
   }
 
   cells

@@ -1,9 +1,9 @@
 // Ink is poured or rolled on. It seeps outward, water rinses it away, and molten lead burns it off.
-import ./grid { Cell, Patch, Point, disc }
+import ./grid { Cell, Patch, Point, area, disc }
 import ./heat { melting_point }
 import ./noise { eased, mottle }
 import ./seep { seep }
-import ./stillness { stays_put }
+import ./stillness { is_untouched, stays_put }
 import ./tray { Pigment, Tray }
 
 pub const radius = 22.0
@@ -23,6 +23,14 @@ pub table RollerInk | label: Str | pigment: Pigment? {
 // A roller touches only what's raised. It leaves alone whatever is well inked already, so that
 // poured colors are kept.
 pub fn roll(edit tray: Tray, patch: Patch, carried: RollerInk = :blend) {
+  claim every cell in 0..area {
+    if tray.wax[cell] > 0 { is_untouched(old tray, tray, cell) }
+  }
+
+  claim every cell in 0..area {
+    if is_freshly_rolled(old tray, cell, carried) { is_freshly_rolled(tray, cell, carried) }
+  }
+
   for cell in patch.cells() {
     if not tray.is_raised(cell) or total_at(tray, cell) > 160 { continue }
     if carried.pigment is some(pigment) {
@@ -45,14 +53,36 @@ const rows_wiped_again = 4
 
 // Rolls a new ink in place of whatever was there.
 pub fn change(edit tray: Tray, patch: Patch, carried: RollerInk) {
+  claim before roll(_, rolled, _) { wipe(patch: rolled) returned _ }
+
   swath = Patch { ..patch, top: max(patch.top - rows_wiped_again, 0) }
   wipe(edit tray, swath)
   roll(edit tray, swath, carried: carried)
 }
 
+// A low place is clean, and a raised one has no pigment that the roller doesn't carry.
+pub spec fn is_freshly_rolled(tray: Tray, cell: Cell, carried: RollerInk) -> Bool {
+  every pigment in Pigment.all {
+    is_carried = carried == :blend or carried.pigment == some(pigment)
+    tray.ink[Int(pigment)][cell] == 0 or tray.is_raised(cell) and is_carried
+  }
+}
+
 // Takes the ink off whatever is unsealed.
 pub fn wipe(edit tray: Tray, patch: Patch) {
-  for cell in patch.cells() {
+  claim every cell in 0..area {
+    if tray.wax[cell] > 0 {
+      is_untouched(old tray, tray, cell)
+    } else if patch.has(cell) {
+      every pigment in 0..3 { tray.ink[pigment][cell] == 0 }
+    }
+  }
+
+  cells = patch.cells()
+  for i, cell in cells {
+    invariant every other in 0..area { tray.wax[other] == 0 or is_untouched(old tray, tray, other) }
+    invariant every done in cells[..i] { tray.wax[done] > 0 or total_at(tray, done) == 0 }
+
     if tray.is_sealed(cell) or total_at(tray, cell) == 0 { continue }
     thin(edit tray, cell, 255)
     tray.tiles.wake(cell)

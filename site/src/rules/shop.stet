@@ -67,6 +67,13 @@ pub fn Shop.roll_ink(edit self, patch: Patch, carried: RollerInk = :blend) {
     if @tray.wax[cell] > 0 { is_untouched(old @tray, @tray, cell) }
   }
 
+  // With a new ink, whatever it passes over is left with no other.
+  claim if old @last_rolled is some(last) and last != carried {
+    every cell in 0..grid.area {
+      if patch.has(cell) and @tray.wax[cell] == 0 { ink.is_freshly_rolled(@tray, cell, carried) }
+    }
+  }
+
   claim stays_put(old @tray, @tray)
   claim @weight_as_cast == old @weight_as_cast
 

@@ -46,7 +46,11 @@ pub type Tray {
   pub ticks: Int = 0,
 }
 
-pub fn Tray.new(take depths: Depths) -> Tray { Tray { placed: depths, lead: Lead(depths) } }
+pub fn Tray.new(take depths: Depths) -> Tray {
+  claim result.placed == result.lead.depths
+
+  Tray { placed: depths, lead: Lead(depths) }
+}
 
 // How far the cell would press into a sheet of paper.
 pub fn Tray.relief(self, cell: Cell) -> Int {
