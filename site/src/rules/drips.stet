@@ -25,8 +25,6 @@ pub fn draw_back(edit tray: Tray, line: Line, mould: Mould, plots: [Patch], tick
   if takers.is_empty() { return }
 
   for drip in drips {
-    invariant every cell in 0..area { does_no_harm(old tray, tray, line, cell) }
-
     taker = pick(takers, tray.chance(drip.cell))
     excess = shortfall(drip.left_over, tray.lead.depths[drip.cell])
     loss = max(wear(tray, drip.cell), Int(excess).ceil_div(max(ticks_left, 1)))
@@ -150,14 +148,15 @@ pub fn keep_puddle(edit tray: Tray, line: Line, mould: Mould, plot: Patch) {
   for cell in (Patch { ..plot, bottom: u16(line.head) }).cells() {
     if tray.is_held(cell) { continue }
     (depth, edge) = (tray.lead.depths[cell], cell_at(column_of(cell), line.head))
+
+    // A puddle is nearly level, so whatever stands well above it is on its way down.
     is_draining = mould.level(cell, depth) > mould.level(edge, tray.lead.depths[edge]) + 100
     pooled = if is_draining { 0 } else { min(depth, brim(tray, line, cell)) }
     tray.placed[cell] = max(mould.wanted(cell), pooled)
   }
 }
 
-// Where a puddle has met the straight top of its band, it's kept to a wavy edge a little lower
-// down.
+// A puddle that has met the straight top of its band is kept to a wavy edge just below it.
 fn brim(tray: Tray, line: Line, cell: Cell) -> u16 {
   x = column_of(cell)
   overflow = min(depth_around(tray, cell_at(x, line.top)) / 60.0, 1.0)

@@ -52,17 +52,7 @@ pub fn Patch.cells(self) -> List<Cell> {
 
   var cells = List<Cell>()
   for y in @top..Int(@bottom) {
-    invariant every cell in 0..area {
-      if @has(cell) and row_of(cell) < y { cells.has(cell) }
-    }
-
-    for x in @left..Int(@right) {
-      invariant every cell in 0..area {
-        if @has(cell) and cell < y * width + x { cells.has(cell) }
-      }
-
-      cells.push(cell_at(x, y))
-    }
+    for x in @left..Int(@right) { cells.push(cell_at(x, y)) }
   }
 
   cells

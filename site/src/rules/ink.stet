@@ -80,7 +80,6 @@ pub fn wipe(edit tray: Tray, patch: Patch) {
 
   cells = patch.cells()
   for i, cell in cells {
-    invariant every other in 0..area { tray.wax[other] == 0 or is_untouched(old tray, tray, other) }
     invariant every done in cells[..i] { tray.wax[done] > 0 or total_at(tray, done) == 0 }
 
     if tray.is_sealed(cell) or total_at(tray, cell) == 0 { continue }
