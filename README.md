@@ -8,6 +8,10 @@ It's written in Stet, whose pages are experimental, and has only been tried in C
     stet prove
     stet test           # takes about ten minutes, and needs Chromium
 
+## A question for the owner
+
+Should lead that has run just past the gap be cleared too, where it's high enough to print? It's left where it is, as asked. But after long lingering it can pile up on the very edge of the next line, and print as a small dash until that line is melted.
+
 ## Using it
 
 1. Type two names and a date, and **Set the type**. The seed chooses the past.
@@ -32,7 +36,9 @@ The names, date and seed are in the address, so a link shares them. Whatever is 
 
 ### Drips
 
-While a stretch of a line creeps, it draws back the drips that have cooled in the gap below it, and they're gone when it stops. The gap ends where the next line's blocks begin, or once did, and lead that has run past that stays. A puddle below is left with a rounded top. Drips stay if they're molten, wet, quenched or sealed, or below a stretch that doesn't creep.
+While a stretch of a line creeps, it draws back the drips that have cooled in the gap below it, and they're gone when it stops. The gap ends where the next line's blocks begin, or once did, and lead that has run past that stays. A puddle below keeps its outline, but for a rounded lip on whatever ran past the gap, and a wavy top where it had a straight one.
+
+Drips stay if they're molten, wet, quenched or sealed, or below a stretch that doesn't creep, so one that lies across the end of a stretch is parted there. They also stay below a stretch that's so full of lead that any more could print. If the line below is creeping too, it gathers the drips that have reached its half of the gap. Ink that was on a drip is left behind.
 
 ### The roller
 
@@ -79,11 +85,18 @@ It carries Blend, Indigo, Rose or Gold. With another choice than was last rolled
 
 **The story only shows or opens a proof on which those words can be read.** It's proved that the proof chosen for a line or a slip is hanging, has all of those lines in its label, and is the oldest that does, and that one is chosen whenever there is one. It's also proved that the place worked out for the view is that very proof's (`rules/drying_line.stet`). Drawing it is only tested, and so is which lines go in the label. They're those whose every word was read on that sheet, in its place, leaving out any word that makes no mark.
 
-**The roller never moves lead, or changes anything under a seal.** It's proved that with any of its inks, wiping or not, it leaves all the lead, wax, heat, water, rice and embers as they were, and the ink, lace, grains and temper under any wax (`rules/shop.stet`). What it wipes and lays elsewhere is only tested.
+**The roller never moves lead, or changes anything under a seal.** It's proved that with any of its inks, wiping or not, it leaves all the lead, wax, heat, water, rice and embers as they were, and the ink, lace, grains and temper under any wax (`rules/shop.stet`).
 
-**Once the roller has changed its ink, nothing unsealed has any of the ink that was there before.**
+**Once the roller has changed its ink, nothing unsealed has any of the ink that was there before.** Ink under a seal stays, and shows again if the wax is burned off.
 
-**Clearing drips never changes a letter of the line below, or leaves a blot on a proof.**
+- Proved: at each step down the tray with a changed ink, the roller takes all the ink off every unsealed cell in those rows before it lays any. It leaves the low ones clean, and the raised ones with no pigment that it doesn't carry (`rules/ink.stet`, `rules/shop.stet`).
+- Only tested: that its steps cover the tray, and that no old ink seeps back behind it, for which each step goes over the last four rows again. So is how much it lays, and that a first rolling, or the same choice again, wipes nothing.
+
+**Clearing drips never changes a letter of the line below, or leaves a blot on a proof** (`rules/drips.stet`).
+
+- Proved: drawing drips back changes no lead past the gap, or in a line above. In the lower half of the gap it only takes lead that's loose and not molten, and leaves as much as is noted as the lower line's own. It fills no cell, anywhere, high enough to print.
+- Proved: the note starts as all that was cast. The calls that update it give it all the lead of a creeping stretch, and at least the full depth of the letters of one that has set, leaving out cells that are wet, quenched or sealed.
+- Only tested: that those calls are made at the right times, with an accent that reaches up into the gap; that the lead which came back makes no blot as it settles; that the drips do go, and only below the stretch; and that what's left is rounded. The upper half of the gap is cleared by the creep itself, which is only tested too.
 
 **Quenched lead freezes as it lies, and sealed lead stays put.** `rules/stillness.stet` says just what that means.
 
