@@ -56,64 +56,78 @@ It carries Blend, Indigo, Rose or Gold. With another choice than was last rolled
 
 ## Its rules
 
-**Lead is never created or lost.** It's proved that whatever is poured, and for however long, the lead in the tray's cells adds up to what was cast (`rules/lead.stet`, `rules/shop.stet`). So an old word can only be made of metal that was already there. It's also proved that the scales' three weights add up to the tray's (`rules/scales.stet`). Which weight a cell counts toward, and how they're shown, is only tested.
+Each rule says which part of it is proved. Three limits apply to them all:
 
-**A proof is the true mirror of whatever is raised and inked.** Tall lead, lace and rice count as raised.
+- Whatever isn't called proved is only tested. That includes how each material behaves, which words count as legible, the controls, and getting pictures onto the screen.
+- The proofs don't rule out a crash. Indexes and ranges that the compiler can't prove are checked as the page runs.
+- Where a rule needs your yes, it's only tested that the right question is shown, and which buttons and keys mean yes.
 
-- Proved: the print has a pigment at exactly those places where the tray, mirrored left to right, is raised, has that pigment and has no wax over it. Whatever stands near its full height prints with all of its ink. Pulling a proof leaves the tray as it was (`rules/press.stet`, `rules/shop.stet`).
-- Proved: that's the print that is painted. However far the wash has spread, a pixel is dark wherever a pigment printed at full strength, and never where nothing printed. Dark means that its red, green or blue is under 125 (`paint/watercolor.stet`, `engine.stet`).
-- Only tested: how weaker marks look, which include much of what the roller leaves; the colors; and the back of the sheet. The wash is tried with rolled ink, and with ink poured on type, lace and rice.
-- Only tested: getting those pixels onto the canvas and into the saved file. One page test decodes that file, and compares some hundreds of its pixels with the proof on show, and with what the roller was seen to ink in the tray.
+**Lead is never created or lost,** so an old word can only be made of metal that was already there (`rules/lead.stet`, `rules/shop.stet`, `rules/scales.stet`).
+
+- Proved: whatever is poured, and for however long, the lead in the tray adds up to what was cast. So do the three weights on the scales.
+- Only tested: which of the three a piece of lead counts toward.
+
+**A proof is the true mirror of whatever is raised and inked.** Tall lead, lace and rice count as raised (`rules/press.stet`, `rules/shop.stet`, `paint/watercolor.stet`, `engine.stet`).
+
+- Proved: the paper takes a color at exactly those places where the tray, mirrored left to right, is raised, has that color and has no wax over it. Whatever stands near its full height prints with all of its ink. Pulling a proof leaves the tray as it was.
+- Proved: in the painted picture, a mark of full strength is dark, and bare paper never is, however far the wash has spread. Dark means that its red, green or blue is under 125.
+- Only tested: how weaker marks look, which include much of what the roller leaves; the shades that the colors are painted in; the back of the sheet; and the saved file.
 
 **The same seed hides the same past** (`rules/past.stet`).
 
-- Proved: the same seed and names give the same words, whatever the date. Another couple gets the same words too, but for the two lines that have one of their names.
-- Proved: the old invitation is for one of the couple, and a sailor whose name isn't a word of either of theirs, in capitals or not. So if the seed's sailor has such a name, he's renamed, and two more lines may differ. He's only Walter if all eight names on the list are taken. That Walter is then free is checked on every call, and a test shows that two names are too short to hold all nine.
-- Only tested: where a name's words end, which is at spaces and hyphens (typographic and full-width ones too, but not dashes or apostrophes); that he takes the next free name on the list; and that the page sets and writes down those words. One digest pins every word of all 9,999 seeds, so that a new version can't change a shared link's story unnoticed.
+- Proved: the same seed and names give the same words, whatever the date. Another couple gets them too, but for the two lines that have one of their names.
+- Proved: the old invitation is for one of the couple and a sailor, whose name isn't a word of either of theirs, in capitals or not. If the seed's sailor has such a name, he's renamed, and two more lines may differ. He's only Walter if all eight names on the list are taken, and that Walter is then free is checked on every call.
+- Only tested: that a name's words end at spaces and hyphens, but not at dashes or apostrophes; that he takes the next free name on the list; and that the page sets and writes down those words. A test pins the story of all 9,999 seeds, so that a new version can't change a shared link's story unnoticed.
 
 **Setting the type never discards a tray that you've worked on, unless you agree** (`consent.stet`).
 
-- Proved: consent is only given if the bench said that the tray was untouched, or the question was answered with a yes. The compiler lets no code call `order.set_type` without it.
-- Only tested: that the bench notices each tool, the roller and the paper, which buttons and keys mean yes, and that keeping changes nothing.
+- Proved: the type can only be set again if the page takes the tray to be untouched, or you answered yes.
+- Only tested: that the page notices each tool, the roller and the paper, and that keeping the tray changes nothing.
 
 **A hung proof stays exactly the proof that you pulled, until you agree to take it down** (`rules/drying_line.stet`, `consent.stet`).
 
-- Proved: a line is always newest first, and never has the same marks twice. Hanging a proof, storing it, or taking one down changes no other proof's picture or caption. Catching up with the browser's storage changes none either, brings in all the marks that are stored, and only drops a proof that had been stored and no longer is.
-- Proved: leave to take a proof down is only given after a yes, and for the proof that the question was called for. The compiler lets no code call `drying.take_down` or `keeping.erase` without it.
-- Only tested: that the picture and caption which are hung are those of the sheet, storing and reading them, that erasing removes just that proof's files, what two tabs do at once, and which buttons and keys mean yes. Marks are compared by their SHA-256. A browser that refuses to erase was only tried by hand.
-- Measured by hand: the tray's frame rate during a melting was no lower with forty proofs than with none.
+- Proved: a drying line is always newest first, and never has the same proof twice. Hanging a proof or taking one down changes no other proof's picture or caption.
+- Proved: when the page reads what the browser has stored, every stored proof is hung, and none is changed. One only goes if it had been stored and no longer is.
+- Proved: the code that takes a proof down and erases it can only be called after a yes, and each yes names one proof.
+- Only tested: that the picture and caption are those of the sheet that you pulled, that the browser stores them and gives them back, that the proof which goes is the one that you were looking at and no other, and what two tabs do at once. Proofs are told apart by the SHA-256 of their marks.
+- Only tried by hand: a browser that refuses to erase, and that forty hung proofs don't slow a melting.
 
-**The story only shows or opens a proof on which those words can be read.** It's proved that the proof chosen for a line or a slip is hanging, has all of those lines in its label, and is the oldest that does, and that one is chosen whenever there is one. It's also proved that the place worked out for the view is that very proof's (`rules/drying_line.stet`). Drawing it is only tested, and so is which lines go in the label. They're those whose every word was read on that sheet, in its place, leaving out any word that makes no mark.
+**The story only shows or opens a proof on which those words can be read** (`rules/drying_line.stet`). Each proof is labeled with the old lines whose every word was read on it, leaving out any word that makes no mark.
 
-**The roller never moves lead, or changes anything under a seal.** It's proved that with any of its inks, wiping or not, it leaves all the lead, wax, heat, water, rice and embers as they were, and the ink, lace, grains and temper under any wax (`rules/shop.stet`).
+- Proved: the story picks the oldest hung proof whose label has those lines, whenever there is one, and the view turns to that very proof.
+- Only tested: that the label is right.
 
-**Once the roller has changed its ink, nothing unsealed has any of the ink that was there before.** Ink under a seal stays, and shows again if the wax is burned off.
+**The roller never moves lead, or changes anything under a seal** (`rules/shop.stet`). All of that is proved, for each ink, wiping or not. So is that it leaves wax, heat, water, rice and embers as they were.
 
-- Proved: at each step down the tray with a changed ink, the roller takes all the ink off every unsealed cell in those rows before it lays any. It leaves the low ones clean, and the raised ones with no pigment that it doesn't carry (`rules/ink.stet`, `rules/shop.stet`).
-- Only tested: that its steps cover the tray, and that no old ink seeps back behind it, for which each step goes over the last four rows again. So is how much it lays, and that a first rolling, or the same choice again, wipes nothing.
+**Once the roller has changed its ink, nothing unsealed has any of the ink that was there before.** Ink under a seal stays, and can show again once the wax has gone (`rules/ink.stet`, `rules/shop.stet`).
 
-**Clearing drips never changes a letter of the line below, or leaves a blot on a proof** (`rules/drips.stet`).
+- Proved: a changed roller takes all the ink off whatever is unsealed in the strip that it's passing over, before it lays any. It leaves the low places there clean, and the raised ones with no color that it doesn't carry.
+- Only tested: that it remembers which ink was last rolled, that it passes over the whole tray, and that no old ink seeps back behind it. So is that it lays enough ink to print, and that a first rolling, or the same choice again, wipes nothing.
 
-- Proved: drawing drips back changes no lead past the gap, or in a line above. In the lower half of the gap it only takes lead that's loose and not molten, and leaves as much as is noted as the lower line's own. It fills no cell, anywhere, high enough to print.
-- Proved: the note starts as all that was cast. The calls that update it give it all the lead of a creeping stretch, and at least the full depth of the letters of one that has set, leaving out cells that are wet, quenched or sealed.
-- Only tested: that those calls are made at the right times, with an accent that reaches up into the gap; that the lead which came back makes no blot as it settles; that the drips do go, and only below the stretch; and that what's left is rounded. The upper half of the gap is cleared by the creep itself, which is only tested too.
+**Clearing drips never changes a letter of the line below, or leaves a blot on a proof** (`rules/drips.stet`). The creep itself clears the upper half of the gap, which is only tested. The proofs are about clearing the lower half.
 
-**Quenched lead freezes as it lies, and sealed lead stays put.** `rules/stillness.stet` says just what that means.
+- Proved: it changes no lead past the gap or in a line above, and raises nothing high enough to print. From the gap it takes only lead that has melted or moved, and is no longer molten.
+- Proved: it leaves whatever is on record as the lower line's own, such as an accent that reaches up into the gap. That record starts as all the lead that was cast. Each update covers the letters of the stretch that has crept, except where they're wet, quenched or sealed.
+- Only tested: that the record is updated at the right times, so that an old word's accent is safe too; that the lead which came back makes no blot as it settles; that the drips do go, and only below the stretch; and that what's left is rounded.
 
-- Proved: through a whole tick, with every material and every creeping word, quenched lead that's below its melting point stays quenched, wax that isn't boiling, or is wet, stays a seal, and neither cell gains or loses any lead. So that holds for any number of ticks. Lead that's still warm from melting counts as quenched from the moment that water is poured on it, unless it's sealed (`rules/water.stet`, `rules/shop.stet`, `engine.stet`).
-- Proved: warm, melted, unsealed lead that water has seeped onto is quenched at that cell's next turn. Until then, through any such tick, it gains and loses no lead, and can't dry or go cold. Wax may run over it first, and then it's sealed instead. Water quenches nothing under a seal (`rules/water.stet`, `rules/physics.stet`).
-- Proved: no tool moves lead by itself, and water, ink, wax, rice and the roller free none. The flame and the brush may, and so may lace, which can catch fire. So the proof of a tick leaves out cells that have lace within six cells of them.
-- Proved: such a tick also leaves the temper, ink, lace and grains under a seal as they were, and so does every tool but the brush (`rules/tools.stet`). The tip of a grain that lies beside a seal may reach under it.
-- Proved: even near lace or a flame, a single move of lead leaves alone every cell that's wet, quenched or sealed. The compiler lets no material edit the tray's lead in any other way (`rules/tray.stet`).
-- Only tested: whole ticks near lace or under a flame, which cells a tool reaches, how far water seeps, that a wet cell has its turn within a tick, and how long a seal lasts in the flame.
+**Quenched lead freezes as it lies, and sealed lead stays put** (`rules/stillness.stet`, `rules/water.stet`, `rules/tools.stet`, `rules/tray.stet`).
 
-**Every old line can be read, whatever the names and the seed.** It's proved that a line's blocks meet, and span at least 600 cells (`rules/forme.stet`). Each line is checked as it's set, and is set smaller until its letters need no more than 95% of the metal in that many blanks. A word that leaves no mark is written down with the rest of its line. That this is enough is only tested, with the test machine's fonts. Page tests play the whole story for seed 7, and for the seed with the longest text, with one-letter names and with 24-letter ones. Others try names of emoji and solid blocks. It's no promise about a line whose lead has been run off down the tray, which may need the type to be set again.
+- Proved: lead never moves into or out of a place that's wet, quenched or sealed, and no tool moves lead by itself.
+- Proved: warm, melted lead is quenched as soon as water is poured on it, unless it's sealed. If the water seeps there instead, the lead is held still until it's quenched, or until wax seals it.
+- Proved: quenched lead stays quenched for as long as it's below its melting point. Wax stays a seal unless it's boiling and dry, and the lead, ink, lace and rice under it don't change. The tip of a grain beside a seal may reach under it.
+- The flame, the brush and burning lace can free lead. So the proofs that it stays quenched or sealed only hold while none of those three tools is in use, and more than six cells from any lace.
+- Only tested: how far a tool reaches and water seeps, how soon seeping water quenches, and how long a seal lasts in the flame.
 
-**A line is only called whole while all of its words stand,** which means that nine tenths of each word's face is high enough to print. That's checked each time a line stops creeping, and it's proved that the check isn't skipped (`rules/memory.stet`). That the line then moves on to its next job is only tested, and so is the naming of lines that fell short.
+**Every old line can be read, whatever the names and the seed.** This rule is only tested, with the test machine's fonts, and with names that are very short, very long, or made of emoji or solid blocks.
 
-The proofs are about calls that return, and don't rule out a panic. Indexes and ranges that the compiler can't prove are checked at run time, as are two ranges that the watercolor's proof relies on, the paper's roughness and the nearness of a wash's rim.
+- Each line is set smaller until its letters need no more than 95% of the metal in a line of blanks. All that's proved is that a line's blocks meet, and are at least as wide as those blanks, 600 cells (`rules/forme.stet`).
+- A word that leaves no mark is written down with the rest of its line.
+- It's no promise about a line whose lead has been run off down the tray, which may need the type to be set again.
 
-Everything else is only tested, including how each material behaves, which words count as legible, and the controls. One test pours things at random over a cooling word, runs until the tray is at rest, and then has it remember a whole line. Others draw lines of look-alike words to be read, and pourings after which nothing may be left that could still move.
+**A line is only called whole while all of its words stand,** which means that nine tenths of each word's face is high enough to print (`rules/memory.stet`).
+
+- That's checked each time a line stops creeping. It's proved that the check isn't skipped, but the measuring itself is only tested.
+- It isn't proved that a melted word creeps at all, and REVIEWS.md has a case where one doesn't. That a whole line moves on to its next job, and the naming of lines that fell short, are only tested.
 
 ## The code
 
