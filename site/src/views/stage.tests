@@ -1,6 +1,6 @@
 import test_tabs { BrowserTab, wait }
 import ../steps {
-  colors, comes_to_say, hold, open_shop, print, recall, row, rows, save, says, tray,
+  colors, comes_to_say, hold, open_shop, print, recall, row, rows, save, says, sweep, tray,
 }
 
 with test_tabs
@@ -76,4 +76,33 @@ test "drips that ran onto a puddle leave it rounded, and its words as they were"
   tops = Set.of(metal.keys().filter(((x, y)) => not metal.has((x, y - 1))))
   expect not tops.any(((x, y)) => row(y, x, x + 20).all(cell => tops.has(cell)))
   expect print(tab)[2..4] == ["on Widow Bank, in sight of home.", "Nine hands were brought ashore."]
+}
+
+// Draws the flame along a row, at once rests it on a spot, and leaves it all to cool.
+fn melt_then_rest(tab: BrowserTab, y: F64, spot: (F64, F64)) {
+  sweep(tab, "Flame", y)
+  hold(tab, "Flame", spot.0, spot.1, 5s)
+  wait(20s)
+}
+
+test "a melted line comes back whole though the flame rests just below it, and then goes deeper" {
+  set_time_limit(10m)
+  tab = open_shop()
+  melt_then_rest(tab, rows[2], (500.0, 332.0))
+  expect print(tab)[2] == "on Widow Bank, in sight of home."
+
+  recall(tab, [rows[2]])
+  expect print(tab)[2] == "called Skipper, seen going north."
+}
+
+test "no line loses a word to a flame that rests below it" {
+  set_time_limit(10m)
+  (line, spot, words) = each(
+    (1, (300.0, 256.0), "Loss of the Merrow"),
+    (2, (200.0, 330.0), "on Widow Bank, in sight of home."),
+    (3, (480.0, 406.0), "Nine hands were brought ashore."),
+  )
+  tab = open_shop()
+  melt_then_rest(tab, rows[line], spot)
+  expect print(tab)[line] == words
 }
