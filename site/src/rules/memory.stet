@@ -3,7 +3,7 @@
 import ./creep { creep }
 import ./drips
 import ./forme { Line, Stencil }
-import ./grid { Patch, cell_at }
+import ./grid { Patch, area, cell_at }
 import ./heat
 import ./lead { paper_high }
 import ./mould { Mould }
@@ -51,6 +51,14 @@ pub fn Memory.advance(edit self, edit tray: Tray) -> Outcome? {
     every plot in @plots { @is_standing(tray, plot.patch) }
   }
 
+  // Unless water or wax is on it, a melted word waits to creep, and then creeps to the end.
+  claim @plots.size == old @plots.size
+  claim every index, was in old @plots {
+    if is_owed_a_creep(old tray, @line, was) {
+      @plots[index].stage != :asleep or was.stage == :creeping and result is not none
+    }
+  }
+
   // The lines take turns to look, which spreads the work over the frames.
   if tray.ticks % ticks_between_looks == Int(@line) { @look_at(tray) }
   if not @is_creeping() {
@@ -70,7 +78,35 @@ pub fn Memory.advance(edit self, edit tray: Tray) -> Outcome? {
   if @age >= @end { @finish(edit tray) } else { none }
 }
 
+// The word has been melted, and there's no water, wax or quenched lead where its blocks stood.
+spec fn is_owed_a_creep(tray: Tray, line: Line, plot: Plot) -> Bool {
+  plot.stage != :asleep and every cell in 0..area {
+    if is_on_blocks(line, plot, cell) {
+      tray.water[cell] == 0 and tray.wax[cell] == 0 and tray.tempers[cell] != :quenched
+    }
+  }
+}
+
+spec fn has_cooled(tray: Tray, line: Line, plot: Plot) -> Bool {
+  every cell in 0..area {
+    not (is_on_blocks(line, plot, cell) and tray.heat[cell] >= 327.0)
+  }
+}
+
+spec fn is_on_blocks(line: Line, plot: Plot, cell: Int) -> Bool {
+  plot.patch.left <= cell % grid.width < plot.patch.right
+    and line.head <= cell / grid.width < line.foot
+}
+
 fn Memory.look_at(edit self, tray: Tray) {
+  // The wait is over as soon as the word is seen to have cooled, however long that took.
+  claim @plots.size == old @plots.size
+  claim every index, was in old @plots {
+    if is_owed_a_creep(tray, @line, was) and has_cooled(tray, @line, was) {
+      @plots[index].stage == :creeping
+    }
+  }
+
   neighbors = @sleeping_neighbors()
   for index in 0..@plots.size {
     found = survey(tray, Patch { ..@plots[index].patch, top: @line.head, bottom: u16(@line.foot) })

@@ -1,7 +1,9 @@
+import random
 import ./grid { Point }
 import ./physics
 import ./samples { legible_words, middle, one_line, sweep }
 import ./water
+import ./wax
 
 const new_line = "ask the pleasure"
 const old_line = "lost with nine hands"
@@ -63,6 +65,56 @@ test "a line isn't whole while a word that had surfaced is melted away" {
 
   melt_line(edit tray)
   expect cool(edit tray, edit memory, 450) == [:whole_line]
+}
+
+// Holds the flame on a spot while the line goes on cooling.
+fn rest_flame(edit tray: Tray, edit memory: Memory, at: Point, ticks: Int) {
+  for _ in 0..ticks {
+    heat.hold_flame(edit tray, at)
+    _ = cool(edit tray, edit memory, 1)
+  }
+}
+
+// The spots are all along the line's two edges, where the flame keeps a few cells molten.
+test "every melted word creeps, wherever the flame rests next, and for however long" {
+  set_time_limit(5m)
+  var dice = random.new(each(0..16)), tray = one_line(), memory = old_memory()
+  melt_line(edit tray)
+  for _ in 0..dice.between(1, 2) {
+    away = 55.0 + 12.0 * dice.float()
+    at = Point { x: 100.0 + 570.0 * dice.float(), y: middle.y + [-away, away][dice.below(2)] }
+    rest_flame(edit tray, edit memory, at, dice.between(100, 400))
+  }
+
+  _ = cool(edit tray, edit memory, 600)
+  expect legible_words(tray, old_line) == ["lost", "with", "nine", "hands"]
+}
+
+test "a seal that was there before the melting doesn't stop a word that the flame rests below" {
+  set_time_limit(120s)
+  var tray = one_line(), memory = old_memory()
+  samples.seal(edit tray, Point { ..middle, x: 670.0 })
+  for at in sweep(middle.y).filter(at => at.x < 560.0) { heat.hold_flame(edit tray, at) }
+  rest_flame(
+    edit tray,
+    edit memory,
+    Point { x: each(472.0, 480.0, 490.0, 500.0), y: each(329.0, 331.0, 333.0, 334.0) },
+    300,
+  )
+  _ = cool(edit tray, edit memory, 600)
+  expect legible_words(tray, old_line) == ["lost", "with", "nine", "hands"]
+}
+
+test "wax that's poured over all of a molten spot stops its word" {
+  var tray = one_line(), memory = old_memory()
+  spot = Point { ..middle, x: 620.0 }
+  rest_flame(edit tray, edit memory, spot, 8)
+  expect memory.is_stirred()
+  for aside in [-25.0, 0.0, 25.0] {
+    for _ in 0..8 { wax.pour(edit tray, Point { ..spot, x: spot.x + aside }) }
+  }
+
+  expect cool(edit tray, edit memory, 450) == [] and not memory.is_stirred()
 }
 
 test "water freezes the line as it lies, whether it's molten or creeping" {
