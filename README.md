@@ -28,7 +28,7 @@ Should lead that has run just past the gap be cleared too, where it's high enoug
 | Rice | Slides down the tray and piles up. It prints if it's inked. |
 | Brush | Takes off ink, wax, lace and rice. |
 
-Each line remembers by itself. Once all of an old line is standing, the next melting brings up another. Words that can be read on a proof are written down below the tray, and a line that you missed comes round again. Marks that could be either of two jobs' words are read as the one that fits them better. After the last, the metal remembers your invitation.
+Each line remembers by itself. A word that's been melted creeps once it has cooled, wherever the flame goes next, unless water or wax stops it. A flame that rests on its edge keeps it waiting, and one that only grazes it doesn't stir it. Once all of an old line is standing, the next melting brings up another. Words that can be read on a proof are written down below the tray, and a line that you missed comes round again. Marks that could be either of two jobs' words are read as the one that fits them better. After the last, the metal remembers your invitation.
 
 Once nothing is molten or creeping any more, the remark names every line that fell short in that cooling, counting from the top. A line is judged by its latest creep. One that water cuts off isn't judged, so the creep before it stands.
 
@@ -124,10 +124,15 @@ Each rule says which part of it is proved. Three limits apply to them all:
 - A word that leaves no mark is written down with the rest of its line.
 - It's no promise about a line whose lead has been run off down the tray, which may need the type to be set again.
 
+**A word that you melt, and that no water or wax touches, always creeps once it has cooled** (`rules/memory.stet`).
+
+- Proved: once its line has noticed the melting, such a word is never given up before a creep has ended. It's creeping as soon as the line looks and finds nothing molten there.
+- Only tested: that the line notices, which takes 200 molten cells; that it looks ten times a second; that the lead cools; and that the creep raises the word.
+
 **A line is only called whole while all of its words stand,** which means that nine tenths of each word's face is high enough to print (`rules/memory.stet`).
 
 - That's checked each time a line stops creeping. It's proved that the check isn't skipped, but the measuring itself is only tested.
-- It isn't proved that a melted word creeps at all, and REVIEWS.md has a case where one doesn't. That a whole line moves on to its next job, and the naming of lines that fell short, are only tested.
+- That a whole line moves on to its next job, and the naming of lines that fell short, are only tested.
 
 ## The code
 

@@ -13,10 +13,14 @@ import ./tray { Temper, Tray }
 // A word takes no notice of heat or water on fewer cells than this.
 const enough_cells = 200
 
+// Once it has been stirred, this many are enough to keep it waiting, or to stop it.
+const few_cells = enough_cells / 4
+
 const ticks_between_looks = 6
 const ticks_to_creep = 200
 
-type Stage = asleep | stirred | creeping
+// `fixed` is how many of the plot's cells were quenched or sealed when it was last melting.
+type Stage = asleep | stirred(fixed: Size) | creeping
 
 type Plot { patch: Patch, stage: Stage = :asleep, has_surfaced: Bool = false }
 
@@ -39,7 +43,7 @@ pub fn Memory.new(stencil: Stencil, temper: Temper) -> Memory {
   Memory { line: stencil.line, mould: Mould(stencil), plots, temper }
 }
 
-pub fn Memory.is_stirred(self) -> Bool { @plots.any(plot => plot.stage == :stirred) }
+pub fn Memory.is_stirred(self) -> Bool { @plots.any(plot => plot.stage is :stirred(_)) }
 pub fn Memory.is_creeping(self) -> Bool { @plots.any(plot => plot.stage == :creeping) }
 
 // Advances the line by one tick, and returns an outcome if its words have just stopped creeping.
@@ -71,50 +75,76 @@ pub fn Memory.advance(edit self, edit tray: Tray) -> Outcome? {
   drips.draw_back(edit tray, @line, @mould, patches, @end - @age)
   has_enough = creep(edit tray, @mould, patches, @age)
   for patch in patches { drips.keep_all(edit tray, @line, patch) }
-  if not has_enough {
-    for index in @sleeping_neighbors() { @set_stage(index, :creeping) }
-  }
-
+  if not has_enough { @wake_neighbors() }
   if @age >= @end { @finish(edit tray) } else { none }
 }
 
 // The word has been melted, and there's no water, wax or quenched lead where its blocks stood.
 spec fn is_owed_a_creep(tray: Tray, line: Line, plot: Plot) -> Bool {
-  plot.stage != :asleep and every cell in 0..area {
-    if is_on_blocks(line, plot, cell) {
+  plot.stage != :asleep and has_no_water_or_wax(tray, blocks_of(line, plot))
+}
+
+spec fn has_no_water_or_wax(tray: Tray, patch: Patch) -> Bool {
+  every cell in 0..area {
+    if patch.has(cell) {
       tray.water[cell] == 0 and tray.wax[cell] == 0 and tray.tempers[cell] != :quenched
     }
   }
 }
 
-spec fn has_cooled(tray: Tray, line: Line, plot: Plot) -> Bool {
-  every cell in 0..area {
-    not (is_on_blocks(line, plot, cell) and tray.heat[cell] >= 327.0)
+spec fn has_cooled(tray: Tray, patch: Patch) -> Bool {
+  every cell in 0..area { not (patch.has(cell) and tray.heat[cell] >= 327.0) }
+}
+
+// The wait is over as soon as the word is seen to have cooled, however long that took.
+spec fn is_remembered(tray: Tray, line: Line, was: Plot, now: Plot) -> Bool {
+  if is_owed_a_creep(tray, line, was) {
+    now.stage != :asleep and (if has_cooled(tray, blocks_of(line, was)) { now.stage == :creeping })
   }
 }
 
-spec fn is_on_blocks(line: Line, plot: Plot, cell: Int) -> Bool {
-  plot.patch.left <= cell % grid.width < plot.patch.right
-    and line.head <= cell / grid.width < line.foot
+fn blocks_of(line: Line, plot: Plot) -> Patch {
+  Patch { ..plot.patch, top: line.head, bottom: u16(line.foot) }
 }
 
 fn Memory.look_at(edit self, tray: Tray) {
-  // The wait is over as soon as the word is seen to have cooled, however long that took.
   claim @plots.size == old @plots.size
+  claim every index, was in old @plots { is_remembered(tray, @line, was, @plots[index]) }
+  claim @end == old @end or @end == @age + ticks_to_creep
   claim every index, was in old @plots {
-    if is_owed_a_creep(tray, @line, was) and has_cooled(tray, @line, was) {
-      @plots[index].stage == :creeping
-    }
+    if was.stage != :creeping and @plots[index].stage == :creeping { @end == @age + ticks_to_creep }
   }
 
   neighbors = @sleeping_neighbors()
   for index in 0..@plots.size {
-    found = survey(tray, Patch { ..@plots[index].patch, top: @line.head, bottom: u16(@line.foot) })
+    invariant @plots.size == old @plots.size
+    invariant every later in index..@plots.size { @plots[later] == (old @plots)[later] }
+    invariant every done in 0..index {
+      is_remembered(tray, @line, (old @plots)[done], @plots[done])
+    }
+
+    invariant every done in 0..index {
+      if (old @plots)[done].stage != :creeping and @plots[done].stage == :creeping {
+        @end == @age + ticks_to_creep
+      }
+    }
+
+    found = survey(tray, blocks_of(@line, @plots[index]))
 
     // Nothing can be melted where there's no metal, so a word there follows its neighbor.
     is_following = neighbors.has(index) and found.metal < 4 * enough_cells
     @set_stage(index, if is_following { :creeping } else { next_stage(@plots[index].stage, found) })
   }
+}
+
+fn Memory.wake_neighbors(edit self) {
+  claim @plots.size == old @plots.size
+  claim @end == old @end or @end == @age + ticks_to_creep
+  claim every index, was in old @plots {
+    @plots[index] == was or @plots[index].stage == :creeping and @end == @age + ticks_to_creep
+  }
+
+  for index in @sleeping_neighbors() { @set_stage(index, :creeping) }
 }
 
 fn Memory.sleeping_neighbors(self) -> List<Int> {
@@ -130,15 +160,19 @@ fn Memory.set_stage(edit self, index: Int, stage: Stage) {
 }
 
 // How many of a plot's cells have lead in them, and how many of those are in each state.
-type Survey { metal: Int = 0, wet: Int = 0, molten: Int = 0, cooling: Int = 0 }
+type Survey { metal: Int = 0, fixed: Size = 0, wet: Int = 0, molten: Int = 0, cooling: Int = 0 }
 
 fn survey(tray: Tray, patch: Patch) -> Survey {
+  claim if has_no_water_or_wax(tray, patch) { result.fixed == 0 and result.wet == 0 }
+  claim if has_cooled(tray, patch) { result.molten == 0 }
+
   var found = Survey {}
   for y in patch.top..Int(patch.bottom) {
     for x in patch.left..Int(patch.right) {
       cell = cell_at(x, y)
       if tray.lead.depths[cell] == 0 { continue }
       found.metal += 1
+      if tray.tempers[cell] == :quenched or tray.is_sealed(cell) { found.fixed += 1 }
       if tray.is_wet(cell) {
         found.wet += 1
       } else if heat.is_molten(tray, cell) {
@@ -152,17 +186,27 @@ fn survey(tray: Tray, patch: Patch) -> Survey {
   found
 }
 
+// Having no warm lead left isn't enough to stop a word, since the rest of it may have gone cold
+// while the flame kept one edge molten. Water or wax has to have taken the heat.
 fn next_stage(stage: Stage, found: Survey) -> Stage {
-  if found.molten >= enough_cells { return :stirred }
+  if found.molten >= enough_cells { return :stirred(found.fixed) }
   match stage {
     :asleep => :asleep
-    :stirred if found.molten >= enough_cells / 4 => :stirred
-    :stirred if found.cooling < enough_cells / 4 => :asleep
-    :stirred | :creeping => if found.wet >= enough_cells { :asleep } else { :creeping }
+    :stirred(_) if found.molten >= few_cells => stage
+    :stirred(fixed) if found.cooling < few_cells and found.fixed >= fixed + few_cells => :asleep
+    :stirred(_) | :creeping => if found.wet >= enough_cells { :asleep } else { :creeping }
   }
 }
 
 fn Memory.finish(edit self, edit tray: Tray) -> Outcome {
+  claim stays_put(old tray, tray)
+  claim if result == :whole_line {
+    every plot in @plots { @is_standing(tray, plot.patch) }
+  }
+
+  claim @plots.size == old @plots.size
+  claim every index, was in old @plots { was.stage == :creeping or @plots[index] == was }
+
   var has_fallen_short = false
   for index in 0..@plots.size {
     if @plots[index].stage != :creeping { continue }
