@@ -72,3 +72,27 @@ test "on a phone held sideways, a finger scrolls past the tray to the press, and
   swipe(tab, (box.x + 200.0, y + 100.0), (box.x + 200.0, y))
   expect tab.bounding_box(tray) == box
 }
+
+// A browser gives the tray a touch that misses it by less than this.
+const near_miss = 10.0
+
+// There's least room above and below the tray when it's in the middle of the screen.
+test "on any touch screen, however it's scrolled, a finger has room to scroll from" {
+  set_time_limit(5m)
+  tab = open_on_touch_screen(320, 320)
+  for width in [320, 360, 400, 480, 568, 640, 703, 704, 844, 1023, 1024, 1366] {
+    for height in [320, 340, 375, 420, 480, 520, 560, 600, 700, 1024] {
+      tab.resize(width, height)
+      box = tab.bounding_box(tray)
+      beside = max(box.x, F64(width) - box.x - box.width)
+      expect max(beside, (F64(height) - box.height) / 2.0) >= 44.0 + near_miss
+    }
+  }
+}
+
+test "the tray spans an upright phone, and a narrow window that has no touch screen" {
+  (width, height, is_touch) = each((320, 480, true), (390, 844, true), (667, 375, false))
+  tab = if is_touch { open_on_touch_screen(width, height) } else { open_shop() }
+  tab.resize(width, height)
+  expect tab.bounding_box(tray).width == tab.bounding_box(css(".bench")).width
+}
