@@ -15,7 +15,7 @@ Should lead that has run just past the gap be cleared too, where it's high enoug
 ## Using it
 
 1. Type two names and a date, and **Set the type**. The seed chooses the past.
-2. Pick something from the rack, and drag it over the tray. With the keyboard, focus the tray, move with the arrows and hold Space.
+2. Pick something from the rack, and drag it over the tray. With the keyboard, focus the tray, move with the arrows and hold Space. A finger on the tray pours, so scroll from beside it, above it or below it.
 3. **Roll ink**, **Press paper**, and drag the paper away. The proof hangs on the drying line, and **Save** gives it to you as a picture.
 
 | | |
@@ -133,6 +133,8 @@ Each rule says which part of it is proved. Three limits apply to them all:
 
 - That's checked each time a line stops creeping. It's proved that the check isn't skipped, but the measuring itself is only tested.
 - That a whole line moves on to its next job, and the naming of lines that fell short, are only tested.
+
+**On a touch screen you can always reach the tools and the press without touching the type** (`views/stage.css`). However the page is scrolled, a screen of at least 320 pixels each way has a place that's 44 each way and isn't the tray. This rule is only tested, with emulated touch at 120 sizes. It's no promise about a page that you've pinched to zoom in on the tray.
 
 ## The code
 

@@ -9,6 +9,16 @@ canvas {
   user-select: none;
 }
 
+/* A finger can't scroll from the tray, and here there's no rack beside it to scroll from. So it
+   leaves room either at its sides, or above and below it. */
+@media (any-pointer: coarse) and (width < 44rem) {
+  canvas {
+    --room: 56px;
+    max-width: max(100% - 2 * var(--room), (100svh - 2 * var(--room)) * 3 / 2);
+    justify-self: center;
+  }
+}
+
 .words { grid-area: words; min-height: 3.2rem; text-align: center; }
 .words p { margin: 0; }
 #remark { font-size: 1.1rem; font-style: italic; }
