@@ -1,12 +1,12 @@
-import test_tabs { BrowserTab, wait }
+import test_tabs { BrowserTab, css, open_tab, wait }
 import ../steps {
   colors, comes_to_say, hold, open_shop, print, recall, row, rows, save, says, sweep, tray,
 }
 
 with test_tabs
 
-fn linger_along(tab: BrowserTab, y: F64) {
-  for x in 90..=690 by 60 { hold(tab, "Flame", F64(x), y, 2s) }
+fn linger_along(tab: BrowserTab, y: F64, at_each: Duration = 2s) {
+  for x in 90..=690 by 60 { hold(tab, "Flame", F64(x), y, at_each) }
   wait(20s)
 }
 
@@ -78,6 +78,63 @@ test "drips that ran onto a puddle leave it rounded, and its words as they were"
   expect print(tab)[2..4] == ["on Widow Bank, in sight of home.", "Nine hands were brought ashore."]
 }
 
+// The cells of the tray that printed on the latest proof. A wash is never this dark.
+fn marks_on(tab: BrowserTab) -> List<(Int, Int)> {
+  proof = save(tab)
+  var marks = List<(Int, Int)>()
+  for y in 0..512 {
+    for x in 0..768 {
+      if proof.at(767 - x, y).any(part => part < 125) { marks.push((x, y)) }
+    }
+  }
+
+  marks
+}
+
+// Prints the invitation and then the wreck notice, in a browser of their own.
+fn clean_marks() -> (List<(Int, Int)>, List<(Int, Int)>) {
+  tab = open_tab("/", browser: "clean")
+  tab.set_frame_rate(20)
+  wait(200ms)
+  _ = print(tab)
+  invitation = marks_on(tab)
+  recall(tab, rows)
+  expect print(tab)[4] == "Edwin was not among them."
+  notice = marks_on(tab)
+  tab.close()
+  (invitation, notice)
+}
+
+// The latest proof's marks that are more than three cells from every letter of those two.
+fn stray_marks(tab: BrowserTab) -> List<(Int, Int)> {
+  (invitation, notice) = clean_marks()
+  letters = Set.of(invitation + notice)
+  nearby = List
+    .filled_by(7, i => row(i - 3, -3, 4))
+    .flat_map(steps => steps.filter(((x, y)) => x * x + y * y <= 9))
+  marks_on(tab).filter(((x, y)) => not nearby.any(step => letters.has((x + step.0, y + step.1))))
+}
+
+test "lingering along the fourth line prints no dash on the fifth" {
+  set_time_limit(10m)
+  tab = open_shop()
+  linger_along(tab, rows[3])
+  lines = print(tab)
+  expect lines[3] == "Nine hands were brought ashore." and lines[4].starts_with("the 12th of June,")
+  expect stray_marks(tab) == []
+}
+
+test "long lingering along the third line leaves the fourth printing just as it was cast" {
+  set_time_limit(10m)
+  tab = open_shop()
+  linger_along(tab, rows[2], at_each: 3s)
+  expect print(tab)[2] == "on Widow Bank, in sight of home."
+  expect stray_marks(tab) == []
+  expect marks_on(tab).filter(((_, y)) => 306 <= y < 380)
+    == clean_marks().0.filter(((_, y)) => 306 <= y < 380)
+  expect tab.has_text(css(".press"), "1,674 g of lead")
+}
+
 // Draws the flame along a row, at once rests it on a spot, and leaves it all to cool.
 fn melt_then_rest(tab: BrowserTab, y: F64, spot: (F64, F64)) {
   sweep(tab, "Flame", y)
@@ -90,6 +147,7 @@ test "a melted line comes back whole though the flame rests just below it, and t
   tab = open_shop()
   melt_then_rest(tab, rows[2], (500.0, 332.0))
   expect print(tab)[2] == "on Widow Bank, in sight of home."
+  expect stray_marks(tab) == []
 
   recall(tab, [rows[2]])
   expect print(tab)[2] == "called Skipper, seen going north."
