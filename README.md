@@ -8,10 +8,6 @@ It's written in Stet, whose pages are experimental, and has only been tried in C
     stet prove
     stet test           # takes about ten minutes, and needs Chromium
 
-## A question for the owner
-
-Should lead that has run just past the gap be cleared too, where it's high enough to print? It's left where it is, as asked. But after long lingering it can pile up on the very edge of the next line, and print as a small dash until that line is melted.
-
 ## Using it
 
 1. Type two names and a date, and **Set the type**. The seed chooses the past.
@@ -34,11 +30,15 @@ Once nothing is molten or creeping any more, the remark names every line that fe
 
 The names, date and seed are in the address, so a link shares them. Whatever is wrong there, such as a year outside 1 to 9999, is replaced from the sample invitation. The browser keeps the words that you've read, for each pair of names and seed. It doesn't keep the tray: reloading, or setting the type again, casts a new one, with its own weight of lead. Once a tool, the roller or the paper has been used on a tray, setting the type asks first, and Escape or a second Enter keeps it. Reloading doesn't ask.
 
-### Drips
+### Drips and strays
 
-While a stretch of a line creeps, it draws back the drips that have cooled in the gap below it, and they're gone when it stops. The gap ends where the next line's blocks begin, or once did, and lead that has run past that stays. A puddle below keeps its outline, but for a rounded lip on whatever ran past the gap, and a wavy top where it had a straight one.
+While a stretch of a line creeps, it draws back the drips that have cooled in the gap below it, and they're gone when it stops. The gap ends where the next line's blocks begin, or once did. A puddle below keeps its outline, but for a rounded lip on whatever ran past the gap, and a wavy top where it had a straight one.
 
-Drips stay if they're molten, wet, quenched or sealed, or below a stretch that doesn't creep, so one that lies across the end of a stretch is parted there. They also stay below a stretch that's so full of lead that any more could print. If the line below is creeping too, it gathers the drips that have reached its half of the gap. Ink that was on a drip is left behind.
+In its last second, it also takes back strays, which are heaps of cooled lead that would print and are no part of a letter. It takes just enough that they don't. It looks on the line below, up to 44 cells beyond its own ends, and takes only from heaps that lead has run down into.
+
+Drips and strays stay if they're molten, wet, quenched or sealed, or if no stretch creeps there, so a drip that lies across the end of a stretch is parted. If the line below is creeping too, it gathers whatever has reached it, or its half of the gap. Ink that was on a drip is left behind.
+
+**A full stretch leaves the rest.** It stops taking lead back when its puddle, once settled, would stand about two thirds as high as a letter at its deepest. Paper touches whatever is over seven tenths.
 
 ### The roller
 
@@ -104,11 +104,11 @@ Each rule says which part of it is proved. Three limits apply to them all:
 - Proved: a changed roller takes all the ink off whatever is unsealed in the strip that it's passing over, before it lays any. It leaves the low places there clean, and the raised ones with no color that it doesn't carry.
 - Only tested: that it remembers which ink was last rolled, that it passes over the whole tray, and that no old ink seeps back behind it. So is that it lays enough ink to print, and that a first rolling, or the same choice again, wipes nothing.
 
-**Clearing drips never changes a letter of the line below, or leaves a blot on a proof** (`rules/drips.stet`). The creep itself clears the upper half of the gap, which is only tested. The proofs are about clearing the lower half.
+**Clearing drips and strays never changes a letter, or leaves a blot on a proof** (`rules/drips.stet`, `rules/strays.stet`). The creep itself clears the upper half of the gap, which is only tested. The proofs are about the rest.
 
-- Proved: it changes no lead past the gap or in a line above, and raises nothing high enough to print. From the gap it takes only lead that has melted or moved, and is no longer molten.
-- Proved: it leaves whatever is on record as the lower line's own, such as an accent that reaches up into the gap. That record starts as all the lead that was cast. Each update covers the letters of the stretch that has crept, except where they're wet, quenched or sealed.
-- Only tested: that the record is updated at the right times, so that an old word's accent is safe too; that the lead which came back makes no blot as it settles; that the drips do go, and only below the stretch; and that what's left is rounded.
+- Proved: it raises nothing high enough to print, and changes no line but its own and the next. From that one it takes only lead that has melted or moved, and is no longer molten. Past the gap, it takes only what would print, from places that are on record as having lead from above.
+- Proved: it leaves whatever is on record as the lower line's own, which is its letters, with any accent that reaches up into the gap. That record starts as all the lead that was cast. Each update covers the letters of the stretch that has crept, except where they're wet, quenched or sealed.
+- Only tested: that both records are updated at the right times, so that an old word is safe too; that the lead which came back makes no blot as it settles; that drips and strays do go, and only near the stretch; and that what's left is rounded.
 
 **Quenched lead freezes as it lies, and sealed lead stays put** (`rules/stillness.stet`, `rules/water.stet`, `rules/tools.stet`, `rules/tray.stet`).
 

@@ -107,6 +107,6 @@ fn level_out(edit tray: Tray, mould: Mould, from: Cell, to: Cell, slowness: Int)
 
 pub fn shortfall(depth: u16, wanted: u16) -> u16 { wanted - min(depth, wanted) }
 
-pub fn pick(cells: [Cell], chance: F64) -> Cell {
+fn pick(cells: [Cell], chance: F64) -> Cell {
   cells[(chance * F64(cells.size)).to_int_clamped(0, grid.area)]
 }

@@ -1,49 +1,87 @@
 // Lead that has run down into the gap below a line. A creep gathers whatever lies in its own band,
-// so this file clears the rest of the gap, which is the top of the next line's band.
-import ./creep { pick, shortfall }
+// so this file clears the rest of the gap, which is the top of the next line's band, and any
+// strays.
+import ./creep { shortfall }
 import ./forme { Line }
 import ./grid { Cell, Column, Patch, area, cell_at, column_of, row_of, width }
-import ./heat
 import ./lead { paper_high, pool_high, shoulder_high }
 import ./mould { Mould }
 import ./noise { mottle }
 import ./stillness { stays_put }
+import ./strays
 import ./tray { Tray, sides }
 
 // A cell that has more lead than should be left there.
 type Drip { cell: Cell, left_over: u16 }
 
-// Moves a tick's worth of the drips below these plots back into them, so that all are gone in time.
+// Strays are left until the end of a creep, when whatever was molten round them has set.
+const ticks_for_strays = 60
+
+// Moves a tick's worth of the drips and strays back into these plots, so that all are gone in time.
 pub fn draw_back(edit tray: Tray, line: Line, mould: Mould, plots: [Patch], ticks_left: Int) {
   claim stays_put(old tray, tray)
   claim every cell in 0..area { does_no_harm(old tray, tray, line, cell) }
 
-  below = Line.all.get(Int(line) + 1) else return
-  drips = drips_above(tray, below, plots)
+  drips = all_drips(tray, line, plots, ticks_left)
   if drips.is_empty() { return }
-  takers = takers_in(tray, line, mould, plots)
-  if takers.is_empty() { return }
 
+  var room = mould.room_in(tray, plots), takers = takers_in(tray, line, mould, plots)
   for drip in drips {
-    taker = pick(takers, tray.chance(drip.cell))
-    excess = shortfall(drip.left_over, tray.lead.depths[drip.cell])
-    loss = max(wear(tray, drip.cell), Int(excess).ceil_div(max(ticks_left, 1)))
-    room = shortfall(tray.lead.depths[taker], mould.fullest(taker))
-    tray.move_lead(drip.cell, taker, min(u16(loss), min(excess, room)))
+    invariant every cell in 0..area { does_no_harm(old tray, tray, line, cell) }
+    invariant every cell in takers { line.head <= cell / width < line.foot }
+
+    excess = Int(shortfall(drip.left_over, tray.lead.depths[drip.cell]))
+    pace = max(wear(tray, drip.cell), excess.ceil_div(max(ticks_left, 1)))
+    var loss = min(pace, min(excess, room))
+    while loss > 0 and not takers.is_empty() {
+      invariant every cell in 0..area { does_no_harm(old tray, tray, line, cell) }
+      invariant every cell in takers { line.head <= cell / width < line.foot }
+      invariant loss <= 0 or tray.lead.depths[drip.cell] - loss >= drip.left_over
+
+      index = (tray.chance(drip.cell) * F64(takers.size)).to_int_clamped(0, area)
+      taker = takers[index]
+      amount = min(loss, Int(shortfall(tray.lead.depths[taker], mould.fullest(taker))))
+      tray.move_lead(drip.cell, taker, u16(amount))
+      loss -= amount
+      room -= amount
+      if loss > 0 { _ = takers.swap_remove(index) }
+    }
   }
 }
 
-// Clearing raises nothing high enough to print. Outside the line's own band, it takes only cooled,
-// loose lead from the gap, and none that's the lower line's own.
+// Clearing raises nothing high enough to print, and outside the line's own band it only takes.
 spec fn does_no_harm(before: Tray, after: Tray, line: Line, cell: Cell) -> Bool {
   (was, now, y) = (before.lead.depths[cell], after.lead.depths[cell], cell / width)
-  is_in_gap = Line.all.any(below => below.top == line.bottom and below.top <= y < below.head)
-  is_drip = is_in_gap and before.tempers[cell] == :loose and not (before.heat[cell] >= 327.0)
   (now <= was or now <= paper_high)
     and if y < line.top or y >= line.bottom {
       after.tempers[cell] == before.tempers[cell]
-        and (now == was or is_drip and before.placed[cell] <= now < was)
+        and (now == was or now < was and may_be_lowered(before, line, cell, now))
     }
+}
+
+// It takes only cooled, loose lead that isn't the lower line's own. Past the gap, that's just what
+// would print of lead that ran down there.
+spec fn may_be_lowered(tray: Tray, line: Line, cell: Cell, depth: u16) -> Bool {
+  y = cell / width
+  is_in_gap = Line.all.any(below => below.top == line.bottom and below.top <= y < below.head)
+  is_below = Line.all.any(below => below.top == line.bottom and below.top <= y < below.bottom)
+  is_stray = is_below and tray.origins[cell] < line.bottom and depth >= paper_high
+  is_loose = tray.tempers[cell] == :loose and not (tray.heat[cell] >= 327.0)
+  is_loose and depth >= tray.placed[cell] and (is_in_gap or is_stray)
+}
+
+fn all_drips(tray: Tray, line: Line, plots: [Patch], ticks_left: Int) -> List<Drip> {
+  claim every drip in result { may_be_lowered(tray, line, drip.cell, drip.left_over) }
+
+  var drips = List<Drip>()
+  if ticks_left <= ticks_for_strays {
+    for cell in strays.near(tray, line, plots) {
+      drips.push(Drip { cell, left_over: strays.highest_clean(tray, cell) })
+    }
+  }
+
+  if Line.all.get(Int(line) + 1) is some(below) { drips.append(drips_above(tray, below, plots)) }
+  drips
 }
 
 fn drips_above(tray: Tray, below: Line, plots: [Patch]) -> List<Drip> {
@@ -59,7 +97,7 @@ fn drips_above(tray: Tray, below: Line, plots: [Patch]) -> List<Drip> {
     for y in below.top..below.head {
       for x in plot.left..Int(plot.right) {
         cell = cell_at(x, y)
-        if tray.lead.depths[cell] <= tray.placed[cell] or not is_free(tray, cell) { continue }
+        if tray.lead.depths[cell] <= tray.placed[cell] or not tray.is_free(cell) { continue }
         left_over = max(tray.placed[cell], lip(tray, below, cell))
         if tray.lead.depths[cell] > left_over { drips.push(Drip { cell, left_over }) }
       }
@@ -67,10 +105,6 @@ fn drips_above(tray: Tray, below: Line, plots: [Patch]) -> List<Drip> {
   }
 
   drips
-}
-
-fn is_free(tray: Tray, cell: Cell) -> Bool {
-  tray.tempers[cell] == :loose and not tray.is_held(cell) and not heat.is_molten(tray, cell)
 }
 
 // A drip wears fastest at its edges, so it stays rounded as it shrinks.
@@ -107,53 +141,58 @@ fn has_block(tray: Tray, line: Line, x: Column) -> Bool {
 }
 
 // Lead that comes back joins the metal along the middle of the line, so that it leaves no specks.
-// There are no takers if the plots are so full that any more would print, once it had settled.
 fn takers_in(tray: Tray, line: Line, mould: Mould, plots: [Patch]) -> List<Cell> {
   claim every cell in result { line.head <= cell / width < line.foot }
 
-  var takers = List<Cell>(), room = 0
+  var takers = List<Cell>()
   for plot in plots {
-    for y in line.top..line.bottom {
-      is_middle = line.head <= y < line.foot
+    for y in line.head..line.foot {
       for x in plot.left..Int(plot.right) {
         cell = cell_at(x, y)
-        if tray.is_held(cell) { continue }
-        (depth, fullest) = (tray.lead.depths[cell], mould.fullest(cell))
-        room += Int(max(mould.wanted(cell), fullest)) - depth
-        if is_middle and 0 < depth < fullest { takers.push(cell) }
+        has_room = 0 < tray.lead.depths[cell] < mould.fullest(cell)
+        if has_room and not tray.is_held(cell) { takers.push(cell) }
       }
     }
   }
 
-  if room > 0 { takers } else { [] }
+  takers
 }
 
-// While a plot creeps, all the lead in the gap above it is its own, since it's gathering that too.
-pub fn keep_all(edit tray: Tray, line: Line, plot: Patch) {
-  claim every cell in (Patch { ..plot, bottom: u16(line.head) }).cells() {
-    tray.is_held(cell) or tray.placed[cell] == tray.lead.depths[cell]
+// While a plot creeps, all the lead in it is its own, since it's gathering whatever ran there too.
+pub fn keep_all(edit tray: Tray, plot: Patch) {
+  claim every cell in 0..area {
+    if plot.has(cell) {
+      tray.is_held(cell) or tray.placed[cell] == tray.lead.depths[cell]
+    }
   }
 
-  for cell in (Patch { ..plot, bottom: u16(line.head) }).cells() {
-    if not tray.is_held(cell) { tray.placed[cell] = tray.lead.depths[cell] }
+  for y in plot.top..Int(plot.bottom) {
+    for x in plot.left..Int(plot.right) {
+      cell = cell_at(x, y)
+      if not tray.is_held(cell) { tray.placed[cell] = tray.lead.depths[cell] }
+    }
   }
 }
 
 // Once it has set, it keeps its letters and its puddle, but no drip that it was still gathering.
 pub fn keep_puddle(edit tray: Tray, line: Line, mould: Mould, plot: Patch) {
-  claim every cell in (Patch { ..plot, bottom: u16(line.head) }).cells() {
+  claim every cell in plot.cells() {
     tray.is_held(cell) or tray.placed[cell] >= mould.wanted(cell)
   }
 
-  for cell in (Patch { ..plot, bottom: u16(line.head) }).cells() {
+  for cell in plot.cells() {
     if tray.is_held(cell) { continue }
-    (depth, edge) = (tray.lead.depths[cell], cell_at(column_of(cell), line.head))
-
-    // A puddle is nearly level, so whatever stands well above it is on its way down.
-    is_draining = mould.level(cell, depth) > mould.level(edge, tray.lead.depths[edge]) + 100
-    pooled = if is_draining { 0 } else { min(depth, brim(tray, line, cell)) }
+    pooled = if row_of(cell) < line.head { pooled_in_gap(tray, line, mould, cell) } else { 0 }
     tray.placed[cell] = max(mould.wanted(cell), pooled)
+    tray.origins[cell] = u16(row_of(cell))
   }
+}
+
+// A puddle is nearly level, so whatever stands well above it is on its way down.
+fn pooled_in_gap(tray: Tray, line: Line, mould: Mould, cell: Cell) -> u16 {
+  (depth, edge) = (tray.lead.depths[cell], cell_at(column_of(cell), line.head))
+  is_draining = mould.level(cell, depth) > mould.level(edge, tray.lead.depths[edge]) + 100
+  if is_draining { 0 } else { min(depth, brim(tray, line, cell)) }
 }
 
 // A puddle that has met the straight top of its band is kept to a wavy edge just below it.

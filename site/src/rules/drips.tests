@@ -4,6 +4,7 @@ import ./memory { Memory }
 import ./physics
 import ./samples { legible_words, middle, stencil, sweep }
 import ./tray { Temper }
+import ./heat
 
 const old_line = "lost with nine hands"
 
@@ -76,7 +77,7 @@ fn recall(edit tray: Tray, y: F64, take memory: Memory) {
   _ = cool(edit tray, edit memory)
 }
 
-test "drips shrink away as old words or the couple's creep, and what ran past the gap stays" {
+test "drips shrink away as old words or the couple's creep, and past the gap only blots go" {
   set_time_limit(120s)
   var tray = two_lines(), memory = Memory(stencil(:third, old_line), each(Temper.recalled, :cast))
   drip(edit tray, [200.0, 384.0, 560.0])
@@ -86,7 +87,10 @@ test "drips shrink away as old words or the couple's creep, and what ran past th
   melt(edit tray, middle.y)
   amounts = cool(edit tray, edit memory)
   expect dripped / 2 < amounts[5] < dripped and amounts == amounts.sorted().reversed()
-  expect lead_in(tray, Patch { ..gap, top: 303 }) == 0 and depths_in(tray, past_the_gap) == past
+  expect lead_in(tray, Patch { ..gap, top: 303 }) == 0
+  as_cast = depths_in(two_lines(), past_the_gap)
+  expect depths_in(tray, past_the_gap)
+    == List.filled_by(past.size, i => min(past[i], max(as_cast[i], 700)))
   expect legible_words(tray, old_line).size == 4
 }
 

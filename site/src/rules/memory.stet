@@ -74,7 +74,7 @@ pub fn Memory.advance(edit self, edit tray: Tray) -> Outcome? {
   patches = @plots.filter(plot => plot.stage == :creeping).map(plot => plot.patch)
   drips.draw_back(edit tray, @line, @mould, patches, @end - @age)
   has_enough = creep(edit tray, @mould, patches, @age)
-  for patch in patches { drips.keep_all(edit tray, @line, patch) }
+  for patch in patches { drips.keep_all(edit tray, patch) }
   if not has_enough { @wake_neighbors() }
   if @age >= @end { @finish(edit tray) } else { none }
 }

@@ -1,8 +1,9 @@
 // The shape that a line's metal remembers.
 import ./forme { Line, Stencil }
-import ./grid { Cell, cell_at, point_of, width }
+import ./grid { Cell, Patch, cell_at, point_of, width }
 import ./lead { paper_high, pool_high }
 import ./noise { mottle }
+import ./tray { Tray }
 
 // Each list has a value for every cell of the line's band, which begins at `start`.
 pub type Mould { start: Cell, depths: List<u16>, hollows: List<i16> }
@@ -39,4 +40,20 @@ const highest_safe_level = 900
 pub fn Mould.fullest(self, cell: Cell) -> u16 {
   depth = highest_safe_level + Int(@hollows[cell - @start])
   u16(min(depth, (depth + 6 * pool_high) / 7).clamp(0, paper_high))
+}
+
+// How much more lead these plots can take and stay below that level, once it has settled.
+pub fn Mould.room_in(self, tray: Tray, plots: [Patch]) -> Int {
+  var room = 0
+  for plot in plots {
+    for y in plot.top..Int(plot.bottom) {
+      for x in plot.left..Int(plot.right) {
+        cell = cell_at(x, y)
+        if tray.is_held(cell) { continue }
+        room += Int(max(@wanted(cell), @fullest(cell))) - tray.lead.depths[cell]
+      }
+    }
+  }
+
+  room
 }

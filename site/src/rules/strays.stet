@@ -1,1 +1,37 @@
 // Melted lead that lies high enough to print near a stretch, and is no part of a letter.
+import ./forme { Line }
+import ./grid { Cell, Patch, cell_at, inside, width }
+import ./lead { paper_high }
+import ./tray { Tray }
+
+// Lead spreads as it runs, so it's looked for this far beyond a stretch, which is a flame's radius.
+const reach = 44
+
+// The deepest that a cell can be and print no more than its own line's letters.
+pub fn highest_clean(tray: Tray, cell: Cell) -> u16 { max(tray.placed[cell], paper_high) }
+
+// The cells of the line below where lead that ran from these plots would print.
+pub fn near(tray: Tray, line: Line, plots: [Patch]) -> List<Cell> {
+  claim every cell in result {
+    line.bottom <= cell / width < end_of_next(line)
+      and tray.origins[cell] < line.bottom
+      and tray.tempers[cell] == :loose
+      and not (tray.heat[cell] >= 327.0)
+  }
+
+  var strays = List<Cell>()
+  for plot in plots {
+    (left, right) = (max(plot.left - reach, inside.left), min(plot.right + reach, inside.right))
+    for y in line.bottom..end_of_next(line) {
+      for x in left..Int(right) {
+        cell = cell_at(x, y)
+        if tray.lead.depths[cell] <= highest_clean(tray, cell) { continue }
+        if tray.origins[cell] < line.bottom and tray.is_free(cell) { strays.push(cell) }
+      }
+    }
+  }
+
+  strays
+}
+
+fn end_of_next(line: Line) -> grid.Row { (Line.all.get(Int(line) + 1) else line).bottom }

@@ -1,8 +1,10 @@
 import random
+import ./drips { draw_back }
 import ./forme { Line }
 import ./grid { Patch, Point }
 import ./heat
 import ./memory { Memory }
+import ./mould { Mould }
 import ./physics
 import ./samples { stencil, sweep }
 import ./tray { Tray }
@@ -58,4 +60,88 @@ test "wherever the flame lingers on a line, the one below prints nothing but its
   expect letters.all(
     cell => tray.tempers[cell] == :loose or tray.lead.depths[cell] == before.lead.depths[cell]
   )
+}
+
+// A place on the fourth line's blocks, below the first old word, and a row that's in that word.
+const dash = Patch { left: 560, top: 318, right: 580, bottom: 324 }
+const row_above = 280
+
+// Heaps loose lead on a patch, as if it had run there from that row.
+fn with_heap(tray: Tray, patch: Patch, depth: u16, origin: u16) -> Tray {
+  var depths = tray.lead.depths
+  for cell in patch.cells() { depths[cell] = depth }
+  var heaped = Tray(depths)
+  heaped.placed = tray.placed
+  for cell in patch.cells() {
+    heaped.tempers[cell] = :loose
+    heaped.origins[cell] = origin
+  }
+
+  heaped
+}
+
+// Does the clearing of the last tick of the first old word's creep.
+fn clear_at_once(edit tray: Tray) {
+  words = stencil(:third, old_line)
+  draw_back(edit tray, :third, Mould(words), [words.plot(0)], 0)
+}
+
+fn depths_in(tray: Tray, patch: Patch) -> List<u16> {
+  patch.cells().map(cell => tray.lead.depths[cell])
+}
+
+type Hindrance = molten | wet | quenched | sealed
+
+test "a deep stray goes in the creep's last tick, unless it's molten, wet, quenched or sealed" {
+  var tray = with_heap(two_lines(), dash, 3000, row_above)
+  hindrance: Hindrance? = each([none] + Hindrance.all.map(it => some(it)))
+  for cell in dash.cells() {
+    match hindrance {
+      some(:molten) => tray.heat[cell] = 327.0
+      some(:wet) => tray.water[cell] = 1
+      some(:quenched) => tray.tempers[cell] = :quenched
+      some(:sealed) => tray.wax[cell] = 1
+      none => {}
+    }
+  }
+
+  letters = raised_in(tray, Patch { ..grid.inside, bottom: 306 })
+  clear_at_once(edit tray)
+  expect depths_in(tray, dash).all(depth => depth == if hindrance is none { 700 } else { 3000 })
+  expect raised_in(tray, Patch { ..grid.inside, bottom: 306 }) == letters
+}
+
+test "the line below keeps lead that slumped there by itself" {
+  var tray = with_heap(two_lines(), dash, 900, 306)
+  as_it_lay = copy tray.lead
+  clear_at_once(edit tray)
+  expect tray.lead == as_it_lay
+}
+
+test "letters that a stray has buried come out of it as they were, whether cast or recalled" {
+  set_time_limit(120s)
+  var clean = two_lines()
+  if each(false, true) { recall(edit clean, :fourth, "nine were saved") }
+  buried = Patch { left: 440, top: 318, right: 500, bottom: 345 }
+  letters = raised_in(clean, buried)
+  var tray = with_heap(clean, buried, 1100, row_above)
+  clear_at_once(edit tray)
+  expect letters.size > 100 and raised_in(tray, buried) == letters
+  expect letters.all(cell => tray.lead.depths[cell] == clean.lead.depths[cell])
+}
+
+test "a stretch takes a stray only until it's so full that any more could print" {
+  set_time_limit(120s)
+  heap = Patch { ..dash, right: 660, bottom: 368 }
+  var tray = with_heap(two_lines(), heap, 5000, row_above)
+  var memory = Memory(stencil(:third, old_line), :recalled)
+  pass(edit tray, edit memory, 8, flame: Point { x: 560.0, y: 269.0 })
+  settle(edit tray, edit memory)
+  expect raised_in(tray, heap).size > 0
+
+  mould = Mould(stencil(:third, old_line))
+  stretch = stencil(:third, old_line).plot(0).cells()
+  spare = stretch.filter(cell => mould.wanted(cell) <= paper_high)
+  deepest = spare.map(cell => tray.lead.depths[cell]).max() else panic("there's a puddle")
+  expect 640 < deepest <= paper_high
 }

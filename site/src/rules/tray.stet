@@ -1,6 +1,7 @@
 // Everything that lies in the tray, as layers that have a value for each cell. The tray is tilted a
 // little, so whatever is loose runs toward the bottom row.
 import ./grid { Cell, area, width }
+import ./heat
 import ./lead { Depths, Lead, paper_high }
 import ./noise
 import ./stillness { stays_put }
@@ -17,6 +18,7 @@ pub type Pigment = indigo | rose | gold
 
 pub type Layer = List<u8> where it.size == area
 pub type Tempers = List<Temper> where it.size == area
+pub type Rows = List<u16> where it.size == area
 pub type Heats = List<F32> where it.size == area
 
 fn empty_layer() -> Layer { List.filled(area, u8(0)) }
@@ -24,9 +26,11 @@ fn empty_layer() -> Layer { List.filled(area, u8(0)) }
 pub type Tray {
   // Other files can't edit the lead, so no material can go round `move_lead`.
   pub readonly lead: Lead,
-  // In the gap above a line, how much lead is that line's own, as it was cast or last crept. Tall
-  // letters and puddles reach up there, and mustn't be taken for drips.
+  // How much of a cell's lead is its line's own, as it was cast or last crept. That's the letters,
+  // and any puddle that reaches up into the gap, which mustn't be taken for drips or strays.
   pub placed: Depths,
+  // The highest row that any of a cell's lead has run from, since it was cast or last crept.
+  pub origins: Rows = List.filled_by(area, cell => u16(grid.row_of(cell))),
   pub tempers: Tempers = List.filled(area, Temper.cast),
   // In degrees above the room's temperature.
   pub heat: Heats = List.filled(area, F32(0.0)),
@@ -67,6 +71,11 @@ pub fn Tray.is_wet(self, cell: Cell) -> Bool { @water[cell] > 0 and not @is_seal
 // Whether lead can neither leave this cell nor enter it.
 pub fn Tray.is_held(self, cell: Cell) -> Bool {
   @tempers[cell] == :quenched or @water[cell] > 0 or @is_sealed(cell)
+}
+
+// Whether the cell's lead has melted or moved, and has cooled again with nothing to hold it.
+pub fn Tray.is_free(self, cell: Cell) -> Bool {
+  @tempers[cell] == :loose and not @is_held(cell) and not heat.is_molten(self, cell)
 }
 
 // This is how all lead moves, whether it's running or creeping.

@@ -5,13 +5,15 @@ import ../steps {
 
 with test_tabs
 
+type Cells = List<(Int, Int)>
+
 fn linger_along(tab: BrowserTab, y: F64, at_each: Duration = 2s) {
   for x in 90..=690 by 60 { hold(tab, "Flame", F64(x), y, at_each) }
   wait(20s)
 }
 
 // Those of these cells that aren't bare iron. The pointer is taken away, since it draws a ring.
-fn covered(tab: BrowserTab, cells: [(Int, Int)]) -> List<(Int, Int)> {
+fn covered(tab: BrowserTab, cells: [(Int, Int)]) -> Cells {
   tab.hover("Roll ink")
   wait(50ms)
   var found = List<(Int, Int)>()
@@ -78,8 +80,9 @@ test "drips that ran onto a puddle leave it rounded, and its words as they were"
   expect print(tab)[2..4] == ["on Widow Bank, in sight of home.", "Nine hands were brought ashore."]
 }
 
-// The cells of the tray that printed on the latest proof. A wash is never this dark.
-fn marks_on(tab: BrowserTab) -> List<(Int, Int)> {
+// The cells of the tray that printed on the latest proof, once it's dry. No wash is this dark.
+fn marks_on(tab: BrowserTab) -> Cells {
+  wait(4s)
   proof = save(tab)
   var marks = List<(Int, Int)>()
   for y in 0..512 {
@@ -91,28 +94,32 @@ fn marks_on(tab: BrowserTab) -> List<(Int, Int)> {
   marks
 }
 
-// Prints the invitation and then the wreck notice, in a browser of their own.
-fn clean_marks() -> (List<(Int, Int)>, List<(Int, Int)>) {
-  tab = open_tab("/", browser: "clean")
+fn open_in(browser: Str) -> BrowserTab {
+  tab = open_tab("/", browser: browser)
   tab.set_frame_rate(20)
   wait(200ms)
+  tab
+}
+
+// Where the invitation and the wreck notice print, in a browser of their own.
+fn letters() -> Set<(Int, Int)> {
+  tab = open_in("clean")
   _ = print(tab)
   invitation = marks_on(tab)
   recall(tab, rows)
   expect print(tab)[4] == "Edwin was not among them."
   notice = marks_on(tab)
   tab.close()
-  (invitation, notice)
+  Set.of(invitation + notice)
 }
 
-// The latest proof's marks that are more than three cells from every letter of those two.
-fn stray_marks(tab: BrowserTab) -> List<(Int, Int)> {
-  (invitation, notice) = clean_marks()
-  letters = Set.of(invitation + notice)
+// The latest proof's marks that are more than three cells from every one of those letters.
+fn stray_marks(tab: BrowserTab) -> Cells {
+  clean = letters()
   nearby = List
     .filled_by(7, i => row(i - 3, -3, 4))
     .flat_map(steps => steps.filter(((x, y)) => x * x + y * y <= 9))
-  marks_on(tab).filter(((x, y)) => not nearby.any(step => letters.has((x + step.0, y + step.1))))
+  marks_on(tab).filter(((x, y)) => not nearby.any(step => clean.has((x + step.0, y + step.1))))
 }
 
 test "lingering along the fourth line prints no dash on the fifth" {
@@ -129,10 +136,14 @@ test "long lingering along the third line leaves the fourth printing just as it 
   tab = open_shop()
   linger_along(tab, rows[2], at_each: 3s)
   expect print(tab)[2] == "on Widow Bank, in sight of home."
-  expect stray_marks(tab) == []
-  expect marks_on(tab).filter(((_, y)) => 306 <= y < 380)
-    == clean_marks().0.filter(((_, y)) => 306 <= y < 380)
-  expect tab.has_text(css(".press"), "1,674 g of lead")
+  expect stray_marks(tab) == [] and tab.has_text(css(".press"), "1,674 g of lead")
+
+  // The third line's wash tints the fourth, so this tray has the same words there, from one pass.
+  unspilt = open_in("one pass")
+  recall(unspilt, [rows[2]])
+  _ = print(unspilt)
+  expect marks_on(tab).filter(((_, y)) => y >= 306)
+    == marks_on(unspilt).filter(((_, y)) => y >= 306)
 }
 
 // Draws the flame along a row, at once rests it on a spot, and leaves it all to cool.
