@@ -1,6 +1,6 @@
 import test_tabs { BrowserTab, css, open_tab, wait }
 import ../steps {
-  colors, comes_to_say, hold, open_shop, print, recall, row, rows, save, says, sweep, tray,
+  colors, comes_to_say, hold, open_shop, point, print, recall, row, rows, save, says, sweep, tray,
 }
 
 with test_tabs
@@ -144,6 +144,27 @@ test "long lingering along the third line leaves the fourth printing just as it 
   _ = print(unspilt)
   expect marks_on(tab).filter(((_, y)) => y >= 306)
     == marks_on(unspilt).filter(((_, y)) => y >= 306)
+}
+
+test "no bar prints beside a word that crept from a held flame, or a slow stroke down the line" {
+  set_time_limit(10m)
+  tab = open_shop()
+  if each(true, false) {
+    hold(tab, "Flame", 370.0, rows[1], 5s)
+  } else {
+    point(tab, 370.0, 140.0)
+    tab.pointer_down()
+    for step in 1..=40 {
+      point(tab, 370.0, 140.0 + 85.0 * F64(step) / 40.0)
+      wait(200ms)
+    }
+
+    tab.pointer_up()
+  }
+
+  wait(20s)
+  expect print(tab)[1].contains(" the ")
+  expect stray_marks(tab) == []
 }
 
 // Draws the flame along a row, at once rests it on a spot, and leaves it all to cool.
