@@ -145,3 +145,31 @@ test "a stretch takes a stray only until it's so full that any more could print"
   deepest = spare.map(cell => tray.lead.depths[cell]).max() else panic("there's a puddle")
   expect 640 < deepest <= paper_high
 }
+
+const own_band = Patch { ..grid.inside, top: 230, bottom: 306 }
+
+// The flame reaches a few cells past an end of the second old word's stretch, which is too few to
+// stir the next word. The bar that it melts lies on a blank block, a letter or an old puddle.
+test "whichever end of a stretch the flame spills over, nothing but letters prints there" {
+  set_time_limit(5m)
+  seed = each(0..12)
+  var dice = random.new(seed), tray = two_lines()
+  if seed % 3 == 0 { recall(edit tray, :third, "a ship went down at sea") }
+  words = stencil(:third, "lost mariners at sea")
+  stretch = words.plot(1)
+  inset = 38.0 + 4.0 * dice.float()
+  x = if seed % 2 == 0 { F64(stretch.left) + inset } else { F64(stretch.right) - inset }
+
+  var memory = Memory(words, :recalled), letters = Set.of(raised_in(tray, own_band))
+  pass(edit tray, edit memory, 400, flame: Point { x, y: 255.0 + 25.0 * dice.float() })
+  settle(edit tray, edit memory)
+
+  mould = Mould(words)
+  for cell in own_band.cells() {
+    if mould.wanted(cell) > paper_high { letters.add(cell) }
+  }
+
+  expect raised_in(tray, own_band)
+      .filter(cell => not grid.disc(grid.point_of(cell), 3.0).any(it => letters.has(it.cell)))
+    == []
+}
