@@ -20,22 +20,22 @@ const ticks_for_strays = 60
 // Moves a tick's worth of the drips and strays back into these plots, so that all are gone in time.
 pub fn draw_back(edit tray: Tray, line: Line, mould: Mould, plots: [Patch], ticks_left: Int) {
   claim stays_put(old tray, tray)
-  claim every cell in 0..area { does_no_harm(old tray, tray, line, cell) }
+  claim every cell in 0..area { does_no_harm(old tray, tray, line, plots, cell) }
 
   drips = all_drips(tray, line, plots, ticks_left)
   if drips.is_empty() { return }
 
   var room = mould.room_in(tray, plots), takers = takers_in(tray, line, mould, plots)
   for drip in drips {
-    invariant every cell in 0..area { does_no_harm(old tray, tray, line, cell) }
-    invariant every cell in takers { line.head <= cell / width < line.foot }
+    invariant every cell in 0..area { does_no_harm(old tray, tray, line, plots, cell) }
+    invariant every cell in takers { is_in_middle(line, plots, cell) }
 
     excess = Int(shortfall(drip.left_over, tray.lead.depths[drip.cell]))
     pace = max(wear(tray, drip.cell), excess.ceil_div(max(ticks_left, 1)))
     var loss = min(pace, min(excess, room))
     while loss > 0 and not takers.is_empty() {
-      invariant every cell in 0..area { does_no_harm(old tray, tray, line, cell) }
-      invariant every cell in takers { line.head <= cell / width < line.foot }
+      invariant every cell in 0..area { does_no_harm(old tray, tray, line, plots, cell) }
+      invariant every cell in takers { is_in_middle(line, plots, cell) }
       invariant loss <= 0 or tray.lead.depths[drip.cell] - loss >= drip.left_over
 
       index = (tray.chance(drip.cell) * F64(takers.size)).to_int_clamped(0, area)
@@ -49,25 +49,30 @@ pub fn draw_back(edit tray: Tray, line: Line, mould: Mould, plots: [Patch], tick
   }
 }
 
-// Clearing raises nothing high enough to print, and outside the line's own band it only takes.
-spec fn does_no_harm(before: Tray, after: Tray, line: Line, cell: Cell) -> Bool {
-  (was, now, y) = (before.lead.depths[cell], after.lead.depths[cell], cell / width)
+// Clearing raises nothing high enough to print, and outside the plots it only takes.
+spec fn does_no_harm(before: Tray, after: Tray, line: Line, plots: [Patch], cell: Cell) -> Bool {
+  (was, now) = (before.lead.depths[cell], after.lead.depths[cell])
   (now <= was or now <= paper_high)
-    and if y < line.top or y >= line.bottom {
+    and if not is_in_middle(line, plots, cell) {
       after.tempers[cell] == before.tempers[cell]
         and (now == was or now < was and may_be_lowered(before, line, cell, now))
     }
 }
 
-// It takes only cooled, loose lead that isn't the lower line's own. Past the gap, that's just what
-// would print of lead that ran down there.
+spec fn is_in_middle(line: Line, plots: [Patch], cell: Cell) -> Bool {
+  line.head <= cell / width < line.foot
+    and plots.any(plot => plot.left <= cell % width < plot.right)
+}
+
+// It takes only cooled, loose lead that isn't a line's own. Outside the gap, that's just what would
+// print, on this line or of lead that ran down onto the next.
 spec fn may_be_lowered(tray: Tray, line: Line, cell: Cell, depth: u16) -> Bool {
   y = cell / width
   is_in_gap = Line.all.any(below => below.top == line.bottom and below.top <= y < below.head)
   is_below = Line.all.any(below => below.top == line.bottom and below.top <= y < below.bottom)
-  is_stray = is_below and tray.origins[cell] < line.bottom and depth >= paper_high
+  is_stray = line.top <= y < line.bottom or is_below and tray.origins[cell] < line.bottom
   is_loose = tray.tempers[cell] == :loose and not (tray.heat[cell] >= 327.0)
-  is_loose and depth >= tray.placed[cell] and (is_in_gap or is_stray)
+  is_loose and depth >= tray.placed[cell] and (is_in_gap or is_stray and depth >= paper_high)
 }
 
 fn all_drips(tray: Tray, line: Line, plots: [Patch], ticks_left: Int) -> List<Drip> {
@@ -142,7 +147,7 @@ fn has_block(tray: Tray, line: Line, x: Column) -> Bool {
 
 // Lead that comes back joins the metal along the middle of the line, so that it leaves no specks.
 fn takers_in(tray: Tray, line: Line, mould: Mould, plots: [Patch]) -> List<Cell> {
-  claim every cell in result { line.head <= cell / width < line.foot }
+  claim every cell in result { is_in_middle(line, plots, cell) }
 
   var takers = List<Cell>()
   for plot in plots {

@@ -10,10 +10,10 @@ const reach = 44
 // The deepest that a cell can be and print no more than its own line's letters.
 pub fn highest_clean(tray: Tray, cell: Cell) -> u16 { max(tray.placed[cell], paper_high) }
 
-// The cells of the line below where lead that ran from these plots would print.
+// The cells where strays lie beside these plots, or have run down from them onto the line below.
 pub fn near(tray: Tray, line: Line, plots: [Patch]) -> List<Cell> {
   claim every cell in result {
-    line.bottom <= cell / width < end_of_next(line)
+    line.top <= cell / width < end_of_next(line)
       and tray.origins[cell] < line.bottom
       and tray.tempers[cell] == :loose
       and not (tray.heat[cell] >= 327.0)
@@ -22,16 +22,25 @@ pub fn near(tray: Tray, line: Line, plots: [Patch]) -> List<Cell> {
   var strays = List<Cell>()
   for plot in plots {
     (left, right) = (max(plot.left - reach, inside.left), min(plot.right + reach, inside.right))
-    for y in line.bottom..end_of_next(line) {
+    for y in line.top..end_of_next(line) {
       for x in left..Int(right) {
         cell = cell_at(x, y)
         if tray.lead.depths[cell] <= highest_clean(tray, cell) { continue }
-        if tray.origins[cell] < line.bottom and tray.is_free(cell) { strays.push(cell) }
+        if tray.origins[cell] >= line.bottom or not tray.is_free(cell) { continue }
+        if y >= line.bottom or not is_in_slumped_letter(tray, cell) { strays.push(cell) }
       }
     }
   }
 
   strays
+}
+
+// A letter that has slumped lies up to two cells from where it stood.
+fn is_in_slumped_letter(tray: Tray, cell: Cell) -> Bool {
+  grid.disc(grid.point_of(cell), 2.5).any(touch => {
+    (depth, placed) = (tray.lead.depths[touch.cell], tray.placed[touch.cell])
+    placed > paper_high and depth < placed and tray.tempers[touch.cell] == :loose
+  })
 }
 
 fn end_of_next(line: Line) -> grid.Row { (Line.all.get(Int(line) + 1) else line).bottom }

@@ -173,3 +173,23 @@ test "whichever end of a stretch the flame spills over, nothing but letters prin
       .filter(cell => not grid.disc(grid.point_of(cell), 3.0).any(it => letters.has(it.cell)))
     == []
 }
+
+// The first old word's stretch ends at column 472.
+test "a bar beside a stretch is cleared off the letters there, but a slumped one keeps its lead" {
+  bar = Patch { left: 440, top: 244, right: 472, bottom: 294 }
+  letters = raised_in(two_lines(), bar)
+  expect letters.size > 100
+
+  var buried = with_heap(two_lines(), bar, 1100, 244)
+  clear_at_once(edit buried)
+  expect raised_in(buried, bar) == letters
+
+  var slumped = with_heap(two_lines(), bar, 900, 244)
+  clear_at_once(edit slumped)
+  for cell in bar.cells() {
+    is_close = letters.any(other => grid.point_of(cell).distance_to(grid.point_of(other)) <= 2.0)
+    if is_close { expect slumped.lead.depths[cell] == 900 }
+  }
+
+  expect raised_in(slumped, Patch { ..bar, bottom: 256 }) == []
+}
