@@ -167,6 +167,25 @@ test "no bar prints beside a word that crept from a held flame, or a slow stroke
   expect stray_marks(tab) == []
 }
 
+test "the puddle round one word is rounded at both ends, above the blocks and below them" {
+  set_time_limit(10m)
+  tab = open_shop()
+  hold(tab, "Flame", 400.0, rows[1], 5s)
+  wait(20s)
+
+  // The stretch runs from column 332 to 462, and the blocks from row 122 to 215.
+  past_blocks = List.filled_by(14, i => 108 + i) + List.filled_by(14, i => 216 + i)
+  metal = Set.of(covered(tab, past_blocks.flat_map(y => row(y, 322, 473))))
+  expect metal.size > 200 and metal.all(((x, _)) => 332 < x < 462)
+  for side in [-1, 1] {
+    edge = Set.of(metal.keys().filter(((x, y)) => not metal.has((x + side, y))))
+    expect not edge.any(((x, y)) => List.filled_by(7, i => (x, y + i)).all(cell => edge.has(cell)))
+  }
+
+  expect print(tab)[1].contains(" the ")
+  expect stray_marks(tab) == []
+}
+
 // Draws the flame along a row, at once rests it on a spot, and leaves it all to cool.
 fn melt_then_rest(tab: BrowserTab, y: F64, spot: (F64, F64)) {
   sweep(tab, "Flame", y)
