@@ -3,7 +3,9 @@ import time { Date }
 import ./forme { Line, Stencil, Word }
 import ./grid { Column, Point, cell_at, width }
 import ./invitation { Invitation, Seed }
+import ./heat
 import ./ink
+import ./memory { Memory }
 import ./physics
 import ./press
 import ./reading { is_legible }
@@ -62,4 +64,25 @@ pub fn legible_words(take tray: Tray, text: Str) -> List<Text> {
 pub fn seal(edit tray: Tray, at: Point) {
   for _ in 0..8 { wax.pour(edit tray, at) }
   pass(edit tray, 130)
+}
+
+// Lets time pass for a line that remembers, with the flame held on a spot if there is one.
+pub fn tend(edit tray: Tray, edit memory: Memory, ticks: Int, flame: Point? = none) {
+  for _ in 0..ticks {
+    if flame is some(at) { heat.hold_flame(edit tray, at) }
+    physics.advance(edit tray)
+    _ = memory.advance(edit tray)
+  }
+}
+
+pub fn settle(edit tray: Tray, edit memory: Memory) {
+  tend(edit tray, edit memory, 6)
+  while memory.is_stirred() or memory.is_creeping() { tend(edit tray, edit memory, 1) }
+}
+
+// Melts all of a line, and lets it creep into these words.
+pub fn recall(edit tray: Tray, line: Line, text: Str) {
+  var memory = Memory(stencil(line, text), :recalled)
+  for at in sweep(F64(line.baseline - 10)) { heat.hold_flame(edit tray, at) }
+  settle(edit tray, edit memory)
 }

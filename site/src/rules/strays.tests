@@ -1,12 +1,10 @@
 import random
 import ./drips { draw_back }
-import ./forme { Line }
+import ./forme
 import ./grid { Patch, Point }
-import ./heat
 import ./memory { Memory }
 import ./mould { Mould }
-import ./physics
-import ./samples { stencil, sweep }
+import ./samples { recall, settle, stencil, tend }
 import ./tray { Tray }
 
 const old_line = "lost with nine hands"
@@ -14,25 +12,6 @@ const lower_band = Patch { ..grid.inside, top: 306, bottom: 380 }
 
 fn two_lines() -> Tray {
   Tray(forme.cast([stencil(:third, "ask the pleasure"), stencil(:fourth, "at their wedding")]))
-}
-
-fn pass(edit tray: Tray, edit memory: Memory, ticks: Int, flame: Point? = none) {
-  for _ in 0..ticks {
-    if flame is some(at) { heat.hold_flame(edit tray, at) }
-    physics.advance(edit tray)
-    _ = memory.advance(edit tray)
-  }
-}
-
-fn settle(edit tray: Tray, edit memory: Memory) {
-  pass(edit tray, edit memory, 6)
-  while memory.is_stirred() or memory.is_creeping() { pass(edit tray, edit memory, 1) }
-}
-
-fn recall(edit tray: Tray, line: Line, text: Str) {
-  var memory = Memory(stencil(line, text), :recalled)
-  for at in sweep(F64(line.baseline - 10)) { heat.hold_flame(edit tray, at) }
-  settle(edit tray, edit memory)
 }
 
 fn raised_in(tray: Tray, patch: Patch) -> List<grid.Cell> {
@@ -50,7 +29,7 @@ test "wherever the flame lingers on a line, the one below prints nothing but its
   var memory = Memory(stencil(:third, old_line), :recalled)
   for _ in 0..2 {
     at = Point { x: 100.0 + 570.0 * dice.float(), y: 262.0 + 12.0 * dice.float() }
-    pass(edit tray, edit memory, dice.between(200, 450), flame: at)
+    tend(edit tray, edit memory, dice.between(200, 450), flame: at)
   }
 
   settle(edit tray, edit memory)
@@ -135,7 +114,7 @@ test "a stretch takes a stray only until it's so full that any more could print"
   heap = Patch { ..dash, right: 660, bottom: 368 }
   var tray = with_heap(two_lines(), heap, 5000, row_above)
   var memory = Memory(stencil(:third, old_line), :recalled)
-  pass(edit tray, edit memory, 8, flame: Point { x: 560.0, y: 269.0 })
+  tend(edit tray, edit memory, 8, flame: Point { x: 560.0, y: 269.0 })
   settle(edit tray, edit memory)
   expect raised_in(tray, heap).size > 0
 
@@ -161,7 +140,7 @@ test "whichever end of a stretch the flame spills over, nothing but letters prin
   x = if seed % 2 == 0 { F64(stretch.left) + inset } else { F64(stretch.right) - inset }
 
   var memory = Memory(words, :recalled), letters = Set.of(raised_in(tray, own_band))
-  pass(edit tray, edit memory, 400, flame: Point { x, y: 255.0 + 25.0 * dice.float() })
+  tend(edit tray, edit memory, 400, flame: Point { x, y: 255.0 + 25.0 * dice.float() })
   settle(edit tray, edit memory)
 
   mould = Mould(words)

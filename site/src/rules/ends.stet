@@ -1,0 +1,1 @@
+// Where a stretch that's creeping meets the rest of its line.

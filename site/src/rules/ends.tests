@@ -1,0 +1,51 @@
+import random
+import ./forme { Line, Stencil }
+import ./grid { Point, cell_at }
+import ./memory { Memory }
+import ./samples { recall, settle, stencil, tend }
+import ./tray { Tray }
+
+// The longest run down any end of a word's stretch that has melted lead on one side of it, and bare
+// iron on the other.
+fn longest_ruled_end(tray: Tray, words: Stencil) -> Int {
+  var longest = 0
+  for index in 1..words.words.size {
+    end = Int(words.plot(index).right)
+    for (near, far) in [(end - 1, end), (end, end - 1)] {
+      var run = 0
+      for y in words.line.top..words.line.bottom {
+        cell = cell_at(near, y)
+        is_puddle = tray.lead.depths[cell] > 50 and tray.tempers[cell] != :cast
+        run = if is_puddle and tray.lead.depths[cell_at(far, y)] == 0 { run + 1 } else { 0 }
+        longest = max(longest, run)
+      }
+    }
+  }
+
+  longest
+}
+
+// A word's neighbors may be type as it was cast, another job's puddle, or a word that has just
+// crept.
+test "no puddle ends in a ruled edge, whichever words creep, and in whatever order" {
+  set_time_limit(5m)
+  seed = each(0..10)
+  (line, is_over_puddle) = (Line.all[seed % 5], seed >= 5)
+  var dice = random.new(seed), tray = Tray(forme.cast([stencil(line, "ask the pleasure of your")]))
+  if is_over_puddle { recall(edit tray, line, "a ship went down at sea") }
+
+  words = stencil(line, "seven sailors never landed")
+  var memory = Memory(words, :recalled), order = List.filled_by(4, index => index)
+  dice.shuffle(edit order)
+  for index in order[..3] {
+    word = words.words[index]
+    x = 768.0 - F64(word.left + word.right) / 2.0
+    tend(edit tray, edit memory, dice.between(10, 120), flame: Point {
+      x,
+      y: F64(line.baseline - 10),
+    })
+
+    settle(edit tray, edit memory)
+    expect longest_ruled_end(tray, words) <= 4
+  }
+}
