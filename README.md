@@ -36,9 +36,11 @@ While a stretch of a line creeps, it draws back the drips that have cooled in th
 
 In its last second, it also takes back strays, which are heaps of cooled lead that would print and are no part of a letter. It takes just enough that they don't. It looks up to 44 cells beyond its own ends, on its own line and the one below. On its own, it leaves whatever is within two cells of a letter that has slumped. Below, it takes only from heaps that lead has run down into.
 
+A puddle draws back from each end of its stretch along a curve. If a creep would leave melted lead beyond its end with a cut edge, it gives that a rounded lip of its own lead. Blocks that haven't melted keep their straight sides.
+
 Drips and strays stay if they're molten, wet, quenched or sealed, or if no stretch creeps there, so a drip that lies across the end of a stretch is parted. If the line below is creeping too, it gathers whatever has reached it, or its half of the gap. Ink that was on a drip is left behind.
 
-**A full stretch leaves the rest.** It stops taking lead back when its puddle, once settled, would stand about two thirds as high as a letter at its deepest. Paper touches whatever is over seven tenths.
+**A full stretch leaves the rest.** It stops taking lead back when its puddle, once settled, would stand about two thirds as high as a letter at its deepest. Paper touches whatever is over seven tenths. One that would be fuller than that if it drew back from its ends leaves them straight.
 
 ### The roller
 
@@ -108,7 +110,7 @@ Each rule says which part of it is proved. Three limits apply to them all:
 
 - Proved: it raises nothing high enough to print, and changes no line but its own and the next. Outside the stretch it only takes lead away, and only what has melted or moved, and is no longer molten. Except in the gap, that's just what would print, and on the next line it has to be on record as having come from above.
 - Proved: outside the stretch, it leaves whatever is on record as a line's own, which is its letters, with any accent that reaches up into the gap. That record starts as all the lead that was cast. Each update covers the letters of the stretch that has crept, except where they're wet, quenched or sealed.
-- Only tested: that both records are updated at the right times, so that an old word is safe too; that a slumped letter keeps the lead round it; that the lead which came back makes no blot as it settles; that drips and strays do go, and only near the stretch; and that what's left is rounded.
+- Only tested: that both records are updated at the right times, so that an old word is safe too; that a slumped letter keeps the lead round it; that the lead which came back makes no blot as it settles; that drips and strays do go, and only near the stretch; and that what's left is rounded, as a puddle's ends are (`rules/ends.stet`).
 
 **Quenched lead freezes as it lies, and sealed lead stays put** (`rules/stillness.stet`, `rules/water.stet`, `rules/tools.stet`, `rules/tray.stet`).
 

@@ -126,14 +126,19 @@ fn wear(tray: Tray, cell: Cell) -> Int {
 // block needs none, since its edge has always been straight.
 fn lip(tray: Tray, below: Line, cell: Cell) -> u16 {
   edge = cell_at(column_of(cell), below.head)
-  rise = F64(below.head - row_of(cell)) / (3.0 + 7.0 * mottle(edge, 11.0))
+  depth = lip_depth(edge, depth_around(tray, edge), below.head - row_of(cell))
+  if depth == 0 or has_block(tray, below, column_of(cell)) { 0 } else { depth }
+}
+
+// How deep a lip is, this many cells out from an edge where the lead is that deep.
+pub fn lip_depth(edge: Cell, depth_at_edge: F64, distance: Int) -> u16 {
+  rise = F64(distance) / (3.0 + 7.0 * mottle(edge, 11.0))
   fall = F64(pool_high) * rise * rise.sqrt()
-  depth = (depth_around(tray, edge) - fall).to_int_clamped(0, pool_high)
-  if depth == 0 or has_block(tray, below, column_of(cell)) { 0 } else { u16(depth) }
+  u16((depth_at_edge - fall).to_int_clamped(0, pool_high))
 }
 
 // A drip may cover the head of a block, so this looks all the way down for a shoulder or a joint.
-fn has_block(tray: Tray, line: Line, x: Column) -> Bool {
+pub fn has_block(tray: Tray, line: Line, x: Column) -> Bool {
   for y in line.head..line.foot {
     cell = cell_at(x, y)
     depth = tray.lead.depths[cell]

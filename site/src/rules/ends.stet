@@ -1,1 +1,69 @@
-// Where a stretch that's creeping meets the rest of its line.
+// Where a stretch that's creeping meets the rest of its line. No lead creeps across there, so a
+// puddle on either side would be cut off along a ruled line, unless the mould were shaped for it.
+import ./drips { has_block, lip_depth }
+import ./forme { Line }
+import ./grid { Column, Patch, cell_at, width }
+import ./lead { pool_high }
+import ./mould { Mould, off_center }
+import ./noise { mottle }
+import ./tray { Tray }
+
+// `beyond` is the first column outside the stretch, and `inward` is the step from there into it.
+pub data End { beyond: Column, inward: Int, is_next_stirred: Bool }
+
+// A puddle thins out over this many cells, and the mould is changed for no more than `reach`.
+const taper = 18.0
+const reach = 60
+
+// Shapes the mould for these plots to creep with these ends, in place of any that it had before.
+pub fn round(edit mould: Mould, tray: Tray, line: Line, plots: [Patch], ends: [End]) {
+  mould.restore()
+  if ends.is_empty() { return }
+  for end in ends { round_one(edit mould, tray, line, end) }
+
+  // A ruled edge is better than a blot.
+  if mould.room_in(tray, plots) < 0 { mould.restore() }
+}
+
+// The stretch's own puddle draws back from the end along a curve. Melted lead on the other side is
+// given a lip, unless it's about to creep and round itself.
+fn round_one(edit mould: Mould, tray: Tray, line: Line, end: End) {
+  across = melted_depths(tray, line, end.beyond)
+  for y in line.top..line.bottom {
+    edge = cell_at(end.beyond, y)
+    off = off_center(line, y)
+    bow = 5.0 * off.powi(2) + 5.0 * off.powi(6) + 5.0 * mottle(edge, 13.0) - 1.5
+    inset = min(bow, F64(reach) - taper)
+    cut_off = if end.is_next_stirred { 0.0 } else { smoothed(across, y - line.top) }
+    for step in 1..=reach {
+      x = end.beyond + end.inward * step
+      if not (0 <= x < width) { break }
+      nearness = (1.0 - (F64(step) - inset) / taper).clamp(0.0, 1.0)
+      mould.shun(cell_at(x, y), nearness.powi(5))
+      mould.ask_for(cell_at(x, y), lip_depth(edge, cut_off, step))
+    }
+  }
+}
+
+// The depths down a column of the band. A letter counts for no more than its pool, and a block that
+// hasn't melted counts for nothing, since its edge has always been straight. Nor does a drip in the
+// gap above, which the line that it came from will take back.
+fn melted_depths(tray: Tray, line: Line, x: Column) -> List<Int> {
+  is_on_block = has_block(tray, line, x)
+  List.filled_by(line.bottom - line.top, i => {
+    cell = cell_at(x, line.top + i)
+    if is_on_block and tray.tempers[cell] == :cast { return 0 }
+    depth = min(Int(tray.lead.depths[cell]), pool_high)
+    if line.top + i < line.head { min(depth, tray.placed[cell]) } else { depth }
+  })
+}
+
+// Falls away toward each end of a run of lead, and so rounds the corners of its lip.
+fn smoothed(depths: [Int], index: Int) -> F64 {
+  var total = 0
+  for other in max(index - 5, 0)..min(index + 6, depths.size) {
+    total += (6 - (other - index).abs()) * depths[other]
+  }
+
+  min(F64(total) / 36.0, F64(depths[index]))
+}

@@ -1,9 +1,9 @@
 import random
-import ./forme { Line, Stencil }
-import ./grid { Point, cell_at }
+import ./forme { Stencil }
+import ./grid { Point }
 import ./memory { Memory }
 import ./samples { recall, settle, stencil, tend }
-import ./tray { Tray }
+import ./heat
 
 // The longest run down any end of a word's stretch that has melted lead on one side of it, and bare
 // iron on the other.
@@ -48,4 +48,24 @@ test "no puddle ends in a ruled edge, whichever words creep, and in whatever ord
     settle(edit tray, edit memory)
     expect longest_ruled_end(tray, words) <= 4
   }
+}
+
+test "a stretch that's too full to draw back from its ends makes no blot by trying" {
+  set_time_limit(120s)
+  words = stencil(:third, "lost with nine hands")
+  stretch = words.plot(1)
+  var depths = List.filled(grid.area, u16(0))
+  depth = each(u16(460), 500, 540)
+  for cell in stretch.cells() { depths[cell] = depth }
+
+  // The words on each side have cold lead enough that they don't follow.
+  for index in [0, 2] {
+    for cell in words.plot(index).cells() { depths[cell] = 340 }
+  }
+
+  var tray = Tray(depths), memory = Memory(words, :recalled)
+  for cell in stretch.cells() { heat.warm(edit tray, cell, 340.0) }
+  settle(edit tray, edit memory)
+  mould = Mould(words)
+  expect stretch.cells().all(cell => tray.is_raised(cell) == (mould.wanted(cell) > lead.paper_high))
 }

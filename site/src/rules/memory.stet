@@ -2,6 +2,7 @@
 // that metal is then left to cool, the word creeps out of it.
 import ./creep { creep }
 import ./drips
+import ./ends { End }
 import ./forme { Line, Stencil }
 import ./grid { Patch, area, cell_at }
 import ./heat
@@ -64,7 +65,8 @@ pub fn Memory.advance(edit self, edit tray: Tray) -> Outcome? {
   }
 
   // The lines take turns to look, which spreads the work over the frames.
-  if tray.ticks % ticks_between_looks == Int(@line) { @look_at(tray) }
+  is_looking = tray.ticks % ticks_between_looks == Int(@line)
+  if is_looking { @look_at(tray) }
   if not @is_creeping() {
     @age = 0
     return none
@@ -72,6 +74,7 @@ pub fn Memory.advance(edit self, edit tray: Tray) -> Outcome? {
 
   @age += 1
   patches = @plots.filter(plot => plot.stage == :creeping).map(plot => plot.patch)
+  if is_looking { ends.round(edit @mould, tray, @line, patches, @open_ends()) }
   drips.draw_back(edit tray, @line, @mould, patches, @end - @age)
   has_enough = creep(edit tray, @mould, patches, @age)
   for patch in patches { drips.keep_all(edit tray, patch) }
@@ -135,6 +138,22 @@ fn Memory.look_at(edit self, tray: Tray) {
     is_following = neighbors.has(index) and found.metal < 4 * enough_cells
     @set_stage(index, if is_following { :creeping } else { next_stage(@plots[index].stage, found) })
   }
+}
+
+// Wherever a word that's creeping meets one that isn't. The first word is on the right.
+fn Memory.open_ends(self) -> List<End> {
+  var found = List<End>()
+  for index in 1..@plots.size {
+    (left, right) = (@plots[index], @plots[index - 1])
+    is_next_stirred = left.stage is :stirred(_) or right.stage is :stirred(_)
+    match (left.stage == :creeping, right.stage == :creeping) {
+      (true, false) => found.push(End { beyond: right.patch.left, inward: -1, is_next_stirred })
+      (false, true) => found.push(End { beyond: right.patch.left - 1, inward: 1, is_next_stirred })
+      else => {}
+    }
+  }
+
+  found
 }
 
 fn Memory.wake_neighbors(edit self) {
