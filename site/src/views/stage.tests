@@ -146,6 +146,15 @@ test "long lingering along the third line leaves the fourth printing just as it 
     == marks_on(unspilt).filter(((_, y)) => y >= 306)
 }
 
+test "lingering on the end of a line prints no dot on the corner of the next" {
+  set_time_limit(10m)
+  tab = open_shop()
+  hold(tab, "Flame", 699.0, 356.0, 3s)
+  wait(20s)
+  expect print(tab)[3].starts_with("Nine ")
+  expect stray_marks(tab) == []
+}
+
 test "no bar prints beside a word that crept from a held flame, or a slow stroke down the line" {
   set_time_limit(10m)
   tab = open_shop()
