@@ -34,7 +34,7 @@ The names, date and seed are in the address, so a link shares them. Whatever is 
 
 While a stretch of a line creeps, it draws back the drips that have cooled in the gap below it, and they're gone when it stops. The gap ends where the next line's blocks begin, or once did. A puddle below keeps its outline, but for a rounded lip on whatever ran past the gap, and a wavy top where it had a straight one.
 
-In its last second, it also takes back strays, which are heaps of cooled lead that would print and are no part of a letter. It takes just enough that they don't. It looks up to 44 cells beyond its own ends, on its own line and the one below. On its own, it leaves whatever is within two cells of a letter that has slumped. Below, it takes only from heaps that lead has run down into.
+In its last second, it also takes back strays, which are heaps of cooled lead that would print and are no part of a letter. It takes just enough that they don't. It looks up to 44 cells beyond its own ends, on its own line and the one below, and leaves whatever is within two cells of a letter that has slumped.
 
 A puddle draws back from each end of its stretch along a curve. If a creep would leave melted lead beyond its end with a cut edge, it gives that a rounded lip of its own lead. Blocks that haven't melted keep their straight sides.
 
@@ -108,9 +108,9 @@ Each rule says which part of it is proved. Three limits apply to them all:
 
 **Clearing drips and strays never changes a letter, or leaves a blot on a proof** (`rules/drips.stet`, `rules/strays.stet`). The creep itself clears the upper half of the gap, which is only tested. The proofs are about the rest.
 
-- Proved: it raises nothing high enough to print, and changes no line but its own and the next. Outside the stretch it only takes lead away, and only what has melted or moved, and is no longer molten. Except in the gap, that's just what would print, and on the next line it has to be on record as having come from above.
+- Proved: it raises nothing high enough to print, and changes no line but its own and the next. Outside the stretch it only takes lead away, and only what has melted or moved, and is no longer molten. Except in the gap, that's just what would print.
 - Proved: outside the stretch, it leaves whatever is on record as a line's own, which is its letters, with any accent that reaches up into the gap. That record starts as all the lead that was cast. Each update covers the letters of the stretch that has crept, except where they're wet, quenched or sealed.
-- Only tested: that both records are updated at the right times, so that an old word is safe too; that a slumped letter keeps the lead round it; that the lead which came back makes no blot as it settles; that drips and strays do go, and only near the stretch; and that what's left is rounded, as a puddle's ends are (`rules/ends.stet`).
+- Only tested: that the record is updated at the right times, so that an old word is safe too; that a slumped letter keeps the lead round it; that the lead which came back makes no blot as it settles; that drips and strays do go, and only near the stretch; and that what's left is rounded, as a puddle's ends are (`rules/ends.stet`).
 
 **Quenched lead freezes as it lies, and sealed lead stays put** (`rules/stillness.stet`, `rules/water.stet`, `rules/tools.stet`, `rules/tray.stet`).
 

@@ -1,6 +1,6 @@
-// Lead that has run down into the gap below a line. A creep gathers whatever lies in its own band,
-// so this file clears the rest of the gap, which is the top of the next line's band, and any
-// strays.
+// Clears the lead that has run from a stretch. A creep gathers whatever lies in its own band, so
+// this file takes back strays, and drips in the rest of the gap, which is the top of the next
+// line's band.
 import ./creep { shortfall }
 import ./forme { Line }
 import ./grid { Cell, Column, Patch, area, cell_at, column_of, row_of, width }
@@ -65,14 +65,14 @@ spec fn is_in_middle(line: Line, plots: [Patch], cell: Cell) -> Bool {
 }
 
 // It takes only cooled, loose lead that isn't a line's own. Outside the gap, that's just what would
-// print, on this line or of lead that ran down onto the next.
+// print, on this line or the next.
 spec fn may_be_lowered(tray: Tray, line: Line, cell: Cell, depth: u16) -> Bool {
   y = cell / width
   is_in_gap = Line.all.any(below => below.top == line.bottom and below.top <= y < below.head)
   is_below = Line.all.any(below => below.top == line.bottom and below.top <= y < below.bottom)
-  is_stray = line.top <= y < line.bottom or is_below and tray.origins[cell] < line.bottom
+  is_near = line.top <= y < line.bottom or is_below
   is_loose = tray.tempers[cell] == :loose and not (tray.heat[cell] >= 327.0)
-  is_loose and depth >= tray.placed[cell] and (is_in_gap or is_stray and depth >= paper_high)
+  is_loose and depth >= tray.placed[cell] and (is_in_gap or is_near and depth >= paper_high)
 }
 
 fn all_drips(tray: Tray, line: Line, plots: [Patch], ticks_left: Int) -> List<Drip> {
@@ -194,7 +194,6 @@ pub fn keep_puddle(edit tray: Tray, line: Line, mould: Mould, plot: Patch) {
     if tray.is_held(cell) { continue }
     pooled = if row_of(cell) < line.head { pooled_in_gap(tray, line, mould, cell) } else { 0 }
     tray.placed[cell] = max(mould.wanted(cell), pooled)
-    tray.origins[cell] = u16(row_of(cell))
   }
 }
 

@@ -54,9 +54,8 @@ fn run(edit tray: Tray, cell: Cell) {
     amount = film.flow(tray.lead.depths, cell, neighbor, runniness)
     if amount == 0 or tray.is_held(neighbor) { continue }
 
-    // The metal takes its origin and its heat with it.
+    // The metal takes its heat with it.
     tray.move_lead(cell, neighbor, amount)
-    tray.origins[neighbor] = min(tray.origins[neighbor], tray.origins[cell])
     share = min(F64(amount) / F64(tray.lead.depths[neighbor]), 1.0)
     tray.heat[neighbor] = F32(mix(F64(tray.heat[neighbor]), heat, share))
   }

@@ -10,11 +10,10 @@ const reach = 44
 // The deepest that a cell can be and print no more than its own line's letters.
 pub fn highest_clean(tray: Tray, cell: Cell) -> u16 { max(tray.placed[cell], paper_high) }
 
-// The cells where strays lie beside these plots, or have run down from them onto the line below.
+// The cells where strays lie beside these plots, or on the line below them.
 pub fn near(tray: Tray, line: Line, plots: [Patch]) -> List<Cell> {
   claim every cell in result {
     line.top <= cell / width < end_of_next(line)
-      and tray.origins[cell] < line.bottom
       and tray.tempers[cell] == :loose
       and not (tray.heat[cell] >= 327.0)
   }
@@ -26,8 +25,7 @@ pub fn near(tray: Tray, line: Line, plots: [Patch]) -> List<Cell> {
       for x in left..Int(right) {
         cell = cell_at(x, y)
         if tray.lead.depths[cell] <= highest_clean(tray, cell) { continue }
-        if tray.origins[cell] >= line.bottom or not tray.is_free(cell) { continue }
-        if y >= line.bottom or not is_in_slumped_letter(tray, cell) { strays.push(cell) }
+        if tray.is_free(cell) and not is_in_slumped_letter(tray, cell) { strays.push(cell) }
       }
     }
   }

@@ -41,21 +41,16 @@ test "wherever the flame lingers on a line, the one below prints nothing but its
   )
 }
 
-// A place on the fourth line's blocks, below the first old word, and a row that's in that word.
+// A place on the fourth line's blocks, below the first old word.
 const dash = Patch { left: 560, top: 318, right: 580, bottom: 324 }
-const row_above = 280
 
-// Heaps loose lead on a patch, as if it had run there from that row.
-fn with_heap(tray: Tray, patch: Patch, depth: u16, origin: u16) -> Tray {
+// Heaps loose lead on a patch, as if it had run there.
+fn with_heap(tray: Tray, patch: Patch, depth: u16) -> Tray {
   var depths = tray.lead.depths
   for cell in patch.cells() { depths[cell] = depth }
   var heaped = Tray(depths)
   heaped.placed = tray.placed
-  for cell in patch.cells() {
-    heaped.tempers[cell] = :loose
-    heaped.origins[cell] = origin
-  }
-
+  for cell in patch.cells() { heaped.tempers[cell] = :loose }
   heaped
 }
 
@@ -72,7 +67,7 @@ fn depths_in(tray: Tray, patch: Patch) -> List<u16> {
 type Hindrance = molten | wet | quenched | sealed
 
 test "a deep stray goes in the creep's last tick, unless it's molten, wet, quenched or sealed" {
-  var tray = with_heap(two_lines(), dash, 3000, row_above)
+  var tray = with_heap(two_lines(), dash, 3000)
   hindrance: Hindrance? = each([none] + Hindrance.all.map(it => some(it)))
   for cell in dash.cells() {
     match hindrance {
@@ -90,20 +85,13 @@ test "a deep stray goes in the creep's last tick, unless it's molten, wet, quenc
   expect raised_in(tray, Patch { ..grid.inside, bottom: 306 }) == letters
 }
 
-test "the line below keeps lead that slumped there by itself" {
-  var tray = with_heap(two_lines(), dash, 900, 306)
-  as_it_lay = copy tray.lead
-  clear_at_once(edit tray)
-  expect tray.lead == as_it_lay
-}
-
 test "letters that a stray has buried come out of it as they were, whether cast or recalled" {
   set_time_limit(120s)
   var clean = two_lines()
   if each(false, true) { recall(edit clean, :fourth, "nine were saved") }
   buried = Patch { left: 440, top: 318, right: 500, bottom: 345 }
   letters = raised_in(clean, buried)
-  var tray = with_heap(clean, buried, 1100, row_above)
+  var tray = with_heap(clean, buried, 1100)
   clear_at_once(edit tray)
   expect letters.size > 100 and raised_in(tray, buried) == letters
   expect letters.all(cell => tray.lead.depths[cell] == clean.lead.depths[cell])
@@ -112,7 +100,7 @@ test "letters that a stray has buried come out of it as they were, whether cast 
 test "a stretch takes a stray only until it's so full that any more could print" {
   set_time_limit(120s)
   heap = Patch { ..dash, right: 660, bottom: 368 }
-  var tray = with_heap(two_lines(), heap, 5000, row_above)
+  var tray = with_heap(two_lines(), heap, 5000)
   var memory = Memory(stencil(:third, old_line), :recalled)
   tend(edit tray, edit memory, 8, flame: Point { x: 560.0, y: 269.0 })
   settle(edit tray, edit memory)
@@ -153,22 +141,23 @@ test "whichever end of a stretch the flame spills over, nothing but letters prin
     == []
 }
 
-// The first old word's stretch ends at column 472.
-test "a bar beside a stretch is cleared off the letters there, but a slumped one keeps its lead" {
-  bar = Patch { left: 440, top: 244, right: 472, bottom: 294 }
+// The first old word's stretch ends at column 472, so these lie beside it and on the line below.
+test "a heap is cleared off the letters under it, but one that has slumped keeps its lead" {
+  line = each(Line.third, :fourth)
+  bar = Patch { left: 440, top: line.head, right: 472, bottom: u16(line.foot) }
   letters = raised_in(two_lines(), bar)
   expect letters.size > 100
 
-  var buried = with_heap(two_lines(), bar, 1100, 244)
+  var buried = with_heap(two_lines(), bar, 1100)
   clear_at_once(edit buried)
   expect raised_in(buried, bar) == letters
 
-  var slumped = with_heap(two_lines(), bar, 900, 244)
+  var slumped = with_heap(two_lines(), bar, 900)
   clear_at_once(edit slumped)
   for cell in bar.cells() {
     is_close = letters.any(other => grid.point_of(cell).distance_to(grid.point_of(other)) <= 2.0)
     if is_close { expect slumped.lead.depths[cell] == 900 }
   }
 
-  expect raised_in(slumped, Patch { ..bar, bottom: 256 }) == []
+  expect raised_in(slumped, Patch { ..bar, bottom: u16(line.head + 12) }) == []
 }

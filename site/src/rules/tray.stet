@@ -18,7 +18,6 @@ pub type Pigment = indigo | rose | gold
 
 pub type Layer = List<u8> where it.size == area
 pub type Tempers = List<Temper> where it.size == area
-pub type Rows = List<u16> where it.size == area
 pub type Heats = List<F32> where it.size == area
 
 fn empty_layer() -> Layer { List.filled(area, u8(0)) }
@@ -29,8 +28,6 @@ pub type Tray {
   // How much of a cell's lead is its line's own, as it was cast or last crept. That's the letters,
   // and any puddle that reaches up into the gap, which mustn't be taken for drips or strays.
   pub placed: Depths,
-  // The highest row that any of a cell's lead has run from, since it was cast or last crept.
-  pub origins: Rows = List.filled_by(area, cell => u16(grid.row_of(cell))),
   pub tempers: Tempers = List.filled(area, Temper.cast),
   // In degrees above the room's temperature.
   pub heat: Heats = List.filled(area, F32(0.0)),
