@@ -1,6 +1,5 @@
-// Clears the lead that has run from a stretch. A creep gathers whatever lies in its own band, so
-// this file takes back strays, and drips in the rest of the gap, which is the top of the next
-// line's band.
+// Lead that has run from a stretch. A creep gathers whatever lies in its own band, so this file
+// takes back any strays, and clears the rest of the gap, which is the top of the next line's band.
 import ./creep { shortfall }
 import ./forme { Line }
 import ./grid { Cell, Column, Patch, area, cell_at, column_of, row_of, width }
