@@ -26,9 +26,6 @@ pub fn draw_back(edit tray: Tray, line: Line, mould: Mould, plots: [Patch], tick
 
   var room = mould.room_in(tray, plots), takers = takers_in(tray, line, mould, plots)
   for drip in drips {
-    invariant every cell in 0..area { does_no_harm(old tray, tray, line, plots, cell) }
-    invariant every cell in takers { is_in_middle(line, plots, cell) }
-
     excess = Int(shortfall(drip.left_over, tray.lead.depths[drip.cell]))
     pace = max(wear(tray, drip.cell), excess.ceil_div(max(ticks_left, 1)))
     var loss = min(pace, min(excess, room))

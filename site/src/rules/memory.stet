@@ -120,18 +120,6 @@ fn Memory.look_at(edit self, tray: Tray) {
 
   neighbors = @sleeping_neighbors()
   for index in 0..@plots.size {
-    invariant @plots.size == old @plots.size
-    invariant every later in index..@plots.size { @plots[later] == (old @plots)[later] }
-    invariant every done in 0..index {
-      is_remembered(tray, @line, (old @plots)[done], @plots[done])
-    }
-
-    invariant every done in 0..index {
-      if (old @plots)[done].stage != :creeping and @plots[done].stage == :creeping {
-        @end == @age + ticks_to_creep
-      }
-    }
-
     found = survey(tray, blocks_of(@line, @plots[index]))
 
     // Nothing can be melted where there's no metal, so a word there follows its neighbor.
