@@ -36,7 +36,7 @@ While a stretch of a line creeps, it draws back the drips that have cooled in th
 
 In its last second, it also takes back strays, which are heaps of cooled lead that would print and are no part of a letter. It takes just enough that they don't. It looks up to 44 cells beyond its own ends, on its own line and the one below, and leaves whatever is within two cells of a letter that has slumped.
 
-A puddle draws back from each end of its stretch along a curve. If a creep would leave melted lead beyond its end with a cut edge, it gives that a rounded lip of its own lead. Blocks that haven't melted keep their straight sides.
+A puddle draws back from each end of its stretch along a curve. If a creep would leave melted lead beyond its end with a cut edge, it gives that a rounded lip of its own lead. Blocks that haven't melted keep their straight sides, and so does lead that's molten, wet, quenched or sealed.
 
 Drips and strays stay if they're molten, wet, quenched or sealed, or if no stretch creeps there, so a drip that lies across the end of a stretch is parted. If the line below is creeping too, it gathers whatever has reached it, or its half of the gap. Ink that was on a drip is left behind.
 

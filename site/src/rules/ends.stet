@@ -3,6 +3,7 @@
 import ./drips { has_block, lip_depth }
 import ./forme { Line }
 import ./grid { Column, Patch, cell_at, width }
+import ./heat
 import ./lead { pool_high }
 import ./mould { Mould, off_center }
 import ./noise { mottle }
@@ -45,14 +46,15 @@ fn round_one(edit mould: Mould, tray: Tray, line: Line, end: End) {
   }
 }
 
-// The depths down a column of the band. A letter counts for no more than its pool, and a block that
-// hasn't melted counts for nothing, since its edge has always been straight. Nor does a drip in the
-// gap above, which the line that it came from will take back.
+// The depths that need a lip, down a column of the band. A letter counts for no more than its pool.
+// A block's edge has always been straight, lead that's held or molten is left as it lies, and a
+// drip in the gap above will be taken back by the line that it came from.
 fn melted_depths(tray: Tray, line: Line, x: Column) -> List<Int> {
   is_on_block = has_block(tray, line, x)
   List.filled_by(line.bottom - line.top, i => {
     cell = cell_at(x, line.top + i)
     if is_on_block and tray.tempers[cell] == :cast { return 0 }
+    if tray.is_held(cell) or heat.is_molten(tray, cell) { return 0 }
     depth = min(Int(tray.lead.depths[cell]), pool_high)
     if line.top + i < line.head { min(depth, tray.placed[cell]) } else { depth }
   })
