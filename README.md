@@ -128,7 +128,7 @@ Each rule says which part of it is proved. Three limits apply to them all:
 
 **A word that you melt, and that no water or wax touches, always creeps once it has cooled** (`rules/memory.stet`).
 
-- Proved: once its line has noticed the melting, such a word is never given up before a creep has ended. It's creeping as soon as the line looks and finds nothing molten there.
+- Proved: once its line has noticed the melting, such a word is never given up before a creep has ended, and the line isn't called whole meanwhile. It's creeping as soon as the line looks and finds nothing molten there.
 - Only tested: that the line notices, which takes 200 molten cells; that it looks ten times a second; that the lead cools; and that the creep raises the word.
 
 **A line is only called whole while all of its words stand,** which means that nine tenths of each word's face is high enough to print (`rules/memory.stet`).

@@ -51,9 +51,10 @@ pub fn Memory.is_creeping(self) -> Bool { @plots.any(plot => plot.stage == :cree
 pub fn Memory.advance(edit self, edit tray: Tray) -> Outcome? {
   claim stays_put(old tray, tray)
 
-  // A line is only called whole, and given up for the next, while every word of it stands.
+  // A line is only called whole, and given up for the next, while every word of it stands, and
+  // none is waiting to creep.
   claim if result == some(:whole_line) {
-    every plot in @plots { @is_standing(tray, plot.patch) }
+    every plot in @plots { plot.stage == :asleep and @is_standing(tray, plot.patch) }
   }
 
   // Unless water or wax is on it, a melted word waits to creep, and then creeps to the end.
@@ -208,7 +209,7 @@ fn next_stage(stage: Stage, found: Survey) -> Stage {
 fn Memory.finish(edit self, edit tray: Tray) -> Outcome {
   claim stays_put(old tray, tray)
   claim if result == :whole_line {
-    every plot in @plots { @is_standing(tray, plot.patch) }
+    every plot in @plots { plot.stage == :asleep and @is_standing(tray, plot.patch) }
   }
 
   claim @plots.size == old @plots.size
