@@ -6,7 +6,7 @@ It's written in Stet, whose pages are experimental, and has only been tried in C
 
     stet run --watch    # serves it on port 8080, and needs Node 22.15 or later
     stet prove
-    stet test           # takes about ten minutes, and needs Chromium
+    stet test           # takes about twelve minutes, and needs Chromium
 
 ## Using it
 
@@ -38,7 +38,7 @@ In its last second, it also takes back strays, which are heaps of cooled lead th
 
 A puddle draws back from each end of its stretch along a curve. If a creep would leave melted lead beyond its end with a cut edge, it gives that a rounded lip of its own lead. Blocks that haven't melted keep their straight sides, and so does lead that's molten, wet, quenched or sealed.
 
-Drips and strays stay if they're molten, wet, quenched or sealed, or if no stretch creeps there, so a drip that lies across the end of a stretch is parted. If the line below is creeping too, it gathers whatever has reached it, or its half of the gap. Ink that was on a drip is left behind.
+Drips and strays stay if they're molten, wet, quenched or sealed, or if no stretch creeps there, so a drip that lies across the end of a stretch is parted. If the line below is creeping too, it gathers whatever has reached its half of the gap, or gone further. Ink that was on a drip is left behind.
 
 **A full stretch leaves the rest.** It stops taking lead back when its puddle, once settled, would stand about two thirds as high as a letter at its deepest. Paper touches whatever is over seven tenths. One that would be fuller than that if it drew back from its ends leaves them straight.
 

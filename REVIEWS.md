@@ -1,5 +1,7 @@
 # Reviews
 
+The ticket "Lost words, a trapped phone and stray marks" settled everything in the two reviews of 8 January 2027. Quenched drips and reloading stay as they were, and the rest is fixed.
+
 ## 8 January 2027, at c7d630a
 
 I played the built page in headless Chromium. I tried single holds of the flame all over the tray, slow strokes, lingering along every line and between lines, and changes of ink over stains, wax and a seeping dab. I played the whole story for two other couples and seeds, and sent odd names through the form and the address. I also tried two tabs printing at once, taking a proof down, reloading, full storage, setting the type while peeling, letting go outside the tray, and a phone's width. I didn't manage to run so much lead off a line that it couldn't finish, and didn't try touch or another browser.
