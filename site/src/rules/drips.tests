@@ -2,11 +2,11 @@ import ./forme { Stencil }
 import ./grid { Point }
 import ./memory { Memory }
 import ./physics
-import ./samples { legible_words, middle, stencil, sweep }
+import ./samples {
+  legible_words, melt, old_line, old_memory, recall, settle, stencil, tend, tend_until_creeping,
+}
 import ./tray { Temper }
 import ./heat
-
-const old_line = "lost with nine hands"
 
 // The rows between the third line's band and the fourth line's blocks, and all that's past them.
 const gap = Patch { ..grid.inside, top: 306, bottom: 318 }
@@ -30,8 +30,6 @@ fn two_lines(lower: Stencil = stencil(:fourth, "at their wedding")) -> Tray {
   Tray(forme.cast([stencil(:third, "ask the pleasure"), lower]))
 }
 
-fn upper_memory() -> Memory { Memory(stencil(:third, old_line), :recalled) }
-
 fn depths_in(tray: Tray, patch: Patch) -> List<u16> {
   patch.cells().map(cell => tray.lead.depths[cell])
 }
@@ -48,33 +46,16 @@ fn drip(edit tray: Tray, xs: [F64]) {
   samples.pass(edit tray, 500)
 }
 
-fn melt(edit tray: Tray, y: F64) {
-  for at in sweep(y) { heat.hold_flame(edit tray, at) }
-}
-
-fn start_creeping(edit tray: Tray, edit memory: Memory) {
-  while not memory.is_creeping() {
-    physics.advance(edit tray)
-    _ = memory.advance(edit tray)
-  }
-}
-
-// Returns how much lead was in the gap at each tick of the creep.
-fn cool(edit tray: Tray, edit memory: Memory) -> List<Int> {
-  start_creeping(edit tray, edit memory)
+// Lets a melted line creep, and returns how much lead was in the gap at each tick of that.
+fn watch_gap(edit tray: Tray, edit memory: Memory) -> List<Int> {
+  tend_until_creeping(edit tray, edit memory)
   var amounts = List<Int>()
   while memory.is_creeping() {
-    physics.advance(edit tray)
-    _ = memory.advance(edit tray)
+    _ = tend(edit tray, edit memory, 1)
     amounts.push(lead_in(tray, gap))
   }
 
   amounts
-}
-
-fn recall(edit tray: Tray, y: F64, take memory: Memory) {
-  melt(edit tray, y)
-  _ = cool(edit tray, edit memory)
 }
 
 test "drips shrink away as old words or the couple's creep, and past the gap only blots go" {
@@ -84,8 +65,8 @@ test "drips shrink away as old words or the couple's creep, and past the gap onl
   (dripped, past) = (lead_in(tray, gap), depths_in(tray, past_the_gap))
   expect dripped > 100_000 and past != depths_in(two_lines(), past_the_gap)
 
-  melt(edit tray, middle.y)
-  amounts = cool(edit tray, edit memory)
+  melt(edit tray, :third)
+  amounts = watch_gap(edit tray, edit memory)
   expect dripped / 2 < amounts[5] < dripped and amounts == amounts.sorted().reversed()
   expect lead_in(tray, Patch { ..gap, top: 303 }) == 0
   as_cast = depths_in(two_lines(), past_the_gap)
@@ -96,14 +77,14 @@ test "drips shrink away as old words or the couple's creep, and past the gap onl
 
 test "one word clears the drips below its own stretch, and no others" {
   set_time_limit(120s)
-  var tray = two_lines(), memory = upper_memory()
+  var tray = two_lines(), memory = old_memory()
   drip(edit tray, [384.0, 650.0])
   (own, other) = (Patch { ..gap, left: 472 }, Patch { ..gap, right: 472 })
   others = depths_in(tray, other)
   expect lead_in(tray, own) > 0 and lead_in(tray, other) > 0
 
   for _ in 0..8 { heat.hold_flame(edit tray, first_word) }
-  _ = cool(edit tray, edit memory)
+  settle(edit tray, edit memory)
   expect lead_in(tray, own) == 0 and depths_in(tray, other) == others
 }
 
@@ -117,7 +98,7 @@ test "drips below the last line go too" {
 
   foot_of_tray = Patch { ..grid.inside, top: 456 }
   expect lead_in(tray, foot_of_tray) > 100_000
-  recall(edit tray, 417.0, Memory(stencil(:fifth, old_line), :recalled))
+  recall(edit tray, :fifth, old_line)
   expect lead_in(tray, foot_of_tray) == 0
 }
 
@@ -158,9 +139,9 @@ test "a drip stays while it's molten, wet, quenched or sealed" {
 
 test "a drip that's deep enough to print, or only cools late in the creep, is gone by its end" {
   set_time_limit(120s)
-  var tray = with_blob(two_lines(), 3000), memory = upper_memory()
-  melt(edit tray, middle.y)
-  start_creeping(edit tray, edit memory)
+  var tray = with_blob(two_lines(), 3000), memory = old_memory()
+  melt(edit tray, :third)
+  tend_until_creeping(edit tray, edit memory)
   for _ in 0..each(0, 160) {
     for cell in blob.cells() { tray.heat[cell] = 400.0 }
     _ = memory.advance(edit tray)
@@ -168,7 +149,7 @@ test "a drip that's deep enough to print, or only cools late in the creep, is go
 
   for cell in blob.cells() { tray.heat[cell] = 0.0 }
   expect lead_in(tray, gap) > 1_000_000
-  _ = cool(edit tray, edit memory)
+  settle(edit tray, edit memory)
   expect lead_in(tray, gap) == 0 and blots(tray) == 0
 }
 
@@ -188,10 +169,10 @@ test "a stretch that's nearly full takes only as much of a drip as leaves no blo
     depths[cell] = if 472 <= column_of(cell) < 565 { heap } else { 100 }
   }
 
-  var tray = with_blob(Tray(depths), 3000), memory = upper_memory()
+  var tray = with_blob(Tray(depths), 3000), memory = old_memory()
   dripped = lead_in(tray, gap)
   for _ in 0..8 { heat.hold_flame(edit tray, first_word) }
-  _ = cool(edit tray, edit memory)
+  settle(edit tray, edit memory)
   expect blots(tray) == 0 and lead_in(tray, gap) > 0
   expect (lead_in(tray, gap) < dripped) == (heap == 1150)
 }
@@ -205,13 +186,9 @@ test "a letter that reaches up into the gap is left as it was, though a drip lie
   var tray = if origin == :cast { two_lines(lower: tall) } else { two_lines() }
   var lower = Memory(tall, :recalled)
   if origin != :cast {
-    melt(edit tray, 343.0)
-    start_creeping(edit tray, edit lower)
-    for _ in 0..if origin == :cut_off { 180 } else { 200 } {
-      physics.advance(edit tray)
-      _ = lower.advance(edit tray)
-    }
-
+    melt(edit tray, :fourth)
+    tend_until_creeping(edit tray, edit lower)
+    _ = tend(edit tray, edit lower, if origin == :cut_off { 180 } else { 200 })
     samples.pass(edit tray, 200)
   }
 
@@ -219,7 +196,7 @@ test "a letter that reaches up into the gap is left as it was, though a drip lie
   expect accent.size > 100 and accent.all(cell => column_of(cell) >= 550)
   before = copy tray
   tray = with_blob(tray, 900)
-  recall(edit tray, middle.y, upper_memory())
+  recall(edit tray, :third, old_line)
   expect gap.cells().filter(cell => tray.is_raised(cell)) == accent
   expect accent.all(cell => tray.lead.depths[cell] == before.lead.depths[cell])
   expect depths_in(tray, past_the_gap) == depths_in(before, past_the_gap)
@@ -246,14 +223,14 @@ fn longest_ruled_edge(tray: Tray, rows: [Int]) -> Int {
 test "a puddle below keeps its own lead, and is rounded where drips ran onto it" {
   set_time_limit(120s)
   var tray = two_lines()
-  recall(edit tray, 343.0, Memory(stencil(:fourth, "nine were saved"), :recalled))
+  recall(edit tray, :fourth, "nine were saved")
   samples.pass(edit tray, 200)
   (puddle, flattest) = (lead_in(tray, gap), longest_ruled_edge(tray, [317, 318]))
   drip(edit tray, [120.0, 250.0, 384.0, 520.0, 650.0])
   past = depths_in(tray, past_the_gap)
   expect longest_ruled_edge(tray, [306]) > 20
 
-  recall(edit tray, middle.y, upper_memory())
+  recall(edit tray, :third, old_line)
   expect longest_ruled_edge(tray, [306]) == 0 and longest_ruled_edge(tray, [317, 318]) <= flattest
   expect depths_in(tray, past_the_gap) == past
   expect lead_in(tray, gap) >= puddle
@@ -265,7 +242,7 @@ test "a drip that ran past the gap, where there's no block, is left with a round
   for cell in (Patch { ..blob, top: 318, bottom: 330 }).cells() { depths[cell] = 300 }
   var tray = with_blob(Tray(depths), 300)
   for cell in past_the_gap.cells() { tray.tempers[cell] = :loose }
-  recall(edit tray, middle.y, upper_memory())
+  recall(edit tray, :third, old_line)
   expect lead_in(tray, Patch { ..gap, bottom: 310 }) == 0
   expect 0 < longest_ruled_edge(tray, List.filled_by(13, i => 306 + i)) < 15
 }
@@ -278,25 +255,25 @@ test "a puddle that had filled its band is given a wavy top" {
   }
 
   var tray = Tray(depths)
-  recall(edit tray, 343.0, Memory(stencil(:fourth, "nine were saved"), :recalled))
+  recall(edit tray, :fourth, "nine were saved")
   expect longest_ruled_edge(tray, [306]) > 40
 
-  recall(edit tray, middle.y, upper_memory())
+  recall(edit tray, :third, old_line)
   expect longest_ruled_edge(tray, [306]) == 0
   expect longest_ruled_edge(tray, List.filled_by(13, i => 306 + i)) < 20
 }
 
 test "two lines that creep at once leave no drip, and the lower one keeps its letters and its weight" {
   set_time_limit(120s)
-  var tray = two_lines(), upper = upper_memory()
+  var tray = two_lines(), upper = old_memory()
   var lower = Memory(accented("Emile and his dear wife"), :recalled)
   lower_band = Patch { ..grid.inside, top: 306 }
   weight = lead_in(tray, lower_band)
   drip(edit tray, [250.0, 560.0])
   lag = each(-60, 0, 60)
   for tick in 0..520 {
-    if tick == max(-lag, 0) { melt(edit tray, middle.y) }
-    if tick == max(lag, 0) { melt(edit tray, 343.0) }
+    if tick == max(-lag, 0) { melt(edit tray, :third) }
+    if tick == max(lag, 0) { melt(edit tray, :fourth) }
     physics.advance(edit tray)
     _ = upper.advance(edit tray)
     _ = lower.advance(edit tray)

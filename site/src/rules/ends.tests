@@ -2,7 +2,7 @@ import random
 import ./forme { Stencil }
 import ./grid { Point }
 import ./memory { Memory }
-import ./samples { recall, settle, stencil, tend }
+import ./samples { old_line, recall, settle, stencil, tend }
 
 // The longest run down any end of a word's stretch that has melted lead on one side of it, and bare
 // iron on the other.
@@ -39,11 +39,8 @@ test "no puddle ends in a ruled edge, whichever words creep, and in whatever ord
   for index in order[..3] {
     word = words.words[index]
     x = 768.0 - F64(word.left + word.right) / 2.0
-    tend(edit tray, edit memory, dice.between(10, 120), flame: Point {
-      x,
-      y: F64(line.baseline - 10),
-    })
-
+    at = Point { x, y: F64(line.baseline - 10) }
+    _ = tend(edit tray, edit memory, dice.between(10, 120), flame: at)
     settle(edit tray, edit memory)
     expect longest_ruled_end(tray, words) <= 4
   }
@@ -51,7 +48,7 @@ test "no puddle ends in a ruled edge, whichever words creep, and in whatever ord
 
 test "a stretch that's too full to draw back from its ends makes no blot by trying" {
   set_time_limit(120s)
-  words = stencil(:third, "lost with nine hands")
+  words = stencil(:third, old_line)
   stretch = words.plot(1)
   var depths = List.filled(grid.area, u16(0))
   depth = each(u16(460), 500, 540)
@@ -72,7 +69,7 @@ test "a stretch that's too full to draw back from its ends makes no blot by tryi
 type Hindrance = molten | wet | quenched | sealed
 
 test "melted lead beyond an end is given a lip, unless it's molten, wet, quenched or sealed" {
-  words = stencil(:third, "lost with nine hands")
+  words = stencil(:third, old_line)
   stretch = words.plot(0)
   var tray = Tray(List.filled(grid.area, u16(300))), mould = Mould(words)
   hindrance: Hindrance? = each([none] + Hindrance.all.map(it => some(it)))

@@ -1,39 +1,20 @@
 import random
 import ./grid { Point }
-import ./physics
-import ./samples { legible_words, middle, one_line, sweep }
+import ./samples { legible_words, melt, middle, old_line, old_memory, one_line, sweep, tend }
 import ./water
 import ./wax
 
 const new_line = "ask the pleasure"
-const old_line = "lost with nine hands"
-
-fn old_memory() -> Memory { Memory(samples.stencil(:third, old_line), :recalled) }
-
-// Returns the outcomes that came in that time.
-fn cool(edit tray: Tray, edit memory: Memory, ticks: Int) -> List<Outcome> {
-  var outcomes = List<Outcome>()
-  for _ in 0..ticks {
-    physics.advance(edit tray)
-    if memory.advance(edit tray) is some(outcome) { outcomes.push(outcome) }
-  }
-
-  outcomes
-}
-
-fn melt_line(edit tray: Tray) {
-  for at in sweep(middle.y) { heat.hold_flame(edit tray, at) }
-}
 
 test "a line that's left alone remembers nothing" {
   var tray = one_line(), memory = old_memory()
-  expect cool(edit tray, edit memory, 300) == [] and tray.lead == one_line().lead
+  expect tend(edit tray, edit memory, 300) == [] and tray.lead == one_line().lead
 }
 
 test "a melted line that cools slowly creeps into its old words" {
   var tray = one_line(), memory = old_memory()
-  melt_line(edit tray)
-  expect cool(edit tray, edit memory, 400) == [:whole_line]
+  melt(edit tray, :third)
+  expect tend(edit tray, edit memory, 400) == [:whole_line]
   expect legible_words(tray, old_line) == ["lost", "with", "nine", "hands"]
   expect legible_words(tray, new_line) == []
 }
@@ -41,7 +22,7 @@ test "a melted line that cools slowly creeps into its old words" {
 test "an old word takes the metal of the new words where it stood, and leaves the rest" {
   var tray = one_line(), memory = old_memory()
   for _ in 0..8 { heat.hold_flame(edit tray, Point { ..middle, x: 530.0 }) }
-  expect cool(edit tray, edit memory, 400) == [:some_words]
+  expect tend(edit tray, edit memory, 400) == [:some_words]
   expect legible_words(tray, old_line) == ["lost"]
   expect legible_words(tray, new_line) == ["the", "pleasure"]
 }
@@ -51,42 +32,34 @@ test "a line isn't whole while a word that had surfaced is melted away" {
   var tray = one_line(), memory = old_memory()
   first_word = Point { ..middle, x: 530.0 }
   for _ in 0..8 { heat.hold_flame(edit tray, first_word) }
-  expect cool(edit tray, edit memory, 400) == [:some_words]
+  expect tend(edit tray, edit memory, 400) == [:some_words]
 
   for _ in 0..8 { heat.hold_flame(edit tray, first_word) }
-  _ = cool(edit tray, edit memory, 40)
+  _ = tend(edit tray, edit memory, 40)
   water.pour(edit tray, first_word)
-  expect cool(edit tray, edit memory, 150) == []
+  expect tend(edit tray, edit memory, 150) == []
 
   for at in sweep(middle.y).filter(at => at.x < 420.0) { heat.hold_flame(edit tray, at) }
-  outcomes = cool(edit tray, edit memory, 450)
+  outcomes = tend(edit tray, edit memory, 450)
   expect legible_words(tray, old_line) == ["with", "nine", "hands"]
   expect outcomes == [:some_words]
 
-  melt_line(edit tray)
-  expect cool(edit tray, edit memory, 450) == [:whole_line]
-}
-
-// Holds the flame on a spot while the line goes on cooling.
-fn rest_flame(edit tray: Tray, edit memory: Memory, at: Point, ticks: Int) {
-  for _ in 0..ticks {
-    heat.hold_flame(edit tray, at)
-    _ = cool(edit tray, edit memory, 1)
-  }
+  melt(edit tray, :third)
+  expect tend(edit tray, edit memory, 450) == [:whole_line]
 }
 
 // The spots are all along the line's two edges, where the flame keeps a few cells molten.
 test "every melted word creeps, wherever the flame rests next, and for however long" {
   set_time_limit(5m)
   var dice = random.new(each(0..16)), tray = one_line(), memory = old_memory()
-  melt_line(edit tray)
+  melt(edit tray, :third)
   for _ in 0..dice.between(1, 2) {
     away = 55.0 + 12.0 * dice.float()
     at = Point { x: 100.0 + 570.0 * dice.float(), y: middle.y + [-away, away][dice.below(2)] }
-    rest_flame(edit tray, edit memory, at, dice.between(100, 400))
+    _ = tend(edit tray, edit memory, dice.between(100, 400), flame: at)
   }
 
-  _ = cool(edit tray, edit memory, 600)
+  _ = tend(edit tray, edit memory, 600)
   expect legible_words(tray, old_line) == ["lost", "with", "nine", "hands"]
 }
 
@@ -95,45 +68,41 @@ test "a seal that was there before the melting doesn't stop a word that the flam
   var tray = one_line(), memory = old_memory()
   samples.seal(edit tray, Point { ..middle, x: 670.0 })
   for at in sweep(middle.y).filter(at => at.x < 560.0) { heat.hold_flame(edit tray, at) }
-  rest_flame(
-    edit tray,
-    edit memory,
-    Point { x: each(472.0, 480.0, 490.0, 500.0), y: each(329.0, 331.0, 333.0, 334.0) },
-    300,
-  )
-  _ = cool(edit tray, edit memory, 600)
+  below = Point { x: each(472.0, 480.0, 490.0, 500.0), y: each(329.0, 331.0, 333.0, 334.0) }
+  _ = tend(edit tray, edit memory, 300, flame: below)
+  _ = tend(edit tray, edit memory, 600)
   expect legible_words(tray, old_line) == ["lost", "with", "nine", "hands"]
 }
 
 test "wax that's poured over all of a molten spot stops its word" {
   var tray = one_line(), memory = old_memory()
   spot = Point { ..middle, x: 620.0 }
-  rest_flame(edit tray, edit memory, spot, 8)
+  _ = tend(edit tray, edit memory, 8, flame: spot)
   expect memory.is_stirred()
   for aside in [-25.0, 0.0, 25.0] {
     for _ in 0..8 { wax.pour(edit tray, Point { ..spot, x: spot.x + aside }) }
   }
 
-  expect cool(edit tray, edit memory, 450) == [] and not memory.is_stirred()
+  expect tend(edit tray, edit memory, 450) == [] and not memory.is_stirred()
 }
 
 test "water freezes the line as it lies, whether it's molten or creeping" {
   var tray = one_line(), memory = old_memory()
-  melt_line(edit tray)
+  melt(edit tray, :third)
   is_creeping = each(false, true)
-  _ = cool(edit tray, edit memory, if is_creeping { 170 } else { 20 })
+  _ = tend(edit tray, edit memory, if is_creeping { 170 } else { 20 })
   expect memory.is_creeping() == is_creeping and memory.is_stirred() != is_creeping
 
   as_it_lay = copy tray.lead
   for at in sweep(middle.y) { water.pour(edit tray, at) }
-  expect cool(edit tray, edit memory, 300) == [] and tray.lead == as_it_lay
+  expect tend(edit tray, edit memory, 300) == [] and tray.lead == as_it_lay
 }
 
 test "an old word can't take the metal that's under a seal" {
   var tray = one_line(), memory = old_memory()
   samples.seal(edit tray, middle)
-  melt_line(edit tray)
-  expect cool(edit tray, edit memory, 450) == [:fell_short]
+  melt(edit tray, :third)
+  expect tend(edit tray, edit memory, 450) == [:fell_short]
   as_cast = one_line().lead.depths
   expect grid.disc(middle, 20.0).all(it => tray.lead.depths[it.cell] == as_cast[it.cell])
 }
@@ -141,20 +110,20 @@ test "an old word can't take the metal that's under a seal" {
 test "water that lies on a seal doesn't stop the words round it from creeping" {
   var tray = one_line(), memory = old_memory()
   samples.seal(edit tray, middle)
-  melt_line(edit tray)
-  _ = cool(edit tray, edit memory, 170)
+  melt(edit tray, :third)
+  _ = tend(edit tray, edit memory, 170)
   for touch in grid.disc(middle, 15.0) { tray.water[touch.cell] = 255 }
-  _ = cool(edit tray, edit memory, 12)
+  _ = tend(edit tray, edit memory, 12)
   expect memory.plots.all(plot => plot.stage == :creeping)
 }
 
 test "quenched metal stays as it lay, long after it has dried, while words creep round it" {
   var tray = one_line(), memory = old_memory()
-  melt_line(edit tray)
-  _ = cool(edit tray, edit memory, 10)
+  melt(edit tray, :third)
+  _ = tend(edit tray, edit memory, 10)
   as_it_lay = copy tray.lead.depths
   water.pour(edit tray, Point { ..middle, x: 560.0 })
-  expect cool(edit tray, edit memory, 450) == [:fell_short]
+  expect tend(edit tray, edit memory, 450) == [:fell_short]
   quenched = grid.disc(Point { ..middle, x: 560.0 }, 20.0)
   expect quenched.all(it => tray.lead.depths[it.cell] == as_it_lay[it.cell])
 }
@@ -171,14 +140,14 @@ fn slab(depth: u16) -> Tray {
 
 test "words that have no metal to melt get theirs from a neighbor" {
   var tray = slab(600), memory = old_memory()
-  melt_line(edit tray)
-  expect cool(edit tray, edit memory, 450) == [:whole_line]
+  melt(edit tray, :third)
+  expect tend(edit tray, edit memory, 450) == [:whole_line]
   expect legible_words(tray, old_line).size == 4
 }
 
 test "too little metal leaves the words unfinished, and none is made up" {
   var tray = slab(100), memory = old_memory()
-  melt_line(edit tray)
-  expect cool(edit tray, edit memory, 450) == [:fell_short]
+  melt(edit tray, :third)
+  expect tend(edit tray, edit memory, 450) == [:fell_short]
   expect tray.lead.depths.sum(depth => Int(depth)) == 240 * 50 * 100
 }

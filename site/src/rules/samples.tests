@@ -5,7 +5,7 @@ import ./grid { Column, Point, cell_at, width }
 import ./invitation { Invitation, Seed }
 import ./heat
 import ./ink
-import ./memory { Memory }
+import ./memory { Memory, Outcome }
 import ./physics
 import ./press
 import ./reading { is_legible }
@@ -47,6 +47,10 @@ pub fn stencil(line: Line, text: Str) -> Stencil {
 pub fn one_line() -> Tray { Tray(forme.cast([stencil(:third, "ask the pleasure")])) }
 pub const middle = Point { x: 384.0, y: 269.0 }
 
+// What the third line remembers, unless a test needs other words.
+pub const old_line = "lost with nine hands"
+pub fn old_memory() -> Memory { Memory(stencil(:third, old_line), :recalled) }
+
 pub fn pass(edit tray: Tray, ticks: Int) {
   for _ in 0..ticks { physics.advance(edit tray) }
 }
@@ -66,23 +70,37 @@ pub fn seal(edit tray: Tray, at: Point) {
   pass(edit tray, 130)
 }
 
-// Lets time pass for a line that remembers, with the flame held on a spot if there is one.
-pub fn tend(edit tray: Tray, edit memory: Memory, ticks: Int, flame: Point? = none) {
+// Draws the flame along the middle of a line's letters.
+pub fn melt(edit tray: Tray, line: Line) {
+  for at in sweep(F64(line.baseline - 10)) { heat.hold_flame(edit tray, at) }
+}
+
+// Lets time pass for a line that remembers, with the flame held on a spot if there is one. Returns
+// how each creep ended in that time.
+pub fn tend(edit tray: Tray, edit memory: Memory, ticks: Int, flame: Point? = none) -> List<Outcome> {
+  var outcomes = List<Outcome>()
   for _ in 0..ticks {
     if flame is some(at) { heat.hold_flame(edit tray, at) }
     physics.advance(edit tray)
-    _ = memory.advance(edit tray)
+    if memory.advance(edit tray) is some(outcome) { outcomes.push(outcome) }
   }
+
+  outcomes
 }
 
+pub fn tend_until_creeping(edit tray: Tray, edit memory: Memory) {
+  while not memory.is_creeping() { _ = tend(edit tray, edit memory, 1) }
+}
+
+// Lets the line notice any melting, and waits until none of its words is stirred or creeping.
 pub fn settle(edit tray: Tray, edit memory: Memory) {
-  tend(edit tray, edit memory, 6)
-  while memory.is_stirred() or memory.is_creeping() { tend(edit tray, edit memory, 1) }
+  _ = tend(edit tray, edit memory, 6)
+  while memory.is_stirred() or memory.is_creeping() { _ = tend(edit tray, edit memory, 1) }
 }
 
 // Melts all of a line, and lets it creep into these words.
 pub fn recall(edit tray: Tray, line: Line, text: Str) {
   var memory = Memory(stencil(line, text), :recalled)
-  for at in sweep(F64(line.baseline - 10)) { heat.hold_flame(edit tray, at) }
+  melt(edit tray, line)
   settle(edit tray, edit memory)
 }

@@ -4,10 +4,9 @@ import ./forme
 import ./grid { Patch, Point }
 import ./memory { Memory }
 import ./mould { Mould }
-import ./samples { recall, settle, stencil, tend }
+import ./samples { old_line, old_memory, recall, settle, stencil, tend }
 import ./tray { Tray }
 
-const old_line = "lost with nine hands"
 const lower_band = Patch { ..grid.inside, top: 306, bottom: 380 }
 
 fn two_lines() -> Tray {
@@ -26,10 +25,10 @@ test "wherever the flame lingers on a line, the one below prints nothing but its
   letters = Set.of(raised_in(tray, lower_band))
   before = copy tray
 
-  var memory = Memory(stencil(:third, old_line), :recalled)
+  var memory = old_memory()
   for _ in 0..2 {
     at = Point { x: 100.0 + 570.0 * dice.float(), y: 262.0 + 12.0 * dice.float() }
-    tend(edit tray, edit memory, dice.between(200, 450), flame: at)
+    _ = tend(edit tray, edit memory, dice.between(200, 450), flame: at)
   }
 
   settle(edit tray, edit memory)
@@ -101,8 +100,8 @@ test "a stretch takes a stray only until it's so full that any more could print"
   set_time_limit(120s)
   heap = Patch { ..dash, right: 660, bottom: 368 }
   var tray = with_heap(two_lines(), heap, 5000)
-  var memory = Memory(stencil(:third, old_line), :recalled)
-  tend(edit tray, edit memory, 8, flame: Point { x: 560.0, y: 269.0 })
+  var memory = old_memory()
+  _ = tend(edit tray, edit memory, 8, flame: Point { x: 560.0, y: 269.0 })
   settle(edit tray, edit memory)
   expect raised_in(tray, heap).size > 0
 
@@ -128,7 +127,7 @@ test "whichever end of a stretch the flame spills over, nothing but letters prin
   x = if seed % 2 == 0 { F64(stretch.left) + inset } else { F64(stretch.right) - inset }
 
   var memory = Memory(words, :recalled), letters = Set.of(raised_in(tray, own_band))
-  tend(edit tray, edit memory, 400, flame: Point { x, y: 255.0 + 25.0 * dice.float() })
+  _ = tend(edit tray, edit memory, 400, flame: Point { x, y: 255.0 + 25.0 * dice.float() })
   settle(edit tray, edit memory)
 
   mould = Mould(words)

@@ -1,6 +1,5 @@
 import random
 import ./forme { Line }
-import ./heat
 import ./lace
 import ./physics
 import ./samples { middle, one_line, stencil }
@@ -34,7 +33,7 @@ fn is_wet_and_warm_from_melting(tray: Tray, cell: Cell) -> Bool {
 test "a tick after water reaches warm, melted lead, it's quenched as it lay, unless it's sealed" {
   set_time_limit(120s)
   var dice = random.new(each(0..4)), tray = one_line()
-  for at in samples.sweep(middle.y) { heat.hold_flame(edit tray, at) }
+  samples.melt(edit tray, :third)
   samples.pass(edit tray, dice.between(5, 60))
   at = Point { x: 350.0 + 60.0 * dice.float(), y: 230.0 + 40.0 * dice.float() }
   for _ in 0..8 { wax.pour(edit tray, Point { ..middle, x: at.x + 60.0 }) }
