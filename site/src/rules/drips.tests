@@ -3,7 +3,8 @@ import ./grid { Point }
 import ./memory { Memory }
 import ./physics
 import ./samples {
-  legible_words, melt, old_line, old_memory, recall, settle, stencil, tend, tend_until_creeping,
+  Hindrance, depths_in, hinder, lead_in, legible_once_inked, melt, old_line, old_memory, recall,
+  settle, stencil, tend, tend_until_creeping, two_lines, with_heap,
 }
 import ./tray { Temper }
 import ./heat
@@ -25,16 +26,6 @@ fn accented(text: Str) -> Stencil {
 
   line
 }
-
-fn two_lines(lower: Stencil = stencil(:fourth, "at their wedding")) -> Tray {
-  Tray(forme.cast([stencil(:third, "ask the pleasure"), lower]))
-}
-
-fn depths_in(tray: Tray, patch: Patch) -> List<u16> {
-  patch.cells().map(cell => tray.lead.depths[cell])
-}
-
-fn lead_in(tray: Tray, patch: Patch) -> Int { depths_in(tray, patch).sum(depth => Int(depth)) }
 
 // Holds the flame until the lead runs, and lets it go cold with nothing remembered.
 fn drip(edit tray: Tray, xs: [F64]) {
@@ -72,7 +63,7 @@ test "drips shrink away as old words or the couple's creep, and past the gap onl
   as_cast = depths_in(two_lines(), past_the_gap)
   expect depths_in(tray, past_the_gap)
     == List.filled_by(past.size, i => min(past[i], max(as_cast[i], 700)))
-  expect legible_words(tray, old_line).size == 4
+  expect legible_once_inked(tray, old_line).size == 4
 }
 
 test "one word clears the drips below its own stretch, and no others" {
@@ -102,44 +93,21 @@ test "drips below the last line go too" {
   expect lead_in(tray, foot_of_tray) == 0
 }
 
-// A drip that has been put in the gap below the first word, however deep.
+// A place for a drip, in the gap below the first word.
 const blob = Patch { ..gap, left: 535, right: 575 }
 
-fn with_blob(take tray: Tray, depth: u16) -> Tray {
-  var depths = tray.lead.depths
-  for cell in blob.cells() { depths[cell] = max(depths[cell], depth) }
-  var dripped = Tray(depths)
-  dripped.placed = tray.placed
-  dripped.tempers = tray.tempers
-  for cell in blob.cells() {
-    if depths[cell] != tray.lead.depths[cell] { dripped.tempers[cell] = :loose }
-  }
-
-  dripped
-}
-
-type Hindrance = molten | wet | quenched | sealed
-
 test "a drip stays while it's molten, wet, quenched or sealed" {
-  var tray = with_blob(two_lines(), 300)
+  var tray = with_heap(two_lines(), blob.cells(), 300)
   hindrance = each(Hindrance.all)
-  for cell in blob.cells() {
-    match hindrance {
-      :molten => tray.heat[cell] = 327.0
-      :wet => tray.water[cell] = 1
-      :quenched => tray.tempers[cell] = :quenched
-      :sealed => tray.wax[cell] = 1
-    }
-  }
-
+  hinder(edit tray, blob, hindrance)
   words = stencil(:third, old_line)
   draw_back(edit tray, :third, Mould(words), [words.plot(0)], 1)
-  expect depths_in(tray, blob).all(depth => depth == 300)
+  expect depths_in(tray, blob).all(depth => depth == if hindrance == :nothing { 0 } else { 300 })
 }
 
 test "a drip that's deep enough to print, or only cools late in the creep, is gone by its end" {
   set_time_limit(120s)
-  var tray = with_blob(two_lines(), 3000), memory = old_memory()
+  var tray = with_heap(two_lines(), blob.cells(), 3000), memory = old_memory()
   melt(edit tray, :third)
   tend_until_creeping(edit tray, edit memory)
   for _ in 0..each(0, 160) {
@@ -169,7 +137,7 @@ test "a stretch that's nearly full takes only as much of a drip as leaves no blo
     depths[cell] = if 472 <= column_of(cell) < 565 { heap } else { 100 }
   }
 
-  var tray = with_blob(Tray(depths), 3000), memory = old_memory()
+  var tray = with_heap(Tray(depths), blob.cells(), 3000), memory = old_memory()
   dripped = lead_in(tray, gap)
   for _ in 0..8 { heat.hold_flame(edit tray, first_word) }
   settle(edit tray, edit memory)
@@ -195,7 +163,7 @@ test "a letter that reaches up into the gap is left as it was, though a drip lie
   accent = gap.cells().filter(cell => tray.is_raised(cell))
   expect accent.size > 100 and accent.all(cell => column_of(cell) >= 550)
   before = copy tray
-  tray = with_blob(tray, 900)
+  tray = with_heap(tray, blob.cells().filter(cell => tray.lead.depths[cell] < 900), 900)
   recall(edit tray, :third, old_line)
   expect gap.cells().filter(cell => tray.is_raised(cell)) == accent
   expect accent.all(cell => tray.lead.depths[cell] == before.lead.depths[cell])
@@ -240,7 +208,7 @@ test "a drip that ran past the gap, where there's no block, is left with a round
   set_time_limit(120s)
   var depths = forme.cast([stencil(:third, "ask the pleasure")])
   for cell in (Patch { ..blob, top: 318, bottom: 330 }).cells() { depths[cell] = 300 }
-  var tray = with_blob(Tray(depths), 300)
+  var tray = with_heap(Tray(depths), blob.cells(), 300)
   for cell in past_the_gap.cells() { tray.tempers[cell] = :loose }
   recall(edit tray, :third, old_line)
   expect lead_in(tray, Patch { ..gap, bottom: 310 }) == 0
@@ -282,7 +250,7 @@ test "two lines that creep at once leave no drip, and the lower one keeps its le
   expect not upper.is_creeping() and not lower.is_creeping()
   expect lead_in(tray, Patch { ..gap, top: 304, right: 540, bottom: 308 }) == 0
   expect lead_in(tray, lower_band) > weight - weight / 1000
-    and legible_words(tray, old_line).size == 4
+    and legible_once_inked(tray, old_line).size == 4
   expect (Patch { left: 556, top: 309, right: 568, bottom: 318 }).cells()
     .all(cell => tray.is_raised(cell))
 }

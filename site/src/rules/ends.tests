@@ -2,7 +2,7 @@ import random
 import ./forme { Stencil }
 import ./grid { Point }
 import ./memory { Memory }
-import ./samples { old_line, recall, settle, stencil, tend }
+import ./samples { Hindrance, hinder, old_line, recall, settle, stencil, tend }
 
 // The longest run down any end of a word's stretch that has melted lead on one side of it, and bare
 // iron on the other.
@@ -66,25 +66,15 @@ test "a stretch that's too full to draw back from its ends makes no blot by tryi
   expect stretch.cells().all(cell => tray.is_raised(cell) == (mould.wanted(cell) > lead.paper_high))
 }
 
-type Hindrance = molten | wet | quenched | sealed
-
 test "melted lead beyond an end is given a lip, unless it's molten, wet, quenched or sealed" {
   words = stencil(:third, old_line)
   stretch = words.plot(0)
   var tray = Tray(List.filled(grid.area, u16(300))), mould = Mould(words)
-  hindrance: Hindrance? = each([none] + Hindrance.all.map(it => some(it)))
-  for cell in words.plot(1).cells() {
-    tray.tempers[cell] = :loose
-    match hindrance {
-      some(:molten) => tray.heat[cell] = 327.0
-      some(:wet) => tray.water[cell] = 1
-      some(:quenched) => tray.tempers[cell] = :quenched
-      some(:sealed) => tray.wax[cell] = 1
-      none => {}
-    }
-  }
+  hindrance = each(Hindrance.all)
+  for cell in words.plot(1).cells() { tray.tempers[cell] = :loose }
+  hinder(edit tray, words.plot(1), hindrance)
 
   end = End { beyond: stretch.left - 1, inward: 1, is_next_stirred: false }
   round(edit mould, tray, :third, [stretch], [end])
-  expect (mould.wanted(cell_at(stretch.left, 288)) > 0) == (hindrance is none)
+  expect (mould.wanted(cell_at(stretch.left, 288)) > 0) == (hindrance == :nothing)
 }

@@ -9,7 +9,7 @@ fn steepest_step(tray: Tray) -> Int {
 }
 
 fn lead_in_rows(tray: Tray, top: grid.Row, bottom: u16) -> Int {
-  Patch { left: 0, top, right: 768, bottom }.cells().sum(cell => Int(tray.lead.depths[cell]))
+  samples.lead_in(tray, Patch { left: 0, top, right: 768, bottom })
 }
 
 test "a flicker of flame changes nothing" {

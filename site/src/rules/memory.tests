@@ -1,6 +1,6 @@
 import random
 import ./grid { Point }
-import ./samples { legible_words, melt, middle, old_line, old_memory, one_line, sweep, tend }
+import ./samples { legible_once_inked, melt, middle, old_line, old_memory, one_line, sweep, tend }
 import ./water
 import ./wax
 
@@ -15,16 +15,16 @@ test "a melted line that cools slowly creeps into its old words" {
   var tray = one_line(), memory = old_memory()
   melt(edit tray, :third)
   expect tend(edit tray, edit memory, 400) == [:whole_line]
-  expect legible_words(tray, old_line) == ["lost", "with", "nine", "hands"]
-  expect legible_words(tray, new_line) == []
+  expect legible_once_inked(tray, old_line) == ["lost", "with", "nine", "hands"]
+  expect legible_once_inked(tray, new_line) == []
 }
 
 test "an old word takes the metal of the new words where it stood, and leaves the rest" {
   var tray = one_line(), memory = old_memory()
   for _ in 0..8 { heat.hold_flame(edit tray, Point { ..middle, x: 530.0 }) }
   expect tend(edit tray, edit memory, 400) == [:some_words]
-  expect legible_words(tray, old_line) == ["lost"]
-  expect legible_words(tray, new_line) == ["the", "pleasure"]
+  expect legible_once_inked(tray, old_line) == ["lost"]
+  expect legible_once_inked(tray, new_line) == ["the", "pleasure"]
 }
 
 test "a line isn't whole while a word that had surfaced is melted away" {
@@ -41,7 +41,7 @@ test "a line isn't whole while a word that had surfaced is melted away" {
 
   for at in sweep(middle.y).filter(at => at.x < 420.0) { heat.hold_flame(edit tray, at) }
   outcomes = tend(edit tray, edit memory, 450)
-  expect legible_words(tray, old_line) == ["with", "nine", "hands"]
+  expect legible_once_inked(tray, old_line) == ["with", "nine", "hands"]
   expect outcomes == [:some_words]
 
   melt(edit tray, :third)
@@ -60,7 +60,7 @@ test "every melted word creeps, wherever the flame rests next, and for however l
   }
 
   _ = tend(edit tray, edit memory, 600)
-  expect legible_words(tray, old_line) == ["lost", "with", "nine", "hands"]
+  expect legible_once_inked(tray, old_line) == ["lost", "with", "nine", "hands"]
 }
 
 test "a seal that was there before the melting doesn't stop a word that the flame rests below" {
@@ -71,7 +71,7 @@ test "a seal that was there before the melting doesn't stop a word that the flam
   below = Point { x: each(472.0, 480.0, 490.0, 500.0), y: each(329.0, 331.0, 333.0, 334.0) }
   _ = tend(edit tray, edit memory, 300, flame: below)
   _ = tend(edit tray, edit memory, 600)
-  expect legible_words(tray, old_line) == ["lost", "with", "nine", "hands"]
+  expect legible_once_inked(tray, old_line) == ["lost", "with", "nine", "hands"]
 }
 
 test "wax that's poured over all of a molten spot stops its word" {
@@ -142,7 +142,7 @@ test "words that have no metal to melt get theirs from a neighbor" {
   var tray = slab(600), memory = old_memory()
   melt(edit tray, :third)
   expect tend(edit tray, edit memory, 450) == [:whole_line]
-  expect legible_words(tray, old_line).size == 4
+  expect legible_once_inked(tray, old_line).size == 4
 }
 
 test "too little metal leaves the words unfinished, and none is made up" {

@@ -1,12 +1,6 @@
 import ./grid { Patch, cell_at, inside }
 import ./ink
-import ./reading { is_legible }
-import ./samples { one_line }
-
-fn legible_words(tray: Tray, text: Str) -> List<Text> {
-  (paper, stencil) = (pull(tray), samples.stencil(:third, text))
-  stencil.words.filter(word => is_legible(paper, stencil, word)).map(word => word.text)
-}
+import ./samples { legible_on, one_line }
 
 test "inked type prints the line the right way round" {
   var tray = one_line()
@@ -16,8 +10,8 @@ test "inked type prints the line the right way round" {
     expect paper.ink.any(layer => layer[cell_at(0, 230) + offset] > 0) == (coverage > 0)
   }
 
-  expect legible_words(tray, "ask the pleasure") == ["ask", "the", "pleasure"]
-  expect legible_words(tray, "ask for pleasure") == ["ask", "pleasure"]
+  expect legible_on(paper, "ask the pleasure") == ["ask", "the", "pleasure"]
+  expect legible_on(paper, "ask for pleasure") == ["ask", "pleasure"]
 }
 
 test "dry type prints nothing" {
@@ -27,19 +21,19 @@ test "dry type prints nothing" {
 test "inking the left of the tray prints the end of the line" {
   var tray = one_line()
   ink.roll(edit tray, Patch { ..inside, right: 384 })
-  expect legible_words(tray, "ask the pleasure") == ["pleasure"]
+  expect legible_on(pull(tray), "ask the pleasure") == ["pleasure"]
 }
 
 test "no word can be read in a solid blot" {
   var tray = Tray(List.filled(area, u16(1000)))
   ink.roll(edit tray, inside)
-  expect legible_words(tray, "ask the pleasure") == []
+  expect legible_on(pull(tray), "ask the pleasure") == []
 }
 
 test "a long word that has lost one letter isn't read" {
   var tray = one_line()
   ink.roll(edit tray, Patch { ..inside, left: 272 })
-  expect legible_words(tray, "ask the pleasure") == ["ask", "the"]
+  expect legible_on(pull(tray), "ask the pleasure") == ["ask", "the"]
 }
 
 test "one faint mark, or another color, is enough to change a proof's digest" {

@@ -1,13 +1,13 @@
-// Things that the tests of several rules start from.
+// What the tests of several rules start from, and the steps that they share.
 import time { Date }
 import ./forme { Line, Stencil, Word }
-import ./grid { Column, Point, cell_at, width }
+import ./grid { Cell, Column, Patch, Point, cell_at, width }
 import ./invitation { Invitation, Seed }
 import ./heat
 import ./ink
 import ./memory { Memory, Outcome }
 import ./physics
-import ./press
+import ./press { Proof }
 import ./reading { is_legible }
 import ./tray { Tray }
 import ./wax
@@ -47,6 +47,43 @@ pub fn stencil(line: Line, text: Str) -> Stencil {
 pub fn one_line() -> Tray { Tray(forme.cast([stencil(:third, "ask the pleasure")])) }
 pub const middle = Point { x: 384.0, y: 269.0 }
 
+// The same, with another line below it.
+pub fn two_lines(lower: Stencil = stencil(:fourth, "at their wedding")) -> Tray {
+  Tray(forme.cast([stencil(:third, "ask the pleasure"), lower]))
+}
+
+// Makes these cells this deep in loose lead, as if it had run there.
+pub fn with_heap(tray: Tray, cells: [Cell], depth: u16) -> Tray {
+  var depths = tray.lead.depths
+  for cell in cells { depths[cell] = depth }
+  var heaped = Tray(depths)
+  heaped.placed = tray.placed
+  heaped.tempers = tray.tempers
+  for cell in cells { heaped.tempers[cell] = :loose }
+  heaped
+}
+
+// What may keep a creep from taking or rounding some lead.
+pub type Hindrance = nothing | molten | wet | quenched | sealed
+
+pub fn hinder(edit tray: Tray, patch: Patch, hindrance: Hindrance) {
+  for cell in patch.cells() {
+    match hindrance {
+      :nothing => {}
+      :molten => tray.heat[cell] = 327.0
+      :wet => tray.water[cell] = 1
+      :quenched => tray.tempers[cell] = :quenched
+      :sealed => tray.wax[cell] = 1
+    }
+  }
+}
+
+pub fn depths_in(tray: Tray, patch: Patch) -> List<u16> {
+  patch.cells().map(cell => tray.lead.depths[cell])
+}
+
+pub fn lead_in(tray: Tray, patch: Patch) -> Int { depths_in(tray, patch).sum(depth => Int(depth)) }
+
 // What the third line remembers, unless a test needs other words.
 pub const old_line = "lost with nine hands"
 pub fn old_memory() -> Memory { Memory(stencil(:third, old_line), :recalled) }
@@ -58,11 +95,16 @@ pub fn pass(edit tray: Tray, ticks: Int) {
 // The places that a tool passes over as it crosses the tray.
 pub fn sweep(y: F64) -> List<Point> { List.filled_by(128, i => Point { x: 6.0 * F64(i), y }) }
 
-// The words of `text` that can be read on the third line, once the tray has been inked.
-pub fn legible_words(take tray: Tray, text: Str) -> List<Text> {
-  ink.roll(edit tray, grid.inside)
-  (paper, line) = (press.pull(tray), stencil(:third, text))
+// The words of `text` that can be read on a proof's third line.
+pub fn legible_on(paper: Proof, text: Str) -> List<Text> {
+  line = stencil(:third, text)
   line.words.filter(word => is_legible(paper, line, word)).map(word => word.text)
+}
+
+// The same, on a proof that's pulled once the whole tray has been inked.
+pub fn legible_once_inked(take tray: Tray, text: Str) -> List<Text> {
+  ink.roll(edit tray, grid.inside)
+  legible_on(press.pull(tray), text)
 }
 
 pub fn seal(edit tray: Tray, at: Point) {
@@ -77,7 +119,12 @@ pub fn melt(edit tray: Tray, line: Line) {
 
 // Lets time pass for a line that remembers, with the flame held on a spot if there is one. Returns
 // how each creep ended in that time.
-pub fn tend(edit tray: Tray, edit memory: Memory, ticks: Int, flame: Point? = none) -> List<Outcome> {
+pub fn tend(
+  edit tray: Tray,
+  edit memory: Memory,
+  ticks: Int,
+  flame: Point? = none,
+) -> List<Outcome> {
   var outcomes = List<Outcome>()
   for _ in 0..ticks {
     if flame is some(at) { heat.hold_flame(edit tray, at) }

@@ -1,7 +1,7 @@
 import random
 import ./grid { Point }
 import ./presswork { Presswork }
-import ./samples { middle, stencil, sweep }
+import ./samples { lead_in, middle, stencil, sweep }
 import ./tools { Tool }
 import ./tray { Pigment }
 
@@ -62,7 +62,8 @@ test "the lead has come round once a whole line is back, though it's melted agai
   var shop = Shop([job("our wedding day"), job("a ship is lost")], [])
   _ = melt_and_cool(edit shop)
   for _ in 0..8 { shop.apply(Dab { tool: :flame, at: middle }) }
-  expect settle(edit shop) == News { job: 0, outcome: :some_words } and not shop.has_come_round
+  expect watch_until_still(edit shop) == News { job: 0, outcome: :some_words }
+    and not shop.has_come_round
 
   for number in [0, 1] {
     expect melt_and_cool(edit shop).job == number and shop.has_come_round
@@ -226,7 +227,7 @@ test "no pouring, anywhere, panics or puts lead on the wall" (moves: Moves) {
     }
   }
 
-  expect grid.inside.cells().sum(cell => Int(shop.tray.lead.depths[cell])) == shop.weight_as_cast
+  expect lead_in(shop.tray, grid.inside) == shop.weight_as_cast
 }
 
 // The middle of the third line.
@@ -250,7 +251,7 @@ fn advance_and_watch(edit shop: Shop) -> News? {
 }
 
 // Returns the last news before the tray came to rest.
-fn settle(edit shop: Shop) -> News? {
+fn watch_until_still(edit shop: Shop) -> News? {
   var latest: News? = none
   for _ in 0..1500 {
     if advance_and_watch(edit shop) is some(news) { latest = news }
@@ -277,15 +278,15 @@ test "whatever is poured on a cooling word, the tray comes to rest, and can stil
     }
   }
 
-  _ = settle(edit shop)
+  _ = watch_until_still(edit shop)
 
   // Once it's brushed and melted again, a creep runs to its end, and its words can be read.
   for tool in [Tool.brush, :flame] {
     for at in sweep(middle.y) { shop.apply(Dab { tool, at }) }
   }
 
-  news = settle(edit shop) else panic("nothing surfaced")
+  news = watch_until_still(edit shop) else panic("nothing surfaced")
   expect news.outcome == :whole_line
   expect read_proof(edit shop).has(shop.jobs[news.job][2].words.map(word => word.text).join(" "))
-  expect grid.inside.cells().sum(cell => Int(shop.tray.lead.depths[cell])) == shop.weight_as_cast
+  expect lead_in(shop.tray, grid.inside) == shop.weight_as_cast
 }

@@ -1,17 +1,15 @@
 import random
 import ./drips { draw_back }
-import ./forme
 import ./grid { Patch, Point }
 import ./memory { Memory }
 import ./mould { Mould }
-import ./samples { old_line, old_memory, recall, settle, stencil, tend }
+import ./samples {
+  Hindrance, depths_in, hinder, old_line, old_memory, recall, settle, stencil, tend, two_lines,
+  with_heap,
+}
 import ./tray { Tray }
 
 const lower_band = Patch { ..grid.inside, top: 306, bottom: 380 }
-
-fn two_lines() -> Tray {
-  Tray(forme.cast([stencil(:third, "ask the pleasure"), stencil(:fourth, "at their wedding")]))
-}
 
 fn raised_in(tray: Tray, patch: Patch) -> List<grid.Cell> {
   patch.cells().filter(cell => tray.is_raised(cell))
@@ -43,44 +41,19 @@ test "wherever the flame lingers on a line, the one below prints nothing but its
 // A place on the fourth line's blocks, below the first old word.
 const dash = Patch { left: 560, top: 318, right: 580, bottom: 324 }
 
-// Heaps loose lead on a patch, as if it had run there.
-fn with_heap(tray: Tray, patch: Patch, depth: u16) -> Tray {
-  var depths = tray.lead.depths
-  for cell in patch.cells() { depths[cell] = depth }
-  var heaped = Tray(depths)
-  heaped.placed = tray.placed
-  for cell in patch.cells() { heaped.tempers[cell] = :loose }
-  heaped
-}
-
 // Does the clearing of the last tick of the first old word's creep.
 fn clear_at_once(edit tray: Tray) {
   words = stencil(:third, old_line)
   draw_back(edit tray, :third, Mould(words), [words.plot(0)], 0)
 }
 
-fn depths_in(tray: Tray, patch: Patch) -> List<u16> {
-  patch.cells().map(cell => tray.lead.depths[cell])
-}
-
-type Hindrance = molten | wet | quenched | sealed
-
 test "a deep stray goes in the creep's last tick, unless it's molten, wet, quenched or sealed" {
-  var tray = with_heap(two_lines(), dash, 3000)
-  hindrance: Hindrance? = each([none] + Hindrance.all.map(it => some(it)))
-  for cell in dash.cells() {
-    match hindrance {
-      some(:molten) => tray.heat[cell] = 327.0
-      some(:wet) => tray.water[cell] = 1
-      some(:quenched) => tray.tempers[cell] = :quenched
-      some(:sealed) => tray.wax[cell] = 1
-      none => {}
-    }
-  }
-
+  var tray = with_heap(two_lines(), dash.cells(), 3000)
+  hindrance = each(Hindrance.all)
+  hinder(edit tray, dash, hindrance)
   letters = raised_in(tray, Patch { ..grid.inside, bottom: 306 })
   clear_at_once(edit tray)
-  expect depths_in(tray, dash).all(depth => depth == if hindrance is none { 700 } else { 3000 })
+  expect depths_in(tray, dash).all(depth => depth == if hindrance == :nothing { 700 } else { 3000 })
   expect raised_in(tray, Patch { ..grid.inside, bottom: 306 }) == letters
 }
 
@@ -90,7 +63,7 @@ test "letters that a stray has buried come out of it as they were, whether cast 
   if each(false, true) { recall(edit clean, :fourth, "nine were saved") }
   buried = Patch { left: 440, top: 318, right: 500, bottom: 345 }
   letters = raised_in(clean, buried)
-  var tray = with_heap(clean, buried, 1100)
+  var tray = with_heap(clean, buried.cells(), 1100)
   clear_at_once(edit tray)
   expect letters.size > 100 and raised_in(tray, buried) == letters
   expect letters.all(cell => tray.lead.depths[cell] == clean.lead.depths[cell])
@@ -99,7 +72,7 @@ test "letters that a stray has buried come out of it as they were, whether cast 
 test "a stretch takes a stray only until it's so full that any more could print" {
   set_time_limit(120s)
   heap = Patch { ..dash, right: 660, bottom: 368 }
-  var tray = with_heap(two_lines(), heap, 5000)
+  var tray = with_heap(two_lines(), heap.cells(), 5000)
   var memory = old_memory()
   _ = tend(edit tray, edit memory, 8, flame: Point { x: 560.0, y: 269.0 })
   settle(edit tray, edit memory)
@@ -147,11 +120,11 @@ test "a heap is cleared off the letters under it, but one that has slumped keeps
   letters = raised_in(two_lines(), bar)
   expect letters.size > 100
 
-  var buried = with_heap(two_lines(), bar, 1100)
+  var buried = with_heap(two_lines(), bar.cells(), 1100)
   clear_at_once(edit buried)
   expect raised_in(buried, bar) == letters
 
-  var slumped = with_heap(two_lines(), bar, 900)
+  var slumped = with_heap(two_lines(), bar.cells(), 900)
   clear_at_once(edit slumped)
   for cell in bar.cells() {
     is_close = letters.any(other => grid.point_of(cell).distance_to(grid.point_of(other)) <= 2.0)

@@ -2,7 +2,7 @@ import ./heat
 import ./ink
 import ./lace
 import ./rice
-import ./samples { legible_words, middle, one_line, pass, seal }
+import ./samples { legible_once_inked, middle, one_line, pass, seal }
 import ./water
 
 test "sealed type takes no ink, and doesn't print" {
@@ -10,7 +10,7 @@ test "sealed type takes no ink, and doesn't print" {
   seal(edit tray, Point { ..middle, x: 490.0 })
   ink.pour(edit tray, Point { ..middle, x: 490.0 }, :rose)
   expect tray.ink[1].all(amount => amount == 0)
-  expect legible_words(tray, "ask the pleasure") == ["the", "pleasure"]
+  expect legible_once_inked(tray, "ask the pleasure") == ["the", "pleasure"]
 }
 
 test "water can't rinse the ink that's under a seal" {
