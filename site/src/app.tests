@@ -1,4 +1,4 @@
-import test_tabs { BrowserTab, css, open_blank_tab, wait }
+import test_tabs { BrowserTab, css, wait }
 import ./steps { open_shop, ours, print, rows, says, tray }
 
 with test_tabs
@@ -14,16 +14,6 @@ test "the page fits a phone, a tablet and a laptop" {
 test "nothing that someone does at random breaks the page" {
   set_time_limit(5m)
   open_shop().run_random_steps(40)
-}
-
-fn open_on_touch_screen(width: Int, height: Int) -> BrowserTab {
-  tab = open_blank_tab()
-  tab.add_touch_screen()
-  tab.resize(width, height)
-  tab.visit("/")
-  tab.set_frame_rate(20)
-  wait(200ms)
-  tab
 }
 
 // Drags a finger from one point of the screen to another, whatever is there.
@@ -52,7 +42,7 @@ fn is_on_screen(tab: BrowserTab, target: Str, height: Int) -> Bool {
 test "on a phone held sideways, a finger scrolls past the tray to the press, and still pours" {
   set_time_limit(5m)
   (width, height) = each((667, 375), (640, 360), (568, 320), (844, 390))
-  tab = open_on_touch_screen(width, height)
+  tab = open_shop(screen: (width, height), has_touch: true)
   center_tray(tab, height)
   expect tab.bounding_box(tray).x >= 44.0
 
@@ -79,7 +69,7 @@ const near_miss = 10.0
 // There's least room above and below the tray when it's in the middle of the screen.
 test "on any touch screen, however it's scrolled, a finger has room to scroll from" {
   set_time_limit(5m)
-  tab = open_on_touch_screen(320, 320)
+  tab = open_shop(screen: (320, 320), has_touch: true)
   for width in [320, 360, 400, 480, 568, 640, 703, 704, 844, 1023, 1024, 1366] {
     for height in [320, 340, 375, 420, 480, 520, 560, 600, 700, 1024] {
       tab.resize(width, height)
@@ -92,7 +82,6 @@ test "on any touch screen, however it's scrolled, a finger has room to scroll fr
 
 test "the tray spans an upright phone, and a narrow window that has no touch screen" {
   (width, height, is_touch) = each((320, 480, true), (390, 844, true), (667, 375, false))
-  tab = if is_touch { open_on_touch_screen(width, height) } else { open_shop() }
-  tab.resize(width, height)
+  tab = open_shop(screen: (width, height), has_touch: is_touch)
   expect tab.bounding_box(tray).width == tab.bounding_box(css(".bench")).width
 }

@@ -105,7 +105,7 @@ test "a line that fell short is named, whichever line finished last, and only fo
     wait(1s)
   }
 
-  steps.recall(tab, [])
+  steps.let_cool(tab)
   expect tab.texts(css("#remark"))
     == ["Line 2 couldn't finish. Melt any quenched or sealed lead there, or set the type again."]
   expect steps.print(tab).has("Nine hands were brought ashore.")

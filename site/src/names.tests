@@ -1,7 +1,7 @@
 // Whatever the names and the seed, every old line can be read. These tests use the browser's own
 // fonts, since how much metal a line needs depends on them.
 import json { Json }
-import test_tabs { BrowserTab, css, open_blank_tab, wait }
+import test_tabs { BrowserTab, css }
 import ./rules/story { WordId }
 import ./steps { open_shop, print, recall, rows }
 
@@ -13,8 +13,9 @@ Entry is Json
 // The only old lines that have a name in them, as a job and a line.
 const named_lines = [(3, 1), (5, 3)]
 
-// Opens seed 7, whose past is about the second name, with all the other old lines already read.
-fn open_at_named_lines(first: Str, second: Str) -> BrowserTab {
+// A notebook in which all the other old lines have been read. It's for seed 7, whose past is about
+// the second name.
+fn all_but_named_lines(first: Str, second: Str) -> Text {
   var words = List<WordId>()
   for job in 1..=5 {
     for line in 0..5 {
@@ -23,13 +24,8 @@ fn open_at_named_lines(first: Str, second: Str) -> BrowserTab {
     }
   }
 
-  tab = open_blank_tab()
   notebook: List<Entry> = [Entry { past: "7\n{first}\n{second}", words }]
-  tab.store(:local, "notebook", json.encode(notebook))
-  tab.visit("/?first={first}&second={second}")
-  tab.set_frame_rate(20)
-  wait(200ms)
-  tab
+  json.encode(notebook)
 }
 
 fn is_told(tab: BrowserTab) -> Bool { tab.has_text(css("#progress"), "That is the whole story.") }
@@ -83,7 +79,7 @@ test "the longest past can be read to its end, with the shortest names and with 
 test "the old lines can be read with a long name in them, or one that takes a lot of metal" {
   set_time_limit(5m)
   name = each("W".repeat(24), "Anne - Marie d' Arc . I", "😀".repeat(7), "█".repeat(24))
-  tab = open_at_named_lines("I", name)
+  tab = open_shop(address: "/?first=I&second={name}", notebook: all_but_named_lines("I", name))
   expect not is_told(tab)
   recall(tab, [rows[1], rows[3]])
   lines = print(tab)
@@ -102,7 +98,11 @@ test "the spare metal from heavy names doesn't blot an old headline" {
 
 test "a word that leaves no mark doesn't stop the story from being finished" {
   set_time_limit(5m)
-  tab = open_at_named_lines("Nora", "Ann \u{2800} Lee")
+  name = "Ann \u{2800} Lee"
+  tab = open_shop(
+    address: "/?first=Nora&second={name}",
+    notebook: all_but_named_lines("Nora", name),
+  )
   recall(tab, [rows[1], rows[3]])
   expect not is_told(tab)
   _ = print(tab)
@@ -116,7 +116,8 @@ test "a renamed sailor's lines stay read, and his new name can be printed" {
     ("Nora", "Edwin Jones", "Jonah"),
     ("Tobias Amos Edwin Jonah", "Silas Anders Emlyn Davy", "Walter"),
   )
-  tab = open_at_named_lines(first, second)
+  notebook = all_but_named_lines(first, second)
+  tab = open_shop(address: "/?first={first}&second={second}", notebook: notebook)
   known = tab.texts(css("ol span:not(.gap)")).join(" ")
   expect known.contains("{sailor} was not among them.")
   expect known.contains("He is all I have left of {sailor}.")

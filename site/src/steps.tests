@@ -1,5 +1,5 @@
 // What a person does on the page, for the page tests. Places are given in the tray's cells.
-import test_tabs { BrowserTab, TestColor, becomes_true, css, open_tab, wait }
+import test_tabs { BrowserTab, TestColor, becomes_true, css, open_blank_tab, wait }
 import ./png_reader { Image, read_png }
 
 pub const tray = css("#tray")
@@ -7,8 +7,20 @@ pub const tray = css("#tray")
 // The middle of each line.
 pub const rows = [71.0, 169.0, 269.0, 343.0, 417.0]
 
-pub fn open_shop(address: Str = "/") -> BrowserTab {
-  tab = open_tab(address)
+// Opens the page in a new tab. Tabs that name the same browser share what it keeps. `notebook` is
+// the words that it has kept already, as the page stores them.
+pub fn open_shop(
+  address: Str = "/",
+  browser: Str = "usual",
+  screen: (Int, Int)? = none,
+  has_touch: Bool = false,
+  notebook: Str? = none,
+) -> BrowserTab {
+  tab = open_blank_tab(browser: browser)
+  if has_touch { tab.add_touch_screen() }
+  if screen is some((width, height)) { tab.resize(width, height) }
+  if notebook is some(words) { tab.store(:local, "notebook", words) }
+  tab.visit(address)
   tab.set_frame_rate(20)
   wait(200ms)
   tab
@@ -70,10 +82,15 @@ pub fn comes_to_say(tab: BrowserTab, words: Str) -> Bool {
   becomes_true(15s, () => says(tab, words))
 }
 
+// Waits until nothing is molten or creeping.
+pub fn let_cool(tab: BrowserTab) {
+  expect becomes_true(20s, () => not says(tab, "molten") and not says(tab, "cooling"))
+}
+
 // Melts these rows, and lets them cool.
 pub fn recall(tab: BrowserTab, ys: [F64]) {
   for y in ys { sweep(tab, "Flame", y) }
-  expect becomes_true(20s, () => not says(tab, "molten") and not says(tab, "cooling"))
+  let_cool(tab)
 }
 
 pub fn press_paper(tab: BrowserTab) {

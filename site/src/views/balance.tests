@@ -1,5 +1,5 @@
 import test_tabs { BrowserTab, css, wait }
-import ../steps { hold, open_shop, recall, rows }
+import ../steps { hold, let_cool, open_shop, rows }
 
 with test_tabs
 
@@ -17,7 +17,7 @@ test "old words take their metal from yours, and the total never changes" {
   molten = grams(tab, "dd")
   expect molten[1] == 0 and molten[2] > 10 and molten.sum() == total
 
-  recall(tab, [])
+  let_cool(tab)
   wait(500ms)
   cooled = grams(tab, "dd")
   expect cooled[0] < molten[0] and cooled[1] > 10 and cooled.sum() == total

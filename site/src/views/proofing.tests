@@ -1,7 +1,7 @@
 import test_tabs { BrowserTab, css, wait }
 import ../png_reader { Image }
 import ../steps {
-  bright_buttons, caption, color_of, colors, hold, open_shop, point, press_paper, print, recall,
+  bright_buttons, caption, color_of, colors, hold, let_cool, open_shop, point, press_paper, print, recall,
   row, rows, save, says, stroke, tray,
 }
 
@@ -64,7 +64,7 @@ test "a recalled line prints in place of the couple's" {
   set_time_limit(120s)
   tab = open_shop()
   steps.dawdle(tab, rows[1])
-  recall(tab, [])
+  let_cool(tab)
   expect print(tab)[..3]
     == ["TOGETHER WITH THEIR FAMILIES", "Loss of the Merrow", "ask the pleasure of your company"]
 }

@@ -1,4 +1,4 @@
-import test_tabs { BrowserTab, css, open_tab, wait }
+import test_tabs { BrowserTab, css, wait }
 import ../steps {
   colors, comes_to_say, hold, open_shop, point, print, recall, row, rows, save, says, sweep, tray,
 }
@@ -94,16 +94,9 @@ fn marks_on(tab: BrowserTab) -> Cells {
   marks
 }
 
-fn open_in(browser: Str) -> BrowserTab {
-  tab = open_tab("/", browser: browser)
-  tab.set_frame_rate(20)
-  wait(200ms)
-  tab
-}
-
 // Where the invitation and the wreck notice print, in a browser of their own.
 fn letters() -> Set<(Int, Int)> {
-  tab = open_in("clean")
+  tab = open_shop(browser: "clean")
   _ = print(tab)
   invitation = marks_on(tab)
   recall(tab, rows)
@@ -139,7 +132,7 @@ test "long lingering along the third line leaves the fourth printing just as it 
   expect stray_marks(tab) == [] and tab.has_text(css(".press"), "1,674 g of lead")
 
   // The third line's wash tints the fourth, so this tray has the same words there, from one pass.
-  unspilt = open_in("one pass")
+  unspilt = open_shop(browser: "one pass")
   recall(unspilt, [rows[2]])
   _ = print(unspilt)
   expect marks_on(tab).filter(((_, y)) => y >= 306)

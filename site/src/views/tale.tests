@@ -1,6 +1,6 @@
 import test_tabs { BrowserTab, css, wait }
 import ../steps {
-  hanging, looking_at, open_shop, ours, print, recall, rows, says, stroke, take_down, wreck,
+  hanging, let_cool, looking_at, open_shop, ours, print, recall, rows, says, stroke, take_down, wreck,
 }
 
 with test_tabs
@@ -79,7 +79,7 @@ test "words from part of a line are written down, and open nothing" {
   wait(8s)
   stroke(tab, "Flame", (20.0, rows[1]), (240.0, rows[1]))
   stroke(tab, "Flame", (530.0, rows[1]), (748.0, rows[1]))
-  recall(tab, [])
+  let_cool(tab)
   _ = print(tab)
   expect hanging(tab) == [steps.with_headline("Loss & Merrow")]
   expect slip(tab, 2) == "Loss Merrow" and links(tab) == []

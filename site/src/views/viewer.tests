@@ -1,4 +1,4 @@
-import test_tabs { BrowserTab, css, open_blank_tab, wait }
+import test_tabs { BrowserTab, css, wait }
 import ../steps {
   hanging, take_down, looking_at, open_shop, ours, peg, press_paper, print, print_in, save,
 }
@@ -63,10 +63,7 @@ test "the proof beside the tray opens its hung copy, whose wash has already spre
 
 test "a proof opens whole and as large as it can, and a finger can turn to the next" {
   set_time_limit(5m)
-  tab = open_blank_tab()
-  tab.add_touch_screen()
-  tab.visit("/")
-  tab.set_frame_rate(20)
+  tab = open_shop(has_touch: true)
   print_in(tab, ["Blend", "Rose"])
   tab.tap(peg(1))
   for (width, height, least) in [
