@@ -125,6 +125,21 @@ pub fn save(tab: BrowserTab) -> Image {
   read_png(file.body)
 }
 
+// Whether this pixel of a saved proof is a mark. A wash is never this dark.
+pub fn is_mark(proof: Image, x: Int, y: Int) -> Bool { proof.at(x, y).any(part => part < 125) }
+
+// The pixels that are marks, on these rows of a saved proof.
+pub fn marks_in(proof: Image, top: Int = 0, bottom: Int = 512) -> List<(Int, Int)> {
+  var marks = List<(Int, Int)>()
+  for y in top..bottom {
+    for x in 0..768 {
+      if is_mark(proof, x, y) { marks.push((x, y)) }
+    }
+  }
+
+  marks
+}
+
 // Draws the flame along a row as a person would, taking three seconds and not quite straight.
 pub fn dawdle(tab: BrowserTab, y: F64) {
   tab.click("Flame")

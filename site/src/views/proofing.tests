@@ -1,8 +1,8 @@
 import test_tabs { BrowserTab, css, wait }
 import ../png_reader { Image }
 import ../steps {
-  bright_buttons, caption, color_of, colors, hold, let_cool, open_shop, point, press_paper, print, recall,
-  row, rows, save, says, stroke, tray,
+  bright_buttons, caption, color_of, colors, hold, is_mark, let_cool, marks_in, open_shop, point,
+  press_paper, print, recall, row, rows, save, says, stroke, tray,
 }
 
 with test_tabs
@@ -172,21 +172,15 @@ test "the print is the right way round on paper that's half peeled" {
   expect dark.size >= 4 and dark.all(x => 477 <= x <= 522)
 }
 
-// The pigment of each mark in these rows of a proof. A wash is never this dark.
+// The pigments of the marks on these rows of a proof.
 fn pigments_in(proof: Image, top: Int, bottom: Int) -> List<Text> {
-  var seen = Set<Text>()
-  for y in top..bottom {
-    for x in 0..768 {
-      if pigment_at(proof, x, y) is some(pigment) { seen.add(pigment) }
-    }
-  }
-
-  seen.keys().sorted()
+  marks = marks_in(proof, top: top, bottom: bottom)
+  Set.of(marks.filter_map(((x, y)) => pigment_at(proof, x, y))).keys().sorted()
 }
 
 fn pigment_at(proof: Image, x: Int, y: Int) -> Text? {
+  if not is_mark(proof, x, y) { return none }
   [red, green, blue] = proof.at(x, y) else panic("a color has three parts")
-  if min(red, min(green, blue)) >= 125 { return none }
   if blue > green > red { return "indigo" }
   if red > blue > green and red > 170 { return "rose" }
   if red > green > blue and red > 190 { "gold" } else { "mixed" }

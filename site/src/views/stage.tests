@@ -1,6 +1,7 @@
 import test_tabs { BrowserTab, css, wait }
 import ../steps {
-  colors, comes_to_say, hold, open_shop, point, print, recall, row, rows, save, says, sweep, tray,
+  colors, comes_to_say, hold, marks_in, open_shop, point, print, recall, row, rows, save, says,
+  sweep, tray,
 }
 
 with test_tabs
@@ -52,11 +53,8 @@ test "lingering along a line leaves no stub and no blot, and both lines go on re
     "the 12th of June, 2027",
   ]
 
-  // A wash is never this dark. The names begin below row 125.
-  proof = save(tab)
-  marks = List
-    .filled_by(125, y => row(y, 0, 768))
-    .flat_map(cells => cells.filter(((x, y)) => proof.at(x, y).any(part => part < 125)))
+  // The names begin below row 125.
+  marks = marks_in(save(tab), bottom: 125)
   expect marks.size > 2000 and marks.all(((x, y)) => 185 <= x <= 583 and 56 <= y <= 88)
 
   recall(tab, [rows[1]])
@@ -80,18 +78,10 @@ test "drips that ran onto a puddle leave it rounded, and its words as they were"
   expect print(tab)[2..4] == ["on Widow Bank, in sight of home.", "Nine hands were brought ashore."]
 }
 
-// The cells of the tray that printed on the latest proof, once it's dry. No wash is this dark.
+// The cells of the tray that printed on the latest proof, once it's dry.
 fn marks_on(tab: BrowserTab) -> Cells {
   wait(4s)
-  proof = save(tab)
-  var marks = List<(Int, Int)>()
-  for y in 0..512 {
-    for x in 0..768 {
-      if proof.at(767 - x, y).any(part => part < 125) { marks.push((x, y)) }
-    }
-  }
-
-  marks
+  marks_in(save(tab)).map(((x, y)) => (767 - x, y))
 }
 
 // Where the invitation and the wreck notice print, in a browser of their own.
