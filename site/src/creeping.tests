@@ -1,5 +1,6 @@
+// What a creep leaves on the page and on a proof: its words, and no drip, stray or ruled edge.
 import test_tabs { BrowserTab, css, wait }
-import ../steps {
+import ./steps {
   colors, comes_to_say, hold, marks_in, open_shop, point, print, recall, row, rows, save, says,
   sweep, tray,
 }
@@ -68,7 +69,7 @@ test "drips that ran onto a puddle leave it rounded, and its words as they were"
   recall(tab, [rows[3]])
   linger_along(tab, rows[2])
 
-  // Stubs were cut off along row 306, and the fourth line's blocks began at row 318.
+  // The gap runs from row 306 to row 318, where the fourth line's blocks stood.
   metal = Set.of(covered(tab, List.filled_by(13, i => 306 + i).flat_map(y => row(y, 17, 751))))
   expect metal.size > 1000 and metal.all(((_, y)) => y > 306)
 
