@@ -1,6 +1,7 @@
 import test_tabs { BrowserTab, css, wait }
 import ../steps {
-  hanging, let_cool, looking_at, open_shop, ours, print, recall, rows, says, stroke, take_down, wreck,
+  hanging, let_cool, looking_at, open_shop, ours, print, recall, rows, says, stroke, take_down,
+  wreck,
 }
 
 with test_tabs
