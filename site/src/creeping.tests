@@ -11,7 +11,6 @@ type Cells = List<(Int, Int)>
 
 fn linger_along(tab: BrowserTab, y: F64, at_each: Duration = 2s) {
   for x in 90..=690 by 60 { hold(tab, "Flame", F64(x), y, at_each) }
-  wait(20s)
 }
 
 // Those of these cells that aren't bare iron. The pointer is taken away, since it draws a ring.
@@ -45,6 +44,7 @@ test "lingering along a line leaves no stub and no blot, and both lines go on re
   set_time_limit(10m)
   tab = open_shop()
   linger_along(tab, rows[0])
+  wait(20s)
   expect says(tab, "An old line has surfaced.") and covered(tab, first_gap) == []
   expect print(tab) == [
     "NOTICE, NOVEMBER 1877",
@@ -63,11 +63,27 @@ test "lingering along a line leaves no stub and no blot, and both lines go on re
   expect print(tab)[..2] == ["STRAYED, JANUARY 1878", "Loss of the Merrow"]
 }
 
+test "quenched drips stay, though their line is melted again and remembers" {
+  set_time_limit(10m)
+  tab = open_shop()
+  linger_along(tab, rows[0])
+  sweep(tab, "Water", rows[0])
+  wait(3s)
+  expect says(tab, "The lead has frozen as it lay.")
+
+  sweep(tab, "Flame", rows[0])
+  wait(20s)
+  drips: Cells = [(490, 111), (520, 111), (630, 111)]
+  expect says(tab, "An old line has surfaced.") and covered(tab, drips) == drips
+  expect print(tab)[0] == "NOTICE, NOVEMBER 1877"
+}
+
 test "drips that ran onto a puddle leave it rounded, and its words as they were" {
   set_time_limit(10m)
   tab = open_shop()
   recall(tab, [rows[3]])
   linger_along(tab, rows[2])
+  wait(20s)
 
   // The gap runs from row 306 to row 318, where the fourth line's blocks stood.
   metal = Set.of(covered(tab, List.filled_by(13, i => 306 + i).flat_map(y => row(y, 17, 751))))
@@ -110,6 +126,7 @@ test "lingering along the fourth line prints no dash on the fifth" {
   set_time_limit(10m)
   tab = open_shop()
   linger_along(tab, rows[3])
+  wait(20s)
   lines = print(tab)
   expect lines[3] == "Nine hands were brought ashore." and lines[4].starts_with("the 12th of June,")
   expect stray_marks(tab) == []
@@ -119,6 +136,7 @@ test "long lingering along the third line leaves the fourth printing just as it 
   set_time_limit(10m)
   tab = open_shop()
   linger_along(tab, rows[2], at_each: 3s)
+  wait(20s)
   expect print(tab)[2] == "on Widow Bank, in sight of home."
   expect stray_marks(tab) == [] and tab.has_text(css(".press"), "1,674 g of lead")
 

@@ -2,8 +2,8 @@
 import test_tabs { BrowserTab, css, wait }
 import ./png_reader { Image }
 import ./steps {
-  caption, colors, hold, is_mark, marks_in, open_shop, press_paper, print, recall, row, rows, save,
-  tray,
+  caption, colors, hold, is_mark, marks_in, open_shop, press_paper, print, recall, roller_ink, row,
+  rows, save, tray,
 }
 
 with test_tabs
@@ -32,7 +32,7 @@ fn print_with(tab: BrowserTab, choice: Str) -> Image {
 test "the roller lays the ink that's chosen, and a new casting's first rolling wipes nothing" {
   set_time_limit(10m)
   tab = open_shop()
-  expect tab.texts(css(".inks [aria-pressed=true]")) == ["Blend"]
+  expect roller_ink(tab) == ["Blend"]
   expect pigments_in(print_with(tab, "Rose"), 0, 512) == ["rose"]
   words = caption(tab)
   expect pigments_in(print_with(tab, "Gold"), 0, 512) == ["gold"] and caption(tab) == words
@@ -51,6 +51,22 @@ test "the roller lays the ink that's chosen, and a new casting's first rolling w
   middle = row(169, 372, 389).filter_map(((x, y)) => pigment_at(dabbed, x, y))
   expect middle.size >= 4 and middle.all(pigment => pigment == "indigo")
   expect pigments_in(dabbed, 392, 442) == ["rose"]
+}
+
+test "a choice outlasts a casting but not a reload, which asks nothing and casts a new tray" {
+  set_time_limit(5m)
+  tab = open_shop()
+  steps.print_in(tab, ["Gold"])
+  steps.start_again(tab)
+  expect roller_ink(tab) == ["Gold"]
+
+  steps.sweep(tab, "Flame", rows[1])
+  wait(20s)
+  steps.reload(tab)
+  expect tab.browser_messages() == [] and not tab.is_visible("Keep my tray")
+  expect steps.says(tab, "Your invitation is set") and roller_ink(tab) == ["Blend"]
+  expect steps.hanging(tab) == [steps.ours]
+  expect print(tab)[1] == "Nora & Elias"
 }
 
 test "a choice that's made while the roller is on its way waits for the next rolling" {

@@ -102,6 +102,11 @@ pub fn press_paper(tab: BrowserTab) {
 
 pub fn bright_buttons(tab: BrowserTab) -> List<Text> { tab.texts(css("button.primary")) }
 
+pub fn roller_ink(tab: BrowserTab) -> List<Text> { tab.texts(css(".inks [aria-pressed=true]")) }
+
+// The weights of "Your type", "Old words" and "Loose".
+pub fn weights(tab: BrowserTab) -> List<Text> { tab.texts(css("dd")) }
+
 pub fn start_again(tab: BrowserTab) {
   tab.click("Set the type")
   tab.click("Start again")

@@ -1,5 +1,5 @@
 import test_tabs { BrowserTab, css, wait }
-import ../steps { hold, let_cool, open_shop, rows }
+import ../steps { hold, let_cool, open_shop, print, rows, sweep, weights }
 
 with test_tabs
 
@@ -27,4 +27,17 @@ test "old words take their metal from yours, and the total never changes" {
   for i, part in ["yours", "recalled", "loose"] {
     expect tab.attribute(css(".bar .{part}"), "style") == "flex-grow: {cooled[i]};"
   }
+}
+
+test "one word takes a little of your metal, and the rest of its line takes more" {
+  set_time_limit(5m)
+  tab = open_shop()
+  hold(tab, "Flame", 400.0, rows[1], 5s)
+  wait(20s)
+  expect weights(tab) == ["1,561 g", "89 g", "24 g"]
+
+  sweep(tab, "Flame", rows[1])
+  wait(20s)
+  expect weights(tab) == ["1,126 g", "453 g", "95 g"]
+  expect print(tab)[1] == "Loss of the Merrow"
 }

@@ -162,6 +162,20 @@ test "whatever was used on a casting, and however lately, that casting alone is 
   }
 }
 
+test "a right click and Ctrl+Space don't use the tray, so the type is set without a question" {
+  set_time_limit(120s)
+  tab = open_shop()
+  tab.right_click(steps.tray)
+  tab.press_in(steps.tray, "ctrl+space")
+  wait(2s)
+  expect tab.texts(css("#total")) == ["1,674 g"]
+
+  tab.type("Your name", "Ann")
+  tab.press("enter")
+  wait(200ms)
+  expect not is_asking(tab) and tab.texts(css("#total")) == ["1,647 g"]
+}
+
 test "a year before the first is a wrong date in an address, and the first isn't" {
   set_time_limit(120s)
   tab = open_shop(address: "/?second=Ada&date=0000-01-01")

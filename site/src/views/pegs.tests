@@ -1,5 +1,5 @@
 import test_tabs { css, wait }
-import ../steps { caption, hanging, open_shop, ours, press_paper, print, recall, rows, wreck }
+import ../steps { caption, hanging, hold, open_shop, ours, press_paper, print, recall, rows, wreck }
 
 with test_tabs
 
@@ -23,4 +23,14 @@ test "each proof hangs, newest first, unless it's blank or just like one that's 
   recall(tab, [rows[1]])
   _ = print(tab)
   expect hanging(tab) == [wreck, ours]
+}
+
+test "a proof that has marks but no word hangs too, and nothing is written down" {
+  set_time_limit(120s)
+  tab = open_shop()
+  for tool in ["Lace", "Pour gold ink"] { hold(tab, tool, 100.0, 468.0, 100ms) }
+  press_paper(tab)
+  expect caption(tab) == ["There are marks, but no whole word can be read."]
+  expect hanging(tab) == caption(tab)
+  expect tab.count(css("ol span:not(.gap)")) == 0 and tab.stored(:local, "notebook") is none
 }

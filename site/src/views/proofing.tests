@@ -94,6 +94,22 @@ test "the paper can be peeled by hand, and the flame doesn't reach through it" {
   expect caption(tab).size == 5 and not says(tab, "molten")
 }
 
+test "nothing creeps while the paper is down, and the line carries on once it's peeled away" {
+  set_time_limit(5m)
+  tab = open_shop()
+  steps.sweep(tab, "Flame", rows[1])
+  tab.click("Press paper")
+  wait(20s)
+  expect says(tab, "The paper is down.") and steps.weights(tab)[1] == "0 g"
+
+  tab.click("Peel it away")
+  wait(1500ms)
+  expect caption(tab)[0].starts_with("The paper came away blank.")
+  wait(20s)
+  expect says(tab, "An old line has surfaced.")
+  expect print(tab)[1] == "Loss of the Merrow"
+}
+
 test "pressing twice in haste pulls one proof" {
   tab = open_shop()
   tab.click("Press paper")

@@ -73,6 +73,19 @@ test "a line opens the oldest hung proof that has it, and stays read when there'
   expect progress(tab).starts_with("2 of 25 lines read") and hanging(tab) == [ours]
 }
 
+test "a line that's read in one tab is written down in another, whose tray stays as it was cast" {
+  set_time_limit(5m)
+  (one, other) = (open_shop(), open_shop())
+  steps.sweep(one, "Flame", rows[1])
+  wait(20s)
+  _ = print(one)
+  expect progress(other).starts_with("1 of 25 lines read.")
+  expect links(other) == ["Loss of the Merrow"]
+  other.click("Loss of the Merrow")
+  expect looking_at(other) == ["1 of 1", wreck]
+  expect steps.weights(other) == ["1,674 g", "0 g", "0 g"]
+}
+
 test "words from part of a line are written down, and open nothing" {
   set_time_limit(5m)
   tab = open_shop()
