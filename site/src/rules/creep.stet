@@ -1,4 +1,5 @@
-// Lead that cools slowly creeps into the shape of a mould that isn't there.
+// Lead that cools slowly creeps into the shape of a mould that isn't there. It does so in a stretch,
+// which is the plots of one line's words that are creeping together.
 import ./grid { Cell, Patch, cell_at }
 import ./lead { pool_high }
 import ./mould { Mould }
@@ -22,12 +23,12 @@ type Census {
   pooled: List<Cell> = [],
 }
 
-// Moves the lead in these plots a little closer to the mould. `age` is the number of ticks since
-// they began. Returns false if there's no metal left in them for a letter that needs some.
-pub fn creep(edit tray: Tray, mould: Mould, plots: [Patch], age: Int) -> Bool {
+// Moves the lead in a stretch a little closer to the mould. `age` is the number of ticks since it
+// began. Returns false if there's no metal left in it for a letter that needs some.
+pub fn creep(edit tray: Tray, mould: Mould, stretch: [Patch], age: Int) -> Bool {
   claim stays_put(old tray, tray)
 
-  census = take_census(edit tray, mould, plots)
+  census = take_census(edit tray, mould, stretch)
   var has_enough = true
   for cell in census.short {
     // Starting at different times makes the words spread through the metal, as frost does.
@@ -52,17 +53,17 @@ pub fn creep(edit tray: Tray, mould: Mould, plots: [Patch], age: Int) -> Bool {
 
   // Gathering is the costly part, so each cell does it at about every other tick.
   for cell in census.spare {
-    if speckle(tray.ticks, cell) < 0.5 { gather(edit tray, mould, plots, cell, census.spare) }
+    if speckle(tray.ticks, cell) < 0.5 { gather(edit tray, mould, stretch, cell, census.spare) }
   }
 
   has_enough
 }
 
-fn take_census(edit tray: Tray, mould: Mould, plots: [Patch]) -> Census {
+fn take_census(edit tray: Tray, mould: Mould, stretch: [Patch]) -> Census {
   claim stays_put(old tray, tray)
 
   var census = Census {}
-  for plot in plots {
+  for plot in stretch {
     for y in plot.top..Int(plot.bottom) {
       for x in plot.left..Int(plot.right) {
         cell = cell_at(x, y)
@@ -85,12 +86,12 @@ fn take_census(edit tray: Tray, mould: Mould, plots: [Patch]) -> Census {
 }
 
 // Metal that the words have no use for gathers into puddles and beads, too low to print.
-fn gather(edit tray: Tray, mould: Mould, plots: [Patch], cell: Cell, others: [Cell]) {
+fn gather(edit tray: Tray, mould: Mould, stretch: [Patch], cell: Cell, others: [Cell]) {
   claim stays_put(old tray, tray)
 
   for side in sides {
     neighbor: Cell = cell + side
-    if plots.any(plot => plot.has(neighbor)) { level_out(edit tray, mould, cell, neighbor, 14) }
+    if stretch.any(plot => plot.has(neighbor)) { level_out(edit tray, mould, cell, neighbor, 14) }
   }
 
   // It also drains along beneath the letters, or it would be trapped in the middle of an O.

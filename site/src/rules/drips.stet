@@ -16,22 +16,22 @@ type Drip { cell: Cell, left_over: u16 }
 // Strays are left until the end of a creep, when whatever was molten round them has set.
 const ticks_for_strays = 60
 
-// Moves a tick's worth of the drips and strays back into these plots, so that all are gone in time.
-pub fn draw_back(edit tray: Tray, line: Line, mould: Mould, plots: [Patch], ticks_left: Int) {
+// Moves a tick's worth of the drips and strays back into the stretch, so that all are gone in time.
+pub fn draw_back(edit tray: Tray, line: Line, mould: Mould, stretch: [Patch], ticks_left: Int) {
   claim stays_put(old tray, tray)
-  claim every cell in 0..area { does_no_harm(old tray, tray, line, plots, cell) }
+  claim every cell in 0..area { does_no_harm(old tray, tray, line, stretch, cell) }
 
-  drips = all_drips(tray, line, plots, ticks_left)
+  drips = all_drips(tray, line, stretch, ticks_left)
   if drips.is_empty() { return }
 
-  var room = mould.room_in(tray, plots), takers = takers_in(tray, line, mould, plots)
+  var room = mould.room_in(tray, stretch), takers = takers_in(tray, line, mould, stretch)
   for drip in drips {
     excess = Int(shortfall(drip.left_over, tray.lead.depths[drip.cell]))
     pace = max(wear(tray, drip.cell), excess.ceil_div(max(ticks_left, 1)))
     var loss = min(pace, min(excess, room))
     while loss > 0 and not takers.is_empty() {
-      invariant every cell in 0..area { does_no_harm(old tray, tray, line, plots, cell) }
-      invariant every cell in takers { is_in_middle(line, plots, cell) }
+      invariant every cell in 0..area { does_no_harm(old tray, tray, line, stretch, cell) }
+      invariant every cell in takers { is_in_middle(line, stretch, cell) }
       invariant loss <= 0 or tray.lead.depths[drip.cell] - loss >= drip.left_over
 
       index = (tray.chance(drip.cell) * F64(takers.size)).to_int_clamped(0, area)
@@ -45,19 +45,19 @@ pub fn draw_back(edit tray: Tray, line: Line, mould: Mould, plots: [Patch], tick
   }
 }
 
-// Clearing raises nothing high enough to print, and outside the plots it only takes.
-spec fn does_no_harm(before: Tray, after: Tray, line: Line, plots: [Patch], cell: Cell) -> Bool {
+// Clearing raises nothing high enough to print, and outside the stretch it only takes.
+spec fn does_no_harm(before: Tray, after: Tray, line: Line, stretch: [Patch], cell: Cell) -> Bool {
   (was, now) = (before.lead.depths[cell], after.lead.depths[cell])
   (now <= was or now <= paper_high)
-    and if not is_in_middle(line, plots, cell) {
+    and if not is_in_middle(line, stretch, cell) {
       after.tempers[cell] == before.tempers[cell]
         and (now == was or now < was and may_be_lowered(before, line, cell, now))
     }
 }
 
-spec fn is_in_middle(line: Line, plots: [Patch], cell: Cell) -> Bool {
+spec fn is_in_middle(line: Line, stretch: [Patch], cell: Cell) -> Bool {
   line.head <= cell / width < line.foot
-    and plots.any(plot => plot.left <= cell % width < plot.right)
+    and stretch.any(plot => plot.left <= cell % width < plot.right)
 }
 
 // It takes only cooled, loose lead that isn't a line's own. Outside the gap, that's just what would
@@ -71,21 +71,21 @@ spec fn may_be_lowered(tray: Tray, line: Line, cell: Cell, depth: u16) -> Bool {
   is_loose and depth >= tray.placed[cell] and (is_in_gap or is_near and depth >= paper_high)
 }
 
-fn all_drips(tray: Tray, line: Line, plots: [Patch], ticks_left: Int) -> List<Drip> {
+fn all_drips(tray: Tray, line: Line, stretch: [Patch], ticks_left: Int) -> List<Drip> {
   claim every drip in result { may_be_lowered(tray, line, drip.cell, drip.left_over) }
 
   var drips = List<Drip>()
   if ticks_left <= ticks_for_strays {
-    for cell in strays.near(tray, line, plots) {
+    for cell in strays.near(tray, line, stretch) {
       drips.push(Drip { cell, left_over: strays.highest_clean(tray, cell) })
     }
   }
 
-  if Line.all.get(Int(line) + 1) is some(below) { drips.append(drips_above(tray, below, plots)) }
+  if Line.all.get(Int(line) + 1) is some(below) { drips.append(drips_above(tray, below, stretch)) }
   drips
 }
 
-fn drips_above(tray: Tray, below: Line, plots: [Patch]) -> List<Drip> {
+fn drips_above(tray: Tray, below: Line, stretch: [Patch]) -> List<Drip> {
   claim every drip in result {
     below.top <= drip.cell / width < below.head
       and drip.left_over >= tray.placed[drip.cell]
@@ -94,7 +94,7 @@ fn drips_above(tray: Tray, below: Line, plots: [Patch]) -> List<Drip> {
   }
 
   var drips = List<Drip>()
-  for plot in plots {
+  for plot in stretch {
     for y in below.top..below.head {
       for x in plot.left..Int(plot.right) {
         cell = cell_at(x, y)
@@ -147,11 +147,11 @@ pub fn has_block(tray: Tray, line: Line, x: Column) -> Bool {
 }
 
 // Lead that comes back joins the metal along the middle of the line, so that it leaves no specks.
-fn takers_in(tray: Tray, line: Line, mould: Mould, plots: [Patch]) -> List<Cell> {
-  claim every cell in result { is_in_middle(line, plots, cell) }
+fn takers_in(tray: Tray, line: Line, mould: Mould, stretch: [Patch]) -> List<Cell> {
+  claim every cell in result { is_in_middle(line, stretch, cell) }
 
   var takers = List<Cell>()
-  for plot in plots {
+  for plot in stretch {
     for y in line.head..line.foot {
       for x in plot.left..Int(plot.right) {
         cell = cell_at(x, y)

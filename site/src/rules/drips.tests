@@ -13,7 +13,7 @@ import ./heat
 const gap = Patch { ..grid.inside, top: 306, bottom: 318 }
 const past_the_gap = Patch { ..grid.inside, top: 318 }
 
-// The first old word stands at the right, and its stretch begins at column 472.
+// The first old word stands at the right, and its plot begins at column 472.
 const first_word = Point { x: 560.0, y: 269.0 }
 
 // A line whose first word has a tall accent, which reaches up into the gap.

@@ -16,14 +16,14 @@ pub data End { beyond: Column, inward: Int, is_next_stirred: Bool }
 const taper = 18.0
 const reach = 60
 
-// Shapes the mould for these plots to creep with these ends, in place of any that it had before.
-pub fn round(edit mould: Mould, tray: Tray, line: Line, plots: [Patch], ends: [End]) {
+// Shapes the mould for a stretch to creep with these ends, in place of any that it had before.
+pub fn round(edit mould: Mould, tray: Tray, line: Line, stretch: [Patch], ends: [End]) {
   mould.restore()
   if ends.is_empty() { return }
   for end in ends { round_one(edit mould, tray, line, end) }
 
   // A ruled edge is better than a blot.
-  if mould.room_in(tray, plots) < 0 { mould.restore() }
+  if mould.room_in(tray, stretch) < 0 { mould.restore() }
 }
 
 // The stretch's own puddle draws back from the end along a curve. Melted lead on the other side is

@@ -4,7 +4,7 @@ import ./grid { Point }
 import ./memory { Memory }
 import ./samples { Hindrance, hinder, old_line, recall, settle, stencil, tend }
 
-// The longest run down any end of a word's stretch that has melted lead on one side of it, and bare
+// The longest run down any border between plots that has melted lead on one side of it, and bare
 // iron on the other.
 fn longest_ruled_end(tray: Tray, words: Stencil) -> Int {
   var longest = 0
@@ -49,10 +49,10 @@ test "no puddle ends in a ruled edge, whichever words creep, and in whatever ord
 test "a stretch that's too full to draw back from its ends makes no blot by trying" {
   set_time_limit(120s)
   words = stencil(:third, old_line)
-  stretch = words.plot(1)
+  plot = words.plot(1)
   var depths = List.filled(grid.area, u16(0))
   depth = each(u16(460), 500, 540)
-  for cell in stretch.cells() { depths[cell] = depth }
+  for cell in plot.cells() { depths[cell] = depth }
 
   // The words on each side have cold lead enough that they don't follow.
   for index in [0, 2] {
@@ -60,21 +60,21 @@ test "a stretch that's too full to draw back from its ends makes no blot by tryi
   }
 
   var tray = Tray(depths), memory = Memory(words, :recalled)
-  for cell in stretch.cells() { heat.warm(edit tray, cell, 340.0) }
+  for cell in plot.cells() { heat.warm(edit tray, cell, 340.0) }
   settle(edit tray, edit memory)
   mould = Mould(words)
-  expect stretch.cells().all(cell => tray.is_raised(cell) == (mould.wanted(cell) > lead.paper_high))
+  expect plot.cells().all(cell => tray.is_raised(cell) == (mould.wanted(cell) > lead.paper_high))
 }
 
 test "melted lead beyond an end is given a lip, unless it's molten, wet, quenched or sealed" {
   words = stencil(:third, old_line)
-  stretch = words.plot(0)
+  plot = words.plot(0)
   var tray = Tray(List.filled(grid.area, u16(300))), mould = Mould(words)
   hindrance = each(Hindrance.all)
   for cell in words.plot(1).cells() { tray.tempers[cell] = :loose }
   hinder(edit tray, words.plot(1), hindrance)
 
-  end = End { beyond: stretch.left - 1, inward: 1, is_next_stirred: false }
-  round(edit mould, tray, :third, [stretch], [end])
-  expect (mould.wanted(cell_at(stretch.left, 288)) > 0) == (hindrance == :nothing)
+  end = End { beyond: plot.left - 1, inward: 1, is_next_stirred: false }
+  round(edit mould, tray, :third, [plot], [end])
+  expect (mould.wanted(cell_at(plot.left, 288)) > 0) == (hindrance == :nothing)
 }

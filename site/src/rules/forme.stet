@@ -122,8 +122,8 @@ fn raised(base: F64, rise: F32) -> u16 {
   u16((base + (F64(type_high) - base) * F64(rise)).to_int_clamped(0, type_high))
 }
 
-// The part of the tray that a word needs to itself. A line's plots meet in the spaces between its
-// words, and together they cover its band from wall to wall.
+// A word's plot is the part of the tray that it needs to itself. A line's plots meet in the spaces
+// between its words, and together they cover its band from wall to wall.
 pub fn Stencil.plot(self, index: Int) -> Patch {
   word = @words[index]
   from = if index > 0 { (@words[index - 1].right + word.left) / 2 } else { rim }

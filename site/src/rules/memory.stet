@@ -1,5 +1,8 @@
 // When a line's old words come back. Melting the metal where a word once stood stirs it, and if
 // that metal is then left to cool, the word creeps out of it.
+//
+// Each word has a plot, which is the part of the line's band that it needs to itself. The plots
+// that are creeping at one time are the line's stretch, whether or not they're side by side.
 import ./creep { creep }
 import ./drips
 import ./ends { End }
@@ -23,29 +26,30 @@ const ticks_to_creep = 200
 // `fixed` is how many of the plot's cells were quenched or sealed when it was last melting.
 type Stage = asleep | stirred(fixed: Size) | creeping
 
-type Plot { patch: Patch, stage: Stage = :asleep, has_surfaced: Bool = false }
+type OldWord { plot: Patch, stage: Stage = :asleep, has_surfaced: Bool = false }
 
 // The words that one line is trying to remember, and the temper that they'll give its metal. The
-// words that are creeping share their metal, so they all stop together, when `age` reaches `end`.
+// words of a stretch share their metal, so they all stop together. `age` is how many ticks it has
+// been creeping for, and it stops at `final_age`, which each word that joins it puts off.
 pub type Memory {
   line: Line,
   mould: Mould,
-  plots: List<Plot>,
+  words: List<OldWord>,
   temper: Temper,
   age: Int = 0,
-  end: Int = 0,
+  final_age: Int = 0,
 }
 
 // How a spell of creeping ended.
 pub type Outcome = fell_short | some_words | whole_line
 
 pub fn Memory.new(stencil: Stencil, temper: Temper) -> Memory {
-  plots = List.filled_by(stencil.words.size, i => Plot { patch: stencil.plot(i) })
-  Memory { line: stencil.line, mould: Mould(stencil), plots, temper }
+  words = List.filled_by(stencil.words.size, i => OldWord { plot: stencil.plot(i) })
+  Memory { line: stencil.line, mould: Mould(stencil), words, temper }
 }
 
-pub fn Memory.is_stirred(self) -> Bool { @plots.any(plot => plot.stage is :stirred(_)) }
-pub fn Memory.is_creeping(self) -> Bool { @plots.any(plot => plot.stage == :creeping) }
+pub fn Memory.is_stirred(self) -> Bool { @words.any(word => word.stage is :stirred(_)) }
+pub fn Memory.is_creeping(self) -> Bool { @words.any(word => word.stage == :creeping) }
 
 // Advances the line by one tick, and returns an outcome if its words have just stopped creeping.
 pub fn Memory.advance(edit self, edit tray: Tray) -> Outcome? {
@@ -54,14 +58,14 @@ pub fn Memory.advance(edit self, edit tray: Tray) -> Outcome? {
   // A line is only called whole, and given up for the next, while every word of it stands, and
   // none is waiting to creep.
   claim if result == some(:whole_line) {
-    every plot in @plots { plot.stage == :asleep and @is_standing(tray, plot.patch) }
+    every word in @words { word.stage == :asleep and @is_standing(tray, word.plot) }
   }
 
   // Unless water or wax is on it, a melted word waits to creep, and then creeps to the end.
-  claim @plots.size == old @plots.size
-  claim every index, was in old @plots {
+  claim @words.size == old @words.size
+  claim every index, was in old @words {
     if is_owed_a_creep(old tray, @line, was) {
-      @plots[index].stage != :asleep or was.stage == :creeping and result is not none
+      @words[index].stage != :asleep or was.stage == :creeping and result is not none
     }
   }
 
@@ -74,18 +78,18 @@ pub fn Memory.advance(edit self, edit tray: Tray) -> Outcome? {
   }
 
   @age += 1
-  patches = @plots.filter(plot => plot.stage == :creeping).map(plot => plot.patch)
-  if is_looking { ends.round(edit @mould, tray, @line, patches, @open_ends()) }
-  drips.draw_back(edit tray, @line, @mould, patches, @end - @age)
-  has_enough = creep(edit tray, @mould, patches, @age)
-  for patch in patches { drips.keep_all(edit tray, patch) }
+  stretch = @words.filter(word => word.stage == :creeping).map(word => word.plot)
+  if is_looking { ends.round(edit @mould, tray, @line, stretch, @open_ends()) }
+  drips.draw_back(edit tray, @line, @mould, stretch, @final_age - @age)
+  has_enough = creep(edit tray, @mould, stretch, @age)
+  for plot in stretch { drips.keep_all(edit tray, plot) }
   if not has_enough { @wake_neighbors() }
-  if @age >= @end { @finish(edit tray) } else { none }
+  if @age >= @final_age { @finish(edit tray) } else { none }
 }
 
 // The word has been melted, and there's no water, wax or quenched lead where its blocks stood.
-spec fn is_owed_a_creep(tray: Tray, line: Line, plot: Plot) -> Bool {
-  plot.stage != :asleep and has_no_water_or_wax(tray, blocks_of(line, plot))
+spec fn is_owed_a_creep(tray: Tray, line: Line, word: OldWord) -> Bool {
+  word.stage != :asleep and has_no_water_or_wax(tray, blocks_of(line, word))
 }
 
 spec fn has_no_water_or_wax(tray: Tray, patch: Patch) -> Bool {
@@ -101,43 +105,46 @@ spec fn has_cooled(tray: Tray, patch: Patch) -> Bool {
 }
 
 // The wait is over as soon as the word is seen to have cooled, however long that took.
-spec fn is_remembered(tray: Tray, line: Line, was: Plot, now: Plot) -> Bool {
+spec fn is_remembered(tray: Tray, line: Line, was: OldWord, now: OldWord) -> Bool {
   if is_owed_a_creep(tray, line, was) {
     now.stage != :asleep and (if has_cooled(tray, blocks_of(line, was)) { now.stage == :creeping })
   }
 }
 
-fn blocks_of(line: Line, plot: Plot) -> Patch {
-  Patch { ..plot.patch, top: line.head, bottom: u16(line.foot) }
+fn blocks_of(line: Line, word: OldWord) -> Patch {
+  Patch { ..word.plot, top: line.head, bottom: u16(line.foot) }
 }
 
 fn Memory.look_at(edit self, tray: Tray) {
-  claim @plots.size == old @plots.size
-  claim every index, was in old @plots { is_remembered(tray, @line, was, @plots[index]) }
-  claim @end == old @end or @end == @age + ticks_to_creep
-  claim every index, was in old @plots {
-    if was.stage != :creeping and @plots[index].stage == :creeping { @end == @age + ticks_to_creep }
+  claim @words.size == old @words.size
+  claim every index, was in old @words { is_remembered(tray, @line, was, @words[index]) }
+  claim @final_age == old @final_age or @final_age == @age + ticks_to_creep
+  claim every index, was in old @words {
+    if was.stage != :creeping and @words[index].stage == :creeping {
+      @final_age == @age + ticks_to_creep
+    }
   }
 
   neighbors = @sleeping_neighbors()
-  for index in 0..@plots.size {
-    found = survey(tray, blocks_of(@line, @plots[index]))
+  for index in 0..@words.size {
+    found = survey(tray, blocks_of(@line, @words[index]))
 
     // Nothing can be melted where there's no metal, so a word there follows its neighbor.
     is_following = neighbors.has(index) and found.metal < 4 * enough_cells
-    @set_stage(index, if is_following { :creeping } else { next_stage(@plots[index].stage, found) })
+    @set_stage(index, if is_following { :creeping } else { next_stage(@words[index].stage, found) })
   }
 }
 
-// Wherever a word that's creeping meets one that isn't. The first word is on the right.
+// The ends of the stretch, wherever it meets a word that isn't creeping. The first word is on the
+// right.
 fn Memory.open_ends(self) -> List<End> {
   var found = List<End>()
-  for index in 1..@plots.size {
-    (left, right) = (@plots[index], @plots[index - 1])
+  for index in 1..@words.size {
+    (left, right) = (@words[index], @words[index - 1])
     is_next_stirred = left.stage is :stirred(_) or right.stage is :stirred(_)
     match (left.stage == :creeping, right.stage == :creeping) {
-      (true, false) => found.push(End { beyond: right.patch.left, inward: -1, is_next_stirred })
-      (false, true) => found.push(End { beyond: right.patch.left - 1, inward: 1, is_next_stirred })
+      (true, false) => found.push(End { beyond: right.plot.left, inward: -1, is_next_stirred })
+      (false, true) => found.push(End { beyond: right.plot.left - 1, inward: 1, is_next_stirred })
       else => {}
     }
   }
@@ -146,25 +153,25 @@ fn Memory.open_ends(self) -> List<End> {
 }
 
 fn Memory.wake_neighbors(edit self) {
-  claim @plots.size == old @plots.size
-  claim @end == old @end or @end == @age + ticks_to_creep
-  claim every index, was in old @plots {
-    @plots[index] == was or @plots[index].stage == :creeping and @end == @age + ticks_to_creep
+  claim @words.size == old @words.size
+  claim @final_age == old @final_age or @final_age == @age + ticks_to_creep
+  claim every index, was in old @words {
+    @words[index] == was or @words[index].stage == :creeping and @final_age == @age + ticks_to_creep
   }
 
   for index in @sleeping_neighbors() { @set_stage(index, :creeping) }
 }
 
 fn Memory.sleeping_neighbors(self) -> List<Int> {
-  List.filled_by(@plots.size, index => index).filter(index => {
-    nearby = @plots[max(index - 1, 0)..min(index + 2, @plots.size)]
-    @plots[index].stage == :asleep and nearby.any(plot => plot.stage == :creeping)
+  List.filled_by(@words.size, index => index).filter(index => {
+    nearby = @words[max(index - 1, 0)..min(index + 2, @words.size)]
+    @words[index].stage == :asleep and nearby.any(word => word.stage == :creeping)
   })
 }
 
 fn Memory.set_stage(edit self, index: Int, stage: Stage) {
-  if stage == :creeping and @plots[index].stage != :creeping { @end = @age + ticks_to_creep }
-  @plots[index].stage = stage
+  if stage == :creeping and @words[index].stage != :creeping { @final_age = @age + ticks_to_creep }
+  @words[index].stage = stage
 }
 
 // How many of a plot's cells have lead in them, and how many of those are in each state.
@@ -209,39 +216,39 @@ fn next_stage(stage: Stage, found: Survey) -> Stage {
 fn Memory.finish(edit self, edit tray: Tray) -> Outcome {
   claim stays_put(old tray, tray)
   claim if result == :whole_line {
-    every plot in @plots { plot.stage == :asleep and @is_standing(tray, plot.patch) }
+    every word in @words { word.stage == :asleep and @is_standing(tray, word.plot) }
   }
 
-  claim @plots.size == old @plots.size
-  claim every index, was in old @plots { was.stage == :creeping or @plots[index] == was }
+  claim @words.size == old @words.size
+  claim every index, was in old @words { was.stage == :creeping or @words[index] == was }
 
   var has_fallen_short = false
-  for index in 0..@plots.size {
-    if @plots[index].stage != :creeping { continue }
-    patch = @plots[index].patch
-    @set_hard(edit tray, patch)
-    drips.keep_puddle(edit tray, @line, @mould, patch)
-    @plots[index] = Plot { patch, has_surfaced: @is_standing(tray, patch) }
-    if not @plots[index].has_surfaced { has_fallen_short = true }
+  for index in 0..@words.size {
+    if @words[index].stage != :creeping { continue }
+    plot = @words[index].plot
+    @set_hard(edit tray, plot)
+    drips.keep_puddle(edit tray, @line, @mould, plot)
+    @words[index] = OldWord { plot, has_surfaced: @is_standing(tray, plot) }
+    if not @words[index].has_surfaced { has_fallen_short = true }
   }
 
   if has_fallen_short { return :fell_short }
 
   // A word that surfaced in an earlier spell may have been melted away since.
-  is_whole = @plots.all(
-    plot => plot.has_surfaced and plot.stage == :asleep and @is_standing(tray, plot.patch)
+  is_whole = @words.all(
+    word => word.has_surfaced and word.stage == :asleep and @is_standing(tray, word.plot)
   )
   if is_whole { :whole_line } else { :some_words }
 }
 
-fn Memory.set_hard(self, edit tray: Tray, patch: Patch) {
-  for cell in patch.cells() {
+fn Memory.set_hard(self, edit tray: Tray, plot: Patch) {
+  for cell in plot.cells() {
     if tray.is_held(cell) { continue }
     tray.tempers[cell] = if @mould.wanted(cell) > 0 { @temper } else { :loose }
   }
 }
 
-fn Memory.is_standing(self, tray: Tray, patch: Patch) -> Bool {
-  face = patch.cells().filter(cell => @mould.wanted(cell) > paper_high)
+fn Memory.is_standing(self, tray: Tray, plot: Patch) -> Bool {
+  face = plot.cells().filter(cell => @mould.wanted(cell) > paper_high)
   face.count(cell => tray.lead.depths[cell] > paper_high) * 10 >= face.size * 9
 }

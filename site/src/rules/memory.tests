@@ -114,7 +114,7 @@ test "water that lies on a seal doesn't stop the words round it from creeping" {
   _ = tend(edit tray, edit memory, 170)
   for touch in grid.disc(middle, 15.0) { tray.water[touch.cell] = 255 }
   _ = tend(edit tray, edit memory, 12)
-  expect memory.plots.all(plot => plot.stage == :creeping)
+  expect memory.words.all(word => word.stage == :creeping)
 }
 
 test "quenched metal stays as it lay, long after it has dried, while words creep round it" {

@@ -75,10 +75,10 @@ pub fn Mould.fullest(self, cell: Cell) -> u16 {
   u16(min(depth, (depth + 6 * pool_high) / 7).clamp(0, paper_high))
 }
 
-// How much more lead these plots can take and stay below that level, once it has settled.
-pub fn Mould.room_in(self, tray: Tray, plots: [Patch]) -> Int {
+// How much more lead a stretch can take and stay below that level, once it has settled.
+pub fn Mould.room_in(self, tray: Tray, stretch: [Patch]) -> Int {
   var room = 0
-  for plot in plots {
+  for plot in stretch {
     for y in plot.top..Int(plot.bottom) {
       for x in plot.left..Int(plot.right) {
         cell = cell_at(x, y)

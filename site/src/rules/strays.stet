@@ -10,8 +10,8 @@ const reach = 44
 // The deepest that a cell can be and print no more than its own line's letters.
 pub fn highest_clean(tray: Tray, cell: Cell) -> u16 { max(tray.placed[cell], paper_high) }
 
-// The cells where strays lie beside these plots, or on the line below them.
-pub fn near(tray: Tray, line: Line, plots: [Patch]) -> List<Cell> {
+// The cells where strays lie beside a stretch, or on the line below it.
+pub fn near(tray: Tray, line: Line, stretch: [Patch]) -> List<Cell> {
   claim every cell in result {
     line.top <= cell / width < end_of_next(line)
       and tray.tempers[cell] == :loose
@@ -19,7 +19,7 @@ pub fn near(tray: Tray, line: Line, plots: [Patch]) -> List<Cell> {
   }
 
   var strays = List<Cell>()
-  for plot in plots {
+  for plot in stretch {
     (left, right) = (max(plot.left - reach, inside.left), min(plot.right + reach, inside.right))
     for y in line.top..end_of_next(line) {
       for x in left..Int(right) {

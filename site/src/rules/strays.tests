@@ -79,15 +79,15 @@ test "a stretch takes a stray only until it's so full that any more could print"
   expect raised_in(tray, heap).size > 0
 
   mould = Mould(stencil(:third, old_line))
-  stretch = stencil(:third, old_line).plot(0).cells()
-  spare = stretch.filter(cell => mould.wanted(cell) <= paper_high)
+  plot = stencil(:third, old_line).plot(0)
+  spare = plot.cells().filter(cell => mould.wanted(cell) <= paper_high)
   deepest = spare.map(cell => tray.lead.depths[cell]).max() else panic("there's a puddle")
   expect 640 < deepest <= paper_high
 }
 
 const own_band = Patch { ..grid.inside, top: 230, bottom: 306 }
 
-// The flame reaches a few cells past an end of the second old word's stretch, which is too few to
+// The flame reaches a few cells past an end of the second old word's plot, which is too few to
 // stir the next word. The bar that it melts lies on a blank block, a letter or an old puddle.
 test "whichever end of a stretch the flame spills over, nothing but letters prints there" {
   set_time_limit(5m)
@@ -95,9 +95,9 @@ test "whichever end of a stretch the flame spills over, nothing but letters prin
   var dice = random.new(seed), tray = two_lines()
   if seed % 3 == 0 { recall(edit tray, :third, "a ship went down at sea") }
   words = stencil(:third, "lost mariners at sea")
-  stretch = words.plot(1)
+  plot = words.plot(1)
   inset = 38.0 + 4.0 * dice.float()
-  x = if seed % 2 == 0 { F64(stretch.left) + inset } else { F64(stretch.right) - inset }
+  x = if seed % 2 == 0 { F64(plot.left) + inset } else { F64(plot.right) - inset }
 
   var memory = Memory(words, :recalled), letters = Set.of(raised_in(tray, own_band))
   _ = tend(edit tray, edit memory, 400, flame: Point { x, y: 255.0 + 25.0 * dice.float() })
@@ -113,7 +113,7 @@ test "whichever end of a stretch the flame spills over, nothing but letters prin
     == []
 }
 
-// The first old word's stretch ends at column 472, so these lie beside it and on the line below.
+// The first old word's plot ends at column 472, so these lie beside it and on the line below.
 test "a heap is cleared off the letters under it, but one that has slumped keeps its lead" {
   line = each(Line.third, :fourth)
   bar = Patch { left: 440, top: line.head, right: 472, bottom: u16(line.foot) }
