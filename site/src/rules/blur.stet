@@ -24,6 +24,18 @@ fn averaged_and_turned(values: [F32], across: u16, radius: u8) -> List<F32> {
   turned
 }
 
+// Averages the values up to five steps each way from a place, with the nearest counting most.
+pub fn average_around(value_at: fn(Int) -> Int) -> F64 {
+  var total = 0
+  for step in -5..=5 { total += (6 - step.abs()) * value_at(step) }
+
+  // This is the sum of the weights.
+  F64(total) / 36.0
+}
+
+expect average_around(_ => 420) == 420.0
+expect average_around(step => if step == -4 { 36 } else { 0 }) == 2.0
+
 test "a dot spreads evenly, and keeps its weight" {
   var dot = List.filled(7 * 5, F32(0.0))
   dot[2 * 7 + 3] = 81.0

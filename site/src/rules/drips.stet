@@ -2,8 +2,9 @@
 // takes back any strays, and clears the rest of the gap, which is the top of the next line's band.
 import ./creep { shortfall }
 import ./forme { Line }
-import ./grid { Cell, Column, Patch, area, cell_at, column_of, row_of, width }
-import ./lead { paper_high, pool_high, shoulder_high }
+import ./grid { Cell, Patch, area, cell_at, column_of, row_of, width }
+import ./lead { paper_high }
+import ./lips
 import ./mould { Mould }
 import ./noise { mottle }
 import ./stillness { stays_put }
@@ -118,32 +119,11 @@ fn wear(tray: Tray, cell: Cell) -> Int {
   3 + step / 12
 }
 
-// Lead that lies past the gap keeps a rounded lip, or it would be cut off along a ruled line. A
-// block needs none, since its edge has always been straight.
+// Lead that lies past the gap keeps a rounded lip, unless it's on a block.
 fn lip(tray: Tray, below: Line, cell: Cell) -> u16 {
   edge = cell_at(column_of(cell), below.head)
-  depth = lip_depth(edge, depth_around(tray, edge), below.head - row_of(cell))
-  if depth == 0 or has_block(tray, below, column_of(cell)) { 0 } else { depth }
-}
-
-// How deep a lip is, this many cells out from an edge where the lead is that deep.
-pub fn lip_depth(edge: Cell, depth_at_edge: F64, distance: Int) -> u16 {
-  rise = F64(distance) / (3.0 + 7.0 * mottle(edge, 11.0))
-  fall = F64(pool_high) * rise * rise.sqrt()
-  u16((depth_at_edge - fall).to_int_clamped(0, pool_high))
-}
-
-// A drip may cover the head of a block, so this looks all the way down for a shoulder or a joint.
-pub fn has_block(tray: Tray, line: Line, x: Column) -> Bool {
-  for y in line.head..line.foot {
-    cell = cell_at(x, y)
-    depth = tray.lead.depths[cell]
-    if tray.tempers[cell] == :cast and (depth == shoulder_high or depth == shoulder_high / 2) {
-      return true
-    }
-  }
-
-  false
+  depth = lips.depth_at(edge, tray.puddle_around(edge), below.head - row_of(cell))
+  if depth == 0 or lips.has_block(tray, below, column_of(cell)) { 0 } else { depth }
 }
 
 // Lead that comes back joins the metal along the middle of the line, so that it leaves no specks.
@@ -203,18 +183,8 @@ fn pooled_in_gap(tray: Tray, line: Line, mould: Mould, cell: Cell) -> u16 {
 // A puddle that has met the straight top of its band is kept to a wavy edge just below it.
 fn brim(tray: Tray, line: Line, cell: Cell) -> u16 {
   x = column_of(cell)
-  overflow = min(depth_around(tray, cell_at(x, line.top)) / 60.0, 1.0)
+  overflow = min(tray.puddle_around(cell_at(x, line.top)) / 60.0, 1.0)
   wave = 4.0 + 3.0 * (F64(x) / 5.0 + 4.0 * mottle(cell, 23.0)).sin()
   inset = F64(row_of(cell) - line.top) - overflow * wave
   u16((140.0 * inset).to_int_clamped(0, paper_high))
-}
-
-// A smooth average of the depths along a row, in which a letter counts for no more than its pool.
-fn depth_around(tray: Tray, cell: Cell) -> F64 {
-  var total = 0
-  for aside in -5..=5 {
-    total += (6 - aside.abs()) * min(Int(tray.lead.depths[cell + aside]), pool_high)
-  }
-
-  F64(total) / 36.0
 }

@@ -1,10 +1,11 @@
 // Where a stretch that's creeping meets the rest of its line. No lead creeps across there, so a
 // puddle on either side would be cut off along a ruled line, unless the mould were shaped for it.
-import ./drips { has_block, lip_depth }
+import ./blur { average_around }
 import ./forme { Line }
 import ./grid { Column, Patch, cell_at, width }
 import ./heat
 import ./lead { pool_high }
+import ./lips
 import ./mould { Mould, off_center }
 import ./noise { mottle }
 import ./tray { Tray }
@@ -35,22 +36,22 @@ fn round_one(edit mould: Mould, tray: Tray, line: Line, end: End) {
     off = off_center(line, y)
     bow = 5.0 * off.powi(2) + 5.0 * off.powi(6) + 5.0 * mottle(edge, 13.0) - 1.5
     inset = min(bow, F64(reach) - taper)
-    cut_off = if end.is_next_stirred { 0.0 } else { smoothed(across, y - line.top) }
+    cut_off = if end.is_next_stirred { 0.0 } else { tapered(across, y - line.top) }
     for step in 1..=reach {
       x = end.beyond + end.inward * step
       if not (0 <= x < width) { break }
       nearness = (1.0 - (F64(step) - inset) / taper).clamp(0.0, 1.0)
       mould.shun(cell_at(x, y), nearness.powi(5))
-      mould.ask_for(cell_at(x, y), lip_depth(edge, cut_off, step))
+      mould.ask_for(cell_at(x, y), lips.depth_at(edge, cut_off, step))
     }
   }
 }
 
 // The depths that need a lip, down a column of the band. A letter counts for no more than its pool.
-// A block's edge has always been straight, lead that's held or molten is left as it lies, and a
-// drip in the gap above will be taken back by the line that it came from.
+// Lead that's held or molten is left as it lies, and a drip in the gap above will be taken back by
+// the line that it came from.
 fn melted_depths(tray: Tray, line: Line, x: Column) -> List<Int> {
-  is_on_block = has_block(tray, line, x)
+  is_on_block = lips.has_block(tray, line, x)
   List.filled_by(line.bottom - line.top, i => {
     cell = cell_at(x, line.top + i)
     if is_on_block and tray.tempers[cell] == :cast { return 0 }
@@ -60,12 +61,8 @@ fn melted_depths(tray: Tray, line: Line, x: Column) -> List<Int> {
   })
 }
 
-// Falls away toward each end of a run of lead, and so rounds the corners of its lip.
-fn smoothed(depths: [Int], index: Int) -> F64 {
-  var total = 0
-  for other in max(index - 5, 0)..min(index + 6, depths.size) {
-    total += (6 - (other - index).abs()) * depths[other]
-  }
-
-  min(F64(total) / 36.0, F64(depths[index]))
+// Falls away toward each end of a run of lead, and so rounds the corners of its lip. There's taken
+// to be no lead beyond the band.
+fn tapered(depths: [Int], index: Int) -> F64 {
+  min(average_around(step => depths.get(index + step) else 0), F64(depths[index]))
 }

@@ -1,8 +1,9 @@
 // Everything that lies in the tray, as layers that have a value for each cell. The tray is tilted a
 // little, so whatever is loose runs toward the bottom row.
+import ./blur { average_around }
 import ./grid { Cell, area, width }
 import ./heat
-import ./lead { Depths, Lead, paper_high }
+import ./lead { Depths, Lead, paper_high, pool_high }
 import ./noise
 import ./stillness { stays_put }
 import ./tiles { Tiles }
@@ -59,6 +60,11 @@ pub fn Tray.relief(self, cell: Cell) -> Int {
 }
 
 pub fn Tray.is_raised(self, cell: Cell) -> Bool { @relief(cell) > 0 }
+
+// How deep the lead lies along the row near a cell. A letter counts for no more than its pool.
+pub fn Tray.puddle_around(self, cell: Cell) -> F64 {
+  average_around(step => min(Int(@lead.depths[cell + step]), pool_high))
+}
 
 pub fn Tray.is_sealed(self, cell: Cell) -> Bool { @wax[cell] > 0 }
 
