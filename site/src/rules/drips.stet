@@ -6,7 +6,6 @@ import ./grid { Cell, Patch, area, cell_at, column_of, row_of, width }
 import ./lead { paper_high }
 import ./lips
 import ./mould { Mould }
-import ./noise { mottle }
 import ./stillness { stays_put }
 import ./strays
 import ./tray { Tray, sides }
@@ -69,7 +68,7 @@ spec fn may_be_lowered(tray: Tray, line: Line, cell: Cell, depth: u16) -> Bool {
   is_below = Line.all.any(below => below.top == line.bottom and below.top <= y < below.bottom)
   is_near = line.top <= y < line.bottom or is_below
   is_loose = tray.tempers[cell] == :loose and not (tray.heat[cell] >= 327.0)
-  is_loose and depth >= tray.placed[cell] and (is_in_gap or is_near and depth >= paper_high)
+  is_loose and depth >= tray.own_lead[cell] and (is_in_gap or is_near and depth >= paper_high)
 }
 
 fn all_drips(tray: Tray, line: Line, stretch: [Patch], ticks_left: Int) -> List<Drip> {
@@ -89,7 +88,7 @@ fn all_drips(tray: Tray, line: Line, stretch: [Patch], ticks_left: Int) -> List<
 fn drips_above(tray: Tray, below: Line, stretch: [Patch]) -> List<Drip> {
   claim every drip in result {
     below.top <= drip.cell / width < below.head
-      and drip.left_over >= tray.placed[drip.cell]
+      and drip.left_over >= tray.own_lead[drip.cell]
       and tray.tempers[drip.cell] == :loose
       and not (tray.heat[drip.cell] >= 327.0)
   }
@@ -99,8 +98,8 @@ fn drips_above(tray: Tray, below: Line, stretch: [Patch]) -> List<Drip> {
     for y in below.top..below.head {
       for x in plot.left..Int(plot.right) {
         cell = cell_at(x, y)
-        if tray.lead.depths[cell] <= tray.placed[cell] or not tray.is_free(cell) { continue }
-        left_over = max(tray.placed[cell], lip(tray, below, cell))
+        if tray.lead.depths[cell] <= tray.own_lead[cell] or not tray.is_free(cell) { continue }
+        left_over = max(tray.own_lead[cell], lip(tray, below, cell))
         if tray.lead.depths[cell] > left_over { drips.push(Drip { cell, left_over }) }
       }
     }
@@ -142,49 +141,4 @@ fn takers_in(tray: Tray, line: Line, mould: Mould, stretch: [Patch]) -> List<Cel
   }
 
   takers
-}
-
-// While a plot creeps, all the lead in it is its own, since it's gathering whatever ran there too.
-pub fn keep_all(edit tray: Tray, plot: Patch) {
-  claim every cell in 0..area {
-    if plot.has(cell) {
-      tray.is_held(cell) or tray.placed[cell] == tray.lead.depths[cell]
-    }
-  }
-
-  for y in plot.top..Int(plot.bottom) {
-    for x in plot.left..Int(plot.right) {
-      cell = cell_at(x, y)
-      if not tray.is_held(cell) { tray.placed[cell] = tray.lead.depths[cell] }
-    }
-  }
-}
-
-// Once it has set, it keeps its letters and its puddle, but no drip that it was still gathering.
-pub fn keep_puddle(edit tray: Tray, line: Line, mould: Mould, plot: Patch) {
-  claim every cell in plot.cells() {
-    tray.is_held(cell) or tray.placed[cell] >= mould.wanted(cell)
-  }
-
-  for cell in plot.cells() {
-    if tray.is_held(cell) { continue }
-    pooled = if row_of(cell) < line.head { pooled_in_gap(tray, line, mould, cell) } else { 0 }
-    tray.placed[cell] = max(mould.wanted(cell), pooled)
-  }
-}
-
-// A puddle is nearly level, so whatever stands well above it is on its way down.
-fn pooled_in_gap(tray: Tray, line: Line, mould: Mould, cell: Cell) -> u16 {
-  (depth, edge) = (tray.lead.depths[cell], cell_at(column_of(cell), line.head))
-  is_draining = mould.level(cell, depth) > mould.level(edge, tray.lead.depths[edge]) + 100
-  if is_draining { 0 } else { min(depth, brim(tray, line, cell)) }
-}
-
-// A puddle that has met the straight top of its band is kept to a wavy edge just below it.
-fn brim(tray: Tray, line: Line, cell: Cell) -> u16 {
-  x = column_of(cell)
-  overflow = min(tray.puddle_around(cell_at(x, line.top)) / 60.0, 1.0)
-  wave = 4.0 + 3.0 * (F64(x) / 5.0 + 4.0 * mottle(cell, 23.0)).sin()
-  inset = F64(row_of(cell) - line.top) - overflow * wave
-  u16((140.0 * inset).to_int_clamped(0, paper_high))
 }

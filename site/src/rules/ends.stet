@@ -57,7 +57,7 @@ fn melted_depths(tray: Tray, line: Line, x: Column) -> List<Int> {
     if is_on_block and tray.tempers[cell] == :cast { return 0 }
     if tray.is_held(cell) or heat.is_molten(tray, cell) { return 0 }
     depth = min(Int(tray.lead.depths[cell]), pool_high)
-    if line.top + i < line.head { min(depth, tray.placed[cell]) } else { depth }
+    if line.top + i < line.head { min(depth, tray.own_lead[cell]) } else { depth }
   })
 }
 

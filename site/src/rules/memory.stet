@@ -11,6 +11,7 @@ import ./grid { Patch, area, cell_at }
 import ./heat
 import ./lead { paper_high }
 import ./mould { Mould }
+import ./own_lead
 import ./stillness { stays_put }
 import ./tray { Temper, Tray }
 
@@ -82,7 +83,7 @@ pub fn Memory.advance(edit self, edit tray: Tray) -> Outcome? {
   if is_looking { ends.round(edit @mould, tray, @line, stretch, @open_ends()) }
   drips.draw_back(edit tray, @line, @mould, stretch, @final_age - @age)
   has_enough = creep(edit tray, @mould, stretch, @age)
-  for plot in stretch { drips.keep_all(edit tray, plot) }
+  for plot in stretch { own_lead.record_while_creeping(edit tray, plot) }
   if not has_enough { @wake_neighbors() }
   if @age >= @final_age { @finish(edit tray) } else { none }
 }
@@ -227,7 +228,7 @@ fn Memory.finish(edit self, edit tray: Tray) -> Outcome {
     if @words[index].stage != :creeping { continue }
     plot = @words[index].plot
     @set_hard(edit tray, plot)
-    drips.keep_puddle(edit tray, @line, @mould, plot)
+    own_lead.record_once_set(edit tray, @line, @mould, plot)
     @words[index] = OldWord { plot, has_surfaced: @is_standing(tray, plot) }
     if not @words[index].has_surfaced { has_fallen_short = true }
   }

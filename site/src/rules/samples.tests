@@ -57,7 +57,7 @@ pub fn with_heap(tray: Tray, cells: [Cell], depth: u16) -> Tray {
   var depths = tray.lead.depths
   for cell in cells { depths[cell] = depth }
   var heaped = Tray(depths)
-  heaped.placed = tray.placed
+  heaped.own_lead = tray.own_lead
   heaped.tempers = tray.tempers
   for cell in cells { heaped.tempers[cell] = :loose }
   heaped

@@ -8,7 +8,7 @@ import ./tray { Tray }
 const reach = 44
 
 // The deepest that a cell can be and print no more than its own line's letters.
-pub fn highest_clean(tray: Tray, cell: Cell) -> u16 { max(tray.placed[cell], paper_high) }
+pub fn highest_clean(tray: Tray, cell: Cell) -> u16 { max(tray.own_lead[cell], paper_high) }
 
 // The cells where strays lie beside a stretch, or on the line below it.
 pub fn near(tray: Tray, line: Line, stretch: [Patch]) -> List<Cell> {
@@ -36,8 +36,8 @@ pub fn near(tray: Tray, line: Line, stretch: [Patch]) -> List<Cell> {
 // A letter that has slumped lies up to two cells from where it stood.
 fn is_in_slumped_letter(tray: Tray, cell: Cell) -> Bool {
   grid.disc(grid.point_of(cell), 2.5).any(touch => {
-    (depth, placed) = (tray.lead.depths[touch.cell], tray.placed[touch.cell])
-    placed > paper_high and depth < placed and tray.tempers[touch.cell] == :loose
+    (depth, own) = (tray.lead.depths[touch.cell], tray.own_lead[touch.cell])
+    own > paper_high and depth < own and tray.tempers[touch.cell] == :loose
   })
 }
 

@@ -28,7 +28,7 @@ pub type Tray {
   pub readonly lead: Lead,
   // How much of a cell's lead is its line's own, as it was cast or last crept. That's the letters,
   // and any puddle that reaches up into the gap, which mustn't be taken for drips or strays.
-  pub placed: Depths,
+  pub own_lead: Depths,
   pub tempers: Tempers = List.filled(area, Temper.cast),
   // In degrees above the room's temperature.
   pub heat: Heats = List.filled(area, F32(0.0)),
@@ -49,9 +49,9 @@ pub type Tray {
 }
 
 pub fn Tray.new(take depths: Depths) -> Tray {
-  claim result.placed == result.lead.depths
+  claim result.own_lead == result.lead.depths
 
-  Tray { placed: depths, lead: Lead(depths) }
+  Tray { own_lead: depths, lead: Lead(depths) }
 }
 
 // How far the cell would press into a sheet of paper.
