@@ -1,91 +1,14 @@
-// Lead that has run from a stretch. A creep gathers whatever lies in its own band, so this file
-// takes back any strays, and clears the rest of the gap, which is the top of the next line's band.
-import ./creep { shortfall }
+// A drip is lead that has run down from a line, and cooled in the gap above the next line's blocks.
+// A creep gathers whatever lies in its own band, so these are the drips in the rest of the gap,
+// which is the top of the next line's band.
 import ./forme { Line }
-import ./grid { Cell, Patch, area, cell_at, column_of, row_of, width }
-import ./lead { paper_high }
+import ./grid { Cell, Patch, cell_at, column_of, row_of, width }
 import ./lips
-import ./mould { Mould }
-import ./stillness { stays_put }
-import ./strays
-import ./tray { Tray, sides }
+import ./surplus { Surplus }
+import ./tray { Tray }
 
-// A cell that has more lead than should be left there.
-type Drip { cell: Cell, left_over: u16 }
-
-// Strays are left until the end of a creep, when whatever was molten round them has set.
-const ticks_for_strays = 60
-
-// Moves a tick's worth of the drips and strays back into the stretch, so that all are gone in time.
-pub fn draw_back(edit tray: Tray, line: Line, mould: Mould, stretch: [Patch], ticks_left: Int) {
-  claim stays_put(old tray, tray)
-  claim every cell in 0..area { does_no_harm(old tray, tray, line, stretch, cell) }
-
-  drips = all_drips(tray, line, stretch, ticks_left)
-  if drips.is_empty() { return }
-
-  var room = mould.room_in(tray, stretch), takers = takers_in(tray, line, mould, stretch)
-  for drip in drips {
-    excess = Int(shortfall(drip.left_over, tray.lead.depths[drip.cell]))
-    pace = max(wear(tray, drip.cell), excess.ceil_div(max(ticks_left, 1)))
-    var loss = min(pace, min(excess, room))
-    while loss > 0 and not takers.is_empty() {
-      invariant every cell in 0..area { does_no_harm(old tray, tray, line, stretch, cell) }
-      invariant every cell in takers { is_in_middle(line, stretch, cell) }
-      invariant loss <= 0 or tray.lead.depths[drip.cell] - loss >= drip.left_over
-
-      index = (tray.chance(drip.cell) * F64(takers.size)).to_int_clamped(0, area)
-      taker = takers[index]
-      amount = min(loss, Int(shortfall(tray.lead.depths[taker], mould.fullest(taker))))
-      tray.move_lead(drip.cell, taker, u16(amount))
-      loss -= amount
-      room -= amount
-      if loss > 0 { _ = takers.swap_remove(index) }
-    }
-  }
-}
-
-// Clearing raises nothing high enough to print, and outside the stretch it only takes.
-spec fn does_no_harm(before: Tray, after: Tray, line: Line, stretch: [Patch], cell: Cell) -> Bool {
-  (was, now) = (before.lead.depths[cell], after.lead.depths[cell])
-  (now <= was or now <= paper_high)
-    and if not is_in_middle(line, stretch, cell) {
-      after.tempers[cell] == before.tempers[cell]
-        and (now == was or now < was and may_be_lowered(before, line, cell, now))
-    }
-}
-
-spec fn is_in_middle(line: Line, stretch: [Patch], cell: Cell) -> Bool {
-  line.head <= cell / width < line.foot
-    and stretch.any(plot => plot.left <= cell % width < plot.right)
-}
-
-// It takes only cooled, loose lead that isn't a line's own. Outside the gap, that's just what would
-// print, on this line or the next.
-spec fn may_be_lowered(tray: Tray, line: Line, cell: Cell, depth: u16) -> Bool {
-  y = cell / width
-  is_in_gap = Line.all.any(below => below.top == line.bottom and below.top <= y < below.head)
-  is_below = Line.all.any(below => below.top == line.bottom and below.top <= y < below.bottom)
-  is_near = line.top <= y < line.bottom or is_below
-  is_loose = tray.tempers[cell] == :loose and not (tray.heat[cell] >= 327.0)
-  is_loose and depth >= tray.own_lead[cell] and (is_in_gap or is_near and depth >= paper_high)
-}
-
-fn all_drips(tray: Tray, line: Line, stretch: [Patch], ticks_left: Int) -> List<Drip> {
-  claim every drip in result { may_be_lowered(tray, line, drip.cell, drip.left_over) }
-
-  var drips = List<Drip>()
-  if ticks_left <= ticks_for_strays {
-    for cell in strays.near(tray, line, stretch) {
-      drips.push(Drip { cell, left_over: strays.highest_clean(tray, cell) })
-    }
-  }
-
-  if Line.all.get(Int(line) + 1) is some(below) { drips.append(drips_above(tray, below, stretch)) }
-  drips
-}
-
-fn drips_above(tray: Tray, below: Line, stretch: [Patch]) -> List<Drip> {
+// The drips above this line, which have run from a stretch of the one before it.
+pub fn above(tray: Tray, below: Line, stretch: [Patch]) -> List<Surplus> {
   claim every drip in result {
     below.top <= drip.cell / width < below.head
       and drip.left_over >= tray.own_lead[drip.cell]
@@ -93,14 +16,14 @@ fn drips_above(tray: Tray, below: Line, stretch: [Patch]) -> List<Drip> {
       and not (tray.heat[drip.cell] >= 327.0)
   }
 
-  var drips = List<Drip>()
+  var drips = List<Surplus>()
   for plot in stretch {
     for y in below.top..below.head {
       for x in plot.left..Int(plot.right) {
         cell = cell_at(x, y)
         if tray.lead.depths[cell] <= tray.own_lead[cell] or not tray.is_free(cell) { continue }
         left_over = max(tray.own_lead[cell], lip(tray, below, cell))
-        if tray.lead.depths[cell] > left_over { drips.push(Drip { cell, left_over }) }
+        if tray.lead.depths[cell] > left_over { drips.push(Surplus { cell, left_over }) }
       }
     }
   }
@@ -108,37 +31,9 @@ fn drips_above(tray: Tray, below: Line, stretch: [Patch]) -> List<Drip> {
   drips
 }
 
-// A drip wears fastest at its edges, so it stays rounded as it shrinks.
-fn wear(tray: Tray, cell: Cell) -> Int {
-  var step = 0
-  for side in sides {
-    step = max(step, Int(tray.lead.depths[cell]) - tray.lead.depths[cell + side])
-  }
-
-  3 + step / 12
-}
-
 // Lead that lies past the gap keeps a rounded lip, unless it's on a block.
 fn lip(tray: Tray, below: Line, cell: Cell) -> u16 {
   edge = cell_at(column_of(cell), below.head)
   depth = lips.depth_at(edge, tray.puddle_around(edge), below.head - row_of(cell))
   if depth == 0 or lips.has_block(tray, below, column_of(cell)) { 0 } else { depth }
-}
-
-// Lead that comes back joins the metal along the middle of the line, so that it leaves no specks.
-fn takers_in(tray: Tray, line: Line, mould: Mould, stretch: [Patch]) -> List<Cell> {
-  claim every cell in result { is_in_middle(line, stretch, cell) }
-
-  var takers = List<Cell>()
-  for plot in stretch {
-    for y in line.head..line.foot {
-      for x in plot.left..Int(plot.right) {
-        cell = cell_at(x, y)
-        has_room = 0 < tray.lead.depths[cell] < mould.fullest(cell)
-        if has_room and not tray.is_held(cell) { takers.push(cell) }
-      }
-    }
-  }
-
-  takers
 }

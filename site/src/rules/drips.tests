@@ -1,13 +1,16 @@
+import ./clearing { draw_back }
 import ./forme { Stencil }
 import ./grid { Point }
+import ./heat
+import ./lead { paper_high }
 import ./memory { Memory }
+import ./mould { Mould }
 import ./physics
 import ./samples {
   Hindrance, depths_in, hinder, lead_in, legible_once_inked, melt, old_line, old_memory, recall,
   settle, stencil, tend, tend_until_creeping, two_lines, with_heap,
 }
 import ./tray { Temper }
-import ./heat
 
 // The rows between the third line's band and the fourth line's blocks, and all that's past them.
 const gap = Patch { ..grid.inside, top: 306, bottom: 318 }

@@ -3,8 +3,8 @@
 //
 // Each word has a plot, which is the part of the line's band that it needs to itself. The plots
 // that are creeping at one time are the line's stretch, whether or not they're side by side.
+import ./clearing
 import ./creep { creep }
-import ./drips
 import ./ends { End }
 import ./forme { Line, Stencil }
 import ./grid { Patch, area, cell_at }
@@ -81,7 +81,7 @@ pub fn Memory.advance(edit self, edit tray: Tray) -> Outcome? {
   @age += 1
   stretch = @words.filter(word => word.stage == :creeping).map(word => word.plot)
   if is_looking { ends.round(edit @mould, tray, @line, stretch, @open_ends()) }
-  drips.draw_back(edit tray, @line, @mould, stretch, @final_age - @age)
+  clearing.draw_back(edit tray, @line, @mould, stretch, @final_age - @age)
   has_enough = creep(edit tray, @mould, stretch, @age)
   for plot in stretch { own_lead.record_while_creeping(edit tray, plot) }
   if not has_enough { @wake_neighbors() }

@@ -1,5 +1,5 @@
 import random
-import ./drips { draw_back }
+import ./clearing { draw_back }
 import ./grid { Patch, Point }
 import ./memory { Memory }
 import ./mould { Mould }
