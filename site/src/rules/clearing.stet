@@ -78,14 +78,19 @@ fn drips_and_strays(tray: Tray, line: Line, stretch: [Patch], ticks_left: Int) -
   found
 }
 
+// In a tick, a cell loses at least this depth, and also its drop to its lowest neighbor, spread over
+// this many ticks.
+const least_wear = 3
+const ticks_to_wear_a_drop = 12
+
 // A heap wears fastest at its edges, so it stays rounded as it shrinks.
 fn wear(tray: Tray, cell: Cell) -> Int {
-  var step = 0
+  var drop = 0
   for side in sides {
-    step = max(step, Int(tray.lead.depths[cell]) - tray.lead.depths[cell + side])
+    drop = max(drop, Int(tray.lead.depths[cell]) - tray.lead.depths[cell + side])
   }
 
-  3 + step / 12
+  least_wear + drop / ticks_to_wear_a_drop
 }
 
 // Lead that comes back joins the metal along the middle of the line, so that it leaves no specks.

@@ -2,7 +2,7 @@
 // puddle on either side would be cut off along a ruled line, unless the mould were shaped for it.
 import ./blur { average_around }
 import ./forme { Line }
-import ./grid { Column, Patch, cell_at, width }
+import ./grid { Cell, Column, Patch, cell_at, row_of, width }
 import ./heat
 import ./lead { pool_high }
 import ./lips
@@ -33,18 +33,36 @@ fn round_one(edit mould: Mould, tray: Tray, line: Line, end: End) {
   across = melted_depths(tray, line, end.beyond)
   for y in line.top..line.bottom {
     edge = cell_at(end.beyond, y)
-    off = off_center(line, y)
-    bow = 5.0 * off.powi(2) + 5.0 * off.powi(6) + 5.0 * mottle(edge, 13.0) - 1.5
-    inset = min(bow, F64(reach) - taper)
+    inset = inset_at(line, edge)
     cut_off = if end.is_next_stirred { 0.0 } else { tapered(across, y - line.top) }
     for step in 1..=reach {
       x = end.beyond + end.inward * step
       if not (0 <= x < width) { break }
       nearness = (1.0 - (F64(step) - inset) / taper).clamp(0.0, 1.0)
+
+      // The fifth power leaves most of the taper nearly full, so the puddle has a rounded shoulder.
       mould.shun(cell_at(x, y), nearness.powi(5))
       mould.ask_for(cell_at(x, y), lips.depth_at(edge, cut_off, step))
     }
   }
+}
+
+// These are in cells. By the head and the foot of the blocks, the curve has bowed in by `bow`, and
+// by `corner` more, which only sets in near them.
+const bow = 5.0
+const corner = 5.0
+
+// It wobbles by up to this much, in bumps that are this far apart, from a start just beyond the
+// end.
+const wobble = 5.0
+const wobble_size = 13.0
+const overhang = 1.5
+
+// How far in from an end the puddle starts, on this cell's row.
+fn inset_at(line: Line, edge: Cell) -> F64 {
+  off = off_center(line, row_of(edge))
+  curve = bow * off.powi(2) + corner * off.powi(6) + wobble * mottle(edge, wobble_size) - overhang
+  min(curve, F64(reach) - taper)
 }
 
 // The depths that need a lip, down a column of the band. A letter counts for no more than its pool.

@@ -36,18 +36,38 @@ pub fn record_once_set(edit tray: Tray, line: Line, mould: Mould, plot: Patch) {
   }
 }
 
-// A puddle is nearly level, so whatever stands well above it is on its way down.
+// A puddle's level varies by no more than this, so whatever stands higher is on its way down.
+const puddle_unevenness = 100
+
+// How much of a cell's lead, in the gap above a line, belongs to that line's puddle.
 fn pooled_in_gap(tray: Tray, line: Line, mould: Mould, cell: Cell) -> u16 {
   (depth, edge) = (tray.lead.depths[cell], cell_at(column_of(cell), line.head))
-  is_draining = mould.level(cell, depth) > mould.level(edge, tray.lead.depths[edge]) + 100
+  puddle_level = mould.level(edge, tray.lead.depths[edge])
+  is_draining = mould.level(cell, depth) > puddle_level + puddle_unevenness
   if is_draining { 0 } else { min(depth, brim(tray, line, cell)) }
 }
+
+// A puddle that's this deep along the top of its band gets the whole wave, and a thinner one less.
+const overflowing_depth = 60.0
+
+// The wave runs this many rows below the top of the band, and swings this many each way.
+const wave_inset = 4.0
+const wave_swing = 3.0
+const columns_a_radian = 5.0
+
+// So that it doesn't repeat, it slips by up to this many radians, in bumps this many cells apart.
+const most_slip = 4.0
+const slip_size = 23.0
+
+// The puddle may be this much deeper with each row below the wave.
+const depth_a_row = 140.0
 
 // A puddle that has met the straight top of its band is kept to a wavy edge just below it.
 fn brim(tray: Tray, line: Line, cell: Cell) -> u16 {
   x = column_of(cell)
-  overflow = min(tray.puddle_around(cell_at(x, line.top)) / 60.0, 1.0)
-  wave = 4.0 + 3.0 * (F64(x) / 5.0 + 4.0 * mottle(cell, 23.0)).sin()
-  inset = F64(row_of(cell) - line.top) - overflow * wave
-  u16((140.0 * inset).to_int_clamped(0, paper_high))
+  overflow = min(tray.puddle_around(cell_at(x, line.top)) / overflowing_depth, 1.0)
+  angle = F64(x) / columns_a_radian + most_slip * mottle(cell, slip_size)
+  wave = wave_inset + wave_swing * angle.sin()
+  rows_below_wave = F64(row_of(cell) - line.top) - overflow * wave
+  u16((depth_a_row * rows_below_wave).to_int_clamped(0, paper_high))
 }
