@@ -42,7 +42,7 @@ fn round_one(edit mould: Mould, tray: Tray, line: Line, end: End) {
 
       // The fifth power leaves most of the taper nearly full, so the puddle has a rounded shoulder.
       mould.shun(cell_at(x, y), nearness.powi(5))
-      mould.ask_for(cell_at(x, y), lips.depth_at(edge, cut_off, step))
+      mould.add_lip(cell_at(x, y), lips.depth_at(edge, cut_off, step))
     }
   }
 }

@@ -24,7 +24,8 @@ const few_cells = enough_cells / 4
 const ticks_between_looks = 6
 const ticks_to_creep = 200
 
-// `fixed` is how many of the plot's cells were quenched or sealed when it was last melting.
+// A word is stirred from when it's melted until it has cooled. `fixed` is how many of its cells
+// were quenched or sealed when it was last melting.
 type Stage = asleep | stirred(fixed: Size) | creeping
 
 type OldWord { plot: Patch, stage: Stage = :asleep, has_surfaced: Bool = false }
@@ -80,9 +81,19 @@ pub fn Memory.advance(edit self, edit tray: Tray) -> Outcome? {
 
   @age += 1
   stretch = @words.filter(word => word.stage == :creeping).map(word => word.plot)
+
+  // The ends come first, since both of the next steps go by the mould's shape. Shaping goes over
+  // the whole band, so it's only done at a look. Every creep begins at one, and a word that's woken
+  // between two of them waits a few ticks for its ends.
   if is_looking { ends.round(edit @mould, tray, @line, stretch, @open_ends()) }
+
+  // Drips and strays come back before the creep, so that it spreads their lead, even in its last
+  // tick.
   clearing.draw_back(edit tray, @line, @mould, stretch, @final_age - @age)
   has_enough = creep(edit tray, @mould, stretch, @age)
+
+  // The record is made once the lead has moved, so that it's right whenever the line above clears
+  // its drips, or water cuts this creep off.
   for plot in stretch { own_lead.record_while_creeping(edit tray, plot) }
   if not has_enough { @wake_neighbors() }
   if @age >= @final_age { @finish(edit tray) } else { none }
@@ -202,16 +213,23 @@ fn survey(tray: Tray, patch: Patch) -> Survey {
   found
 }
 
-// Having no warm lead left isn't enough to stop a word, since the rest of it may have gone cold
-// while the flame kept one edge molten. Water or wax has to have taken the heat.
 fn next_stage(stage: Stage, found: Survey) -> Stage {
   if found.molten >= enough_cells { return :stirred(found.fixed) }
   match stage {
     :asleep => :asleep
     :stirred(_) if found.molten >= few_cells => stage
-    :stirred(fixed) if found.cooling < few_cells and found.fixed >= fixed + few_cells => :asleep
+    :stirred(fixed_before) if is_put_out(found, fixed_before) => :asleep
     :stirred(_) | :creeping => if found.wet >= enough_cells { :asleep } else { :creeping }
   }
+}
+
+// A stirred word is given up if water or wax has taken its heat. Having no warm lead isn't enough,
+// since it may have gone cold by itself while the flame kept one edge molten. So more of it also
+// has to be quenched or sealed than when it was melting.
+fn is_put_out(found: Survey, fixed_before: Size) -> Bool {
+  has_gone_cold = found.cooling < few_cells
+  is_newly_fixed = found.fixed >= fixed_before + few_cells
+  has_gone_cold and is_newly_fixed
 }
 
 fn Memory.finish(edit self, edit tray: Tray) -> Outcome {

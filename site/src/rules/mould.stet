@@ -45,18 +45,20 @@ pub fn Mould.shun(edit self, cell: Cell, share: F64) {
 }
 
 // Has the creep leave at least this much in a cell, which is too little to print.
-pub fn Mould.ask_for(edit self, cell: Cell, depth: u16) {
+pub fn Mould.add_lip(edit self, cell: Cell, depth: u16) {
   proved require depth <= pool_high
 
   @depths[cell - @start] = max(@wanted(cell), depth)
 }
 
+// Undoes every `shun` and `add_lip`.
 pub fn Mould.restore(edit self) {
   @depths = @plain_depths
   @hollows = @plain_hollows
 }
 
-// The least depth that the cell needs for the old words to stand.
+// The depth that a creep fills the cell to. That's what the old words need to stand, or any lip that
+// has been added there, if that's deeper.
 pub fn Mould.wanted(self, cell: Cell) -> u16 { @depths[cell - @start] }
 
 // Spare metal moves from a higher level to a lower one, and is very reluctant to rise above the
