@@ -8,7 +8,7 @@ import ./rules/grid { Patch, Row, area, width }
 import ./rules/ink { RollerInk }
 import ./rules/press
 import ./rules/scales { Weights }
-import ./rules/shop { News, Shop }
+import ./rules/shop { News, Printing, Shop }
 import ./rules/stillness { stays_put }
 import ./rules/story { WordId }
 import ./rules/tools { Dab }
@@ -109,11 +109,17 @@ export fn pull_proof(edit engine: Engine) -> Sheet {
   claim result.watercolor.print == press.pull(engine.shop.tray)
   claim identical(engine.shop.tray, old engine.shop.tray)
 
-  (print, lines, old_lines) = engine.shop.pull_proof()
-  is_blank = print.ink.all(layer => layer.all(amount => amount == 0))
-  found = engine.shop.found.keys()
-  reading = Reading { marks: print.digest(), is_blank, lines, old_lines, found }
-  Sheet { watercolor: Watercolor(print), reading }
+  Printing { paper, transcript } = take engine.shop.pull_proof()
+  is_blank = paper.ink.all(layer => layer.all(amount => amount == 0))
+  reading = Reading {
+    marks: paper.digest(),
+    is_blank,
+    lines: transcript.lines,
+    old_lines: transcript.old_lines,
+    found: engine.shop.found.keys(),
+  }
+
+  Sheet { watercolor: Watercolor(paper), reading }
 }
 
 export fn reading_of(sheet: Sheet) -> Reading { sheet.reading }

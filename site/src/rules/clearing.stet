@@ -78,8 +78,8 @@ fn drips_and_strays(tray: Tray, line: Line, stretch: [Patch], ticks_left: Int) -
   found
 }
 
-// In a tick, a cell loses at least this depth, and also its drop to its lowest neighbor, spread over
-// this many ticks.
+// In a tick, a cell loses at least this depth, and also its drop to its lowest neighbor, spread
+// over this many ticks.
 const least_wear = 3
 const ticks_to_wear_a_drop = 12
 

@@ -1,5 +1,5 @@
-// Lead that cools slowly creeps into the shape of a mould that isn't there. It does so in a stretch,
-// which is the plots of one line's words that are creeping together.
+// Lead that cools slowly creeps into the shape of a mould that isn't there. It does so in a
+// stretch, which is the plots of one line's words that are creeping together.
 import ./grid { Cell, Patch, cell_at }
 import ./lead { pool_high }
 import ./mould { Mould }

@@ -57,8 +57,8 @@ pub fn Mould.restore(edit self) {
   @hollows = @plain_hollows
 }
 
-// The depth that a creep fills the cell to. That's what the old words need to stand, or any lip that
-// has been added there, if that's deeper.
+// The depth that a creep fills the cell to. That's what the old words need to stand, or any lip
+// that has been added there, if that's deeper.
 pub fn Mould.wanted(self, cell: Cell) -> u16 { @depths[cell - @start] }
 
 // Spare metal moves from a higher level to a lower one, and is very reluctant to rise above the

@@ -1,11 +1,11 @@
 // The whole sandbox: a tray, the jobs that its metal has held, and the words that have been read.
-import ./forme { Forme, Line, Word }
+import ./forme { Forme, Line }
 import ./grid { Patch }
 import ./ink { RollerInk }
 import ./memory { Memory, Outcome }
 import ./physics
 import ./press { Proof }
-import ./reading { can_be_printed, is_legible }
+import ./reading { Transcript }
 import ./stillness { is_untouched, stays_put }
 import ./story { WordId }
 import ./tools { Dab }
@@ -121,73 +121,20 @@ fn next_job(current: Int, is_read: [Bool]) -> Int {
 }
 
 fn Shop.is_read(self, job: Int, line: Line) -> Bool {
-  count = @jobs[job][Int(line)].words.size
-  List.filled_by(count, index => WordId { job, line: Int(line), index }).all(id => @found.has(id))
+  reading.ids_of(job, @jobs[job][Int(line)]).all(id => @found.has(id))
 }
 
-// Returns a proof, the words that can be read on it, line by line, and the old lines that can be
-// read there in full. It notes the words as found.
-pub fn Shop.pull_proof(edit self) -> (Proof, List<Text>, List<Text>) {
+pub data Printing { paper: Proof, transcript: Transcript }
+
+// Pulls a proof and reads it, and notes its words as found.
+pub fn Shop.pull_proof(edit self) -> Printing {
   claim identical(@tray, old @tray)
-  claim result.0 == press.pull(@tray)
+  claim result.paper == press.pull(@tray)
 
   paper = press.pull(@tray)
-  var transcript = List<Text>(), old_lines = List<Text>()
-  for line in Line.all {
-    words = @read_line(paper, line)
-    if words.is_empty() { continue }
-    transcript.push(text_of(words))
-    for stencils in @jobs[1..] {
-      stencil = stencils[Int(line)]
-      if reading.has_all_of(stencil, words) { old_lines.push(text_of(stencil.words)) }
-    }
-  }
-
-  (paper, transcript, old_lines)
-}
-
-fn text_of(words: [Word]) -> Text { words.map(word => word.text).join(" ") }
-
-fn Shop.read_line(edit self, paper: Proof, line: Line) -> List<Word> {
-  var guesses = List<Guess>()
-  for job, stencils in @jobs {
-    // Two jobs may have the same word in the same place. It's listed once, and isn't credited to a
-    // job that the line hasn't come to yet.
-    if job != 0 and not @begun.has((job, line)) { continue }
-    stencil = stencils[Int(line)]
-    ids = List.filled_by(stencil.words.size, index => WordId { job, line: Int(line), index })
-    var is_whole = true
-    for index, word in stencil.words {
-      if is_legible(paper, stencil, word) {
-        guesses.push(Guess { id: ids[index], word, fit: reading.fit(paper, stencil, word) })
-      } else if can_be_printed(stencil, word) {
-        is_whole = false
-      }
-    }
-
-    // A word that no proof could show, or tell from another job's, is found with the rest of its
-    // line, or the story could never be finished.
-    if is_whole {
-      for id in ids { @found.add(id) }
-    }
-  }
-
-  var legible = List<Word>()
-  for guess in guesses {
-    if guesses.any(other => other.beats(guess)) { continue }
-    @found.add(guess.id)
-    if not legible.any(word => word.shares_place_with(guess.word)) { legible.push(guess.word) }
-  }
-
-  legible.sorted_by(word => word.left)
-}
-
-// A word that some marks on a proof could be, and how well it fits them.
-type Guess { id: WordId, word: Word, fit: Int }
-
-// The same marks may pass for two jobs' words, as the start of "after" does for "at".
-fn Guess.beats(self, other: Guess) -> Bool {
-  @word.shares_place_with(other.word) and @word.text != other.word.text and @fit > other.fit
+  transcript = reading.transcribe(paper, @jobs, @begun)
+  for id in transcript.found { @found.add(id) }
+  Printing { paper, transcript }
 }
 
 pub fn Shop.is_stirred(self) -> Bool { @recalling.any(it => it.memory.is_stirred()) }

@@ -15,7 +15,7 @@ fn small_shop() -> Shop {
 
 fn read_proof(edit shop: Shop) -> List<Text> {
   shop.roll_ink(grid.inside)
-  shop.pull_proof().1
+  shop.pull_proof().transcript.lines
 }
 
 fn melt_and_cool(edit shop: Shop) -> News {
@@ -39,7 +39,7 @@ test "a line recalls each old job in turn, and then the couple's own" {
     expect shop.is_read(number, :third)
 
     // The old jobs' other lines are "a s" and "my ", which haven't come back.
-    expect shop.pull_proof().2 == if number == 0 { [] } else { [text] }
+    expect shop.pull_proof().transcript.old_lines == if number == 0 { [] } else { [text] }
   }
 }
 
@@ -48,13 +48,13 @@ test "an old line that was read a piece at a time is whole on neither proof" {
   var shop = small_shop()
   _ = melt_and_cool(edit shop)
   shop.roll_ink(Patch { ..grid.inside, left: 390 }, carried: :rose)
-  (_, words, old_lines) = shop.pull_proof()
-  expect words.has("a ship") and old_lines == []
+  first = shop.pull_proof().transcript
+  expect first.lines.has("a ship") and first.old_lines == []
 
   ink.wipe(edit shop.tray, grid.inside)
   shop.roll_ink(Patch { ..grid.inside, right: 390 }, carried: :rose)
-  (_, rest, none_whole) = shop.pull_proof()
-  expect rest.has("is lost") and none_whole == [] and shop.is_read(1, :third)
+  second = shop.pull_proof().transcript
+  expect second.lines.has("is lost") and second.old_lines == [] and shop.is_read(1, :third)
 }
 
 test "the lead has come round once a whole line is back, though it's melted again" {
@@ -85,7 +85,7 @@ test "a word that leaves no mark is found with the rest of its line, and no soon
 
   var shop = Shop([ours, job("my grey dog")], [])
   shop.roll_ink(Patch { ..grid.inside, right: 330 })
-  expect shop.pull_proof().1 == ["day"]
+  expect shop.pull_proof().transcript.lines == ["day"]
   expect shop.found.keys() == [WordId { job: 0, line: 2, index: 2 }]
   expect read_proof(edit shop)[2] == "our day" and shop.is_read(0, :third)
 }
@@ -102,34 +102,7 @@ test "an old line can be finished though one of its words looks just like one of
   expect read_proof(edit shop)[2] == "the WEDDING day" and shop.is_read(1, :third)
 
   // The story doesn't offer a proof whose caption says something else.
-  expect shop.pull_proof().2 == []
-}
-
-// These letters differ by one bar, so words often resemble each other, or fit inside one another.
-fn lookalikes(edit dice: random.Rng) -> Text {
-  words = List.filled_by(
-    5,
-    _ => List.filled_by(dice.between(1, 4), _ => ["o", "g", "n"][dice.below(3)]).join(""),
-  )
-  words.join(" ")
-}
-
-test "a clean proof is read as just the words that printed it, whatever else the line has held" {
-  set_time_limit(120s)
-  var dice = random.new(each(0..12))
-  texts = List.filled_by(4, _ => lookalikes(edit dice))
-  var shop = Shop(texts.map(text => job(text)), [])
-  for number in 0..4 { shop.begun.add((number, :third)) }
-  for number, text in texts {
-    var tray = Tray(forme.cast([stencil(:third, text)]))
-    ink.roll(edit tray, grid.inside)
-    shop.found = Set()
-    expect shop.read_line(press.pull(tray), :third).map(word => word.text).join(" ") == text
-    expect shop.is_read(number, :third)
-    for id in shop.found {
-      expect text.split(' ').list().has(shop.jobs[id.job][id.line].words[id.index].text)
-    }
-  }
+  expect shop.pull_proof().transcript.old_lines == []
 }
 
 // Takes the roller down the tray as the bench does, with the ink seeping meanwhile.
