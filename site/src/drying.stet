@@ -14,7 +14,7 @@ pub live line = @lines.get(order.past) else DryingLine<File>()
 pub live has_unkept = @lines.any((_, it) => it.proofs.any(hung => hung.keeping == :refused))
 
 // The marks of the last proof that the browser wouldn't erase, which is still hanging.
-pub var stuck: Text? = none
+pub var unerased: Text? = none
 
 live other_tabs = storage.watch(keeping.folder, on.outside_change: catch_up())
 
@@ -62,11 +62,11 @@ pub action take_down(take leave: Leave) {
 
   (past, marks) = (order.past, leave.marks())
   is_unkept = @line.proofs.any(hung => hung.label.marks == marks and hung.keeping == :refused)
-  @stuck = none
+  @unerased = none
   if await keeping.erase(past, leave) or is_unkept {
     if edit @lines.get(past) is some(theirs) { theirs.take_down(marks) }
   } else {
-    @stuck = marks
+    @unerased = marks
   }
 
   catch_up()

@@ -24,7 +24,7 @@ export fn start(take jobs: List<Forme>, found: [WordId]) -> Engine {
 
 pub data Report {
   news: News?,
-  stuck: List<Line>,
+  short_lines: List<Line>,
   is_stirred: Bool,
   is_creeping: Bool,
   is_still: Bool,
@@ -45,7 +45,7 @@ export fn advance(edit engine: Engine, dabs: [Dab]) -> Report {
   for dab in dabs { shop.apply(dab) }
   Report {
     news: shop.advance(),
-    stuck: shop.stuck_lines(),
+    short_lines: shop.short_lines(),
     is_stirred: shop.is_stirred(),
     is_creeping: shop.is_creeping(),
     is_still: shop.tray.tiles.are_all_asleep(),

@@ -41,7 +41,7 @@ fn listed(lines: [Line]) -> Text {
 pub fn Remark.following(self, report: Report) -> Remark {
   if report.is_stirred { return :molten }
   if report.is_creeping { return :creeping }
-  if not report.stuck.is_empty() { return :fell_short(report.stuck) }
+  if not report.short_lines.is_empty() { return :fell_short(report.short_lines) }
   match report.news {
     some(News { outcome: :whole_line, job }) => if job == 0 { :own_line } else { :whole_line }
     some(_) => :some_words
@@ -53,7 +53,7 @@ test "one line that finishes isn't announced while another is still creeping" {
   news = News { job: 1, outcome: :whole_line }
   report = Report {
     news,
-    stuck: [],
+    short_lines: [],
     is_stirred: false,
     is_creeping: true,
     is_still: false,

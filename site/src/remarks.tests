@@ -5,16 +5,16 @@ import ./rules/grid { Point }
 import ./rules/samples
 import ./rules/tools { Dab, Tool }
 
-// A shop and its remark. Each line has one short word, so that cooling is quick to simulate.
-type Bench { shop: Engine, remark: Remark = :fresh }
+// An engine and its remark. Each line has one short word, so that cooling is quick to simulate.
+type Bench { engine: Engine, remark: Remark = :fresh }
 
 fn Bench.new() -> Bench {
   jobs = ["ours", "lost"].map(text => Line.all.map(line => samples.stencil(line, text)))
-  Bench { shop: engine.start(jobs, []) }
+  Bench { engine: engine.start(jobs, []) }
 }
 
 fn Bench.tick(edit self, dabs: [Dab]) {
-  @remark = @remark.following(engine.advance(edit @shop, dabs))
+  @remark = @remark.following(engine.advance(edit @engine, dabs))
 }
 
 fn Bench.pass(edit self, ticks: Int) {
@@ -38,7 +38,7 @@ fn Bench.cool(edit self) -> Text {
   panic("the lead never cooled")
 }
 
-fn stuck(lines: Str) -> Text {
+fn fell_short(lines: Str) -> Text {
   "{lines} couldn't finish. Melt any quenched or sealed lead there, or set the type again."
 }
 
@@ -50,11 +50,11 @@ test "a cooling names just the lines that couldn't finish, in whatever order the
   set_time_limit(5m)
   (sealed, wanted): (List<Int>, Text) = each(
     ([], surfaced),
-    ([1], stuck("Line 1")),
-    ([5], stuck("Line 5")),
-    ([2, 4], stuck("Lines 2 and 4")),
-    ([1, 2, 4], stuck("Lines 1, 2 and 4")),
-    ([1, 2, 3, 4, 5], stuck("Lines 1, 2, 3, 4 and 5")),
+    ([1], fell_short("Line 1")),
+    ([5], fell_short("Line 5")),
+    ([2, 4], fell_short("Lines 2 and 4")),
+    ([1, 2, 4], fell_short("Lines 1, 2 and 4")),
+    ([1, 2, 3, 4, 5], fell_short("Lines 1, 2, 3, 4 and 5")),
   )
   var dice = random.new(sealed.sum()), bench = Bench()
   for number in sealed { bench.use(:wax, number) }
@@ -71,7 +71,7 @@ test "a cooling names just the lines that couldn't finish, in whatever order the
 }
 
 // Line 2 has fallen short, and a flame is keeping line 5 molten.
-fn with_line_2_stuck() -> Bench {
+fn with_line_2_short() -> Bench {
   var bench = Bench()
   bench.use(:wax, 2)
   bench.pass(130)
@@ -88,12 +88,12 @@ fn keep_line_5_molten(edit bench: Bench) {
   }
 }
 
-test "a stuck line is named though the cooling ends in a quenching, and not after the next" {
+test "a line that fell short is named though the cooling ends in a quenching, and not after the next" {
   set_time_limit(120s)
-  var bench = with_line_2_stuck()
+  var bench = with_line_2_short()
   expect bench.remark == :molten
   bench.use(:water, 5)
-  expect bench.cool() == stuck("Line 2")
+  expect bench.cool() == fell_short("Line 2")
 
   bench.use(:flame, 3)
   expect bench.cool() == surfaced
@@ -101,7 +101,7 @@ test "a stuck line is named though the cooling ends in a quenching, and not afte
 
 test "a line that fell short isn't named if it has since crept to its end" {
   set_time_limit(120s)
-  var bench = with_line_2_stuck()
+  var bench = with_line_2_short()
   bench.use(:brush, 2)
   bench.use(:flame, 2)
   keep_line_5_molten(edit bench)

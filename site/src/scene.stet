@@ -32,7 +32,7 @@ type Pulled {
 }
 
 pub type Scene {
-  shop: Engine,
+  engine: Engine,
   picture: Picture,
   dropping: Dropping?,
   air: Air = Air(),
@@ -48,11 +48,11 @@ pub fn Scene.new(couple: Invitation, found: [WordId]) -> Scene {
   new_job = typeset(couple.lines())
   dropping = Dropping(new_job, Picture(engine.paint_empty_tray()))
   old_jobs = past.jobs_before(couple).map(job => typeset(job.lines))
-  var shop = engine.start([new_job] + old_jobs, found)
+  var started = engine.start([new_job] + old_jobs, found)
   Scene {
-    picture: Picture(engine.paint_all(edit shop)),
-    weights: engine.weigh(shop),
-    shop,
+    picture: Picture(engine.paint_all(edit started)),
+    weights: engine.weigh(started),
+    engine: started,
     dropping,
   }
 }
@@ -66,8 +66,8 @@ pub fn Scene.advance(edit self, dabs: [Dab], step: Presswork) {
   if @age >= ticks_to_drop or step != :clear or not dabs.is_empty() { @dropping = none }
   if step.covers_tray() { return }
 
-  if step.under_roller() is some((patch, carried)) { engine.roll_ink(edit @shop, patch, carried) }
-  report = engine.advance(edit @shop, dabs)
+  if step.under_roller() is some((patch, carried)) { engine.roll_ink(edit @engine, patch, carried) }
+  report = engine.advance(edit @engine, dabs)
   @remark = @remark.following(report)
   @has_come_round = report.has_come_round
   for fume in report.fumes { @air.release(fume) }
@@ -83,14 +83,14 @@ pub fn Scene.advance(edit self, dabs: [Dab], step: Presswork) {
 fn Scene.keep_weighed(edit self, is_still: Bool) {
   if not is_still { @needs_weighing = true }
   if @needs_weighing and @age % ticks_between_weighings == 0 {
-    @weights = engine.weigh(@shop)
+    @weights = engine.weigh(@engine)
     @needs_weighing = false
   }
 }
 
 pub fn Scene.pull_proof(edit self) {
-  paper = engine.pull_proof(edit @shop)
-  back = Picture(engine.paint_back(paper, @shop))
+  paper = engine.pull_proof(edit @engine)
+  back = Picture(engine.paint_back(paper, @engine))
   front = Picture(engine.paint_front(paper, 0.0))
 
   // This takes a moment, so it's done now, while nothing is moving.
@@ -101,7 +101,7 @@ pub fn Scene.pull_proof(edit self) {
 pub fn Scene.latest_proof(self) -> (Reading, File)? { @pulled.map(it => (it.reading, it.dried)) }
 
 pub fn Scene.draw(edit self, pen: CanvasRenderingContext2D, step: Presswork) {
-  if engine.paint_changes(edit @shop) is some(strip) { @picture.update(strip) }
+  if engine.paint_changes(edit @engine) is some(strip) { @picture.update(strip) }
   if edit @pulled is some(it) { it.repaint() }
   if @dropping is some(it) {
     it.draw(pen, @picture, @age)

@@ -25,7 +25,7 @@ pub type Shop {
   // Each job that has ever started to creep out of each line.
   begun: Set<(Int, Line)> = Set(),
   // The lines whose latest creep fell short, since the last time that nothing was cooling.
-  stuck: Set<Line> = Set(),
+  fallen_short: Set<Line> = Set(),
   // What the roller carried when it last went all the way down the tray.
   last_rolled: RollerInk? = none,
   weight_as_cast: Int,
@@ -94,7 +94,7 @@ pub fn Shop.advance(edit self) -> News? {
   claim stays_put(old @tray, @tray)
   claim @weight_as_cast == old @weight_as_cast
 
-  if not @is_stirred() and not @is_creeping() { @stuck.clear() }
+  if not @is_stirred() and not @is_creeping() { @fallen_short.clear() }
   physics.advance(edit @tray)
   var news: News? = none
   for line in Line.all {
@@ -102,7 +102,7 @@ pub fn Shop.advance(edit self) -> News? {
     if @recalling[Int(line)].memory.is_creeping() { @begun.add((job, line)) }
     outcome = @recalling[Int(line)].memory.advance(edit @tray) else continue
     news = News { job, outcome }
-    if outcome == :fell_short { @stuck.add(line) } else { @stuck.swap_remove(line) }
+    if outcome == :fell_short { @fallen_short.add(line) } else { @fallen_short.swap_remove(line) }
     if outcome != :whole_line { continue }
     if job == 0 { @has_come_round = true }
     @recalling[Int(line)] = @recall_after(job, line)
@@ -142,4 +142,4 @@ pub fn Shop.is_creeping(self) -> Bool { @recalling.any(it => it.memory.is_creepi
 
 // The lines that have fallen short in this cooling, from the top. They last until the tick after
 // it has ended.
-pub fn Shop.stuck_lines(self) -> List<Line> { Line.all.filter(line => @stuck.has(line)) }
+pub fn Shop.short_lines(self) -> List<Line> { Line.all.filter(line => @fallen_short.has(line)) }

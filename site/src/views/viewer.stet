@@ -56,7 +56,7 @@ pub view Viewer() {
     <div class="about" aria-live="polite">
       <p id="place">"{place + 1} of {count}"</p>
       <p id="caption">{hung.label.caption}</p>
-      if drying.stuck == hung.label.marks {
+      if drying.unerased == hung.label.marks {
         <p class="danger">"This browser couldn't take it down."</p>
       }
     </div>
