@@ -40,7 +40,7 @@ test "a drip below one word is gone when that word has surfaced" {
   expect print(tab)[..2] == ["NOTICE, THEIR FAMILIES", "Nora & Elias"]
 }
 
-test "lingering along a line leaves no stub and no blot, and both lines go on remembering" {
+test "lingering along a line leaves no drip and no blot, and both lines go on remembering" {
   set_time_limit(10m)
   tab = open_shop()
   linger_along(tab, rows[0])

@@ -47,16 +47,14 @@ fn round_one(edit mould: Mould, tray: Tray, line: Line, end: End) {
   }
 }
 
-// These are in cells. By the head and the foot of the blocks, the curve has bowed in by `bow`, and
-// by `corner` more, which only sets in near them.
+// These shape a puddle's end, in cells. It starts `overhang` beyond the stretch at the middle of
+// the line. By the head and the foot of the blocks it has curved in by `bow`, and by `corner` more,
+// which only sets in near them. It also wobbles in by up to `wobble`, in bumps `wobble_size` apart.
+const overhang = 1.5
 const bow = 5.0
 const corner = 5.0
-
-// It wobbles by up to this much, in bumps that are this far apart, from a start just beyond the
-// end.
 const wobble = 5.0
 const wobble_size = 13.0
-const overhang = 1.5
 
 // How far in from an end the puddle starts, on this cell's row.
 fn inset_at(line: Line, edge: Cell) -> F64 {
